@@ -1,0 +1,117 @@
+// Worksheets for tests, and a slow model that's written from the spec. The model lists every way
+// that the decisions can fall, and shares no arithmetic with the program.
+import big { Nat }
+import ./worksheet { College, Dollars, Percent, Prospect, Scenario, Worksheet }
+
+// Round chances make ties and certainties common.
+pub type Estimate = nil | half | sure | exactly(Percent)
+
+pub fn Estimate.percent(self) -> Percent {
+  match self {
+    :nil => 0
+    :half => 50
+    :sure => 100
+    :exactly(percent) => percent
+  }
+}
+
+pub type SmallFee = Int where 0 <= it <= 4
+pub type Eighth = Int where 0 <= it <= 7
+
+// A generated college, with estimates for three scenarios. One in eight is required.
+pub data Sketch { fee: SmallFee, need: Eighth, admit: [Estimate; 3], aid: [Estimate; 3] }
+
+// The two cuts split 100% among three scenarios.
+pub fn sketched(cuts: [Estimate; 2], sketches: [Sketch]) -> Worksheet {
+  low = min(cuts[0].percent(), cuts[1].percent())
+  high = max(cuts[0].percent(), cuts[1].percent())
+  var colleges = List<College>()
+  for at, sketch in sketches {
+    colleges.push(College {
+      name: "College {at + 1}",
+      fee: Dollars.units(sketch.fee * 2_500),
+      is_required: sketch.need == 5,
+      prospects: List.filled_by(3, s => {
+        Prospect { admit: sketch.admit[s].percent(), aid: sketch.aid[s].percent() }
+      }),
+    })
+  }
+
+  Worksheet { scenarios: scenarios_of([low, high - low, 100 - high]), colleges }
+}
+
+pub fn scenarios_of(chances: [Percent]) -> List<Scenario> {
+  List.filled_by(chances.size, at => Scenario { name: "s{at}", chance: chances[at] })
+}
+
+// An optional college that's always affordable, with an admission chance for each scenario.
+pub fn college(fee: Dollars, admit: [Percent]) -> College {
+  College {
+    name: "College",
+    fee,
+    is_required: false,
+    prospects: admit.map(chance => Prospect { admit: chance, aid: 100 }),
+  }
+}
+
+// The list whose picks are the bits of a number.
+pub fn picks_of(bits: Int, size: Size) -> List<Bool> {
+  List.filled_by(size, at => ((bits >> at) & 1) == 1)
+}
+
+pub type Decision = no_offer | too_costly | affordable
+
+data World { decisions: List<Decision>, chance: Nat }
+
+fn times(chance: Nat, factor: Int) -> Nat { chance.mul(Nat.from_u64(u64(factor))) }
+
+fn worlds(sheet: Worksheet, picks: [Bool]) -> List<World> {
+  var all = List<World>()
+  for s, scenario in sheet.scenarios {
+    var found: List<World> = [
+      World { decisions: [], chance: Nat.from_u64(u64(scenario.chance.units)) },
+    ]
+    for at, entry in sheet.colleges {
+      admit = entry.prospects[s].admit.units
+      aid = entry.prospects[s].aid.units
+      ways: List<(Decision, Int)> = if picks[at] {
+        [
+          (:no_offer, (10_000 - admit) * 10_000),
+          (:too_costly, admit * (10_000 - aid)),
+          (:affordable, admit * aid),
+        ]
+      } else {
+        [(:no_offer, 100_000_000)]
+      }
+
+      found = found.flat_map(world => ways.map(((decision, chance)) => {
+        World { decisions: world.decisions + [decision], chance: times(world.chance, chance) }
+      }))
+    }
+
+    all.append(found)
+  }
+
+  all
+}
+
+// The chance of each outcome, from 0 to the number of colleges.
+pub fn tally(sheet: Worksheet, picks: [Bool], outcome_of: fn([Decision]) -> Int) -> List<Nat> {
+  var chances = List.filled(sheet.colleges.size + 1, Nat.zero())
+  for world in worlds(sheet, picks) {
+    outcome = outcome_of(world.decisions)
+    chances[outcome] = chances[outcome].add(world.chance)
+  }
+
+  chances
+}
+
+pub fn destinations(sheet: Worksheet, picks: [Bool]) -> List<Nat> {
+  tally(sheet, picks, decisions => if decisions.find(:affordable) is some(at) { at + 1 } else { 0 })
+}
+
+pub fn total(parts: [Nat]) -> Nat {
+  var sum = Nat.zero()
+  for part in parts { sum = sum.add(part) }
+  sum
+}

@@ -1,0 +1,38 @@
+import ./model { Estimate, Sketch, college }
+
+// Each chance in hundredths of a percent, for cases where that's exact.
+fn Distribution.in_units(self) -> List<u64> {
+  @parts.map(part => {
+    division = part.mul(nat(10_000)).div_rem(@whole) else panic("the whole isn't 0")
+    if not division.remainder.is_zero() { panic("the chance has more places") }
+    division.quotient.to_u64() else panic("a chance is at most 1")
+  })
+}
+
+test "ten colleges that react alike are no safer than one" {
+  sheet = Worksheet {
+    scenarios: model.scenarios_of([30, 70]),
+    colleges: List.filled(10, college(50, [100, 0])),
+  }
+
+  expect destinations(sheet, [true; 10]).in_units() == [7_000, 3_000, 0, 0, 0, 0, 0, 0, 0, 0, 0]
+}
+
+test "an offer that can't be afforded passes the student on to the next choice" {
+  var first = college(50, [50])
+  first.prospects[0].aid = 40
+  sheet = Worksheet { scenarios: model.scenarios_of([100]), colleges: [first, college(50, [75])] }
+
+  expect destinations(sheet, [true, true]).in_units() == [2_000, 2_000, 6_000]
+  expect destinations(sheet, [false, true]).in_units() == [2_500, 0, 7_500]
+  expect destinations(sheet, [false, false]).in_units() == [10_000, 0, 0]
+}
+
+test "destinations match the model" (cuts: [Estimate; 2], sketches: List<Sketch>, skipped: u8) {
+  sheet = model.sketched(cuts, sketches.first_items(5))
+  picks = model.picks_of(Int(~skipped), sheet.colleges.size)
+  found = destinations(sheet, picks)
+
+  expect found.parts == model.destinations(sheet, picks)
+  expect model.total(found.parts) == found.whole
+}

@@ -1,0 +1,35 @@
+// What a counselor enters: the scenarios, and the colleges with their chances under each.
+
+pub type Percent = Decimal(2) where 0 <= it <= 100
+pub type Dollars = Decimal(2) where 0 <= it
+
+// The units of a Percent that's certain.
+pub const certain = 10_000
+
+// What one college decides is two Percents multiplied, so its chances are out of this.
+pub const per_college = certain * certain
+
+pub type CollegeChance = Int where 0 <= it <= per_college
+
+// One way that the application may be received, by all the colleges alike.
+pub data Scenario { name: Text, chance: Percent }
+
+// A college's chances in one scenario. `aid` is the chance that an offer, once made, is affordable.
+pub data Prospect { admit: Percent, aid: Percent }
+
+pub fn Prospect.affordable_offer(self) -> CollegeChance { @admit.units * @aid.units }
+
+// `prospects` has an entry for each scenario, in the worksheet's order.
+pub data College { name: Text, fee: Dollars, is_required: Bool, prospects: List<Prospect> }
+
+// The colleges are in the student's order, with the first choice first. A list of applications is
+// written as `picks`, which has a Bool for each of them.
+pub data Worksheet { scenarios: List<Scenario>, colleges: List<College> }
+  where scenarios.sum(scenario => scenario.chance.units) == certain
+    and every college in colleges { college.prospects.size == scenarios.size }
+
+// The chance that the college at `at` gives no affordable offer, which is sure if it isn't picked.
+pub fn Worksheet.miss(self, scenario: Size, at: Size, is_picked: Bool) -> CollegeChance {
+  if not is_picked { return per_college }
+  per_college - @colleges[at].prospects[scenario].affordable_offer()
+}
