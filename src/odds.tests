@@ -36,3 +36,47 @@ test "destinations match the model" (cuts: [Estimate; 2], sketches: List<Sketch>
   expect found.parts == model.destinations(sheet, picks)
   expect model.total(found.parts) == found.whole
 }
+
+test "offers are counted with and without those that can't be afforded" {
+  var first = college(50, [100, 50])
+  first.prospects[0].aid = 50
+  sheet = Worksheet {
+    scenarios: model.scenarios_of([40, 60]),
+    colleges: [first, college(50, [100, 0])],
+  }
+
+  expect offer_counts(sheet, [true, true], :admitted).in_units() == [3_000, 3_000, 4_000]
+  expect offer_counts(sheet, [true, true], :affordable).in_units() == [3_000, 5_000, 2_000]
+}
+
+test "offer counts match the model" (cuts: [Estimate; 2], sketches: List<Sketch>, skipped: u8) {
+  sheet = model.sketched(cuts, sketches.first_items(5))
+  picks = model.picks_of(Int(~skipped), sheet.colleges.size)
+
+  expect offer_counts(sheet, picks, :admitted).parts
+    == model.tally(sheet, picks, decisions => decisions.count(each => each != :no_offer))
+  expect offer_counts(sheet, picks, :affordable).parts
+    == model.tally(sheet, picks, decisions => decisions.count(each => each == :affordable))
+}
+
+test "colleges that react alike would look safer if they were taken as unrelated" {
+  sheet = Worksheet {
+    scenarios: model.scenarios_of([30, 70]),
+    colleges: List.filled(4, college(50, [100, 0])),
+  }
+
+  expect if_unrelated(sheet, [true, true, true, true]).in_units() == [2_401, 7_599]
+  expect if_unrelated(sheet, [true, false, true, false]).in_units() == [4_900, 5_100]
+}
+
+test "with one sure scenario, decisions really are unrelated" (
+  sketches: List<Sketch>,
+  skipped: u8,
+) {
+  sheet = model.sketched([:nil, :sure], sketches.first_items(8))
+  picks = model.picks_of(Int(~skipped), sheet.colleges.size)
+  real = destinations(sheet, picks)
+  unrelated = if_unrelated(sheet, picks)
+
+  expect real.parts[0].mul(unrelated.whole) == unrelated.parts[0].mul(real.whole)
+}
