@@ -1,0 +1,70 @@
+// Writes exact chances as percentages.
+import big { Nat }
+import ./odds { Distribution, nat }
+import ./worksheet { Percent, certain }
+
+pub type Precision = two_places | exact
+
+// A percentage for each of the distribution's outcomes.
+pub fn texts(chances: Distribution, precision: Precision) -> List<Text> {
+  match precision {
+    :exact => chances.parts.map(part => exact_text(part, chances.whole))
+    :two_places => {
+      shares = rounded(chances)
+      List.filled_by(shares.size, at => rounded_text(shares[at], chances.parts[at], chances.whole))
+    }
+  }
+}
+
+// The percentage for "any outcome but the first". With the first one's, it totals 100%.
+pub fn text_of_rest(chances: Distribution, precision: Precision) -> Text {
+  rest = chances.whole.checked_sub(chances.parts[0]) else panic("a chance is at most one")
+  texts(Distribution { parts: [chances.parts[0], rest], whole: chances.whole }, precision)[1]
+}
+
+// Rounds to hundredths of a percent that total 100%. The first outcome is always the bad one, so
+// it's rounded up: a list never looks safer than it is, and its risk reads the same in every table.
+// The hundredths that are left over go to the outcomes that would lose most by being rounded down.
+fn rounded(chances: Distribution) -> List<Int> {
+  var shares = List<Int>(), losses = List<Nat>()
+  for part in chances.parts {
+    division = part.mul(nat(certain)).div_rem(chances.whole) else panic("the whole isn't zero")
+    shares.push(Int(division.quotient.to_u64() else panic("a chance is at most one")))
+    losses.push(division.remainder)
+  }
+
+  while shares.sum() < certain {
+    at = if losses[0].is_zero() { find_largest(losses) } else { 0 }
+    shares[at] += 1
+    losses[at] = Nat.zero()
+  }
+
+  shares
+}
+
+// Returns the first of those that tie.
+fn find_largest(numbers: [Nat]) -> Size {
+  var largest: Size = 0
+  for at, number in numbers {
+    if number.compare(numbers[largest]) > 0 { largest = at }
+  }
+
+  largest
+}
+
+// Only what's impossible reads 0.00%, and only what's certain reads 100.00%.
+fn rounded_text(share: Int, part: Nat, whole: Nat) -> Text {
+  if share == 0 and not part.is_zero() { return "<0.01%" }
+  if share == certain and part != whole { return ">99.99%" }
+  "{Percent.units(share)}%"
+}
+
+// Every estimate is a decimal, so the whole is a power of ten, and the digits come to an end.
+fn exact_text(part: Nat, whole: Nat) -> Text {
+  places = whole.decimal().size - 1
+  if whole != nat(10).pow(places) { panic("the whole is a power of ten") }
+
+  digits = part.mul(nat(100)).decimal().pad_start(places + 1, '0')
+  point = digits.size - places
+  "{digits[..point]}.{digits[point..]}".without_trailing_zeros() + "%"
+}

@@ -1,0 +1,46 @@
+fn out_of_a_million(parts: [Size]) -> Distribution {
+  Distribution { parts: parts.map(part => nat(part)), whole: nat(1_000_000) }
+}
+
+fn shown(parts: [Size]) -> Text { texts(out_of_a_million(parts), :two_places).join(" ") }
+
+test "thirds are rounded so that they total 100%" {
+  expect shown([0, 333_333, 333_334, 333_333]) == "0.00% 33.33% 33.34% 33.33%"
+  expect shown([0, 166_660, 166_660, 666_680]) == "0.00% 16.67% 16.66% 66.67%"
+}
+
+test "the risk is rounded up, and the chance of anything else down" {
+  expect shown([50_001, 949_999]) == "5.01% 94.99%"
+  expect shown([50_000, 950_000]) == "5.00% 95.00%"
+  expect text_of_rest(out_of_a_million([50_001, 900_000, 49_999]), :two_places) == "94.99%"
+}
+
+test "only what's impossible or certain looks it" {
+  expect shown([0, 1, 999_999]) == "0.00% <0.01% >99.99%"
+  expect shown([1, 999_999]) == "0.01% 99.99%"
+  expect shown([999_999, 1]) == ">99.99% <0.01%"
+  expect shown([0, 1_000_000]) == "0.00% 100.00%"
+}
+
+test "exact percentages have all their digits" {
+  expect texts(out_of_a_million([0, 1, 100_000, 899_999]), :exact)
+    == ["0%", "0.0001%", "10%", "89.9999%"]
+  expect texts(out_of_a_million([1_000_000]), :exact) == ["100%"]
+}
+
+type Cut = Int where 0 <= it <= 1_000_000
+
+test "shares total 100%, and each is off by less than 0.01%" (cuts: List<Cut>) {
+  var parts = List<Size>(), previous = 0
+  for cut in cuts.sorted() {
+    parts.push(cut - previous)
+    previous = cut
+  }
+
+  parts.push(1_000_000 - previous)
+  shares = rounded(out_of_a_million(parts))
+
+  expect shares.sum() == 10_000
+  expect shares[0] * 100 >= parts[0]
+  for at, share in shares { expect (share * 100 - parts[at]).abs() < 100 }
+}
