@@ -1,7 +1,10 @@
 // What a counselor enters: the scenarios, and the colleges with their chances under each.
 
-pub type Percent = Decimal(2) where 0 <= it <= 100
-pub type Dollars = Decimal(2) where 0 <= it
+pub type Percentage = Decimal(2)
+pub type Percent = Percentage where 0 <= it <= 100
+
+pub type Money = Decimal(2)
+pub type Dollars = Money where 0 <= it
 
 // The units of a Percent that's certain.
 pub const certain = 10_000

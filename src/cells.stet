@@ -1,0 +1,29 @@
+// Reads single values as people type them, in a cell or on the command line.
+import ./worksheet { Dollars, Money, Percent, Percentage }
+
+pub const percent_rule = "a percentage from 0 to 100, with at most two decimal places"
+pub const dollars_rule = "an amount such as 75 or 62.50"
+
+pub fn percent(text: Str) -> Percent? { Percent.of(try Percentage.read(text.trim_suffix("%"))) }
+
+pub fn dollars(text: Str) -> Dollars? { Dollars.of(try Money.read(text.trim_prefix("$"))) }
+
+pub fn rank(text: Str) -> Int? {
+  number = try text.to_int()
+  if number >= 1 { number } else { none }
+}
+
+pub fn yes_or_no(text: Str) -> Bool? {
+  match text.lower_ascii() {
+    "yes" | "y" | "true" => true
+    "no" | "n" | "false" | "" => false
+    else => none
+  }
+}
+
+expect percent("12.5%") == 12.5 and percent("100") == 100 and percent("0") == 0
+expect ["100.01", "-1", "33.333", "", "%", "half"].all(text => percent(text) is none)
+expect dollars("$62.50") == 62.5 and dollars("0") == 0
+expect ["-5", "1.005", "1,000", "", "1e30"].all(text => dollars(text) is none)
+expect rank("3") == 3 and ["0", "1.5", ""].all(text => rank(text) is none)
+expect yes_or_no("Yes") == true and yes_or_no("") == false and yes_or_no("maybe") is none

@@ -1,0 +1,152 @@
+// Reads a worksheet from CSV, which has a table of scenarios and then a table of colleges.
+import csv
+import unicode
+import ./cells
+import ./worksheet { College, Dollars, Percent, Percentage, Prospect, Scenario, Worksheet, certain }
+
+// A mistake in the file. It has no line if it's about the file as a whole.
+pub data Mistake { line: Size?, message: Text }
+
+data Row { line: Size, cells: List<Text> }
+
+fn Row.mistake(self, message: Str) -> Mistake { Mistake { line: @line, message } }
+
+// A row may leave off its last cells, which are then blank.
+fn Row.cell(self, column: Size) -> Str {
+  if column < @cells.size { @cells[column] } else { "" }
+}
+
+pub fn parse(text: Str) -> Worksheet {
+  rows = read_rows(text)
+  split = rows.find_where(row => unicode.name_key(row.cell(0)) == "college") else fail Mistake {
+    line: none,
+    message: "there's no row of headings that begins with \"college\"",
+  }
+
+  scenarios = parse_scenarios(rows[..split])
+  colleges = parse_colleges(rows[split], rows[split + 1..], scenarios)
+  Worksheet { scenarios, colleges }
+}
+
+// Drops the blank cells and rows that a spreadsheet pads its tables with.
+fn read_rows(text: Str) -> List<Row> {
+  repaired = csv.repair(text, ',', csv.Leniency { trim_around_quotes: true, allow_lone_cr: true })
+  var reader = csv.reader(repaired, ','), rows = List<Row>()
+  while reader.next() catch e { fail Mistake { line: e.line, message: "{e.kind.message()}" } } {
+    trimmed: List<Text> = reader.row.map(cell => "{unicode.trim(cell)}")
+    last = trimmed.find_last_where(cell => not cell.is_empty()) else continue
+    rows.push(Row { line: reader.line, cells: trimmed[..last + 1] })
+  }
+
+  rows
+}
+
+fn parse_scenarios(rows: [Row]) -> List<Scenario> {
+  if rows.is_empty()
+      or rows[0].cells.map(cell => unicode.name_key(cell)).join(",") != "scenario,chance" {
+    fail Mistake { line: none, message: "the file has to begin with the headings scenario,chance" }
+  }
+
+  var scenarios = List<Scenario>(), names = Set<Text>()
+  for row in rows[1..] {
+    if row.cells.size > 2 { fail row.mistake("a scenario has just a name and a chance") }
+    name = new_name(row, edit names)
+    scenarios.push(Scenario { name, chance: percent_in(row, Column { at: 1, heading: "chance" }) })
+  }
+
+  total = scenarios.sum(scenario => scenario.chance.units)
+  if total != certain {
+    fail rows[0].mistake("the scenarios' chances total {Percentage.units(total)}%, not 100%")
+  }
+
+  scenarios
+}
+
+// The name in a row's first cell, which no earlier row of its table may have.
+fn new_name(row: Row, edit taken: Set<Text>) -> Text {
+  name = row.cell(0)
+  if name.is_empty() { fail row.mistake("the name is blank") }
+  if not taken.add(unicode.name_key(name)) { fail row.mistake("\"{name}\" is listed twice") }
+  name
+}
+
+data Column { at: Size, heading: Text }
+data ProspectColumns { admit: Column, aid: Column }
+data Columns { rank: Column, fee: Column, required: Column, prospects: List<ProspectColumns> }
+
+fn find_columns(headings: Row, scenarios: [Scenario]) -> Columns {
+  var prospects = List<ProspectColumns>()
+  for scenario in scenarios {
+    prospects.push(ProspectColumns {
+      admit: find_column(headings, "admit {scenario.name}"),
+      aid: find_column(headings, "aid {scenario.name}"),
+    })
+  }
+
+  Columns {
+    rank: find_column(headings, "rank"),
+    fee: find_column(headings, "fee"),
+    required: find_column(headings, "required"),
+    prospects,
+  }
+}
+
+fn find_column(headings: Row, heading: Str) -> Column {
+  keys = headings.cells.map(cell => unicode.name_key(cell))
+  key = unicode.name_key(heading)
+  at = keys.find(key) else fail headings.mistake("there's no column \"{heading}\"")
+  if keys[at + 1..].has(key) { fail headings.mistake("there are two columns \"{heading}\"") }
+  Column { at, heading }
+}
+
+// Returns the colleges in the student's order.
+fn parse_colleges(headings: Row, rows: [Row], scenarios: [Scenario]) -> List<College> {
+  columns = find_columns(headings, scenarios)
+  if rows.is_empty() {
+    fail headings.mistake("there are no colleges below the headings")
+  }
+
+  var ranked = List<(Int, College)>(), names = Set<Text>(), ranks = Set<Int>()
+  var all_fees: Dollars = 0
+  for row in rows {
+    if row.cells.size > headings.cells.size {
+      fail row.mistake("there are more cells than headings")
+    }
+
+    name = new_name(row, edit names)
+    rank = cells.rank(row.cell(columns.rank.at))
+      else fail bad_cell(row, columns.rank, "a whole number from 1 up")
+    if not ranks.add(rank) { fail row.mistake("another college has rank {rank} too") }
+
+    college = parse_college(row, name, columns)
+    all_fees =
+      all_fees.checked_add(college.fee) else fail row.mistake("the fees are too large to add up")
+    ranked.push((rank, college))
+  }
+
+  ranked.sorted_by(((rank, _)) => rank).map(((_, college)) => college)
+}
+
+fn parse_college(row: Row, name: Str, columns: Columns) -> College {
+  fee = cells.dollars(row.cell(columns.fee.at))
+    else fail bad_cell(row, columns.fee, cells.dollars_rule)
+  is_required = cells.yes_or_no(row.cell(columns.required.at))
+    else fail bad_cell(row, columns.required, "yes, no or blank")
+
+  var prospects = List<Prospect>()
+  for pair in columns.prospects {
+    prospects.push(Prospect { admit: percent_in(row, pair.admit), aid: percent_in(row, pair.aid) })
+  }
+
+  College { name, fee, is_required, prospects }
+}
+
+fn percent_in(row: Row, column: Column) -> Percent {
+  cells.percent(row.cell(column.at)) else fail bad_cell(row, column, cells.percent_rule)
+}
+
+fn bad_cell(row: Row, column: Column, rule: Str) -> Mistake {
+  cell = row.cell(column.at)
+  found = if cell.is_empty() { "blank" } else { "\"{cell}\"" }
+  row.mistake("\"{column.heading}\" is {found}, and has to be {rule}")
+}

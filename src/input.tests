@@ -1,0 +1,90 @@
+const sample = """
+  scenario,chance
+  good,40
+  bad,60
+
+  college,rank,fee,required,admit good,admit bad,aid good,aid bad
+  State,7,40,yes,95,80,100,100
+  "Oak, North",2,62.50,,30,12.5,70,60
+  """
+
+test "colleges are read in the student's order" {
+  expect parse(sample) == Worksheet {
+    scenarios: [Scenario { name: "good", chance: 40 }, Scenario { name: "bad", chance: 60 }],
+    colleges: [
+      College {
+        name: "Oak, North",
+        fee: 62.5,
+        is_required: false,
+        prospects: [Prospect { admit: 30, aid: 70 }, Prospect { admit: 12.5, aid: 60 }],
+      },
+      College {
+        name: "State",
+        fee: 40,
+        is_required: true,
+        prospects: [Prospect { admit: 95, aid: 100 }, Prospect { admit: 80, aid: 100 }],
+      },
+    ],
+  }
+}
+
+test "a spreadsheet's padding, symbols, order of columns and extra columns make no difference" {
+  exported = """
+    \u{feff}Scenario,Chance,,,,,,,
+    good,40%,,,,,,,
+    bad,60.00%,,,,,,,
+    ,,,,,,,,
+    College,Fee,Rank,Aid Bad,Admit Bad,Aid Good,Admit Good,Required,Notes
+     "Oak, North" ,$62.50,2,60%,12.5%,70%,30%,FALSE,visit in May
+    State, $40.00, 7, 100%, 80%, 100%, 95%, TRUE,
+    """
+
+  expect parse(exported.replace("\n", "\r\n")) == parse(sample)
+}
+
+// What's said about the sample after one change to it.
+fn complaint(from: Str, to: Str) -> Text {
+  _ = parse(sample.replace(from, to)) catch e {
+    return if e.line is some(line) { "{line}: {e.message}" } else { e.message }
+  }
+
+  "nothing"
+}
+
+test "mistakes in the scenarios" {
+  expect complaint(sample, "") == `there's no row of headings that begins with "college"`
+  expect complaint("scenario,", "") == "the file has to begin with the headings scenario,chance"
+  expect complaint("bad,60\n", "bad,59.99\n") == "1: the scenarios' chances total 99.99%, not 100%"
+  expect complaint("good,40\nbad,60\n", "") == "1: the scenarios' chances total 0.00%, not 100%"
+  expect complaint("bad,60\n", "Good,60\n") == `3: "Good" is listed twice`
+  expect complaint("bad,60\n", "bad,60,5\n") == "3: a scenario has just a name and a chance"
+  expect complaint("bad,60\n", "bad\n")
+    == "3: \"chance\" is blank, and has to be {cells.percent_rule}"
+}
+
+test "mistakes in the colleges" {
+  expect complaint("required", "requierd") == `5: there's no column "required"`
+  expect complaint("aid bad", "aid good") == `5: there are two columns "aid good"`
+  expect complaint(sample.cut_text("aid bad").1 else "", "")
+    == "5: there are no colleges below the headings"
+  expect complaint("State", "") == "6: the name is blank"
+  expect complaint("State", `"oak, north"`) == `7: "Oak, North" is listed twice`
+  expect complaint("State,7", "State,2") == "7: another college has rank 2 too"
+  expect complaint("State,7", "State,0")
+    == `6: "rank" is "0", and has to be a whole number from 1 up`
+  expect complaint("yes", "must") == `6: "required" is "must", and has to be yes, no or blank`
+  expect complaint("62.50", "-1") == `7: "fee" is "-1", and has to be an amount such as 75 or 62.50`
+  expect complaint("62.50", "92233720368547758") == "7: the fees are too large to add up"
+  expect complaint("95", "101")
+    == "6: \"admit good\" is \"101\", and has to be {cells.percent_rule}"
+  expect complaint(",70,60", ",70") == "7: \"aid bad\" is blank, and has to be {cells.percent_rule}"
+  expect complaint(`"Oak, North"`, "Oak, North") == "7: there are more cells than headings"
+  expect complaint(`North"`, "North") == "7: a quote isn't closed"
+}
+
+test "a damaged file is read or refused, without a panic" (position: u16, new_byte: u8?) {
+  var damaged = copy sample.bytes
+  at = Int(position) % damaged.size
+  if new_byte is some(byte) { damaged[at] = byte } else { damaged.truncate(at) }
+  _ = parse(damaged.utf8_lossy()) catch e { expect not e.message.is_empty() }
+}
