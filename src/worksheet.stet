@@ -36,3 +36,12 @@ pub fn Worksheet.miss(self, scenario: Size, at: Size, is_picked: Bool) -> Colleg
   if not is_picked { return per_college }
   per_college - @colleges[at].prospects[scenario].affordable_offer()
 }
+
+pub fn Worksheet.fees(self, picks: [Bool]) -> Dollars {
+  var total: Dollars = 0
+  for at, is_picked in picks {
+    if is_picked { total += @colleges[at].fee }
+  }
+
+  total
+}
