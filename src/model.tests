@@ -115,3 +115,45 @@ pub fn total(parts: [Nat]) -> Nat {
   for part in parts { sum = sum.add(part) }
   sum
 }
+
+// What the spec judges a list by. `place` is the expected place in the student's ranking, where no
+// affordable offer comes one below the last college.
+pub data Verdict { risk: Nat, place: Nat, cents: Int, applications: Int }
+
+pub fn verdict(sheet: Worksheet, picks: [Bool], chances: [Nat]) -> Verdict {
+  var place = times(chances[0], picks.size + 1), cents = 0, applications = 0
+  for at, entry in sheet.colleges {
+    place = place.add(times(chances[at + 1], at + 1))
+    if picks[at] {
+      cents += entry.fee.units
+      applications += 1
+    }
+  }
+
+  Verdict { risk: chances[0], place, cents, applications }
+}
+
+pub fn Verdict.is_better_than(self, other: Verdict) -> Bool {
+  (@place.compare(other.place), @risk.compare(other.risk), @cents, @applications)
+    < (0, 0, other.cents, other.applications)
+}
+
+pub fn is_within_limit(chances: [Nat], max_risk: Percent) -> Bool {
+  times(chances[0], 10_000).compare(times(total(chances), max_risk.units)) <= 0
+}
+
+// Every list that has the required colleges and fits the budget.
+pub fn lists_within(sheet: Worksheet, budget: Dollars) -> List<List<Bool>> {
+  var lists = List<List<Bool>>()
+  for bits in 0..(1 << sheet.colleges.size) {
+    picks = picks_of(bits, sheet.colleges.size)
+    var cents = 0, lacks_required = false
+    for at, entry in sheet.colleges {
+      if picks[at] { cents += entry.fee.units } else if entry.is_required { lacks_required = true }
+    }
+
+    if cents <= budget.units and not lacks_required { lists.push(picks) }
+  }
+
+  lists
+}

@@ -25,6 +25,11 @@ pub fn Prospect.affordable_offer(self) -> CollegeChance { @admit.units * @aid.un
 // `prospects` has an entry for each scenario, in the worksheet's order.
 pub data College { name: Text, fee: Dollars, is_required: Bool, prospects: List<Prospect> }
 
+// What picking this college adds to the fees, once those of all the required ones are set aside.
+pub fn College.extra_fee(self) -> Dollars {
+  if @is_required { 0 } else { @fee }
+}
+
 // The colleges are in the student's order, with the first choice first. A list of applications is
 // written as `picks`, which has a Bool for each of them.
 pub data Worksheet { scenarios: List<Scenario>, colleges: List<College> }

@@ -1,0 +1,89 @@
+import ./model { Estimate, Sketch, college }
+import ./worksheet { College }
+
+fn one_scenario(colleges: [College]) -> Worksheet {
+  Worksheet { scenarios: model.scenarios_of([100]), colleges }
+}
+
+fn required(take entry: College) -> College { College { ..entry, is_required: true } }
+
+test "the limit on risk trades a reach for a safety" {
+  sheet = one_scenario([college(50, [60]), college(50, [60]), college(50, [90])])
+
+  expect advise(sheet, Limits { budget: 100, max_risk: 16 }) == :apply_to([true, true, false])
+  expect advise(sheet, Limits { budget: 100, max_risk: 15.99 }) == :apply_to([true, false, true])
+  expect advise(sheet, Limits { budget: 100, max_risk: 3.99 }) == :too_risky([true, false, true])
+}
+
+test "a college that reacts differently beats a likelier one that reacts alike" {
+  sheet = Worksheet {
+    scenarios: model.scenarios_of([60, 40]),
+    colleges: [college(50, [100, 0]), college(50, [100, 0]), college(50, [30, 30])],
+  }
+
+  expect advise(sheet, Limits { budget: 100, max_risk: 100 }) == :apply_to([true, false, true])
+}
+
+test "a budget can be spent to the cent, and no further" {
+  sheet = one_scenario([college(50.01, [50]), college(50, [50])])
+
+  expect advise(sheet, Limits { budget: 100.01, max_risk: 100 }) == :apply_to([true, true])
+  expect advise(sheet, Limits { budget: 100, max_risk: 100 }) == :apply_to([true, false])
+  expect advise(sheet, Limits { budget: 0, max_risk: 100 }) == :apply_to([false, false])
+  expect advise(sheet, Limits { budget: 0, max_risk: 99.99 }) == :too_risky([false, false])
+}
+
+test "a required college is kept even if it's hopeless" {
+  sheet = one_scenario([college(50, [100]), required(college(60, [0]))])
+
+  expect advise(sheet, Limits { budget: 60, max_risk: 100 }) == :apply_to([false, true])
+  expect advise(sheet, Limits { budget: 59.99, max_risk: 100 }) == :required_cost_too_much(60)
+}
+
+test "a college that can't change the outcome is left out, even if it's free" {
+  sheet = one_scenario([college(0, [0]), college(50, [100]), college(0, [90]), college(10, [90])])
+
+  expect advise(sheet, Limits { budget: 500, max_risk: 0 })
+    == :apply_to([false, true, false, false])
+}
+
+// Checks the advice against every list that there is.
+fn check_advice(sheet: Worksheet, limits: Limits, chances_of: fn([Bool]) -> List<Nat>) {
+  lists = model.lists_within(sheet, limits.budget)
+  match advise(sheet, limits) {
+    :required_cost_too_much(_) => { expect lists.is_empty() }
+    :too_risky(safest) => {
+      expect lists.has(safest)
+      least_risk = chances_of(safest)[0]
+      for rival in lists {
+        chances = chances_of(rival)
+        expect not model.is_within_limit(chances, limits.max_risk)
+        expect chances[0].compare(least_risk) >= 0
+      }
+    }
+    :apply_to(picks) => {
+      expect lists.has(picks)
+      expect model.is_within_limit(chances_of(picks), limits.max_risk)
+      chosen = model.verdict(sheet, picks, chances_of(picks))
+      for rival in lists {
+        chances = chances_of(rival)
+        if model.is_within_limit(chances, limits.max_risk) {
+          expect not model.verdict(sheet, rival, chances).is_better_than(chosen)
+        }
+      }
+    }
+  }
+}
+
+type Steps = Int where 0 <= it <= 12
+
+test "the advice matches the model" (
+  cuts: [Estimate; 2],
+  sketches: List<Sketch>,
+  steps: Steps,
+  risk: Estimate,
+) {
+  sheet = model.sketched(cuts, sketches.first_items(5))
+  limits = Limits { budget: Dollars.units(steps * 2_500), max_risk: risk.percent() }
+  check_advice(sheet, limits, picks => model.destinations(sheet, picks))
+}

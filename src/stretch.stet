@@ -1,0 +1,22 @@
+// The two numbers that a list is judged by, in a form that can be put together from its parts.
+import big { Nat }
+import ./odds { nat }
+import ./worksheet { CollegeChance }
+
+// What comes of some neighboring colleges in the ranking, in one scenario. `risk` is the chance
+// that none of them makes an affordable offer, and `drop` is the expected number of them that the
+// student passes before reaching one that does. For k colleges, both are out of per_college^k.
+pub data Stretch { risk: Nat, drop: Nat }
+
+// No colleges at all. The weight multiplies everything that's added after it.
+pub fn Stretch.start(weight: Size) -> Stretch { Stretch { risk: nat(weight), drop: Nat.zero() } }
+
+pub fn Stretch.of_college(miss: CollegeChance) -> Stretch {
+  Stretch { risk: nat(miss), drop: nat(miss) }
+}
+
+// These colleges followed by the next ones, whose numbers are out of `next_whole`. The student only
+// comes to those if all of these miss.
+pub fn Stretch.then(self, next: Stretch, next_whole: Nat) -> Stretch {
+  Stretch { risk: @risk.mul(next.risk), drop: @drop.mul(next_whole).add(@risk.mul(next.drop)) }
+}
