@@ -2,28 +2,54 @@
 import cli
 import io
 import system
+import ./cells
 import ./input
 import ./percentages { Precision }
 import ./report
+import ./search { Limits }
 
-// Works out a student's chances with a list of colleges.
+// Works out a student's chances with a list of colleges, and picks the best list within a budget.
 data Options {
-  file: cli.File,  // a CSV file of scenarios and colleges
-  exact: Bool,     // print every digit of each chance
+  file: cli.File,   // a CSV file of scenarios and colleges
+  budget: Text?,    // suggest a list whose fees total at most this
+  max_risk: Text?,  // the highest chance of no affordable offer that the suggested list may have
+  exact: Bool,      // print every digit of each chance
 }
 
-Options is cli.Cli { file as "FILE" }
+Options is cli.Cli {
+  file as "FILE", budget as "--budget DOLLARS", max_risk as "--max-risk PERCENT"
+}
 
+const program = "college-list"
+
+const no_list_will_do: u8 = 1
 const bad_input: u8 = 2
 const output_lost: u8 = 3
 
+fn bad_option(message: Str) -> cli.Error { cli.invalid(program, system.unquoted_line(message)) }
+
+// Returns none if no list is to be suggested.
+fn Options.limits(self) -> Limits? {
+  typed_budget = @budget else {
+    if @max_risk is not none { fail bad_option("--max-risk needs a --budget") }
+    return none
+  }
+
+  budget =
+    cells.dollars(typed_budget) else fail bad_option("--budget has to be {cells.dollars_rule}")
+  max_risk = cells.percent(@max_risk else "100")
+    else fail bad_option("--max-risk has to be {cells.percent_rule}")
+  Limits { budget, max_risk }
+}
+
 // Prints the message on standard error, with any control characters escaped, and returns the code.
 fn complain(exit_code: u8, message: Str) -> u8 {
-  io.report(exit_code, "college-list: {system.unquoted_line(message)}")
+  io.report(exit_code, system.unquoted_line("{program}: {message}"))
 }
 
 fn main() -> u8 {
-  options = cli.read<Options>("college-list") catch e { return cli.report(e) }
+  options = cli.read<Options>(program) catch e { return cli.report(e) }
+  wanted = options.limits() catch e { return cli.report(e) }
   text = io.read_text(options.file.path()) catch e { return complain(bad_input, "{e}") }
   sheet = input.parse(text) catch mistake {
     line = if mistake.line is some(number) { ", line {number}" } else { "" }
@@ -31,9 +57,16 @@ fn main() -> u8 {
   }
 
   precision: Precision = if options.exact { :exact } else { :two_places }
-  io.with_stdout(add => add(report.whole_list(sheet, precision))) catch e {
+  var output = report.whole_list(sheet, precision), exit_code: u8 = 0
+  if wanted is some(limits) {
+    advice = search.advise(sheet, limits)
+    output += "\n" + report.suggestion(sheet, limits, advice, precision)
+    if advice is not :apply_to(_) { exit_code = no_list_will_do }
+  }
+
+  io.with_stdout(add => add(output)) catch e {
     return complain(output_lost, "the output is incomplete: {e.text()}")
   }
 
-  0
+  exit_code
 }

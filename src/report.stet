@@ -1,12 +1,44 @@
 // The text that the command prints.
+import printf
 import unicode
 import ./odds { Distribution }
 import ./percentages { Precision }
+import ./search { Advice, Limits }
 import ./worksheet { Worksheet }
 
 // The chances if the student applies to every college on the worksheet.
 pub fn whole_list(sheet: Worksheet, precision: Precision) -> Text {
   list_section("Whole list", sheet, List.filled(sheet.colleges.size, true), precision)
+}
+
+// The suggested list with its chances, or the reason that there's none.
+pub fn suggestion(sheet: Worksheet, limits: Limits, advice: Advice, precision: Precision) -> Text {
+  match advice {
+    :apply_to(picks) => list_section("Suggested list", sheet, picks, precision)
+    :required_cost_too_much(fees) => """
+      No list can meet the limits.
+      The required colleges alone cost ${fees}, and the budget is ${limits.budget}.
+
+      """
+    :too_risky(safest) => {
+      risk = percentages.texts(odds.destinations(sheet, safest), precision)[0]
+      """
+        No list can meet the limits.
+        Within ${limits.budget}, the chance of no affordable offer can't get down to {limits.max_risk}%.
+        The lowest that it gets is {risk}, with {names(sheet, safest)}.
+
+        """
+    }
+  }
+}
+
+fn names(sheet: Worksheet, picks: [Bool]) -> Text {
+  var picked = List<Text>()
+  for at, college in sheet.colleges {
+    if picks[at] { picked.push(printf.replace_control_chars(college.name)) }
+  }
+
+  if picked.is_empty() { "no applications" } else { picked.join("; ") }
 }
 
 fn list_section(title: Str, sheet: Worksheet, picks: [Bool], precision: Precision) -> Text {

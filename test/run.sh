@@ -31,6 +31,12 @@ END
 expect_exit 0 "$PROGRAM" in.csv
 expect_text out 'Chance of at least one affordable offer: 79.00%'
 
+expect_exit 0 "$PROGRAM" in.csv --budget 100 --max-risk 25
+expect_text out 'Suggested list: 1 college, $40.00 in fees'
+
+expect_exit 1 "$PROGRAM" in.csv --budget 100 --max-risk 24.99
+expect_text out 'No list can meet the limits.'
+
 expect_exit 2 "$PROGRAM" missing
 expect_text err 'no such file or folder'
 
