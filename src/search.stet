@@ -1,5 +1,7 @@
-// Finds the best list, by deciding on one college at a time in the student's order.
+// Finds the best list by branch and bound. It decides on one college at a time, in the student's
+// order, and gives up on a draft as soon as it can't beat the best list so far.
 import big { Nat }
+import ./bounds { Bounds }
 import ./odds { nat }
 import ./stretch { Stretch }
 import ./worksheet { Dollars, Percent, Worksheet, per_college }
@@ -16,13 +18,15 @@ pub fn advise(sheet: Worksheet, limits: Limits) -> Advice {
   required_fees = sheet.fees(sheet.colleges.map(college => college.is_required))
   if required_fees > limits.budget { return :required_cost_too_much(required_fees) }
 
+  spare = limits.budget - required_fees
   search = Search {
     sheet,
+    bounds: Bounds.new(sheet, spare),
     max_risk: nat(limits.max_risk.units).mul(nat(per_college).pow(sheet.colleges.size)),
   }
 
   var best: Draft? = none
-  search.explore(search.first_draft(limits.budget - required_fees), edit best)
+  search.explore(search.first_draft(spare), edit best)
   found = best else panic("the required colleges alone make a list")
   if found.score.excess_risk.is_zero() { :apply_to(found.picks) } else { :too_risky(found.picks) }
 }
@@ -41,23 +45,28 @@ fn Score.beats(self, other: Score) -> Bool {
 
 // A list on which only the first colleges have been decided. It has a stretch of those for each
 // scenario, weighted by its chance. The money that's spare is what's left of the budget after the
-// picks so far and all the required colleges.
+// picks so far and all the required colleges. No way of finishing it beats its score.
 data Draft { picks: List<Bool>, stretches: List<Stretch>, score: Score }
 
 // `max_risk` is out of the worksheet's denominator, as a score's risk is.
-data Search { sheet: Worksheet, max_risk: Nat }
+data Search { sheet: Worksheet, bounds: Bounds, max_risk: Nat }
 
 fn Search.explore(self, draft: Draft, edit best: Draft?) {
-  at = draft.picks.size
-  if at == @sheet.colleges.size {
-    if best is some(leader) and not draft.score.beats(leader.score) { return }
+  if best is some(leader) and not draft.score.beats(leader.score) { return }
+
+  college = @sheet.colleges.get(draft.picks.size) else {
     best = draft
     return
   }
 
-  college = @sheet.colleges[at]
-  if college.extra_fee() <= draft.score.spare { @explore(@decided(draft, true), edit best) }
-  if not college.is_required { @explore(@decided(draft, false), edit best) }
+  if college.is_required { return @explore(@decided(draft, true), edit best) }
+  if college.fee > draft.score.spare { return @explore(@decided(draft, false), edit best) }
+
+  // The sooner a good list is found, the more drafts it rules out.
+  var first = @decided(draft, true), second = @decided(draft, false)
+  if second.score.beats(first.score) { swap(edit first, edit second) }
+  @explore(first, edit best)
+  @explore(second, edit best)
 }
 
 fn Search.first_draft(self, spare: Dollars) -> Draft {
@@ -83,12 +92,7 @@ fn Search.draft(
   take stretches: List<Stretch>,
   spare: Dollars,
 ) -> Draft {
-  var risk = Nat.zero(), drop = Nat.zero()
-  for stretch in stretches {
-    risk = risk.add(stretch.risk)
-    drop = drop.add(stretch.drop)
-  }
-
+  Stretch { risk, drop } = @bounds.at_best(stretches, @sheet.colleges.size - picks.size, spare)
   excess_risk = risk.checked_sub(@max_risk) else Nat.zero()
   applications = picks.count(is_picked => is_picked)
   Draft { picks, stretches, score: Score { excess_risk, drop, risk, spare, applications } }

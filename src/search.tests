@@ -1,5 +1,6 @@
+import random
 import ./model { Estimate, Sketch, college }
-import ./worksheet { College }
+import ./worksheet { College, Prospect }
 
 fn one_scenario(colleges: [College]) -> Worksheet {
   Worksheet { scenarios: model.scenarios_of([100]), colleges }
@@ -86,4 +87,34 @@ test "the advice matches the model" (
   sheet = model.sketched(cuts, sketches.first_items(5))
   limits = Limits { budget: Dollars.units(steps * 2_500), max_risk: risk.percent() }
   check_advice(sheet, limits, picks => model.destinations(sheet, picks))
+}
+
+// Harder colleges are ranked higher, and every college likes a stronger application more.
+fn realistic(edit rng: random.Rng, size: Size, fee_step: Int) -> Worksheet {
+  var colleges = List<College>()
+  for at in 0..size {
+    typical = 500 + at * 7_000 / size + rng.below(1_500)
+    prospects = List.filled_by(3, scenario => Prospect {
+      admit: Percent.units(typical * (scenario + 1) / 3 + rng.below(1_000)),
+      aid: Percent.units(4_000 + rng.below(6_001)),
+    })
+
+    fee = Dollars.units(rng.below(9_000) / fee_step * fee_step)
+    colleges.push(College { name: "College", fee, is_required: rng.below(10) == 0, prospects })
+  }
+
+  Worksheet { scenarios: model.scenarios_of([25, 50, 25]), colleges }
+}
+
+// These are too long for the model, so each list's chances come from `odds`, which the model
+// checks. Fees in odd cents make the bounds count money in coarse steps.
+test "skipping drafts loses no better list" {
+  var rng = random.new(each(0..12))
+  sheet = realistic(edit rng, 10, each(1, 500))
+  limits = Limits {
+    budget: Dollars.units(10_000 + rng.below(20_000)),
+    max_risk: Percent.units(500 + rng.below(2_000)),
+  }
+
+  check_advice(sheet, limits, picks => odds.destinations(sheet, picks).parts)
 }
