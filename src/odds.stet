@@ -1,36 +1,106 @@
 // The exact chances of how a list of applications turns out. Within a scenario the colleges decide
 // independently, so each chance is worked out for every scenario, and then weighted by it.
-import big { Nat }
+import big { Nat, power }
+import ./meaning
 import ./worksheet { CollegeChance, Prospect, Worksheet, certain, per_college }
 
 // The chances of outcomes of which exactly one happens. Each is its entry in `parts` over `whole`.
-pub data Distribution { parts: List<Nat>, whole: Nat }
+pub type Distribution { pub readonly parts: List<Nat>, pub readonly whole: Nat }
+  // The chances total exactly one.
+  claim total(@parts) == @whole.value() and @whole.value() > 0
 
-pub fn nat(n: Size) -> Nat { Nat.from_u64(u64(n)) }
+pub spec fn total(parts: [Nat]) -> Int { parts.sum(part => part.value()) }
 
-// What every chance on this worksheet is out of.
-pub fn denominator(sheet: Worksheet) -> Nat {
-  nat(certain).mul(nat(per_college).pow(sheet.colleges.size))
+// Outcomes whose chances are in proportion to `parts`.
+pub fn Distribution.of(take parts: List<Nat>) -> Distribution {
+  claim result.parts == old parts
+
+  var whole = Nat.zero()
+  for at, part in parts {
+    invariant whole.value() == total(parts[..at])
+
+    whole = whole.add(part)
+  }
+
+  if whole.is_zero() { panic("some outcome is possible") }
+  Distribution { parts, whole }
+}
+
+// Two outcomes: one with the chance `part` over `whole`, and everything else.
+pub fn Distribution.either(take part: Nat, whole: Nat) -> Distribution {
+  rest = whole.checked_sub(part) else panic("a chance is at most one")
+  Distribution.of([part, rest])
+}
+
+pub fn nat(n: Size) -> Nat {
+  claim result.value() == n
+
+  Nat.from_u64(u64(n))
 }
 
 // Where the student ends up. Entry 0 is the chance of no affordable offer, and entry k is the
 // chance that the student's choice number k is the best affordable one.
 pub fn destinations(sheet: Worksheet, picks: [Bool]) -> Distribution {
   require picks.size == sheet.colleges.size
+  claim result.whole.value() == meaning.whole(sheet) and result.parts.size == picks.size + 1
+  claim result.parts[0].value() == meaning.risk(sheet, picks)
+  claim every at in 0..picks.size {
+    result.parts[at + 1].value() == meaning.ends_at(sheet, picks, at)
+  }
 
-  weighted(sheet, scenario => destinations_in(sheet, picks, scenario))
+  by_scenario = List.filled_by(sheet.scenarios.size, s => destinations_in(sheet, picks, s))
+  found = weighted(sheet, by_scenario)
+  prove every at in 0..picks.size {
+    found.parts[at + 1].value() == meaning.ends_at(sheet, picks, at)
+  } by {
+    sum_same(
+      meaning.all_scenarios(sheet),
+      s => meaning.weight(sheet, s) * entry(by_scenario, s, at + 1),
+      s => meaning.weight(sheet, s) * meaning.best_is(sheet, picks, s, at, sheet.colleges.size),
+    )
+  }
+
+  found
 }
 
 fn destinations_in(sheet: Worksheet, picks: [Bool], scenario: Size) -> List<Nat> {
+  require picks.size == sheet.colleges.size, scenario < sheet.scenarios.size
+  claim covers_all(sheet, result)
+  claim result[0].value() == meaning.all_miss(sheet, picks, scenario, 0, picks.size)
+  claim every at in 0..picks.size {
+    result[at + 1].value() == meaning.best_is(sheet, picks, scenario, at, picks.size)
+  }
+
   var unplaced = nat(1), placed = List<Nat>()
   for at, is_picked in picks {
+    invariant placed.size == at and unplaced.value() + total(placed) == power(per_college, at)
+    invariant unplaced.value() == meaning.all_miss(sheet, picks, scenario, 0, at)
+    invariant every i in 0..at {
+      placed[i].value() == meaning.best_is(sheet, picks, scenario, i, at)
+    }
+
     miss = sheet.miss(scenario, at, is_picked)
-    placed = placed.map(part => part.mul(nat(per_college)))
+    placed = scaled(placed, per_college)
     placed.push(unplaced.mul(nat(per_college - miss)))
     unplaced = unplaced.mul(nat(miss))
   }
 
   [unplaced] + placed
+}
+
+fn scaled(parts: [Nat], factor: Size) -> List<Nat> {
+  claim result.size == parts.size and total(result) == factor * total(parts)
+  claim every at in 0..parts.size { result[at].value() == factor * parts[at].value() }
+
+  var products = List<Nat>()
+  for at, part in parts {
+    invariant products.size == at and total(products) == factor * total(parts[..at])
+    invariant every i in 0..at { products[i].value() == factor * parts[i].value() }
+
+    products.push(part.mul(nat(factor)))
+  }
+
+  products
 }
 
 // Which offers to count.
@@ -47,12 +117,23 @@ fn Offers.chance(self, prospect: Prospect) -> CollegeChance {
 pub fn offer_counts(sheet: Worksheet, picks: [Bool], offers: Offers) -> Distribution {
   require picks.size == sheet.colleges.size
 
-  weighted(sheet, scenario => offer_counts_in(sheet, picks, offers, scenario))
+  weighted(
+    sheet,
+    List.filled_by(
+      sheet.scenarios.size,
+      scenario => offer_counts_in(sheet, picks, offers, scenario),
+    ),
+  )
 }
 
 fn offer_counts_in(sheet: Worksheet, picks: [Bool], offers: Offers, scenario: Size) -> List<Nat> {
+  require picks.size == sheet.colleges.size
+  claim covers_all(sheet, result)
+
   var counts: List<Nat> = [nat(1)]
   for at, is_picked in picks {
+    invariant counts.size == at + 1 and total(counts) == power(per_college, at)
+
     chance = if is_picked { offers.chance(sheet.colleges[at].prospects[scenario]) } else { 0 }
     counts = with_one_more_college(counts, chance)
   }
@@ -61,8 +142,13 @@ fn offer_counts_in(sheet: Worksheet, picks: [Bool], offers: Offers, scenario: Si
 }
 
 fn with_one_more_college(counts: [Nat], chance: CollegeChance) -> List<Nat> {
+  claim result.size == counts.size + 1 and total(result) == per_college * total(counts)
+
   var next = List<Nat>(), moved_up = Nat.zero()
-  for count in counts {
+  for at, count in counts {
+    invariant next.size == at
+      and total(next) + moved_up.value() == per_college * total(counts[..at])
+
     next.push(count.mul(nat(per_college - chance)).add(moved_up))
     moved_up = count.mul(nat(chance))
   }
@@ -88,19 +174,63 @@ pub fn if_unrelated(sheet: Worksheet, picks: [Bool]) -> Distribution {
     whole = whole.mul(nat(certain * per_college))
   }
 
-  rest = whole.checked_sub(all_miss) else panic("a chance is at most one")
-  Distribution { parts: [all_miss, rest], whole }
+  Distribution.either(all_miss, whole)
+}
+
+// One scenario's chances, which total one.
+spec fn covers_all(sheet: Worksheet, chances: [Nat]) -> Bool {
+  chances.size == sheet.colleges.size + 1
+    and total(chances) == power(per_college, sheet.colleges.size)
+}
+
+spec fn entry(by_scenario: [List<Nat>], s: Int, outcome: Int) -> Int {
+  if by_scenario.get(s) is some(chances) and chances.get(outcome) is some(chance) {
+    chance.value()
+  } else {
+    0
+  }
 }
 
 // Weights each scenario's chances by its own, and adds them up.
-fn weighted(sheet: Worksheet, chances_in: fn(Size) -> List<Nat>) -> Distribution {
-  var parts = List.filled(sheet.colleges.size + 1, Nat.zero())
-  for at, scenario in sheet.scenarios {
-    weight = nat(scenario.chance.units)
-    for outcome, chance in chances_in(at) {
-      parts[outcome] = parts[outcome].add(chance.mul(weight))
-    }
+fn weighted(sheet: Worksheet, by_scenario: [List<Nat>]) -> Distribution {
+  proved require by_scenario.size == sheet.scenarios.size
+  proved require every chances in by_scenario { covers_all(sheet, chances) }
+  claim result.whole.value() == meaning.whole(sheet)
+    and result.parts.size == sheet.colleges.size + 1
+  claim every outcome in 0..result.parts.size {
+    result.parts[outcome].value() == meaning.all_scenarios(sheet)
+      .sum(s => meaning.weight(sheet, s) * entry(by_scenario, s, outcome))
   }
 
-  Distribution { parts, whole: denominator(sheet) }
+  per_scenario = nat(per_college).pow(sheet.colleges.size)
+  var parts = List.filled(sheet.colleges.size + 1, Nat.zero())
+  for at, scenario in sheet.scenarios {
+    invariant parts.size == sheet.colleges.size + 1
+    invariant total(parts)
+      == sheet.scenarios[..at].sum(done => done.chance.units) * per_scenario.value()
+    invariant every outcome in 0..parts.size {
+      parts[outcome].value()
+        == range_list(0, at).sum(s => meaning.weight(sheet, s) * entry(by_scenario, s, outcome))
+    }
+
+    parts = added(parts, scaled(by_scenario[at], scenario.chance.units))
+  }
+
+  Distribution { parts, whole: per_scenario.mul(nat(certain)) }
+}
+
+fn added(a: [Nat], b: [Nat]) -> List<Nat> {
+  require a.size == b.size
+  claim result.size == a.size and total(result) == total(a) + total(b)
+  claim every at in 0..a.size { result[at].value() == a[at].value() + b[at].value() }
+
+  var sums = List<Nat>()
+  for at in 0..a.size {
+    invariant sums.size == at and total(sums) == total(a[..at]) + total(b[..at])
+    invariant every i in 0..at { sums[i].value() == a[i].value() + b[i].value() }
+
+    sums.push(a[at].add(b[at]))
+  }
+
+  sums
 }

@@ -18,8 +18,7 @@ pub fn texts(chances: Distribution, precision: Precision) -> List<Text> {
 
 // The percentage for "any outcome but the first". With the first one's, it totals 100%.
 pub fn text_of_rest(chances: Distribution, precision: Precision) -> Text {
-  rest = chances.whole.checked_sub(chances.parts[0]) else panic("a chance is at most one")
-  texts(Distribution { parts: [chances.parts[0], rest], whole: chances.whole }, precision)[1]
+  texts(Distribution.either(chances.parts[0], chances.whole), precision)[1]
 }
 
 // Rounds to hundredths of a percent that total 100%. The first outcome is always the bad one, so

@@ -1,5 +1,7 @@
 fn out_of_a_million(parts: [Size]) -> Distribution {
-  Distribution { parts: parts.map(part => nat(part)), whole: nat(1_000_000) }
+  require parts.sum() == 1_000_000
+
+  Distribution.of(parts.map(part => nat(part)))
 }
 
 fn shown(parts: [Size]) -> Text { texts(out_of_a_million(parts), :two_places).join(" ") }
