@@ -1,6 +1,6 @@
 // Writes exact chances as percentages.
 import big { Nat }
-import ./odds { Distribution, nat }
+import ./odds { Distribution, nat, total }
 import ./worksheet { Percent, certain }
 
 pub type Precision = two_places | exact
@@ -25,26 +25,70 @@ pub fn text_of_rest(chances: Distribution, precision: Precision) -> Text {
 // it's rounded up: a list never looks safer than it is, and its risk reads the same in every table.
 // The hundredths that are left over go to the outcomes that would lose most by being rounded down.
 fn rounded(chances: Distribution) -> List<Int> {
+  claim result.size == chances.parts.size and result.sum() == certain
+  claim result[0] * chances.whole.value() >= certain * chances.parts[0].value()
+
+  // Each is off by less than a hundredth of a percent.
+  claim every at, share in result {
+    (share - 1) * chances.whole.value()
+      < certain * chances.parts[at].value()
+      < (share + 1) * chances.whole.value()
+  }
+
+  spec whole = chances.whole.value()
   var shares = List<Int>(), losses = List<Nat>()
-  for part in chances.parts {
+  for at, part in chances.parts {
+    invariant shares.size == at and losses.size == at
+    invariant shares.sum() * whole + total(losses) == certain * total(chances.parts[..at])
+    invariant every i in 0..at {
+      is_rounded_down(chances.parts[i], whole, shares[i], losses[i])
+    }
+
     division = part.mul(nat(certain)).div_rem(chances.whole) else panic("the whole isn't zero")
     shares.push(Int(division.quotient.to_u64() else panic("a chance is at most one")))
     losses.push(division.remainder)
   }
 
   while shares.sum() < certain {
+    invariant shares.size == chances.parts.size and losses.size == shares.size
+    invariant shares.sum() <= certain and shares.sum() * whole + total(losses) >= certain * whole
+    invariant losses[0].value() == 0 or shares.sum() * whole + total(losses) == certain * whole
+    invariant every i in 0..shares.size {
+      is_rounded_down(chances.parts[i], whole, shares[i], losses[i])
+        or is_rounded_up(chances.parts[i], whole, shares[i], losses[i])
+    }
+
     at = if losses[0].is_zero() { find_largest(losses) } else { 0 }
+    prove total(losses) > 0
+    prove losses[at].value() > 0
     shares[at] += 1
     losses[at] = Nat.zero()
   }
 
+  prove losses[0].value() <= total(losses)
+  prove losses[0].value() == 0
   shares
+}
+
+spec fn is_rounded_down(part: Nat, whole: Int, share: Int, loss: Nat) -> Bool {
+  share * whole + loss.value() == certain * part.value() and loss.value() < whole
+}
+
+spec fn is_rounded_up(part: Nat, whole: Int, share: Int, loss: Nat) -> Bool {
+  (share - 1) * whole < certain * part.value() < share * whole and loss.value() == 0
 }
 
 // Returns the first of those that tie.
 fn find_largest(numbers: [Nat]) -> Size {
+  require not numbers.is_empty()
+  claim result < numbers.size
+    and every number in numbers { number.value() <= numbers[result].value() }
+
   var largest: Size = 0
   for at, number in numbers {
+    invariant largest < numbers.size
+    invariant every i in 0..at { numbers[i].value() <= numbers[largest].value() }
+
     if number.compare(numbers[largest]) > 0 { largest = at }
   }
 
