@@ -3,14 +3,18 @@
 import big { power }
 import ./worksheet { Worksheet, certain, per_college }
 
-// The chance of an affordable offer from one college, out of per_college.
-pub spec fn hit(sheet: Worksheet, picks: [Bool], s: Int, at: Int) -> Int {
+// The chance of an affordable offer from a college that's applied to, out of per_college.
+pub spec fn offer(sheet: Worksheet, s: Int, at: Int) -> Int {
   claim 0 <= result <= per_college
 
-  if picks.get(at) != true { return 0 }
   college = sheet.colleges.get(at) else return 0
   prospect = college.prospects.get(s) else return 0
   prospect.admit.units * prospect.aid.units
+}
+
+// The same for a college that may not be on the list.
+pub spec fn hit(sheet: Worksheet, picks: [Bool], s: Int, at: Int) -> Int {
+  if picks.get(at) == true { offer(sheet, s, at) } else { 0 }
 }
 
 // The chance of no affordable offer from a range of colleges, out of per_college^(to - from).
@@ -49,4 +53,94 @@ pub spec fn risk(sheet: Worksheet, picks: [Bool]) -> Int {
 pub spec fn ends_at(sheet: Worksheet, picks: [Bool], at: Int) -> Int {
   all_scenarios(sheet)
     .sum(s => weight(sheet, s) * best_is(sheet, picks, s, at, sheet.colleges.size))
+}
+
+// The expected number of colleges in a range that the student passes, before one that makes an
+// affordable offer, out of per_college^(to - from). A college is passed if it and all before it
+// miss.
+pub spec fn passed(sheet: Worksheet, picks: [Bool], s: Int, from: Int, to: Int) -> Int {
+  decreases to - from
+  claim result >= 0
+
+  if to <= from { return 0 }
+  passed(sheet, picks, s, from, to - 1) * per_college + all_miss(sheet, picks, s, from, to)
+}
+
+// How many places below the first choice the student can expect to end up.
+pub spec fn drop(sheet: Worksheet, picks: [Bool]) -> Int {
+  all_scenarios(sheet).sum(s => weight(sheet, s) * passed(sheet, picks, s, 0, sheet.colleges.size))
+}
+
+// The fees in cents of the picks among the first `to` colleges.
+pub spec fn fees(sheet: Worksheet, picks: [Bool], to: Int) -> Int {
+  decreases to
+
+  if to <= 0 { return 0 }
+  fee = if sheet.colleges.get(to - 1) is some(college) and picks.get(to - 1) == true {
+    college.fee.units
+  } else {
+    0
+  }
+
+  fees(sheet, picks, to - 1) + fee
+}
+
+// Every required college is picked, as far as the picks go.
+pub spec fn keeps_required(sheet: Worksheet, picks: [Bool]) -> Bool {
+  picks.size <= sheet.colleges.size
+    and every at in 0..picks.size { picks[at] or not sheet.colleges[at].is_required }
+}
+
+// A college's fee in cents, or 0 if it's required.
+pub spec fn optional_fee(sheet: Worksheet, at: Int) -> Int {
+  claim result >= 0
+
+  if sheet.colleges.get(at) is some(college) and not college.is_required {
+    college.fee.units
+  } else {
+    0
+  }
+}
+
+// The fees of the picks in a range that aren't required.
+pub spec fn optional_fees(sheet: Worksheet, picks: [Bool], from: Int, to: Int) -> Int {
+  decreases to - from
+  claim result >= 0
+
+  if to <= from { return 0 }
+  optional_fees(sheet, picks, from, to - 1)
+    + if picks.get(to - 1) == true { optional_fee(sheet, to - 1) } else { 0 }
+}
+
+// A range's numbers follow from those of its two parts.
+pub proof fn split(sheet: Worksheet, picks: [Bool], s: Int, from: Int, middle: Int, to: Int) {
+  require from <= middle <= to
+  decreases to - middle
+  claim all_miss(sheet, picks, s, from, to)
+    == all_miss(sheet, picks, s, from, middle) * all_miss(sheet, picks, s, middle, to)
+  claim passed(sheet, picks, s, from, to)
+    == passed(sheet, picks, s, from, middle) * power(per_college, to - middle)
+      + all_miss(sheet, picks, s, from, middle) * passed(sheet, picks, s, middle, to)
+
+  if middle < to { split(sheet, picks, s, from, middle, to - 1) }
+}
+
+pub proof fn split_fees(sheet: Worksheet, picks: [Bool], from: Int, middle: Int, to: Int) {
+  require from <= middle <= to
+  decreases to - middle
+  claim optional_fees(sheet, picks, from, to)
+    == optional_fees(sheet, picks, from, middle) + optional_fees(sheet, picks, middle, to)
+
+  if middle < to { split_fees(sheet, picks, from, middle, to - 1) }
+}
+
+// The numbers for the first colleges don't depend on what's picked after them.
+pub proof fn same_start(sheet: Worksheet, start: [Bool], picks: [Bool], s: Int, to: Int) {
+  require start.is_prefix_of(picks), 0 <= to <= start.size
+  decreases to
+  claim all_miss(sheet, start, s, 0, to) == all_miss(sheet, picks, s, 0, to)
+  claim passed(sheet, start, s, 0, to) == passed(sheet, picks, s, 0, to)
+  claim optional_fees(sheet, start, 0, to) == optional_fees(sheet, picks, 0, to)
+
+  if to > 0 { same_start(sheet, start, picks, s, to - 1) }
 }

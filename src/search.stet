@@ -1,10 +1,13 @@
 // Finds the best list by branch and bound. It decides on one college at a time, in the student's
 // order, and gives up on a draft as soon as it can't beat the best list so far.
-import big { Nat }
+part proofs/search
+
+import big { Nat, power }
 import ./bounds { Bounds }
+import ./meaning
 import ./odds { nat }
-import ./stretch { Stretch }
-import ./worksheet { Dollars, Percent, Worksheet, per_college }
+import ./stretch { Stretch, describe }
+import ./worksheet { Dollars, Percent, Worksheet, certain, per_college }
 
 // `max_risk` is the most that the chance of no affordable offer may be.
 pub data Limits { budget: Dollars, max_risk: Percent }
@@ -14,20 +17,92 @@ pub type Advice =
   | required_cost_too_much(Dollars)
   | too_risky(safest: List<Bool>)  // No list meets the limit, and this one comes closest.
 
+// The list has every required college, and is within the budget.
+pub spec fn fits(sheet: Worksheet, limits: Limits, picks: [Bool]) -> Bool {
+  picks.size == sheet.colleges.size
+    and meaning.keeps_required(sheet, picks)
+    and meaning.fees(sheet, picks, picks.size) <= limits.budget.units
+}
+
+pub spec fn is_safe_enough(sheet: Worksheet, limits: Limits, picks: [Bool]) -> Bool {
+  meaning.risk(sheet, picks) * certain <= limits.max_risk.units * meaning.whole(sheet)
+}
+
+// A better expected place decides, and then a lower risk, lower fees and fewer applications.
+pub spec fn is_better(sheet: Worksheet, a: [Bool], b: [Bool]) -> Bool {
+  if meaning.drop(sheet, a) != meaning.drop(sheet, b) {
+    return meaning.drop(sheet, a) < meaning.drop(sheet, b)
+  }
+
+  if meaning.risk(sheet, a) != meaning.risk(sheet, b) {
+    return meaning.risk(sheet, a) < meaning.risk(sheet, b)
+  }
+
+  savings = meaning.fees(sheet, b, b.size) - meaning.fees(sheet, a, a.size)
+  savings > 0 or (savings == 0 and a.count_of(true) < b.count_of(true))
+}
+
 pub fn advise(sheet: Worksheet, limits: Limits) -> Advice {
-  required_fees = sheet.fees(sheet.colleges.map(college => college.is_required))
+  // A suggested list is within the budget, has every required college and meets the limit on risk.
+  claim if result is :apply_to(picks) {
+    fits(sheet, limits, picks) and is_safe_enough(sheet, limits, picks)
+  }
+
+  // The student is never turned away while some list would do, and is never given a worse one.
+  claim every rival: List<Bool> {
+    if fits(sheet, limits, rival) and is_safe_enough(sheet, limits, rival) {
+      result is :apply_to(picks) and not is_better(sheet, rival, picks)
+    }
+  }
+
+  // The reason that's given for suggesting nothing is true.
+  claim every rival: List<Bool> {
+    if fits(sheet, limits, rival) {
+      match result {
+        :apply_to(_) => true
+        :required_cost_too_much(_) => false
+        :too_risky(safest) => meaning.risk(sheet, safest) <= meaning.risk(sheet, rival)
+      }
+    }
+  }
+
+  claim if result is :too_risky(safest) { fits(sheet, limits, safest) }
+
+  required = sheet.colleges.map(college => college.is_required)
+  required_fees = sheet.fees(required)
+  prove every rival: List<Bool> {
+    if rival.size == sheet.colleges.size and meaning.keeps_required(sheet, rival) {
+      meaning.fees(sheet, rival, rival.size)
+        == required_fees.units + meaning.optional_fees(sheet, rival, 0, rival.size)
+    }
+  } by {
+    fees_are_required_and_optional(sheet, required, rival, rival.size)
+  }
+
   if required_fees > limits.budget { return :required_cost_too_much(required_fees) }
 
   spare = limits.budget - required_fees
   search = Search {
     sheet,
-    bounds: Bounds.new(sheet, spare),
+    spare,
     max_risk: nat(limits.max_risk.units).mul(nat(per_college).pow(sheet.colleges.size)),
+    bounds: Bounds.new(sheet, spare),
   }
 
   var best: Draft? = none
-  search.explore(search.first_draft(spare), edit best)
+  search.explore(search.first_draft(), edit best)
   found = best else panic("the required colleges alone make a list")
+  prove every rival: List<Bool> { fits(sheet, limits, rival) == search.allows(rival) }
+  prove every rival: List<Bool> {
+    is_safe_enough(sheet, limits, rival) == (search.standing(rival).excess_risk == 0)
+  }
+
+  prove every rival: List<Bool> {
+    if search.allows(rival) {
+      not search.standing(rival).beats(search.standing(found.picks))
+    }
+  }
+
   if found.score.excess_risk.is_zero() { :apply_to(found.picks) } else { :too_risky(found.picks) }
 }
 
@@ -36,6 +111,11 @@ pub fn advise(sheet: Worksheet, limits: Limits) -> Advice {
 data Score { excess_risk: Nat, drop: Nat, risk: Nat, spare: Dollars, applications: Size }
 
 fn Score.beats(self, other: Score) -> Bool {
+  claim result == @standing().beats(other.standing())
+
+  proof @excess_risk.equals_by_value(other.excess_risk)
+  proof @drop.equals_by_value(other.drop)
+  proof @risk.equals_by_value(other.risk)
   if @excess_risk != other.excess_risk { return @excess_risk.compare(other.excess_risk) < 0 }
   if @drop != other.drop { return @drop.compare(other.drop) < 0 }
   if @risk != other.risk { return @risk.compare(other.risk) < 0 }
@@ -48,10 +128,19 @@ fn Score.beats(self, other: Score) -> Bool {
 // picks so far and all the required colleges. No way of finishing it beats its score.
 data Draft { picks: List<Bool>, stretches: List<Stretch>, score: Score }
 
-// `max_risk` is out of the worksheet's denominator, as a score's risk is.
-data Search { sheet: Worksheet, bounds: Bounds, max_risk: Nat }
+// `spare` is the budget less the required colleges' fees. `max_risk` is out of the same whole as a
+// score's risk.
+type Search { sheet: Worksheet, spare: Dollars, max_risk: Nat, bounds: Bounds }
+  claim @bounds.are_for(@sheet)
 
+// Makes `best` the best of itself and every list that starts with the draft.
 fn Search.explore(self, draft: Draft, edit best: Draft?) {
+  proved require @is_sound(draft) and if best is some(leader) { @is_finished(leader) }
+  claim best is some(leader) and @is_finished(leader) and @none_beats(draft.picks, leader.score)
+  claim if old best is some(before) and best is some(after) {
+    not before.score.standing().beats(after.score.standing())
+  }
+
   if best is some(leader) and not draft.score.beats(leader.score) { return }
 
   college = @sheet.colleges.get(draft.picks.size) else {
@@ -59,6 +148,7 @@ fn Search.explore(self, draft: Draft, edit best: Draft?) {
     return
   }
 
+  proof next_college_is_decided(self, draft.picks, draft.score.spare.units)
   if college.is_required { return @explore(@decided(draft, true), edit best) }
   if college.fee > draft.score.spare { return @explore(@decided(draft, false), edit best) }
 
@@ -69,21 +159,37 @@ fn Search.explore(self, draft: Draft, edit best: Draft?) {
   @explore(second, edit best)
 }
 
-fn Search.first_draft(self, spare: Dollars) -> Draft {
-  @draft([], @sheet.scenarios.map(scenario => Stretch.start(scenario.chance.units)), spare)
+fn Search.first_draft(self) -> Draft {
+  claim @is_sound(result) and result.picks.is_empty()
+
+  @draft([], @sheet.scenarios.map(scenario => Stretch.start(scenario.chance.units)), @spare)
 }
 
 // The draft with its next college picked or left out.
 fn Search.decided(self, draft: Draft, is_picked: Bool) -> Draft {
+  proved require @is_sound(draft) and draft.picks.size < @sheet.colleges.size
+  proved require is_picked or not @sheet.colleges[draft.picks.size].is_required
+  claim @is_sound(result) and result.picks == draft.picks + [is_picked]
+
   at = draft.picks.size
+  picks = draft.picks + [is_picked]
   whole = nat(per_college)
   var stretches = List<Stretch>()
   for scenario, stretch in draft.stretches {
-    stretches.push(stretch.then(Stretch.of_college(@sheet.miss(scenario, at, is_picked)), whole))
+    invariant stretches.size == scenario
+      and every s, done in stretches { done.describes(@sheet, picks, s) }
+
+    longer = stretch.then(Stretch.of_college(@sheet.miss(scenario, at, is_picked)), whole)
+    prove longer.describes(@sheet, picks, scenario) by {
+      meaning.same_start(@sheet, draft.picks, picks, scenario, at)
+    }
+
+    stretches.push(longer)
   }
 
   fee: Dollars = if is_picked { @sheet.colleges[at].extra_fee() } else { 0 }
-  @draft(draft.picks + [is_picked], stretches, draft.score.spare - fee)
+  proof meaning.same_start(@sheet, draft.picks, picks, 0, at)
+  @draft(picks, stretches, draft.score.spare - fee)
 }
 
 fn Search.draft(
@@ -92,8 +198,19 @@ fn Search.draft(
   take stretches: List<Stretch>,
   spare: Dollars,
 ) -> Draft {
-  Stretch { risk, drop } = @bounds.at_best(stretches, @sheet.colleges.size - picks.size, spare)
+  proved require @can_start(picks, spare.units) and describe(stretches, @sheet, picks)
+  claim @is_sound(result) and result.picks == old picks
+
+  Stretch { risk, drop } = @bounds.at_best(@sheet, picks, stretches, spare)
   excess_risk = risk.checked_sub(@max_risk) else Nat.zero()
   applications = picks.count(is_picked => is_picked)
-  Draft { picks, stretches, score: Score { excess_risk, drop, risk, spare, applications } }
+  score = Score { excess_risk, drop, risk, spare, applications }
+  prove applications == picks.count_of(true)
+  prove every rival: List<Bool> {
+    if @allows(rival) and picks.is_prefix_of(rival) { not @standing(rival).beats(score.standing()) }
+  } by {
+    finishing_only_adds(@sheet, picks, rival)
+  }
+
+  Draft { picks, stretches, score }
 }

@@ -1,7 +1,8 @@
 // The two numbers that a list is judged by, in a form that can be put together from its parts.
 import big { Nat }
+import ./meaning
 import ./odds { nat }
-import ./worksheet { CollegeChance }
+import ./worksheet { CollegeChance, Worksheet }
 
 // What comes of some neighboring colleges in the ranking, in one scenario. `risk` is the chance
 // that none of them makes an affordable offer, and `drop` is the expected number of them that the
@@ -19,4 +20,16 @@ pub fn Stretch.of_college(miss: CollegeChance) -> Stretch {
 // comes to those if all of these miss.
 pub fn Stretch.then(self, next: Stretch, next_whole: Nat) -> Stretch {
   Stretch { risk: @risk.mul(next.risk), drop: @drop.mul(next_whole).add(@risk.mul(next.drop)) }
+}
+
+// There's a stretch for each scenario, weighted by its chance, of the colleges that `picks`
+// decides.
+pub spec fn describe(stretches: [Stretch], sheet: Worksheet, picks: [Bool]) -> Bool {
+  stretches.size == sheet.scenarios.size
+    and every s, stretch in stretches { stretch.describes(sheet, picks, s) }
+}
+
+pub spec fn Stretch.describes(self, sheet: Worksheet, picks: [Bool], s: Int) -> Bool {
+  @risk.value() == meaning.weight(sheet, s) * meaning.all_miss(sheet, picks, s, 0, picks.size)
+    and @drop.value() == meaning.weight(sheet, s) * meaning.passed(sheet, picks, s, 0, picks.size)
 }

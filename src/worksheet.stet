@@ -1,4 +1,5 @@
 // What a counselor enters: the scenarios, and the colleges with their chances under each.
+import ./meaning
 
 pub type Percentage = Decimal(2)
 pub type Percent = Percentage where 0 <= it <= 100
@@ -43,8 +44,12 @@ pub fn Worksheet.miss(self, scenario: Size, at: Size, is_picked: Bool) -> Colleg
 }
 
 pub fn Worksheet.fees(self, picks: [Bool]) -> Dollars {
+  claim result.units == meaning.fees(self, picks, picks.size)
+
   var total: Dollars = 0
   for at, is_picked in picks {
+    invariant total.units == meaning.fees(self, picks, at)
+
     if is_picked { total += @colleges[at].fee }
   }
 

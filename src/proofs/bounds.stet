@@ -1,0 +1,202 @@
+// Why no list does better than the bounds.
+part of bounds
+
+// The recurrences that the tables hold, for the colleges from `from` on.
+spec fn least_risk(sheet: Worksheet, step: StepCents, s: Int, from: Int, steps: Int) -> Int {
+  decreases sheet.colleges.size - from
+  claim result >= 0
+
+  if from >= sheet.colleges.size { return 1 }
+  price = meaning.optional_fee(sheet, from) / step
+  left_out = per_college * least_risk(sheet, step, s, from + 1, steps)
+  if price > steps { return left_out }
+
+  miss = per_college - meaning.offer(sheet, s, from)
+  min(left_out, miss * least_risk(sheet, step, s, from + 1, steps - price))
+}
+
+spec fn least_drop(sheet: Worksheet, step: StepCents, s: Int, from: Int, steps: Int) -> Int {
+  decreases sheet.colleges.size - from
+
+  if from >= sheet.colleges.size { return 0 }
+  price = meaning.optional_fee(sheet, from) / step
+  whole = power(per_college, sheet.colleges.size - from - 1)
+  left_out = per_college * (whole + least_drop(sheet, step, s, from + 1, steps))
+  if price > steps { return left_out }
+
+  miss = per_college - meaning.offer(sheet, s, from)
+  min(left_out, miss * (whole + least_drop(sheet, step, s, from + 1, steps - price)))
+}
+
+spec fn is_least(
+  best: Stretch,
+  sheet: Worksheet,
+  step: StepCents,
+  s: Int,
+  from: Int,
+  steps: Int,
+) -> Bool {
+  best.risk.value() == least_risk(sheet, step, s, from, steps)
+    and best.drop.value() == least_drop(sheet, step, s, from, steps)
+}
+
+spec fn is_row(row: [Stretch], sheet: Worksheet, step: StepCents, from: Int, steps: Int) -> Bool {
+  row.size == sheet.scenarios.size
+    and every s, best in row { is_least(best, sheet, step, s, from, steps) }
+}
+
+spec fn Tail.starts_at(self, sheet: Worksheet, step: StepCents, from: Int) -> Bool {
+  @whole.value() == power(per_college, sheet.colleges.size - from)
+    and every steps, row in @best { is_row(row, sheet, step, from, steps) }
+}
+
+proof fn scale_order(factor: Int, a: Int, b: Int) {
+  require factor >= 0, a <= b
+  claim factor * a <= factor * b
+}
+
+// Whatever is picked from `from` on, if it fits in so many steps, it does no better than the
+// tables.
+proof fn no_tail_does_better(
+  sheet: Worksheet,
+  picks: [Bool],
+  step: StepCents,
+  s: Int,
+  from: Int,
+  steps: Int,
+) {
+  require 0 <= from <= sheet.colleges.size
+  require meaning.optional_fees(sheet, picks, from, sheet.colleges.size) < (steps + 1) * step
+  decreases sheet.colleges.size - from
+  claim least_risk(sheet, step, s, from, steps)
+    <= meaning.all_miss(sheet, picks, s, from, sheet.colleges.size)
+  claim least_drop(sheet, step, s, from, steps)
+    <= meaning.passed(sheet, picks, s, from, sheet.colleges.size)
+
+  end = sheet.colleges.size
+  if from < end {
+    meaning.split(sheet, picks, s, from, from + 1, end)
+    meaning.split_fees(sheet, picks, from, from + 1, end)
+    price = if picks.get(from) == true { meaning.optional_fee(sheet, from) / step } else { 0 }
+    prove price * step <= meaning.optional_fees(sheet, picks, from, from + 1)
+    prove meaning.optional_fees(sheet, picks, from + 1, end) < (steps - price + 1) * step
+    prove price <= steps
+    no_tail_does_better(sheet, picks, step, s, from + 1, steps - price)
+
+    miss = per_college - meaning.hit(sheet, picks, s, from)
+    whole = power(per_college, end - from - 1)
+    prove meaning.all_miss(sheet, picks, s, from, from + 1) == miss
+    prove meaning.passed(sheet, picks, s, from, from + 1) == miss
+    scale_order(
+      miss,
+      least_risk(sheet, step, s, from + 1, steps - price),
+      meaning.all_miss(sheet, picks, s, from + 1, end),
+    )
+    scale_order(
+      miss,
+      whole + least_drop(sheet, step, s, from + 1, steps - price),
+      whole + meaning.passed(sheet, picks, s, from + 1, end),
+    )
+  }
+}
+
+// One scenario's share of what `at_best` returns.
+spec fn risk_share(sheet: Worksheet, start: [Bool], step: StepCents, s: Int, steps: Int) -> Int {
+  meaning.weight(sheet, s) * meaning.all_miss(sheet, start, s, 0, start.size)
+    * least_risk(sheet, step, s, start.size, steps)
+}
+
+spec fn drop_share(sheet: Worksheet, start: [Bool], step: StepCents, s: Int, steps: Int) -> Int {
+  meaning.weight(sheet, s) * meaning.passed(sheet, start, s, 0, start.size)
+      * power(per_college, sheet.colleges.size - start.size)
+    + meaning.weight(sheet, s) * meaning.all_miss(sheet, start, s, 0, start.size)
+      * least_drop(sheet, step, s, start.size, steps)
+}
+
+proof fn no_scenario_does_better(
+  sheet: Worksheet,
+  start: [Bool],
+  picks: [Bool],
+  step: StepCents,
+  s: Int,
+  steps: Int,
+) {
+  require start.is_prefix_of(picks), start.size <= sheet.colleges.size
+  require meaning.optional_fees(sheet, picks, start.size, sheet.colleges.size) < (steps + 1) * step
+  claim risk_share(sheet, start, step, s, steps)
+    <= meaning.weight(sheet, s) * meaning.all_miss(sheet, picks, s, 0, sheet.colleges.size)
+  claim drop_share(sheet, start, step, s, steps)
+    <= meaning.weight(sheet, s) * meaning.passed(sheet, picks, s, 0, sheet.colleges.size)
+
+  end = sheet.colleges.size
+  meaning.same_start(sheet, start, picks, s, start.size)
+  meaning.split(sheet, picks, s, 0, start.size, end)
+  no_tail_does_better(sheet, picks, step, s, start.size, steps)
+  reached = meaning.weight(sheet, s) * meaning.all_miss(sheet, start, s, 0, start.size)
+  scale_order(
+    reached,
+    least_risk(sheet, step, s, start.size, steps),
+    meaning.all_miss(sheet, picks, s, start.size, end),
+  )
+  scale_order(
+    reached,
+    least_drop(sheet, step, s, start.size, steps),
+    meaning.passed(sheet, picks, s, start.size, end),
+  )
+}
+
+proof fn no_list_does_better(
+  sheet: Worksheet,
+  start: [Bool],
+  picks: [Bool],
+  step: StepCents,
+  steps: Int,
+) {
+  require start.is_prefix_of(picks), start.size <= sheet.colleges.size
+  require meaning.optional_fees(sheet, picks, start.size, sheet.colleges.size) < (steps + 1) * step
+  claim meaning.all_scenarios(sheet).sum(s => risk_share(sheet, start, step, s, steps))
+    <= meaning.risk(sheet, picks)
+  claim meaning.all_scenarios(sheet).sum(s => drop_share(sheet, start, step, s, steps))
+    <= meaning.drop(sheet, picks)
+
+  end = sheet.colleges.size
+  prove every s in meaning.all_scenarios(sheet) {
+    risk_share(sheet, start, step, s, steps)
+        <= meaning.weight(sheet, s) * meaning.all_miss(sheet, picks, s, 0, end)
+      and drop_share(sheet, start, step, s, steps)
+        <= meaning.weight(sheet, s) * meaning.passed(sheet, picks, s, 0, end)
+  } by {
+    no_scenario_does_better(sheet, start, picks, step, s, steps)
+  }
+
+  sum_le(
+    meaning.all_scenarios(sheet),
+    s => risk_share(sheet, start, step, s, steps),
+    s => meaning.weight(sheet, s) * meaning.all_miss(sheet, picks, s, 0, end),
+  )
+  sum_le(
+    meaning.all_scenarios(sheet),
+    s => drop_share(sheet, start, step, s, steps),
+    s => meaning.weight(sheet, s) * meaning.passed(sheet, picks, s, 0, end),
+  )
+}
+
+proof fn finished_list_is_exact(sheet: Worksheet, picks: [Bool], step: StepCents, steps: Int) {
+  require picks.size == sheet.colleges.size
+  claim meaning.all_scenarios(sheet).sum(s => risk_share(sheet, picks, step, s, steps))
+    == meaning.risk(sheet, picks)
+  claim meaning.all_scenarios(sheet).sum(s => drop_share(sheet, picks, step, s, steps))
+    == meaning.drop(sheet, picks)
+
+  end = sheet.colleges.size
+  sum_same(
+    meaning.all_scenarios(sheet),
+    s => risk_share(sheet, picks, step, s, steps),
+    s => meaning.weight(sheet, s) * meaning.all_miss(sheet, picks, s, 0, end),
+  )
+  sum_same(
+    meaning.all_scenarios(sheet),
+    s => drop_share(sheet, picks, step, s, steps),
+    s => meaning.weight(sheet, s) * meaning.passed(sheet, picks, s, 0, end),
+  )
+}
