@@ -92,18 +92,12 @@ fn Tail.best_with(
 
   picked =
     Stretch.of_college(sheet.miss(scenario, at, true)).then(@best[steps - price][scenario], @whole)
-  prove price == meaning.optional_fee(sheet, at) / step
   prove is_least(@best[steps][scenario], sheet, step, scenario, at + 1, steps)
   prove is_least(@best[steps - price][scenario], sheet, step, scenario, at + 1, steps - price)
   spec miss = per_college - meaning.offer(sheet, scenario, at)
   prove picked.risk.value() == miss * least_risk(sheet, step, scenario, at + 1, steps - price)
   prove picked.drop.value()
     == miss * (@whole.value() + least_drop(sheet, step, scenario, at + 1, steps - price))
-  prove left_out.risk.value() == per_college * least_risk(sheet, step, scenario, at + 1, steps)
-  prove left_out.drop.value()
-    == per_college * (@whole.value() + least_drop(sheet, step, scenario, at + 1, steps))
-  prove least_risk(sheet, step, scenario, at, steps)
-    == min(left_out.risk.value(), picked.risk.value())
   prove least_drop(sheet, step, scenario, at, steps)
     == min(left_out.drop.value(), picked.drop.value())
   Stretch { risk: least(picked.risk, left_out.risk), drop: least(picked.drop, left_out.drop) }

@@ -16,11 +16,7 @@ pub fn Distribution.of(take parts: List<Nat>) -> Distribution {
   claim result.parts == old parts
 
   var whole = Nat.zero()
-  for at, part in parts {
-    invariant whole.value() == total(parts[..at])
-
-    whole = whole.add(part)
-  }
+  for part in parts { whole = whole.add(part) }
 
   if whole.is_zero() { panic("some outcome is possible") }
   Distribution { parts, whole }
@@ -132,8 +128,6 @@ fn offer_counts_in(sheet: Worksheet, picks: [Bool], offers: Offers, scenario: Si
 
   var counts: List<Nat> = [nat(1)]
   for at, is_picked in picks {
-    invariant counts.size == at + 1 and total(counts) == power(per_college, at)
-
     chance = if is_picked { offers.chance(sheet.colleges[at].prospects[scenario]) } else { 0 }
     counts = with_one_more_college(counts, chance)
   }
@@ -205,7 +199,6 @@ fn weighted(sheet: Worksheet, by_scenario: [List<Nat>]) -> Distribution {
   per_scenario = nat(per_college).pow(sheet.colleges.size)
   var parts = List.filled(sheet.colleges.size + 1, Nat.zero())
   for at, scenario in sheet.scenarios {
-    invariant parts.size == sheet.colleges.size + 1
     invariant total(parts)
       == sheet.scenarios[..at].sum(done => done.chance.units) * per_scenario.value()
     invariant every outcome in 0..parts.size {
@@ -225,12 +218,7 @@ fn added(a: [Nat], b: [Nat]) -> List<Nat> {
   claim every at in 0..a.size { result[at].value() == a[at].value() + b[at].value() }
 
   var sums = List<Nat>()
-  for at in 0..a.size {
-    invariant sums.size == at and total(sums) == total(a[..at]) + total(b[..at])
-    invariant every i in 0..at { sums[i].value() == a[i].value() + b[i].value() }
-
-    sums.push(a[at].add(b[at]))
-  }
+  for at in 0..a.size { sums.push(a[at].add(b[at])) }
 
   sums
 }

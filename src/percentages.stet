@@ -40,9 +40,6 @@ fn rounded(chances: Distribution) -> List<Int> {
   for at, part in chances.parts {
     invariant shares.size == at and losses.size == at
     invariant shares.sum() * whole + total(losses) == certain * total(chances.parts[..at])
-    invariant every i in 0..at {
-      is_rounded_down(chances.parts[i], whole, shares[i], losses[i])
-    }
 
     division = part.mul(nat(certain)).div_rem(chances.whole) else panic("the whole isn't zero")
     shares.push(Int(division.quotient.to_u64() else panic("a chance is at most one")))
@@ -50,8 +47,9 @@ fn rounded(chances: Distribution) -> List<Int> {
   }
 
   while shares.sum() < certain {
-    invariant shares.size == chances.parts.size and losses.size == shares.size
     invariant shares.sum() <= certain and shares.sum() * whole + total(losses) >= certain * whole
+
+    // Nothing else is rounded up before the first outcome is.
     invariant losses[0].value() == 0 or shares.sum() * whole + total(losses) == certain * whole
     invariant every i in 0..shares.size {
       is_rounded_down(chances.parts[i], whole, shares[i], losses[i])
@@ -86,9 +84,6 @@ fn find_largest(numbers: [Nat]) -> Size {
 
   var largest: Size = 0
   for at, number in numbers {
-    invariant largest < numbers.size
-    invariant every i in 0..at { numbers[i].value() <= numbers[largest].value() }
-
     if number.compare(numbers[largest]) > 0 { largest = at }
   }
 

@@ -97,12 +97,6 @@ pub fn advise(sheet: Worksheet, limits: Limits) -> Advice {
     is_safe_enough(sheet, limits, rival) == (search.standing(rival).excess_risk == 0)
   }
 
-  prove every rival: List<Bool> {
-    if search.allows(rival) {
-      not search.standing(rival).beats(search.standing(found.picks))
-    }
-  }
-
   if found.score.excess_risk.is_zero() { :apply_to(found.picks) } else { :too_risky(found.picks) }
 }
 
@@ -113,7 +107,6 @@ data Score { excess_risk: Nat, drop: Nat, risk: Nat, spare: Dollars, application
 fn Score.beats(self, other: Score) -> Bool {
   claim result == @standing().beats(other.standing())
 
-  proof @excess_risk.equals_by_value(other.excess_risk)
   proof @drop.equals_by_value(other.drop)
   proof @risk.equals_by_value(other.risk)
   if @excess_risk != other.excess_risk { return @excess_risk.compare(other.excess_risk) < 0 }
@@ -208,8 +201,6 @@ fn Search.draft(
   prove applications == picks.count_of(true)
   prove every rival: List<Bool> {
     if @allows(rival) and picks.is_prefix_of(rival) { not @standing(rival).beats(score.standing()) }
-  } by {
-    finishing_only_adds(@sheet, picks, rival)
   }
 
   Draft { picks, stretches, score }

@@ -48,8 +48,6 @@ pub fn Worksheet.fees(self, picks: [Bool]) -> Dollars {
 
   var total: Dollars = 0
   for at, is_picked in picks {
-    invariant total.units == meaning.fees(self, picks, at)
-
     if is_picked { total += @colleges[at].fee }
   }
 

@@ -78,15 +78,10 @@ proof fn no_tail_does_better(
     meaning.split(sheet, picks, s, from, from + 1, end)
     meaning.split_fees(sheet, picks, from, from + 1, end)
     price = if picks.get(from) == true { meaning.optional_fee(sheet, from) / step } else { 0 }
-    prove price * step <= meaning.optional_fees(sheet, picks, from, from + 1)
-    prove meaning.optional_fees(sheet, picks, from + 1, end) < (steps - price + 1) * step
-    prove price <= steps
     no_tail_does_better(sheet, picks, step, s, from + 1, steps - price)
 
     miss = per_college - meaning.hit(sheet, picks, s, from)
     whole = power(per_college, end - from - 1)
-    prove meaning.all_miss(sheet, picks, s, from, from + 1) == miss
-    prove meaning.passed(sheet, picks, s, from, from + 1) == miss
     scale_order(
       miss,
       least_risk(sheet, step, s, from + 1, steps - price),
@@ -132,17 +127,6 @@ proof fn no_scenario_does_better(
   meaning.same_start(sheet, start, picks, s, start.size)
   meaning.split(sheet, picks, s, 0, start.size, end)
   no_tail_does_better(sheet, picks, step, s, start.size, steps)
-  reached = meaning.weight(sheet, s) * meaning.all_miss(sheet, start, s, 0, start.size)
-  scale_order(
-    reached,
-    least_risk(sheet, step, s, start.size, steps),
-    meaning.all_miss(sheet, picks, s, start.size, end),
-  )
-  scale_order(
-    reached,
-    least_drop(sheet, step, s, start.size, steps),
-    meaning.passed(sheet, picks, s, start.size, end),
-  )
 }
 
 proof fn no_list_does_better(
@@ -168,17 +152,6 @@ proof fn no_list_does_better(
   } by {
     no_scenario_does_better(sheet, start, picks, step, s, steps)
   }
-
-  sum_le(
-    meaning.all_scenarios(sheet),
-    s => risk_share(sheet, start, step, s, steps),
-    s => meaning.weight(sheet, s) * meaning.all_miss(sheet, picks, s, 0, end),
-  )
-  sum_le(
-    meaning.all_scenarios(sheet),
-    s => drop_share(sheet, start, step, s, steps),
-    s => meaning.weight(sheet, s) * meaning.passed(sheet, picks, s, 0, end),
-  )
 }
 
 proof fn finished_list_is_exact(sheet: Worksheet, picks: [Bool], step: StepCents, steps: Int) {

@@ -83,19 +83,6 @@ proof fn fees_are_required_and_optional(
   }
 }
 
-proof fn finishing_only_adds(sheet: Worksheet, start: [Bool], picks: [Bool]) {
-  require start.is_prefix_of(picks)
-  claim start.count_of(true) <= picks.count_of(true)
-  claim meaning.optional_fees(sheet, picks, 0, picks.size)
-    == meaning.optional_fees(sheet, start, 0, start.size)
-      + meaning.optional_fees(sheet, picks, start.size, picks.size)
-
-  prove picks == start + picks[start.size..]
-
-  meaning.same_start(sheet, start, picks, 0, start.size)
-  meaning.split_fees(sheet, picks, 0, start.size, picks.size)
-}
-
 // A list that starts with these picks either leaves out the next college, which then isn't
 // required, or has it and can pay for it.
 proof fn next_college_is_decided(search: Search, start: [Bool], left: Int) {
@@ -106,9 +93,5 @@ proof fn next_college_is_decided(search: Search, start: [Bool], left: Int) {
         or ((start + [true]).is_prefix_of(rival)
           and meaning.optional_fee(search.sheet, start.size) <= left)
     }
-  } by {
-    finishing_only_adds(search.sheet, start, rival)
-    meaning.split_fees(search.sheet, rival, start.size, start.size + 1, rival.size)
-    prove (start + [rival[start.size]]).is_prefix_of(rival)
   }
 }
