@@ -1,0 +1,36 @@
+#!/bin/sh
+# Runs the built program, $PROGRAM, on 40 colleges under 5 scenarios. That makes about a trillion
+# lists, so it only finishes in time if the search skips nearly all of them.
+set -eu
+
+awk 'BEGIN {
+  print "scenario,chance"
+  for (s = 1; s <= 5; s++) print "s" s ",20"
+  printf "college,rank,fee,required"
+  for (s = 1; s <= 5; s++) printf ",admit s%d,aid s%d", s, s
+  print ""
+  for (i = 1; i <= 40; i++) {
+    printf "C%d,%d,%d.%02d,%s", i, i, 30 + i * 37 % 60, i * 53 % 100, (i == 17 ? "yes" : "")
+    for (s = 1; s <= 5; s++) {
+      printf ",%d,%d", (5 + 1.75 * i + i * 7 % 15) * s / 5 + i * s % 10, 40 + i * (s + 12) % 61
+    }
+    print ""
+  }
+}' > in.csv
+
+timeout 60 "$PROGRAM" in.csv --budget 800 --max-risk 5 > out
+
+# Adds up the suggested list's table as a reader would, in cents and hundredths of a percent.
+sed -n '/^Suggested list/,/^Number/p' out | tr -d '.%$>' | sed 's/<001/0/' | awk '
+  $2 ~ /^C[0-9]+$/ { fees += $(NF - 1); total += $NF }
+  /No affordable offer/ { risk = $NF + 0; total += $NF }
+  /C17 \(required\)/ { has_required = 1 }
+  END {
+    print "fees", fees, "risk", risk, "total", total
+    exit !(has_required && fees <= 80000 && risk <= 500 && total == 10000)
+  }'
+
+code=0
+timeout 60 "$PROGRAM" in.csv --budget 800 --max-risk 0.1 > out || code=$?
+[ "$code" = 1 ]
+grep -q 'No list can meet the limits' out
