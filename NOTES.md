@@ -20,3 +20,20 @@
 5. The chances of each final destination, including none, total exactly one, on the page too.
 6. The chances are exact for the estimates that I entered, and allow for decisions going the same
    way. Rounding never makes a list look safer than it is.
+
+## Other rules that a user would notice
+- A list that's exactly at the budget, or exactly at the limit on risk, is allowed.
+- Any college that improves the expected place and fits is added, however small the gain. One that
+  can't change the outcome is left out, even if it's free, unless it's required.
+- With no limit on risk and nothing that fits the budget, the suggested list is empty.
+- `--max-risk` without `--budget` is refused.
+- Two colleges can't share a rank. Only the order of ranks counts, so ranks 1, 5 and 9 are printed
+  as choices 1, 2 and 3. The order of the rows makes no difference.
+- Two colleges, or two scenarios, can't share a name. Names and headings ignore case.
+- `college` is the first column of its table. The others may come in any order, and columns that
+  the command doesn't know are ignored. A blank chance or fee is a mistake, and never a zero.
+- A fee may start with `$`, and a chance may end with `%`. More than two decimal places are refused,
+  and not rounded, so thirds are entered as 33.33, 33.33 and 33.34.
+- A chance that's rounded to nothing but is possible reads `<0.01%`, and one that's rounded to 100%
+  but isn't certain reads `>99.99%`. They count as 0 and 100 in a column's total.
+- The whole list's chances are printed even when no list can be suggested.
