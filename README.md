@@ -63,7 +63,7 @@ It's CSV in UTF-8, as a spreadsheet saves it, with two tables:
 
 The search is exact, so its time can grow exponentially. Twenty colleges took under a second in
 every trial, and so did most lists of 40. Sixty can be slow, and so can 30 that each favor a
-different scenario, which ran for minutes.
+different scenario: one such search was still running after 100 seconds.
 
 ## What's proved and what's tested
 
