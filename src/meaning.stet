@@ -1,6 +1,7 @@
 // What the chances mean, as formulas for the claims to refer to. None of this is built.
 // `s` is a scenario's position, and `from..to` is a range of the student's ranking.
 import big { power }
+import ./odds { Offers }
 import ./worksheet { Worksheet, certain, per_college }
 
 // The chance of an affordable offer from a college that's applied to, out of per_college.
@@ -53,6 +54,44 @@ pub spec fn risk(sheet: Worksheet, picks: [Bool]) -> Int {
 pub spec fn ends_at(sheet: Worksheet, picks: [Bool], at: Int) -> Int {
   all_scenarios(sheet)
     .sum(s => weight(sheet, s) * best_is(sheet, picks, s, at, sheet.colleges.size))
+}
+
+// The chance that a college makes an offer of the kind that's being counted, out of per_college.
+pub spec fn counted(sheet: Worksheet, picks: [Bool], offers: Offers, s: Int, at: Int) -> Int {
+  claim hit(sheet, picks, s, at) <= result <= per_college
+
+  if offers == :affordable or picks.get(at) != true { return hit(sheet, picks, s, at) }
+  college = sheet.colleges.get(at) else return 0
+  prospect = college.prospects.get(s) else return 0
+  prospect.admit.units * certain
+}
+
+// The chance of exactly `count` offers from the first `to` colleges, out of per_college^to.
+pub spec fn exactly(
+  sheet: Worksheet,
+  picks: [Bool],
+  offers: Offers,
+  s: Int,
+  count: Int,
+  to: Int,
+) -> Int {
+  decreases to
+  claim result >= 0
+  claim 0 <= count <= max(to, 0) or result == 0
+
+  if to <= 0 {
+    return if count == 0 { 1 } else { 0 }
+  }
+
+  last = counted(sheet, picks, offers, s, to - 1)
+  exactly(sheet, picks, offers, s, count, to - 1) * (per_college - last)
+    + exactly(sheet, picks, offers, s, count - 1, to - 1) * last
+}
+
+// The chance that the student gets exactly `count` offers.
+pub spec fn gets(sheet: Worksheet, picks: [Bool], offers: Offers, count: Int) -> Int {
+  all_scenarios(sheet)
+    .sum(s => weight(sheet, s) * exactly(sheet, picks, offers, s, count, sheet.colleges.size))
 }
 
 // The expected number of colleges in a range that the student passes, before one that makes an

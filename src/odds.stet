@@ -1,5 +1,7 @@
 // The exact chances of how a list of applications turns out. Within a scenario the colleges decide
 // independently, so each chance is worked out for every scenario, and then weighted by it.
+part proofs/odds
+
 import big { Nat, power }
 import ./meaning
 import ./worksheet { CollegeChance, Prospect, Worksheet, certain, per_college }
@@ -112,23 +114,58 @@ fn Offers.chance(self, prospect: Prospect) -> CollegeChance {
 // Entry k is the chance of exactly k offers.
 pub fn offer_counts(sheet: Worksheet, picks: [Bool], offers: Offers) -> Distribution {
   require picks.size == sheet.colleges.size
+  claim result.whole.value() == meaning.whole(sheet) and result.parts.size == picks.size + 1
+  claim every count, part in result.parts {
+    part.value() == meaning.gets(sheet, picks, offers, count)
+  }
 
-  weighted(
-    sheet,
-    List.filled_by(
-      sheet.scenarios.size,
-      scenario => offer_counts_in(sheet, picks, offers, scenario),
-    ),
-  )
+  // Zero affordable offers is the same chance as "No affordable offer", and zero offers of any kind
+  // is no likelier than that.
+  claim if offers == :affordable { result.parts[0].value() == meaning.risk(sheet, picks) }
+  claim result.parts[0].value() <= meaning.risk(sheet, picks)
+
+  // Nobody gets more offers than they sent applications.
+  claim every count, part in result.parts { count <= picks.count_of(true) or part.value() == 0 }
+
+  by_scenario = List.filled_by(sheet.scenarios.size, s => offer_counts_in(sheet, picks, offers, s))
+  found = weighted(sheet, by_scenario)
+  prove every count in 0..found.parts.size {
+    found.parts[count].value() == meaning.gets(sheet, picks, offers, count)
+  } by {
+    sum_same(
+      meaning.all_scenarios(sheet),
+      s => meaning.weight(sheet, s) * entry(by_scenario, s, count),
+      s => meaning.weight(sheet, s)
+        * meaning.exactly(sheet, picks, offers, s, count, sheet.colleges.size),
+    )
+  }
+
+  proof zero_offers(sheet, picks, offers)
+  prove every count in picks.count_of(true) + 1..found.parts.size {
+    meaning.gets(sheet, picks, offers, count) == 0
+  } by {
+    too_many_offers(sheet, picks, offers, count)
+  }
+
+  found
 }
 
 fn offer_counts_in(sheet: Worksheet, picks: [Bool], offers: Offers, scenario: Size) -> List<Nat> {
-  require picks.size == sheet.colleges.size
+  require picks.size == sheet.colleges.size, scenario < sheet.scenarios.size
   claim covers_all(sheet, result)
+  claim every count, part in result {
+    part.value() == meaning.exactly(sheet, picks, offers, scenario, count, picks.size)
+  }
 
   var counts: List<Nat> = [nat(1)]
   for at, is_picked in picks {
+    invariant counts.size == at + 1 and total(counts) == power(per_college, at)
+    invariant every count, part in counts {
+      part.value() == meaning.exactly(sheet, picks, offers, scenario, count, at)
+    }
+
     chance = if is_picked { offers.chance(sheet.colleges[at].prospects[scenario]) } else { 0 }
+    prove chance == meaning.counted(sheet, picks, offers, scenario, at)
     counts = with_one_more_college(counts, chance)
   }
 
@@ -137,11 +174,19 @@ fn offer_counts_in(sheet: Worksheet, picks: [Bool], offers: Offers, scenario: Si
 
 fn with_one_more_college(counts: [Nat], chance: CollegeChance) -> List<Nat> {
   claim result.size == counts.size + 1 and total(result) == per_college * total(counts)
+  claim every k, part in result {
+    part.value() == value_at(counts, k) * (per_college - chance) + value_at(counts, k - 1) * chance
+  }
 
   var next = List<Nat>(), moved_up = Nat.zero()
   for at, count in counts {
     invariant next.size == at
       and total(next) + moved_up.value() == per_college * total(counts[..at])
+    invariant moved_up.value() == value_at(counts, at - 1) * chance
+    invariant every k, part in next {
+      part.value()
+        == value_at(counts, k) * (per_college - chance) + value_at(counts, k - 1) * chance
+    }
 
     next.push(count.mul(nat(per_college - chance)).add(moved_up))
     moved_up = count.mul(nat(chance))
@@ -175,6 +220,10 @@ pub fn if_unrelated(sheet: Worksheet, picks: [Bool]) -> Distribution {
 spec fn covers_all(sheet: Worksheet, chances: [Nat]) -> Bool {
   chances.size == sheet.colleges.size + 1
     and total(chances) == power(per_college, sheet.colleges.size)
+}
+
+spec fn value_at(parts: [Nat], at: Int) -> Int {
+  if parts.get(at) is some(part) { part.value() } else { 0 }
 }
 
 spec fn entry(by_scenario: [List<Nat>], s: Int, outcome: Int) -> Int {
