@@ -1,5 +1,7 @@
 // What the chances mean, as formulas for the claims to refer to. None of this is built.
 // `s` is a scenario's position, and `from..to` is a range of the student's ranking.
+part proofs/meaning
+
 import big { power }
 import ./odds { Offers }
 import ./worksheet { Worksheet, certain, per_college }
@@ -56,6 +58,13 @@ pub spec fn ends_at(sheet: Worksheet, picks: [Bool], at: Int) -> Int {
     .sum(s => weight(sheet, s) * best_is(sheet, picks, s, at, sheet.colleges.size))
 }
 
+// The place in the ranking where the student can expect to end up, out of `whole`. The first choice
+// is place 1, and no affordable offer is one place below the last college.
+pub spec fn expected_place(sheet: Worksheet, picks: [Bool]) -> Int {
+  range_list(0, sheet.colleges.size).sum(at => (at + 1) * ends_at(sheet, picks, at))
+    + (sheet.colleges.size + 1) * risk(sheet, picks)
+}
+
 // The chance that a college makes an offer of the kind that's being counted, out of per_college.
 pub spec fn counted(sheet: Worksheet, picks: [Bool], offers: Offers, s: Int, at: Int) -> Int {
   claim hit(sheet, picks, s, at) <= result <= per_college
@@ -108,6 +117,14 @@ pub spec fn passed(sheet: Worksheet, picks: [Bool], s: Int, from: Int, to: Int) 
 // How many places below the first choice the student can expect to end up.
 pub spec fn drop(sheet: Worksheet, picks: [Bool]) -> Int {
   all_scenarios(sheet).sum(s => weight(sheet, s) * passed(sheet, picks, s, 0, sheet.colleges.size))
+}
+
+// The search compares drops, which orders lists just as their expected places do.
+pub proof fn place_is_one_more_than_drop(sheet: Worksheet, picks: [Bool]) {
+  claim expected_place(sheet, picks) == whole(sheet) + drop(sheet, picks)
+
+  expected_place_by_scenario(sheet, picks)
+  drop_by_scenario(sheet, picks, sheet.scenarios.size)
 }
 
 // The fees in cents of the picks among the first `to` colleges.

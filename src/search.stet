@@ -30,8 +30,8 @@ pub spec fn is_safe_enough(sheet: Worksheet, limits: Limits, picks: [Bool]) -> B
 
 // A better expected place decides, and then a lower risk, lower fees and fewer applications.
 pub spec fn is_better(sheet: Worksheet, a: [Bool], b: [Bool]) -> Bool {
-  if meaning.drop(sheet, a) != meaning.drop(sheet, b) {
-    return meaning.drop(sheet, a) < meaning.drop(sheet, b)
+  if meaning.expected_place(sheet, a) != meaning.expected_place(sheet, b) {
+    return meaning.expected_place(sheet, a) < meaning.expected_place(sheet, b)
   }
 
   if meaning.risk(sheet, a) != meaning.risk(sheet, b) {
@@ -95,6 +95,12 @@ pub fn advise(sheet: Worksheet, limits: Limits) -> Advice {
   prove every rival: List<Bool> { fits(sheet, limits, rival) == search.allows(rival) }
   prove every rival: List<Bool> {
     is_safe_enough(sheet, limits, rival) == (search.standing(rival).excess_risk == 0)
+  }
+
+  prove every rival: List<Bool> {
+    meaning.expected_place(sheet, rival) == meaning.whole(sheet) + meaning.drop(sheet, rival)
+  } by {
+    meaning.place_is_one_more_than_drop(sheet, rival)
   }
 
   if found.score.excess_risk.is_zero() { :apply_to(found.picks) } else { :too_risky(found.picks) }

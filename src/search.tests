@@ -48,6 +48,17 @@ test "a college that can't change the outcome is left out, even if it's free" {
     == :apply_to([false, true, false, false])
 }
 
+test "of two lists with the same expected place, the safer wins, and then the cheaper" {
+  // Alone, each of these leaves the student at place 2 on average.
+  (reach, safety) = (college(40, [50]), college(50, [100]))
+  limits = Limits { budget: 50, max_risk: 100 }
+  expect advise(one_scenario([reach, safety]), limits) == :apply_to([false, true])
+
+  // The required college at the end takes all the risk away.
+  sheet = one_scenario([reach, safety, required(college(0, [100]))])
+  expect advise(sheet, limits) == :apply_to([true, false, true])
+}
+
 // Checks the advice against every list that there is.
 fn check_advice(sheet: Worksheet, limits: Limits, chances_of: fn([Bool]) -> List<Nat>) {
   lists = model.lists_within(sheet, limits.budget)
