@@ -103,6 +103,20 @@ pub spec fn gets(sheet: Worksheet, picks: [Bool], offers: Offers, count: Int) ->
     .sum(s => weight(sheet, s) * exactly(sheet, picks, offers, s, count, sheet.colleges.size))
 }
 
+// A college's chance of an affordable offer over all the scenarios, out of certain * per_college.
+pub spec fn overall_hit(sheet: Worksheet, picks: [Bool], at: Int) -> Int {
+  all_scenarios(sheet).sum(s => weight(sheet, s) * hit(sheet, picks, s, at))
+}
+
+// The chance of no affordable offer from the first `to` colleges if their decisions were unrelated,
+// out of (certain * per_college)^to.
+pub spec fn unrelated_risk(sheet: Worksheet, picks: [Bool], to: Int) -> Int {
+  decreases to
+
+  if to <= 0 { return 1 }
+  unrelated_risk(sheet, picks, to - 1) * (certain * per_college - overall_hit(sheet, picks, to - 1))
+}
+
 // The expected number of colleges in a range that the student passes, before one that makes an
 // affordable offer, out of per_college^(to - from). A college is passed if it and all before it
 // miss.

@@ -201,16 +201,38 @@ fn with_one_more_college(counts: [Nat], chance: CollegeChance) -> List<Nat> {
 // the rest.
 pub fn if_unrelated(sheet: Worksheet, picks: [Bool]) -> Distribution {
   require picks.size == sheet.colleges.size
+  claim result.whole.value() == power(certain * per_college, picks.size) and result.parts.size == 2
+  claim result.parts[0].value() == meaning.unrelated_risk(sheet, picks, picks.size)
+
+  // Where the colleges have nothing to react to, it's the real risk.
+  claim if sheet.scenarios.size == 1 {
+    result.parts[0].value() * meaning.whole(sheet)
+      == meaning.risk(sheet, picks) * result.whole.value()
+  }
 
   var all_miss = nat(1), whole = nat(1)
   for at, is_picked in picks {
+    invariant all_miss.value() == meaning.unrelated_risk(sheet, picks, at)
+    invariant whole.value() == power(certain * per_college, at)
+
     var miss = 0
     for s, scenario in sheet.scenarios {
+      invariant miss
+        == sheet.scenarios[..s].sum(done => done.chance.units) * per_college - range_list(0, s)
+          .sum(done => meaning.weight(sheet, done) * meaning.hit(sheet, picks, done, at))
+
       miss += scenario.chance.units * sheet.miss(s, at, is_picked)
     }
 
+    prove miss == certain * per_college - meaning.overall_hit(sheet, picks, at)
     all_miss = all_miss.mul(nat(miss))
     whole = whole.mul(nat(certain * per_college))
+  }
+
+  prove if sheet.scenarios.size == 1 {
+    all_miss.value() * meaning.whole(sheet) == meaning.risk(sheet, picks) * whole.value()
+  } by {
+    one_scenario_is_unrelated(sheet, picks, picks.size)
   }
 
   Distribution.either(all_miss, whole)

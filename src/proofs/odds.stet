@@ -1,4 +1,5 @@
-// Why the chances of the numbers of offers agree with the rest.
+// Why the chances of the numbers of offers, and the figure for unrelated decisions, agree with the
+// risk.
 part of odds
 
 proof fn zero_offers_in(sheet: Worksheet, picks: [Bool], offers: Offers, s: Int, to: Int) {
@@ -55,5 +56,19 @@ proof fn too_many_offers(sheet: Worksheet, picks: [Bool], offers: Offers, count:
     meaning.exactly(sheet, picks, offers, s, count, sheet.colleges.size) == 0
   } by {
     too_many_offers_in(sheet, picks, offers, s, count, sheet.colleges.size)
+  }
+}
+
+proof fn one_scenario_is_unrelated(sheet: Worksheet, picks: [Bool], to: Int) {
+  require sheet.scenarios.size == 1, to >= 0
+  decreases to
+  claim meaning.unrelated_risk(sheet, picks, to)
+    == power(certain, to) * meaning.all_miss(sheet, picks, 0, 0, to)
+  claim power(certain * per_college, to) == power(certain, to) * power(per_college, to)
+
+  if to > 0 {
+    one_scenario_is_unrelated(sheet, picks, to - 1)
+    prove meaning.overall_hit(sheet, picks, to - 1)
+      == certain * meaning.hit(sheet, picks, 0, to - 1)
   }
 }
