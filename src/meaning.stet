@@ -155,6 +155,11 @@ pub spec fn fees(sheet: Worksheet, picks: [Bool], to: Int) -> Int {
   fees(sheet, picks, to - 1) + fee
 }
 
+// The fees in cents of all the required colleges.
+pub spec fn required_fees(sheet: Worksheet) -> Int {
+  sheet.colleges.sum(college => if college.is_required { college.fee.units } else { 0 })
+}
+
 // Every required college is picked, as far as the picks go.
 pub spec fn keeps_required(sheet: Worksheet, picks: [Bool]) -> Bool {
   picks.size <= sheet.colleges.size

@@ -68,8 +68,14 @@ pub fn advise(sheet: Worksheet, limits: Limits) -> Advice {
 
   claim if result is :too_risky(safest) { fits(sheet, limits, safest) }
 
+  // The required colleges are blamed just when they're over the budget, and for their real total.
+  claim (result is :required_cost_too_much(_))
+    == (meaning.required_fees(sheet) > limits.budget.units)
+  claim if result is :required_cost_too_much(fees) { fees.units == meaning.required_fees(sheet) }
+
   required = sheet.colleges.map(college => college.is_required)
   required_fees = sheet.fees(required)
+  proof fees_of_required(sheet, required, required.size)
   prove every rival: List<Bool> {
     if rival.size == sheet.colleges.size and meaning.keeps_required(sheet, rival) {
       meaning.fees(sheet, rival, rival.size)

@@ -41,6 +41,13 @@ test "a required college is kept even if it's hopeless" {
   expect advise(sheet, Limits { budget: 59.99, max_risk: 100 }) == :required_cost_too_much(60)
 }
 
+test "the amount that's too much is that of all the required colleges, and no others" {
+  sheet =
+    one_scenario([required(college(60.01, [10])), college(7, [50]), required(college(45, [90]))])
+
+  expect advise(sheet, Limits { budget: 50, max_risk: 0 }) == :required_cost_too_much(105.01)
+}
+
 test "a college that can't change the outcome is left out, even if it's free" {
   sheet = one_scenario([college(0, [0]), college(50, [100]), college(0, [90]), college(10, [90])])
 

@@ -65,6 +65,16 @@ spec fn Search.is_finished(self, draft: Draft) -> Bool {
   @allows(draft.picks) and draft.score.standing() == @standing(draft.picks)
 }
 
+proof fn fees_of_required(sheet: Worksheet, required: [Bool], to: Int) {
+  require required.size == sheet.colleges.size, 0 <= to <= required.size
+  require every at in 0..required.size { required[at] == sheet.colleges[at].is_required }
+  decreases to
+  claim meaning.fees(sheet, required, to)
+    == sheet.colleges[..to].sum(college => if college.is_required { college.fee.units } else { 0 })
+
+  if to > 0 { fees_of_required(sheet, required, to - 1) }
+}
+
 proof fn fees_are_required_and_optional(
   sheet: Worksheet,
   required: [Bool],
