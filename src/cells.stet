@@ -1,12 +1,20 @@
 // Reads single values as people type them, in a cell or on the command line.
+import decimal
 import ./worksheet { Dollars, Money, Percent, Percentage }
 
 pub const percent_rule = "a percentage from 0 to 100, with at most two decimal places"
 pub const dollars_rule = "an amount such as 75 or 62.50"
 
-pub fn percent(text: Str) -> Percent? { Percent.of(try Percentage.read(text.trim_suffix("%"))) }
+pub fn percent(text: Str) -> Percent? {
+  Percent.of(Percentage.units(try hundredths(text.trim_suffix("%"))))
+}
 
-pub fn dollars(text: Str) -> Dollars? { Dollars.of(try Money.read(text.trim_prefix("$"))) }
+pub fn dollars(text: Str) -> Dollars? {
+  Dollars.of(Money.units(try hundredths(text.trim_prefix("$"))))
+}
+
+// A third decimal place is refused even if it's 0, since "1.500" is how many people write 1,500.
+fn hundredths(text: Str) -> Int? { decimal.read_entered(text, 2) }
 
 pub fn rank(text: Str) -> Int? {
   number = try text.to_int()
@@ -25,5 +33,6 @@ expect percent("12.5%") == 12.5 and percent("100") == 100 and percent("0") == 0
 expect ["100.01", "-1", "33.333", "", "%", "half"].all(text => percent(text) is none)
 expect dollars("$62.50") == 62.5 and dollars("0") == 0
 expect ["-5", "1.005", "1,000", "", "1e30"].all(text => dollars(text) is none)
+expect dollars("1.500") is none and percent("50.000") is none
 expect rank("3") == 3 and ["0", "1.5", ""].all(text => rank(text) is none)
 expect yes_or_no("Yes") == true and yes_or_no("") == false and yes_or_no("maybe") is none
