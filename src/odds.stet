@@ -26,6 +26,10 @@ pub fn Distribution.of(take parts: List<Nat>) -> Distribution {
 
 // Two outcomes: one with the chance `part` over `whole`, and everything else.
 pub fn Distribution.either(take part: Nat, whole: Nat) -> Distribution {
+  claim result.parts.size == 2 and result.whole.value() == whole.value()
+  claim result.parts[0] == old part
+    and result.parts[1].value() == whole.value() - (old part).value()
+
   rest = whole.checked_sub(part) else panic("a chance is at most one")
   Distribution.of([part, rest])
 }

@@ -1,5 +1,8 @@
 // Writes exact chances as percentages.
-import big { Nat }
+part proofs/percentages
+
+import big { Nat, power }
+import ./figures
 import ./odds { Distribution, nat, total }
 import ./worksheet { Percent, certain }
 
@@ -7,18 +10,60 @@ pub type Precision = two_places | exact
 
 // A percentage for each of the distribution's outcomes.
 pub fn texts(chances: Distribution, precision: Precision) -> List<Text> {
+  spec whole = chances.whole.value()
+  claim result.size == chances.parts.size
+  claim every at, text in result {
+    figures.shows(text, chances.parts[at].value(), whole, precision)
+  }
+
+  // They total 100%, even without those that are impossible, and the risk is never rounded down.
+  claim result.sum(text => figures.worth(text, whole)) == certain * whole
+  claim every at, text in result {
+    chances.parts[at].value() > 0 or figures.worth(text, whole) == 0
+  }
+
+  claim figures.worth(result[0], whole)
+    == figures.cautious(chances.parts[0].value(), whole, precision)
+
   match precision {
-    :exact => chances.parts.map(part => exact_text(part, chances.whole))
+    :exact => {
+      written = chances.parts.map(part => exact_text(part, chances.whole))
+      proof worth_of_all(
+        written,
+        chances.parts.map(part => part.value()),
+        certain,
+        whole,
+        written.size,
+      )
+      written
+    }
     :two_places => {
       shares = rounded(chances)
-      List.filled_by(shares.size, at => rounded_text(shares[at], chances.parts[at], chances.whole))
+      prove every part in chances.parts { part.value() <= whole }
+      written = List.filled_by(
+        shares.size,
+        at => rounded_text(shares[at], chances.parts[at], chances.whole),
+      )
+      proof worth_of_all(written, shares, whole, whole, written.size)
+      written
     }
   }
 }
 
 // The percentage for "any outcome but the first". With the first one's, it totals 100%.
 pub fn text_of_rest(chances: Distribution, precision: Precision) -> Text {
-  texts(Distribution.either(chances.parts[0], chances.whole), precision)[1]
+  spec whole = chances.whole.value()
+  spec risk = chances.parts[0].value()
+  claim figures.shows(result, whole - risk, whole, precision)
+  claim figures.worth(result, whole) == certain * whole - figures.cautious(risk, whole, precision)
+
+  either = Distribution.either(chances.parts[0], chances.whole)
+  both = texts(either, precision)
+
+  // The second of the two is what's left of 100% after the risk.
+  prove figures.shows(both[1], either.parts[1].value(), either.whole.value(), precision)
+  prove figures.worth(both[0], whole) + figures.worth(both[1], whole) == certain * whole
+  both[1]
 }
 
 // Rounds to hundredths of a percent that total 100%. The first outcome is always the bad one, so
@@ -92,17 +137,45 @@ fn find_largest(numbers: [Nat]) -> Size {
 
 // Only what's impossible reads 0.00%, and only what's certain reads 100.00%.
 fn rounded_text(share: Int, part: Nat, whole: Nat) -> Text {
+  proved require part.value() <= whole.value()
+  proved require (share - 1) * whole.value() < certain * part.value() < (share + 1) * whole.value()
+  claim figures.shows(result, part.value(), whole.value(), :two_places)
+  claim figures.worth(result, whole.value()) == share * whole.value()
+
+  proof part.equals_by_value(whole)
   if share == 0 and not part.is_zero() { return "<0.01%" }
   if share == certain and part != whole { return ">99.99%" }
-  "{Percent.units(share)}%"
+  prove 0 <= share <= certain
+  text = "{Percent.units(share)}%"
+  proof hundredths_read_back(text, share)
+  text
 }
 
 // Every estimate is a decimal, so the whole is a power of ten, and the digits come to an end.
 fn exact_text(part: Nat, whole: Nat) -> Text {
+  claim figures.shows(result, part.value(), whole.value(), :exact)
+  claim figures.worth(result, whole.value()) == certain * part.value()
+
   places = whole.decimal().size - 1
   if whole != nat(10).pow(places) { panic("the whole is a power of ten") }
 
   digits = part.mul(nat(100)).decimal().pad_start(places + 1, '0')
+  proof padded_digits(digits, 100 * part.value(), places + 1)
   point = digits.size - places
-  "{digits[..point]}.{digits[point..]}".without_trailing_zeros() + "%"
+  var end = digits.size
+  while end > point and digits[end - 1] == '0' {
+    invariant point <= end <= digits.size
+    invariant value_of_digits(digits.bytes[..end], 10) * whole.value()
+      == 100 * part.value() * power(10, end - point)
+
+    end -= 1
+  }
+
+  text = if end == point { "{digits[..point]}%" } else { "{digits[..point]}.{digits[point..end]}%" }
+  prove text == figures.written(digits.bytes[..point], digits.bytes[point..end])
+  prove digits.bytes[..point] + digits.bytes[point..end] == digits.bytes[..end]
+  proof figures.reads_back(digits.bytes[..point], digits.bytes[point..end])
+  prove figures.numerator(text) * whole.value() == part.value() * figures.denominator(text)
+  proof exact_worth(text, part.value(), whole.value())
+  text
 }

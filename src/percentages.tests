@@ -30,6 +30,12 @@ test "exact percentages have all their digits" {
   expect texts(out_of_a_million([1_000_000]), :exact) == ["100%"]
 }
 
+test "exact percentages keep their digits beyond those that an Int holds" {
+  whole = nat(10).pow(30)
+  expect texts(Distribution.either(nat(10), whole), :exact)
+    == ["0.{"0".repeat(26)}1%", "99.{"9".repeat(27)}%"]
+}
+
 type Cut = Int where 0 <= it <= 1_000_000
 
 test "shares total 100%, and each is off by less than 0.01%" (cuts: List<Cut>) {

@@ -1,0 +1,52 @@
+// Why the digits that are written read as the right numbers.
+part of percentages
+
+proof fn leading_zeros(count: Int, digits: [u8]) {
+  decreases digits.size
+  claim value_of_digits(repeated_byte('0', count) + digits, 10) == value_of_digits(digits, 10)
+
+  if digits.size > 0 {
+    leading_zeros(count, digits[..digits.size - 1])
+  } else {
+    prove every n in 0..=max(count, 0) { value_of_digits(repeated_byte('0', n), 10) == 0 }
+  }
+}
+
+proof fn padded_digits(digits: [u8], number: Int, width: Int) {
+  require number >= 0, digits == decimal(number).pad_start(width, '0')
+  claim figures.is_digits(digits) and value_of_digits(digits, 10) == number
+
+  decimal_back(number)
+  leading_zeros(width - decimal(number).char_count(), decimal(number))
+}
+
+proof fn hundredths_read_back(text: [u8], share: Int) {
+  require share >= 0, text == fixed_point_text(share, 2) + ['%']
+  claim figures.is_percentage(text) and text != "<0.01%" and text != ">99.99%"
+  claim figures.numerator(text) == share and figures.denominator(text) == certain
+
+  before = decimal(share / 100)
+  after = [u8(48 + share % 100 / 10), u8(48 + share % 10)]
+  prove zero_padded(share % 100, 2) == after
+  prove pow10(2) == 100
+  prove text == figures.written(before, after)
+  figures.reads_back(before, after)
+  decimal_back(share / 100)
+  prove value_of_digits(before + [after[0]], 10) == share / 10
+  prove value_of_digits(before + after, 10) == share
+}
+
+proof fn exact_worth(text: [u8], part: Int, whole: Int) {
+  require text != "<0.01%" and text != ">99.99%"
+  require figures.numerator(text) * whole == part * figures.denominator(text)
+  claim figures.worth(text, whole) == certain * part
+}
+
+proof fn worth_of_all(texts: [Text], amounts: [Int], factor: Int, whole: Int, count: Int) {
+  require texts.size == amounts.size, 0 <= count <= texts.size
+  require every at, text in texts { figures.worth(text, whole) == amounts[at] * factor }
+  decreases count
+  claim texts[..count].sum(text => figures.worth(text, whole)) == amounts[..count].sum() * factor
+
+  if count > 0 { worth_of_all(texts, amounts, factor, whole, count - 1) }
+}
