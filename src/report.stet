@@ -1,20 +1,23 @@
 // The text that the command prints.
 import printf
 import unicode
-import ./odds { Distribution }
+import ./odds
 import ./percentages { Precision }
 import ./search { Advice, Limits }
+import ./summary { Summary }
 import ./worksheet { Worksheet }
 
 // The chances if the student applies to every college on the worksheet.
 pub fn whole_list(sheet: Worksheet, precision: Precision) -> Text {
-  list_section("Whole list", sheet, List.filled(sheet.colleges.size, true), precision)
+  all = List.filled(sheet.colleges.size, true)
+  list_section("Whole list", Summary.of(sheet, all, precision), precision)
 }
 
 // The suggested list with its chances, or the reason that there's none.
 pub fn suggestion(sheet: Worksheet, limits: Limits, advice: Advice, precision: Precision) -> Text {
   match advice {
-    :apply_to(picks) => list_section("Suggested list", sheet, picks, precision)
+    :apply_to(picks) =>
+      list_section("Suggested list", Summary.of(sheet, picks, precision), precision)
     :required_cost_too_much(fees) => """
       No list can meet the limits.
       The required colleges alone cost ${fees}, and the budget is ${limits.budget}.
@@ -41,47 +44,32 @@ fn names(sheet: Worksheet, picks: [Bool]) -> Text {
   if picked.is_empty() { "no applications" } else { picked.join("; ") }
 }
 
-fn list_section(title: Str, sheet: Worksheet, picks: [Bool], precision: Precision) -> Text {
-  destinations = odds.destinations(sheet, picks)
-  applications = picks.count(is_picked => is_picked).with_noun("college", "colleges")
-  at_least_one = percentages.text_of_rest(destinations, precision)
-  if_unrelated = percentages.text_of_rest(odds.if_unrelated(sheet, picks), precision)
-
+fn list_section(title: Str, list: Summary, precision: Precision) -> Text {
   """
-    {title}: {applications}, ${sheet.fees(picks)} in fees
-    Chance of at least one affordable offer: {at_least_one}
-    If decisions were unrelated, it would be: {if_unrelated}
+    {title}: {list.destinations.size.with_noun("college", "colleges")}, ${list.fees} in fees
+    Chance of at least one affordable offer: {list.at_least_one}
+    If decisions were unrelated, it would be: {list.if_unrelated}
 
-    {destination_table(sheet, picks, destinations, precision)}
-    {offer_table(sheet, picks, precision)}
+    {destination_table(list, precision)}
+    {offer_table(list, precision)}
     """
 }
 
-fn destination_table(
-  sheet: Worksheet,
-  picks: [Bool],
-  destinations: Distribution,
-  precision: Precision,
-) -> Text {
-  chances = percentages.texts(destinations, precision)
+fn destination_table(list: Summary, precision: Precision) -> Text {
   var rows: List<List<Text>> = [["Choice", "Best affordable offer", "Fee", "Chance"]]
-  for at, college in sheet.colleges {
-    if not picks[at] { continue }
+  for row in list.destinations {
+    college = row.college
     name = if college.is_required { "{college.name} (required)" } else { college.name }
-    rows.push(["{at + 1}", name, "${college.fee}", chances[at + 1]])
+    rows.push(["{row.choice}", name, "${college.fee}", row.chance])
   }
 
-  rows.push(["", "No affordable offer", "", chances[0]])
+  rows.push(["", "No affordable offer", "", list.no_offer])
   unicode.format_table(rows, [:right, :left, :right, alignment(precision)])
 }
 
-fn offer_table(sheet: Worksheet, picks: [Bool], precision: Precision) -> Text {
-  admitted = percentages.texts(odds.offer_counts(sheet, picks, :admitted), precision)
-  affordable = percentages.texts(odds.offer_counts(sheet, picks, :affordable), precision)
+fn offer_table(list: Summary, precision: Precision) -> Text {
   var rows: List<List<Text>> = [["Number", "Offers", "Affordable offers"]]
-  for count in 0..=picks.count(is_picked => is_picked) {
-    rows.push(["{count}", admitted[count], affordable[count]])
-  }
+  for count, admitted in list.admitted { rows.push(["{count}", admitted, list.affordable[count]]) }
 
   unicode.format_table(rows, [:right, alignment(precision), alignment(precision)])
 }
