@@ -1,6 +1,8 @@
 // The text that the command prints.
 import printf
 import unicode
+import ./figures
+import ./meaning
 import ./odds
 import ./percentages { Precision }
 import ./search { Advice, Limits }
@@ -15,16 +17,28 @@ pub fn whole_list(sheet: Worksheet, precision: Precision) -> Text {
 
 // The suggested list with its chances, or the reason that there's none.
 pub fn suggestion(sheet: Worksheet, limits: Limits, advice: Advice, precision: Precision) -> Text {
+  proved require match advice {
+    :apply_to(picks) =>
+      search.fits(sheet, limits, picks) and search.is_safe_enough(sheet, limits, picks)
+    :required_cost_too_much(fees) =>
+      fees.units == meaning.required_fees(sheet) and fees > limits.budget
+    :too_risky(safest) =>
+      search.fits(sheet, limits, safest) and not search.is_safe_enough(sheet, limits, safest)
+  }
+
+  // A list is only laid out if its own rows and figures keep to the limits.
+  claim before list_section(_, list, _) { keeps_limits(list, sheet, limits) }
+
   match advice {
     :apply_to(picks) =>
-      list_section("Suggested list", Summary.of(sheet, picks, precision), precision)
+      list_section("Suggested list", suggested(sheet, limits, picks, precision), precision)
     :required_cost_too_much(fees) => """
       No list can meet the limits.
       The required colleges alone cost ${fees}, and the budget is ${limits.budget}.
 
       """
     :too_risky(safest) => {
-      risk = percentages.texts(odds.destinations(sheet, safest), precision)[0]
+      risk = lowest_risk(sheet, limits, safest, precision)
       """
         No list can meet the limits.
         Within ${limits.budget}, the chance of no affordable offer can't get down to {limits.max_risk}%.
@@ -33,6 +47,42 @@ pub fn suggestion(sheet: Worksheet, limits: Limits, advice: Advice, precision: P
         """
     }
   }
+}
+
+// What the student would check: the fees add up to no more than the budget, each required college
+// has a row, and the figure for no affordable offer isn't above the limit.
+spec fn keeps_limits(list: Summary, sheet: Worksheet, limits: Limits) -> Bool {
+  whole = meaning.whole(sheet)
+  list.destinations.sum(row => row.college.fee.units) <= limits.budget.units
+    and (every at, college in sheet.colleges {
+      not college.is_required
+        or any row in list.destinations { row.choice == at + 1 and row.college == college }
+    })
+    and figures.worth(list.no_offer, whole) <= limits.max_risk.units * whole
+}
+
+fn suggested(sheet: Worksheet, limits: Limits, picks: [Bool], precision: Precision) -> Summary {
+  proved require search.fits(sheet, limits, picks) and search.is_safe_enough(sheet, limits, picks)
+  claim keeps_limits(result, sheet, limits)
+
+  list = Summary.of(sheet, picks, precision)
+  prove every at in 0..picks.size {
+    not picks[at] or list.destinations.map(row => row.choice - 1).has(at)
+  }
+
+  list
+}
+
+fn lowest_risk(sheet: Worksheet, limits: Limits, safest: [Bool], precision: Precision) -> Text {
+  proved require safest.size == sheet.colleges.size
+    and not search.is_safe_enough(sheet, limits, safest)
+  spec whole = meaning.whole(sheet)
+  claim figures.shows(result, meaning.risk(sheet, safest), whole, precision)
+
+  // Rounding never makes it look as if the list met the limit after all.
+  claim figures.worth(result, whole) > limits.max_risk.units * whole
+
+  percentages.texts(odds.destinations(sheet, safest), precision)[0]
 }
 
 fn names(sheet: Worksheet, picks: [Bool]) -> Text {
