@@ -1,3 +1,6 @@
+import random
+import ./sample_files { ScenarioCount }
+
 const sample = """
   scenario,chance
   good,40
@@ -40,6 +43,24 @@ test "a spreadsheet's padding, symbols, order of columns and extra columns make 
     """
 
   expect parse(exported.replace("\n", "\r\n")) == parse(sample)
+}
+
+type CollegeCount = Int where 1 <= it <= 40
+
+test "any worksheet is read back, however it's typed" (
+  seed: u64,
+  colleges: CollegeCount,
+  scenarios: ScenarioCount,
+) {
+  var rng = random.new(seed)
+  sheet = sample_files.any_sheet(edit rng, colleges, scenarios)
+
+  expect parse(sample_files.typed(edit rng, sheet)) == sheet
+}
+
+test "ranks are compared as numbers, and not as text" {
+  expect parse(sample.replace("State,7", "State,10")) == parse(sample)
+  expect complaint("State,7", "State,02") == "7: another college has rank 2 too"
 }
 
 // What's said about the sample after one change to it.

@@ -1,0 +1,124 @@
+// Makes up worksheets, and types them into CSV in the many ways that the reader has to accept.
+import random { Rng }
+import ./worksheet { College, Dollars, Percent, Prospect, Scenario, Worksheet }
+
+// Some of these begin or end with another, or with a word from the headings.
+const scenario_names: List<Text> = [
+  "good", "good essay", "not good", "aid", "admit good", "so, so", "2",
+]
+
+const college_names: List<Text> = [
+  "Oak",
+  "Oak, North",
+  `"The" College`,
+  "École",
+  "St. Mary's",
+  "fee",
+]
+
+pub type ScenarioCount = Int where 1 <= it <= 7
+
+fn one_of<T: Copy>(edit rng: Rng, choices: [T]) -> T { choices[rng.below(choices.size)] }
+
+// Most are arbitrary, and the rest are round, or are at or next to an end of the range.
+fn any_percent(edit rng: Rng) -> Percent {
+  if rng.below(3) > 0 { return Percent.units(rng.below(10_001)) }
+  Percent.units(one_of(edit rng, [0, 1, 50, 5_000, 9_999, 10_000]))
+}
+
+pub fn any_sheet(edit rng: Rng, college_count: Size, scenario_count: ScenarioCount) -> Worksheet {
+  var names = copy scenario_names
+  rng.shuffle(edit names)
+  cuts =
+    [0] + List.filled_by(scenario_count - 1, _ => any_percent(edit rng).units).sorted() + [10_000]
+  scenarios = List.filled_by(scenario_count, s => Scenario {
+    name: names[s],
+    chance: Percent.units(cuts[s + 1] - cuts[s]),
+  })
+
+  colleges = List.filled_by(college_count, at => College {
+    name: "{one_of(edit rng, college_names)} {at}",
+    fee: Dollars.units(one_of(edit rng, [0, 5_000, 7_550, rng.below(12_000)])),
+    is_required: rng.below(6) == 0,
+    prospects: List.filled_by(scenario_count, _ => Prospect {
+      admit: any_percent(edit rng),
+      aid: any_percent(edit rng),
+    }),
+  })
+
+  Worksheet { scenarios, colleges }
+}
+
+// The rows and columns come in any order, and the ranks have gaps and differ in length.
+pub fn typed(edit rng: Rng, sheet: Worksheet) -> Text {
+  var headings: List<Text> = ["college", "rank", "fee", "required", "notes"]
+  for scenario in sheet.scenarios { headings += ["admit {scenario.name}", "aid {scenario.name}"] }
+
+  var rows = List<List<Text>>(), rank = 0
+  for college in sheet.colleges {
+    rank += 1 + rng.below(one_of(edit rng, [1, 10, 300]))
+    rows.push(college_cells(edit rng, college, rank))
+  }
+
+  var order = List.filled_by(headings.size, at => at)
+  rng.shuffle(edit order[1..])
+  rng.shuffle(edit rows)
+
+  var lines: List<List<Text>> = [[any_case(edit rng, "scenario"), any_case(edit rng, "chance")]]
+  for scenario in sheet.scenarios {
+    lines.push([scenario.name, percent(edit rng, scenario.chance)])
+  }
+
+  lines.grow_by(rng.below(3), [])
+  lines.push(order.map(at => any_case(edit rng, headings[at])))
+  for row in rows { lines.push(order.map(at => row[at])) }
+
+  line_end = one_of(edit rng, ["\n", "\r\n", "\r", ",,\n"])
+  lines.map(line => line.map(cell => quoted(edit rng, cell)).join(",")).join(line_end)
+    + one_of(edit rng, ["", line_end])
+}
+
+fn college_cells(edit rng: Rng, college: College, rank: Int) -> List<Text> {
+  required = one_of(
+    edit rng,
+    if college.is_required { ["yes", "y", "true", "Yes"] } else { ["no", "n", "false", ""] },
+  )
+  var cells: List<Text> = [
+    college.name,
+    "{rank}",
+    "{one_of(edit rng, ["", "$"])}{number(edit rng, college.fee.units)}",
+    any_case(edit rng, required),
+    one_of(edit rng, ["", "50", "visit in May,\nor June"]),
+  ]
+  for prospect in college.prospects {
+    cells += [percent(edit rng, prospect.admit), percent(edit rng, prospect.aid)]
+  }
+
+  cells
+}
+
+fn percent(edit rng: Rng, chance: Percent) -> Text {
+  "{number(edit rng, chance.units)}{one_of(edit rng, ["", "%"])}"
+}
+
+// With two decimal places, or with as few as it needs.
+pub fn number(edit rng: Rng, hundredths: Int) -> Text {
+  (units, fraction) = (hundredths / 100, hundredths % 100)
+  if fraction % 10 != 0 or rng.below(2) == 0 { return "{units}.{fraction.zero_pad(2)}" }
+  if fraction == 0 { "{units}" } else { "{units}.{fraction / 10}" }
+}
+
+fn any_case(edit rng: Rng, word: Str) -> Text {
+  if rng.below(3) == 0 { word.upper_ascii() } else { word }
+}
+
+fn quoted(edit rng: Rng, cell: Str) -> Text {
+  needs_quotes = cell.has(',') or cell.has('"') or cell.has('\n')
+  text: Text = if needs_quotes or rng.below(8) == 0 {
+    "\"{cell.replace(`"`, `""`)}\""
+  } else {
+    cell
+  }
+
+  if rng.below(8) == 0 { " {text} " } else { text }
+}
