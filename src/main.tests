@@ -1,5 +1,9 @@
 // These tests run the real main on a simulated machine.
+import random { Rng }
 import server/scenarios { CommandResult, run_command, start_command, write_file }
+import ./model_page
+import ./sample_files { ScenarioCount }
+import ./worksheet { Dollars, Percent, Worksheet }
 
 // Small enough to check by hand. Oak is affordable with chance 0.4 or 0.1, and State 0.9 or 0.6.
 const two_colleges = """
@@ -94,6 +98,70 @@ test "when the required colleges cost too much, it says so" with scenarios {
     expect result.exit_code == 1
     expect result.stdout.contains("Oak (required)")
     expect result.stdout.ends_with("alone cost $62.50, and the budget is $62.49.\n")
+  })
+}
+
+// Types the worksheet into a file, and compares all that's printed for it with the model's page.
+// Returns that output.
+fn check_page(edit rng: Rng, sheet: Worksheet, limits: Limits, is_exact: Bool) -> Text {
+  write_file("in.csv", sample_files.typed(edit rng, sheet))
+  budget = sample_files.number(edit rng, limits.budget.units)
+  max_risk = sample_files.number(edit rng, limits.max_risk.units)
+  exact = if is_exact { " --exact" } else { "" }
+  result = run_command("in.csv --budget {budget} --max-risk {max_risk}{exact}")
+
+  all = model_page.section("Whole list", sheet, List.filled(sheet.colleges.size, true), is_exact)
+  (exit_code, endings) = model_page.advice(sheet, limits.budget, limits.max_risk, is_exact)
+  printed = model_page.unaligned(result.stdout)
+  ending = endings.first_where(lines => printed.last_items(lines.size) == lines) else endings[0]
+  expect printed == all + [""] + ending
+  expect result.exit_code == exit_code and result.stderr.is_empty()
+
+  result.stdout
+}
+
+// The budget is often exactly what some list costs, or a cent less.
+fn any_limits(edit rng: Rng, sheet: Worksheet) -> Limits {
+  quarters = 1 + rng.below(4)
+  cents = sheet.colleges.filter(_ => rng.below(4) < quarters).sum(college => college.fee.units)
+  Limits {
+    budget: Dollars.units(max(cents - rng.below(2), 0)),
+    max_risk: Percent.units(min(rng.below(15_000), 10_000)),
+  }
+}
+
+type CollegeCount = Int where 1 <= it <= 5
+
+test "a file's text gives the model's page, digit for digit" (
+  seed: u64,
+  college_count: CollegeCount,
+  scenario_count: ScenarioCount,
+) with scenarios {
+  var rng = random.new(seed)
+  sheet = sample_files.any_sheet(edit rng, college_count, scenario_count)
+  limits = any_limits(edit rng, sheet)
+
+  with_tool(() => {
+    for is_exact in [false, true] { _ = check_page(edit rng, sheet, limits, is_exact) }
+  })
+}
+
+// The test above would pass even if its inputs only ever led to one kind of page.
+test "made-up files give every kind of page" with scenarios {
+  with_tool(() => {
+    var rng = random.new(1), pages = ""
+    for _ in 0..100 {
+      sheet = sample_files.any_sheet(edit rng, 3, 2)
+      pages += check_page(edit rng, sheet, any_limits(edit rng, sheet), false)
+    }
+
+    for count in ["0 colleges", "1 college,", "2 colleges", "3 colleges"] {
+      expect pages.contains("Suggested list: {count}")
+    }
+
+    for words in ["alone cost", "with no applications", "; ", "(required)", "<0.01%", ">99.99%"] {
+      expect pages.contains(words)
+    }
   })
 }
 

@@ -63,7 +63,7 @@ pub type Decision = no_offer | too_costly | affordable
 
 data World { decisions: List<Decision>, chance: Nat }
 
-fn times(chance: Nat, factor: Int) -> Nat { chance.mul(Nat.from_u64(u64(factor))) }
+pub fn times(chance: Nat, factor: Int) -> Nat { chance.mul(Nat.from_u64(u64(factor))) }
 
 fn worlds(sheet: Worksheet, picks: [Bool]) -> List<World> {
   var all = List<World>()

@@ -1,0 +1,145 @@
+// What the command should print, worked out from the model alone. It's written from README.md and
+// NOTES.md, and shares no code with the report or with the program's rounding.
+import big { Nat }
+import ./model { times }
+import ./worksheet { Dollars, Percent, Worksheet }
+
+// A page without its alignment: the cells of a table's row have " | " between them.
+pub fn unaligned(page: Str) -> List<Text> {
+  page.lines().map(line => {
+    line.split_text("  ").filter(cell => not cell.is_empty()).map(cell => cell.trim()).join(" | ")
+  })
+}
+
+pub fn section(title: Str, sheet: Worksheet, picks: [Bool], is_exact: Bool) -> List<Text> {
+  picked = List.filled_by(picks.size, at => at).filter(at => picks[at])
+  chances = model.destinations(sheet, picks)
+  whole = model.total(chances)
+  cents = picked.sum(at => sheet.colleges[at].fee.units)
+  noun = if picked.size == 1 { "college" } else { "colleges" }
+
+  var lines: List<Text> = [
+    "{title}: {picked.size} {noun}, ${two_places(cents)} in fees",
+    "Chance of at least one affordable offer: {risk_and_rest(chances[0], whole, is_exact)[1]}",
+    "If decisions were unrelated, it would be: {unrelated(sheet, picked, is_exact)}",
+    "",
+    "Choice | Best affordable offer | Fee | Chance",
+  ]
+
+  destinations = column([chances[0]] + picked.map(at => chances[at + 1]), whole, is_exact)
+  for row, at in picked {
+    college = sheet.colleges[at]
+    name = "{college.name}{if college.is_required { " (required)" } else { "" }}"
+    lines.push("{at + 1} | {name} | ${two_places(college.fee.units)} | {destinations[row + 1]}")
+  }
+
+  lines += ["No affordable offer | {destinations[0]}", "", "Number | Offers | Affordable offers"]
+  admitted = model.tally(sheet, picks, decisions => decisions.count(one => one != :no_offer))
+  affordable = model.tally(sheet, picks, decisions => decisions.count(one => one == :affordable))
+  left = column(admitted[..picked.size + 1], whole, is_exact)
+  right = column(affordable[..picked.size + 1], whole, is_exact)
+  for count in 0..=picked.size { lines.push("{count} | {left[count]} | {right[count]}") }
+
+  lines
+}
+
+// The exit code, and each text that may follow the whole list. There are several if lists tie.
+pub fn advice(
+  sheet: Worksheet,
+  budget: Dollars,
+  max_risk: Percent,
+  is_exact: Bool,
+) -> (Int, List<List<Text>>) {
+  refusal = "No list can meet the limits."
+  money = "${two_places(budget.units)}"
+  lists = model.lists_within(sheet, budget).map(picks => (picks, model.destinations(sheet, picks)))
+  if lists.is_empty() {
+    cents = sheet.colleges.filter(college => college.is_required).sum(college => college.fee.units)
+    reason = "The required colleges alone cost ${two_places(cents)}, and the budget is {money}."
+    return (1, [[refusal, reason]])
+  }
+
+  allowed = lists
+    .filter(((_, chances)) => model.is_within_limit(chances, max_risk))
+    .map(((picks, chances)) => (picks, model.verdict(sheet, picks, chances)))
+  if not allowed.is_empty() {
+    best = allowed.filter(((_, own)) => not allowed.any(((_, rival)) => rival.is_better_than(own)))
+    return (0, best.map(((picks, _)) => section("Suggested list", sheet, picks, is_exact)))
+  }
+
+  safest = lists.filter(((_, own)) => lists.all(((_, rival)) => own[0].compare(rival[0]) <= 0))
+  limit = "{two_places(max_risk.units)}%"
+  (
+    1,
+    safest.map(((picks, chances)) => {
+      risk = risk_and_rest(chances[0], model.total(chances), is_exact)[0]
+      lines: List<Text> = [
+        refusal,
+        "Within {money}, the chance of no affordable offer can't get down to {limit}.",
+        "The lowest that it gets is {risk}, with {names(sheet, picks)}.",
+      ]
+      lines
+    }),
+  )
+}
+
+fn names(sheet: Worksheet, picks: [Bool]) -> Text {
+  picked = List.filled_by(picks.size, at => at).filter(at => picks[at])
+  if picked.is_empty() { return "no applications" }
+  picked.map(at => sheet.colleges[at].name).join("; ")
+}
+
+// Multiplies the risks of applying to each college alone.
+fn unrelated(sheet: Worksheet, picked: [Int], is_exact: Bool) -> Text {
+  var risk = Nat.from_u64(1), whole = Nat.from_u64(1)
+  for at in picked {
+    alone = model.destinations(sheet, model.picks_of(1 << at, sheet.colleges.size))
+    risk = risk.mul(alone[0])
+    whole = whole.mul(model.total(alone))
+  }
+
+  risk_and_rest(risk, whole, is_exact)[1]
+}
+
+fn risk_and_rest(risk: Nat, whole: Nat, is_exact: Bool) -> List<Text> {
+  column([risk, whole.checked_sub(risk) else panic("a risk is at most 1")], whole, is_exact)
+}
+
+// The first chance is the bad one.
+fn column(parts: [Nat], whole: Nat, is_exact: Bool) -> List<Text> {
+  expect model.total(parts) == whole
+  if is_exact { return parts.map(part => long_division(part, whole)) }
+
+  divisions = parts.map(part => divided(times(part, 10_000), whole))
+  var shares = divisions.map(((share, _)) => share)
+  if not divisions[0].1.is_zero() { shares[0] += 1 }
+
+  var by_loss = List.filled_by(parts.size - 1, at => at + 1)
+  by_loss.sort_with((a, b) => divisions[a].1.compare(divisions[b].1) > 0)
+  for at in by_loss.first_items(10_000 - shares.sum()) { shares[at] += 1 }
+
+  List.filled_by(parts.size, at => match shares[at] {
+    0 if not parts[at].is_zero() => "<0.01%"
+    10_000 if parts[at] != whole => ">99.99%"
+    else => "{two_places(shares[at])}%"
+  })
+}
+
+fn long_division(part: Nat, whole: Nat) -> Text {
+  (units, remainder) = divided(times(part, 100), whole)
+  var digits = "", left = remainder
+  while not left.is_zero() {
+    (digit, rest) = divided(times(left, 10), whole)
+    digits.add_int(digit)
+    left = rest
+  }
+
+  if digits.is_empty() { "{units}%" } else { "{units}.{digits}%" }
+}
+
+fn divided(number: Nat, divisor: Nat) -> (Int, Nat) {
+  division = number.div_rem(divisor) else panic("the divisor isn't 0")
+  (Int(division.quotient.to_u64() else panic("the quotient is small")), division.remainder)
+}
+
+fn two_places(hundredths: Int) -> Text { "{hundredths / 100}.{(hundredths % 100).zero_pad(2)}" }
