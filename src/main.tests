@@ -165,6 +165,21 @@ test "made-up files give every kind of page" with scenarios {
   })
 }
 
+// Twelve colleges are too many for the model. These pages were checked against a separate
+// calculation in fractions, so don't just save new ones over them when a figure changes.
+const twelve_colleges: [u8] = embed "golden/twelve.csv"
+const twelve_rounded: Str = embed "golden/twelve.txt"
+const twelve_exact: Str = embed "golden/twelve_exact.txt"
+
+test "twelve colleges, whose ranks, choices and counts run to two digits" with scenarios {
+  with_tool(() => {
+    write_file("in.csv", twelve_colleges)
+    command = "in.csv --budget 325 --max-risk 1"
+    expect run_command(command) == CommandResult { stdout: twelve_rounded }
+    expect run_command("{command} --exact") == CommandResult { stdout: twelve_exact }
+  })
+}
+
 test "limits that make no sense are refused" with scenarios {
   (arguments, message) = each(
     ("--budget lots", "--budget has to be an amount"),
