@@ -186,11 +186,35 @@ test "limits that make no sense are refused" with scenarios {
     ("--budget=-1", "--budget has to be an amount"),
     ("--budget 100 --max-risk 101", "--max-risk has to be a percentage"),
     ("--max-risk 5", "--max-risk needs a --budget"),
+    ("--budget 1.500", "--budget has to be an amount"),
+    ("--budget 100 --max-rsk 5", "--max-rsk"),
   )
 
   with_tool(() => {
     result = run_command("in.csv {arguments}")
     expect result.exit_code == 2 and result.stdout.is_empty() and result.stderr.contains(message)
+  })
+}
+
+test "a risk that's the least bit over the limit is refused, and reads as over it" with scenarios {
+  (exact, risk) = each(("", "25.01%"), (" --exact", "25.0000003%"))
+
+  with_tool(() => {
+    write_file(
+      "in.csv",
+      """
+        scenario,chance
+        usual,99.99
+        rare,0.01
+        college,rank,fee,required,admit usual,admit rare,aid usual,aid rare
+        Oak,1,10,,75,83.33,100,90
+        """,
+    )
+    result = run_command("in.csv --budget 10 --max-risk 25{exact}")
+    expect result.exit_code == 1
+    expect result.stdout.ends_with(
+      "down to 25.00%.\nThe lowest that it gets is {risk}, with Oak.\n"
+    )
   })
 }
 
@@ -220,6 +244,15 @@ test "a name can't send control characters to the terminal" with scenarios {
     write_file("in.csv", two_colleges.replace("Oak", "Oak\u{1b}[2J"))
     stdout = run_command("in.csv --budget 200 --max-risk 0").stdout
     expect stdout.count("Oak\u{fffd}[2J") == 2 and not stdout.contains("\u{1b}")
+  })
+}
+
+test "a line break in a name can't add a line to the page" with scenarios {
+  with_tool(() => {
+    command = "in.csv --budget 200 --max-risk 0"
+    lines = run_command(command).stdout.lines().size
+    write_file("in.csv", two_colleges.replace("Oak", "\"Oak\nSuggested list\""))
+    expect run_command(command).stdout.lines().size == lines
   })
 }
 

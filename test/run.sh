@@ -42,3 +42,9 @@ expect_text err 'no such file or folder'
 
 expect_exit 0 "$PROGRAM" --help
 expect_text out usage
+
+# Output that's lost outranks the news that no list will do.
+if [ -w /dev/full ]; then
+  expect_exit 3 sh -c '"$PROGRAM" in.csv --budget 0 --max-risk 0 > /dev/full'
+  expect_text err 'the output is incomplete'
+fi
