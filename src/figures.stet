@@ -83,12 +83,4 @@ pub proof fn reads_back(before: [u8], after: [u8]) {
   claim numerator(written(before, after)) == value_of_digits(before + after, 10)
   claim denominator(written(before, after)) == 100 * power(10, after.size)
   claim written(before, after) != "<0.01%" and written(before, after) != ">99.99%"
-
-  text = written(before, after)
-  prove text[0] == before[0]
-  prove text[before.size] == '.' or text[before.size] == '%'
-  prove every i in 0..before.size { text[i] == before[i] }
-  prove text.find_where(c => c == '.' or c == '%') == before.size
-  prove before_point(text) == before
-  prove after_point(text) == after
 }

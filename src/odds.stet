@@ -169,7 +169,6 @@ fn offer_counts_in(sheet: Worksheet, picks: [Bool], offers: Offers, scenario: Si
     }
 
     chance = if is_picked { offers.chance(sheet.colleges[at].prospects[scenario]) } else { 0 }
-    prove chance == meaning.counted(sheet, picks, offers, scenario, at)
     counts = with_one_more_college(counts, chance)
   }
 

@@ -62,7 +62,6 @@ pub fn text_of_rest(chances: Distribution, precision: Precision) -> Text {
 
   // The second of the two is what's left of 100% after the risk.
   prove figures.shows(both[1], either.parts[1].value(), either.whole.value(), precision)
-  prove figures.worth(both[0], whole) + figures.worth(both[1], whole) == certain * whole
   both[1]
 }
 
@@ -145,7 +144,6 @@ fn rounded_text(share: Int, part: Nat, whole: Nat) -> Text {
   proof part.equals_by_value(whole)
   if share == 0 and not part.is_zero() { return "<0.01%" }
   if share == certain and part != whole { return ">99.99%" }
-  prove 0 <= share <= certain
   text = "{Percent.units(share)}%"
   proof hundredths_read_back(text, share)
   text
@@ -164,7 +162,6 @@ fn exact_text(part: Nat, whole: Nat) -> Text {
   point = digits.size - places
   var end = digits.size
   while end > point and digits[end - 1] == '0' {
-    invariant point <= end <= digits.size
     invariant value_of_digits(digits.bytes[..end], 10) * whole.value()
       == 100 * part.value() * power(10, end - point)
 
@@ -172,10 +169,6 @@ fn exact_text(part: Nat, whole: Nat) -> Text {
   }
 
   text = if end == point { "{digits[..point]}%" } else { "{digits[..point]}.{digits[point..end]}%" }
-  prove text == figures.written(digits.bytes[..point], digits.bytes[point..end])
-  prove digits.bytes[..point] + digits.bytes[point..end] == digits.bytes[..end]
   proof figures.reads_back(digits.bytes[..point], digits.bytes[point..end])
-  prove figures.numerator(text) * whole.value() == part.value() * figures.denominator(text)
-  proof exact_worth(text, part.value(), whole.value())
   text
 }

@@ -1,7 +1,5 @@
 // All that's printed about one list of applications, with each chance already written out. The
 // rules about the page are proved here, so that src/report.stet only has to lay it out.
-part proofs/summary
-
 import big { power }
 import ./figures { shows, worth }
 import ./meaning
@@ -57,9 +55,9 @@ pub fn Summary.of(sheet: Worksheet, picks: [Bool], precision: Precision) -> Summ
 
   destinations = odds.destinations(sheet, picks)
   chances = percentages.texts(destinations, precision)
-  prove every at in 0..picks.size { picks[at] or meaning.ends_at(sheet, picks, at) == 0 } by {
-    nobody_ends_where_they_did_not_apply(sheet, picks, at)
-  }
+
+  // No chance is lost with the rows that are left out.
+  prove every at in 0..picks.size { picks[at] or meaning.ends_at(sheet, picks, at) == 0 }
 
   Summary {
     fees: sheet.fees(picks),
@@ -127,7 +125,6 @@ fn picked_rows(sheet: Worksheet, picks: [Bool], chances: [Text]) -> List<Destina
 
   var rows = List<Destination>()
   for at, college in sheet.colleges {
-    invariant rows.map(row => row.choice - 1) == range_list(0, at).filter(i => picks.get(i) == true)
     invariant every row in rows {
       sheet.colleges.get(row.choice - 1) == row.college and chances.get(row.choice) == row.chance
     }
@@ -160,7 +157,6 @@ fn offer_column(
   chances = percentages.texts(odds.offer_counts(sheet, picks, offers), precision)
   applications = picks.count(is_picked => is_picked)
   prove applications == picks.count_of(true)
-  prove every text in chances[applications + 1..] { worth(text, whole) == 0 }
   prove chances[applications + 1..].sum(text => worth(text, whole)) == 0
   chances[..applications + 1]
 }

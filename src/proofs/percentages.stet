@@ -16,7 +16,6 @@ proof fn padded_digits(digits: [u8], number: Int, width: Int) {
   require number >= 0, digits == decimal(number).pad_start(width, '0')
   claim figures.is_digits(digits) and value_of_digits(digits, 10) == number
 
-  decimal_back(number)
   leading_zeros(width - decimal(number).char_count(), decimal(number))
 }
 
@@ -28,18 +27,8 @@ proof fn hundredths_read_back(text: [u8], share: Int) {
   before = decimal(share / 100)
   after = [u8(48 + share % 100 / 10), u8(48 + share % 10)]
   prove zero_padded(share % 100, 2) == after
-  prove pow10(2) == 100
-  prove text == figures.written(before, after)
   figures.reads_back(before, after)
   decimal_back(share / 100)
-  prove value_of_digits(before + [after[0]], 10) == share / 10
-  prove value_of_digits(before + after, 10) == share
-}
-
-proof fn exact_worth(text: [u8], part: Int, whole: Int) {
-  require text != "<0.01%" and text != ">99.99%"
-  require figures.numerator(text) * whole == part * figures.denominator(text)
-  claim figures.worth(text, whole) == certain * part
 }
 
 proof fn worth_of_all(texts: [Text], amounts: [Int], factor: Int, whole: Int, count: Int) {
