@@ -177,6 +177,10 @@ test "twelve colleges, whose ranks, choices and counts run to two digits" with s
     command = "in.csv --budget 325 --max-risk 1"
     expect run_command(command) == CommandResult { stdout: twelve_rounded }
     expect run_command("{command} --exact") == CommandResult { stdout: twelve_exact }
+
+    safest = "Fir State; Hazel State; Juniper State; Katsura Institute; Larch College"
+    expect run_command("in.csv --budget 200 --max-risk 0.1").stdout
+      .ends_with("The lowest that it gets is 0.46%, with {safest}.\n")
   })
 }
 
