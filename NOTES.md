@@ -29,11 +29,14 @@
 - `--max-risk` without `--budget` is refused.
 - Two colleges can't share a rank. Only the order of ranks counts, so ranks 1, 5 and 9 are printed
   as choices 1, 2 and 3. The order of the rows makes no difference.
-- Two colleges, or two scenarios, can't share a name. Names and headings ignore case.
+- Two colleges, or two scenarios, can't share a name. Names and headings ignore case. A scenario
+  can't be named `college`, since that word starts the second table.
 - `college` is the first column of its table. The others may come in any order, and columns that
   the command doesn't know are ignored. A blank chance or fee is a mistake, and never a zero.
 - A fee may start with `$`, and a chance may end with `%`. More than two decimal places are refused,
-  and not rounded, so thirds are entered as 33.33, 33.33 and 33.34.
+  even if they're zeros, and are never rounded. So thirds are entered as 33.33, 33.33 and 33.34.
+- After the chance of no offer is rounded up, the hundredths that a column still lacks go to the
+  rows that lose most by being rounded down, and to the higher row if two tie.
 - A chance that's rounded to nothing but is possible reads `<0.01%`, and one that's rounded to 100%
   but isn't certain reads `>99.99%`. They count as 0 and 100 in a column's total.
 - The whole list's chances are printed even when no list can be suggested.

@@ -67,20 +67,48 @@ different scenario: one such search was still running after 100 seconds.
 
 ## What's proved and what's tested
 
-Proved, for every worksheet and all limits, whenever the calculation returns:
-- The suggested list is within the budget, has every required college and meets the limit on risk.
-- If any list does all that, one is suggested, and no such list is better. The list that's named as
-  the safest is the safest of those within the budget that have the required colleges.
-- The chance of each final destination, and of none, is exactly what the formulas in
-  src/meaning.stet give. Those chances total exactly one, and so do those of each number of offers.
-- Rounded chances total exactly 100%, and each is off by less than 0.01 of a percentage point. The
-  chance of no offer is never rounded down.
+Proved, for every worksheet and all limits, whenever the calculation returns. The formulas that
+define each chance are in src/meaning.stet, and src/figures.stet says how a percentage is read.
 
-Only tested:
-- That the formulas, including the expected place, and the chance of each number of offers agree
-  with a model that lists every way the decisions can fall.
-- The figure for unrelated decisions.
-- Reading the file and the options, writing the numbers out in tables, and the exit codes.
+The advice:
+- The suggested list is within the budget, has every required college and meets the limit on risk.
+- If any list does all that, one is suggested, and no such list is better. The expected place that
+  decides this is the sum of each place times the chance of ending up there.
+- The list that's named as the safest is the safest of those within the budget that have the
+  required colleges.
+- The required colleges are blamed just when their fees are over the budget, and the amount that's
+  given is their total.
+
+The chances:
+- Those of each final destination, of none, and of each number of offers, affordable or not, are
+  exactly what the formulas give. Each set totals exactly one.
+- Zero affordable offers is the same chance as "No affordable offer", and zero offers is no likelier.
+  There's no chance of more offers than applications.
+- The figure for unrelated decisions is what multiplying the colleges' overall chances gives. With
+  only one scenario, it's the same as the real chance.
+
+The rows and percentages that go on the page:
+- Each college on a list has one row, in the student's order, with its own fee and chance, and no
+  other college has one. The list's fees are the total of its rows.
+- With `--exact`, a percentage's digits are exactly its chance. Rounded, it's off by less than 0.01
+  of a percentage point, and reads 0.00% or 100.00% only if it's impossible or certain.
+- Each column totals exactly 100%, in both forms, without the rows that are left out. `<0.01%`
+  counts as 0, and `>99.99%` as 100.
+- The chance of no offer is never rounded down. "No affordable offer" and 0 affordable offers read
+  as the same number, which totals 100% with the chance of at least one.
+- A suggested list's rows and figures keep to the limits too. When the risk is too high, the lowest
+  risk that's given reads as above the limit, even after rounding.
+
+The proofs start at a worksheet and limits that have been read. They stop at those rows and
+percentages, before src/report.stet puts them in tables and sentences. So these are only tested:
+- Reading the file: generated worksheets of up to 40 colleges and 7 scenarios are typed out in many
+  ways, and have to read back the same. Mistakes and options are tested by example.
+- The page as a whole, including which figure goes where, names, dollar amounts and exit codes, and
+  which rows get the hundredths that rounding leaves over. Generated files of up to 5 colleges have
+  to print what a model does, digit for digit, rounded and with `--exact`. The pages for one file of
+  12 colleges are checked too, with their alignment.
+- That the formulas are the right ones: that model lists every way the decisions can fall.
 - That the program finishes, and doesn't crash.
 
-Checked at run time: every number's range, and that the scenarios' chances total 100.
+Checked at run time: every number's range, that the scenarios' chances total 100, and that an exact
+percentage's digits come to an end.
