@@ -82,8 +82,8 @@ The advice:
 The chances:
 - Those of each final destination, of none, and of each number of offers, affordable or not, are
   exactly what the formulas give. Each set totals exactly one.
-- Zero affordable offers is the same chance as "No affordable offer", and zero offers is no likelier.
-  There's no chance of more offers than applications.
+- Zero affordable offers is the same chance as "No affordable offer", and zero offers is no
+  likelier. There's no chance of more offers than applications.
 - The figure for unrelated decisions is what multiplying the colleges' overall chances gives. With
   only one scenario, it's the same as the real chance.
 
