@@ -103,6 +103,17 @@ test "mistakes in the colleges" {
   expect complaint(`North"`, "North") == "7: a quote isn't closed"
 }
 
+test "a decimal comma can't push a row's chances into a blank column of notes" {
+  text = """
+    scenario,chance
+    usual,100
+    college,rank,fee,required,admit usual,aid usual,notes
+    Oak,1,60,,12,5,50,
+    """
+
+  expect parse(text) fails Mistake { line: 4, message: "there are more cells than headings" }
+}
+
 test "a damaged file is read or refused, without a panic" (position: u16, new_byte: u8?) {
   var damaged = copy sample.bytes
   at = Int(position) % damaged.size
