@@ -58,6 +58,36 @@ test "any worksheet is read back, however it's typed" (
   expect parse(sample_files.typed(edit rng, sheet)) == sheet
 }
 
+test "a stray comma anywhere in a college's row never changes the worksheet unnoticed" (
+  seed: u64,
+  scenarios: ScenarioCount,
+) {
+  var rng = random.new(seed)
+  sheet = sample_files.any_sheet(edit rng, 2, scenarios)
+  var lines = sample_files.cells_of(edit rng, sheet)
+
+  // A blank last column gives the cells somewhere to shift to.
+  if rng.below(2) == 0 {
+    headings = lines.size - 3
+    for at in headings..lines.size {
+      lines[at].push(if at == headings { "visit" } else { "" })
+    }
+  }
+
+  row = lines.size - 1 - rng.below(2)
+  for column, cell in lines[row] {
+    chars = cell.char_list()
+    at = chars[..rng.below(chars.size + 1)].sum(char => char.utf8_size())
+
+    // The blank line at the end has the last row padded like the others.
+    var mistyped = lines + [[]]
+    mistyped[row][column] = cell[..at]
+    mistyped[row].insert(column + 1, cell[at..])
+    found = parse(sample_files.as_csv(edit rng, mistyped)) catch _ { continue }
+    expect found == sheet
+  }
+}
+
 test "ranks are compared as numbers, and not as text" {
   expect parse(sample.replace("State,7", "State,10")) == parse(sample)
   expect complaint("State,7", "State,02") == "7: another college has rank 2 too"

@@ -49,8 +49,14 @@ pub fn any_sheet(edit rng: Rng, college_count: Size, scenario_count: ScenarioCou
   Worksheet { scenarios, colleges }
 }
 
-// The rows and columns come in any order, and the ranks have gaps and differ in length.
 pub fn typed(edit rng: Rng, sheet: Worksheet) -> Text {
+  lines = cells_of(edit rng, sheet)
+  as_csv(edit rng, lines)
+}
+
+// The cells of each line, ending with a line for each college. The rows and columns come in any
+// order, and the ranks have gaps and differ in length.
+pub fn cells_of(edit rng: Rng, sheet: Worksheet) -> List<List<Text>> {
   var headings: List<Text> = ["college", "rank", "fee", "required", "notes"]
   for scenario in sheet.scenarios { headings += ["admit {scenario.name}", "aid {scenario.name}"] }
 
@@ -73,6 +79,10 @@ pub fn typed(edit rng: Rng, sheet: Worksheet) -> Text {
   lines.push(order.map(at => any_case(edit rng, headings[at])))
   for row in rows { lines.push(order.map(at => row[at])) }
 
+  lines
+}
+
+pub fn as_csv(edit rng: Rng, lines: [List<Text>]) -> Text {
   line_end = one_of(edit rng, ["\n", "\r\n", "\r", ",,\n"])
   lines.map(line => line.map(cell => quoted(edit rng, cell)).join(",")).join(line_end)
     + one_of(edit rng, ["", line_end])
