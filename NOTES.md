@@ -33,6 +33,8 @@
   can't be named `college`, since that word starts the second table.
 - `college` is the first column of its table. The others may come in any order, and columns that
   the command doesn't know are ignored. A blank chance or fee is a mistake, and never a zero.
+- A college's row may leave off blank cells at its end, but can't have more cells than the row of
+  headings, even blank ones.
 - A fee may start with `$`, and a chance may end with `%`. More than two decimal places are refused,
   even if they're zeros, and are never rounded. So thirds are entered as 33.33, 33.33 and 33.34.
 - After the chance of no offer is rounded up, the hundredths that a column still lacks go to the

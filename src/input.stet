@@ -7,7 +7,8 @@ import ./worksheet { College, Dollars, Percent, Percentage, Prospect, Scenario, 
 // A mistake in the file. It has no line if it's about the file as a whole.
 pub data Mistake { line: Size?, message: Text }
 
-data Row { line: Size, cells: List<Text> }
+// `cells` ends at the last one that isn't blank, and `width` counts the blank ones after it too.
+data Row { line: Size, cells: List<Text>, width: Size }
 
 fn Row.mistake(self, message: Str) -> Mistake { Mistake { line: @line, message } }
 
@@ -35,7 +36,7 @@ fn read_rows(text: Str) -> List<Row> {
   while reader.next() catch e { fail Mistake { line: e.line, message: "{e.kind.message()}" } } {
     trimmed: List<Text> = reader.row.map(cell => "{unicode.trim(cell)}")
     last = trimmed.find_last_where(cell => not cell.is_empty()) else continue
-    rows.push(Row { line: reader.line, cells: trimmed[..last + 1] })
+    rows.push(Row { line: reader.line, cells: trimmed[..last + 1], width: trimmed.size })
   }
 
   rows
@@ -109,7 +110,8 @@ fn parse_colleges(headings: Row, rows: [Row], scenarios: [Scenario]) -> List<Col
   var ranked = List<(Int, College)>(), names = Set<Text>(), ranks = Set<Int>()
   var all_fees: Dollars = 0
   for row in rows {
-    if row.cells.size > headings.cells.size {
+    // Even a blank cell too many may be the only sign that a comma has split a number.
+    if row.cells.size > headings.cells.size or row.width > headings.width {
       fail row.mistake("there are more cells than headings")
     }
 
