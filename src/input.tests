@@ -83,8 +83,8 @@ test "a stray comma anywhere in a college's row never changes the worksheet unno
     var mistyped = lines + [[]]
     mistyped[row][column] = cell[..at]
     mistyped[row].insert(column + 1, cell[at..])
-    found = parse(sample_files.as_csv(edit rng, mistyped)) catch _ { continue }
-    expect found == sheet
+    found: Worksheet? = parse(sample_files.as_csv(edit rng, mistyped)) catch _ { none }
+    expect found is none or found == sheet
   }
 }
 
