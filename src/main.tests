@@ -91,6 +91,22 @@ test "when every list is too risky, the safest is named" with scenarios {
   })
 }
 
+test "when a required college rules out a safe list, the reason says so" with scenarios {
+  // State alone costs $40, and its risk is 25%.
+  reason = """
+    No list can meet the limits.
+    Within $70.00, and with every required college, the chance of no affordable offer can't get down to 25.00%.
+    The lowest that it gets is 75.00%, with Oak.
+
+    """
+
+  with_tool(() => {
+    write_file("in.csv", two_colleges.replace("62.50,", "62.50,yes"))
+    result = run_command("in.csv --budget 70 --max-risk 25")
+    expect result.exit_code == 1 and result.stdout.ends_with(reason)
+  })
+}
+
 test "when the required colleges cost too much, it says so" with scenarios {
   with_tool(() => {
     write_file("in.csv", two_colleges.replace("62.50,", "62.50,yes"))
