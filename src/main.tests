@@ -1,9 +1,10 @@
 // These tests run the real main on a simulated machine.
 import random { Rng }
 import server/scenarios { CommandResult, run_command, start_command, write_file }
+import ./model
 import ./model_page
 import ./sample_files { ScenarioCount }
-import ./worksheet { Dollars, Percent, Worksheet }
+import ./worksheet { College, Dollars, Percent, Worksheet }
 
 // Small enough to check by hand. Oak is affordable with chance 0.4 or 0.1, and State 0.9 or 0.6.
 const two_colleges = """
@@ -177,6 +178,32 @@ test "made-up files give every kind of page" with scenarios {
 
     for words in ["alone cost", "with no applications", "; ", "(required)", "<0.01%", ">99.99%"] {
       expect pages.contains(words)
+    }
+  })
+}
+
+// This takes the reason at its word, and doesn't go by the model's wording.
+test "a refusal that doesn't mention the required colleges holds without them" (
+  seed: u64,
+  college_count: CollegeCount,
+  scenario_count: ScenarioCount,
+) with scenarios {
+  var rng = random.new(seed)
+  sheet = sample_files.any_sheet(edit rng, college_count, scenario_count)
+  limits = any_limits(edit rng, sheet)
+  all_optional = Worksheet {
+    ..sheet,
+    colleges: sheet.colleges.map(college => College { ..college, is_required: false }),
+  }
+
+  some_list_would_do = model.lists_within(all_optional, limits.budget)
+    .any(picks => model.is_within_limit(model.destinations(sheet, picks), limits.max_risk))
+
+  with_tool(() => {
+    write_file("in.csv", sample_files.typed(edit rng, sheet))
+    page = run_command("in.csv --budget {limits.budget} --max-risk {limits.max_risk}").stdout
+    if page.cut_text("No list can meet the limits.").1 is some(reason) {
+      expect reason.contains("required college") or not some_list_would_do
     }
   })
 }
