@@ -39,8 +39,8 @@ offer counts as one place below the last college. Ties go to the lower risk, the
 then to fewer applications.
 
 If no list will do, the command says why, and exits with 1. When the risk is the reason, it names
-the safest list within the budget. It exits with 2 for a mistake in the file or the options, and
-with 3 if its output couldn't be written.
+the safest list that's within the budget and has the required colleges. It exits with 2 for a
+mistake in the file or the options, and with 3 if its output couldn't be written.
 
 ## The file
 

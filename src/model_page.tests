@@ -68,6 +68,8 @@ pub fn advice(
   }
 
   safest = lists.filter(((_, own)) => lists.all(((_, rival)) => own[0].compare(rival[0]) <= 0))
+  is_free_to_choose = sheet.colleges.all(college => not college.is_required)
+  terms: Text = if is_free_to_choose { money } else { "{money}, and with every required college" }
   limit = "{two_places(max_risk.units)}%"
   (
     1,
@@ -75,7 +77,7 @@ pub fn advice(
       risk = risk_and_rest(chances[0], model.total(chances), is_exact)[0]
       lines: List<Text> = [
         refusal,
-        "Within {money}, the chance of no affordable offer can't get down to {limit}.",
+        "Within {terms}, the chance of no affordable offer can't get down to {limit}.",
         "The lowest that it gets is {risk}, with {names(sheet, picks)}.",
       ]
       lines

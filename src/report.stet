@@ -39,9 +39,11 @@ pub fn suggestion(sheet: Worksheet, limits: Limits, advice: Advice, precision: P
       """
     :too_risky(safest) => {
       risk = lowest_risk(sheet, limits, safest, precision)
+      has_required = sheet.colleges.any(college => college.is_required)
+      condition = if has_required { ", and with every required college" } else { "" }
       """
         No list can meet the limits.
-        Within ${limits.budget}, the chance of no affordable offer can't get down to {limits.max_risk}%.
+        Within ${limits.budget}{condition}, the chance of no affordable offer can't get down to {limits.max_risk}%.
         The lowest that it gets is {risk}, with {names(sheet, safest)}.
 
         """
