@@ -93,6 +93,13 @@ test "ranks are compared as numbers, and not as text" {
   expect complaint("State,7", "State,02") == "7: another college has rank 2 too"
 }
 
+test "a scenario may be named college" {
+  sheet = parse(sample.replace("bad", "College"))
+
+  expect sheet.scenarios.map(scenario => scenario.name) == ["good", "College"]
+  expect sheet.colleges == parse(sample).colleges
+}
+
 // What's said about the sample after one change to it.
 fn complaint(from: Str, to: Str) -> Text {
   _ = parse(sample.replace(from, to)) catch e {
