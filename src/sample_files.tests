@@ -2,9 +2,10 @@
 import random { Rng }
 import ./worksheet { College, Dollars, Percent, Prospect, Scenario, Worksheet }
 
-// Some of these begin or end with another, or with a word from the headings.
+// Some of these begin or end with another, and every word from the headings is among them.
 const scenario_names: List<Text> = [
   "good", "good essay", "not good", "aid", "admit good", "so, so", "2",
+  "scenario", "chance", "college", "rank", "fee", "required", "admit",
 ]
 
 const college_names: List<Text> = [
