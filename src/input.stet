@@ -17,9 +17,15 @@ fn Row.cell(self, column: Size) -> Str {
   if column < @cells.size { @cells[column] } else { "" }
 }
 
+// A row such as "college,50" is a scenario with that name, and not the second table's headings.
+fn Row.starts_colleges(self) -> Bool {
+  is_scenario = @cells.size == 2 and cells.percent(@cell(1)) is not none
+  unicode.name_key(@cell(0)) == "college" and not is_scenario
+}
+
 pub fn parse(text: Str) -> Worksheet {
   rows = read_rows(text)
-  split = rows.find_where(row => unicode.name_key(row.cell(0)) == "college") else fail Mistake {
+  split = rows.find_where(row => row.starts_colleges()) else fail Mistake {
     line: none,
     message: "there's no row of headings that begins with \"college\"",
   }
