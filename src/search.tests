@@ -55,6 +55,19 @@ test "a college that can't change the outcome is left out, even if it's free" {
     == :apply_to([false, true, false, false])
 }
 
+test "free colleges that make no affordable offer don't slow the search" {
+  set_time_limit(10s)
+
+  // Each of the last two is the better one in some scenario, so the bounds can't settle it early.
+  sheet = Worksheet {
+    scenarios: model.scenarios_of([50, 50]),
+    colleges: List.filled(30, college(0, [0, 0])) + [college(50, [90, 20]), college(50, [70, 60])],
+  }
+
+  expect advise(sheet, Limits { budget: 50, max_risk: 100 })
+    == :apply_to(List.filled(31, false) + [true])
+}
+
 test "of two lists with the same expected place, the safer wins, and then the cheaper" {
   // Alone, each of these leaves the student at place 2 on average.
   (reach, safety) = (college(40, [50]), college(50, [100]))
