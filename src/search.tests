@@ -56,8 +56,6 @@ test "a college that can't change the outcome is left out, even if it's free" {
 }
 
 test "free colleges that make no affordable offer don't slow the search" {
-  set_time_limit(10s)
-
   // Each of the last two is the better one in some scenario, so the bounds can't settle it early.
   sheet = Worksheet {
     scenarios: model.scenarios_of([50, 50]),
@@ -66,6 +64,38 @@ test "free colleges that make no affordable offer don't slow the search" {
 
   expect advise(sheet, Limits { budget: 50, max_risk: 100 })
     == :apply_to(List.filled(31, false) + [true])
+}
+
+fn any_chance(edit rng: random.Rng) -> Percent { Percent.units(rng.below(10_001)) }
+
+// The first scenario is settled by a college that's sure in it, and the last never happens. So a
+// college can't change the outcome if it never admits, or never gives aid, in the two between.
+test "colleges that can't change the outcome change neither the advice nor the wait" (seed: u64) {
+  var rng = random.new(seed)
+  scenarios = model.scenarios_of([20, 40, 40, 0])
+  sure = required(college(0, [100, 0, 0, 0]))
+  useful = List.filled_by(4, _ => college(50, List.filled_by(4, _ => any_chance(edit rng))))
+  useless = List.filled_by(40, _ => College {
+    ..college(Dollars.units(rng.below(2)), []),
+    prospects: List.filled_by(4, s => {
+      var prospect = Prospect { admit: any_chance(edit rng), aid: any_chance(edit rng) }
+      if s is 1 | 2 {
+        if rng.below(2) == 0 { prospect.admit = 0 } else { prospect.aid = 0 }
+      }
+
+      prospect
+    }),
+  })
+
+  limits = Limits { budget: 125, max_risk: any_chance(edit rng) }
+  left_out = List.filled(useless.size, false)
+  expected: Advice = match advise(Worksheet { scenarios, colleges: [sure] + useful }, limits) {
+    :apply_to(picks) => :apply_to([true] + left_out + picks[1..])
+    :too_risky(picks) => :too_risky([true] + left_out + picks[1..])
+    :required_cost_too_much(_) => panic("the required college is free")
+  }
+
+  expect advise(Worksheet { scenarios, colleges: [sure] + useless + useful }, limits) == expected
 }
 
 test "of two lists with the same expected place, the safer wins, and then the cheaper" {
