@@ -209,6 +209,17 @@ pub proof fn split_fees(sheet: Worksheet, picks: [Bool], from: Int, middle: Int,
   if middle < to { split_fees(sheet, picks, from, middle, to - 1) }
 }
 
+// The numbers for a range don't depend on what's picked outside it.
+pub proof fn same_range(sheet: Worksheet, a: [Bool], b: [Bool], s: Int, from: Int, to: Int) {
+  require every at in from..to { a.get(at) == b.get(at) }
+  decreases to - from
+  claim all_miss(sheet, a, s, from, to) == all_miss(sheet, b, s, from, to)
+  claim passed(sheet, a, s, from, to) == passed(sheet, b, s, from, to)
+  claim optional_fees(sheet, a, from, to) == optional_fees(sheet, b, from, to)
+
+  if from < to { same_range(sheet, a, b, s, from, to - 1) }
+}
+
 // The numbers for the first colleges don't depend on what's picked after them.
 pub proof fn same_start(sheet: Worksheet, start: [Bool], picks: [Bool], s: Int, to: Int) {
   require start.is_prefix_of(picks), 0 <= to <= start.size

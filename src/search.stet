@@ -157,8 +157,16 @@ fn Search.explore(self, draft: Draft, edit best: Draft?) {
   if college.is_required { return @explore(@decided(draft, true), edit best) }
   if college.fee > draft.score.spare { return @explore(@decided(draft, false), edit best) }
 
-  // The sooner a good list is found, the more drafts it rules out.
   var first = @decided(draft, true), second = @decided(draft, false)
+
+  // A college that changes nothing is left out. The bounds can't tell the two drafts apart, so
+  // trying both would double the work.
+  if first.stretches == second.stretches {
+    proof useless_pick_never_wins(self, draft.picks, second.stretches)
+    return @explore(second, edit best)
+  }
+
+  // The sooner a good list is found, the more drafts it rules out.
   if second.score.beats(first.score) { swap(edit first, edit second) }
   @explore(first, edit best)
   @explore(second, edit best)

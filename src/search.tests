@@ -63,7 +63,7 @@ test "free colleges that make no affordable offer don't slow the search" {
   }
 
   expect advise(sheet, Limits { budget: 50, max_risk: 100 })
-    == :apply_to(List.filled(31, false) + [true])
+    == :apply_to(List.filled(30, false) + [true, false])
 }
 
 fn any_chance(edit rng: random.Rng) -> Percent { Percent.units(rng.below(10_001)) }

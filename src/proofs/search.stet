@@ -105,3 +105,78 @@ proof fn next_college_is_decided(search: Search, start: [Bool], left: Int) {
     }
   }
 }
+
+// If the next college changes nothing, a list that has it is no better than the same one without.
+proof fn useless_pick_never_wins(search: Search, start: [Bool], stretches: [Stretch]) {
+  require start.size < search.sheet.colleges.size, not search.sheet.colleges[start.size].is_required
+  require describe(stretches, search.sheet, start + [true])
+  require describe(stretches, search.sheet, start + [false])
+  claim every rival: List<Bool> {
+    if search.allows(rival) and (start + [true]).is_prefix_of(rival) {
+      search.allows(without(rival, start.size))
+        and (start + [false]).is_prefix_of(without(rival, start.size))
+        and not search.standing(rival).beats(search.standing(without(rival, start.size)))
+    }
+  } by {
+    no_worse_without(search, start, rival, without(rival, start.size), stretches)
+  }
+}
+
+spec fn without(picks: [Bool], at: Int) -> [Bool] {
+  if 0 <= at < picks.size { picks[..at] + [false] + picks[at + 1..] } else { picks }
+}
+
+proof fn no_worse_without(
+  search: Search,
+  start: [Bool],
+  rival: [Bool],
+  shorter: [Bool],
+  stretches: [Stretch],
+) {
+  require search.allows(rival), (start + [true]).is_prefix_of(rival)
+  require shorter == without(rival, start.size), not search.sheet.colleges[start.size].is_required
+  require describe(stretches, search.sheet, start + [true])
+  require describe(stretches, search.sheet, start + [false])
+  claim search.allows(shorter) and (start + [false]).is_prefix_of(shorter)
+  claim not search.standing(rival).beats(search.standing(shorter))
+
+  sheet = search.sheet
+  (at, end) = (start.size, rival.size)
+  prove (start + [false]).is_prefix_of(shorter) and shorter.size == end
+  prove every i in at + 1..end { rival.get(i) == shorter.get(i) }
+  prove meaning.optional_fees(sheet, shorter, 0, end)
+      <= meaning.optional_fees(sheet, rival, 0, end) by {
+    meaning.split_fees(sheet, rival, 0, at + 1, end)
+    meaning.split_fees(sheet, shorter, 0, at + 1, end)
+    meaning.same_range(sheet, rival, shorter, 0, 0, at)
+    meaning.same_range(sheet, rival, shorter, 0, at + 1, end)
+  }
+
+  prove shorter.count_of(true) <= rival.count_of(true)
+  prove every s in meaning.all_scenarios(sheet) {
+    meaning.weight(sheet, s) * meaning.all_miss(sheet, rival, s, 0, end)
+        == meaning.weight(sheet, s) * meaning.all_miss(sheet, shorter, s, 0, end)
+      and meaning.weight(sheet, s) * meaning.passed(sheet, rival, s, 0, end)
+        == meaning.weight(sheet, s) * meaning.passed(sheet, shorter, s, 0, end)
+  } by {
+    stretch_decides(sheet, start + [true], rival, stretches[s], s)
+    stretch_decides(sheet, start + [false], shorter, stretches[s], s)
+    meaning.same_range(sheet, rival, shorter, s, at + 1, end)
+  }
+
+  prove meaning.risk(sheet, rival) == meaning.risk(sheet, shorter)
+  prove meaning.drop(sheet, rival) == meaning.drop(sheet, shorter)
+}
+
+// A list's share of the risk and the drop depends on its start only through that start's stretch.
+proof fn stretch_decides(sheet: Worksheet, start: [Bool], picks: [Bool], stretch: Stretch, s: Int) {
+  require start.is_prefix_of(picks), stretch.describes(sheet, start, s)
+  claim meaning.weight(sheet, s) * meaning.all_miss(sheet, picks, s, 0, picks.size)
+    == stretch.risk.value() * meaning.all_miss(sheet, picks, s, start.size, picks.size)
+  claim meaning.weight(sheet, s) * meaning.passed(sheet, picks, s, 0, picks.size)
+    == stretch.drop.value() * power(per_college, picks.size - start.size)
+      + stretch.risk.value() * meaning.passed(sheet, picks, s, start.size, picks.size)
+
+  meaning.same_start(sheet, start, picks, s, start.size)
+  meaning.split(sheet, picks, s, 0, start.size, picks.size)
+}
