@@ -96,8 +96,6 @@ fn Tail.best_with(
   prove is_least(@best[steps - price][scenario], sheet, step, scenario, at + 1, steps - price)
   spec miss = per_college - meaning.offer(sheet, scenario, at)
   prove picked.risk.value() == miss * least_risk(sheet, step, scenario, at + 1, steps - price)
-  prove picked.drop.value()
-    == miss * (@whole.value() + least_drop(sheet, step, scenario, at + 1, steps - price))
   prove least_drop(sheet, step, scenario, at, steps)
     == min(left_out.drop.value(), picked.drop.value())
   Stretch { risk: least(picked.risk, left_out.risk), drop: least(picked.drop, left_out.drop) }

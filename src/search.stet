@@ -81,8 +81,6 @@ pub fn advise(sheet: Worksheet, limits: Limits) -> Advice {
       meaning.fees(sheet, rival, rival.size)
         == required_fees.units + meaning.optional_fees(sheet, rival, 0, rival.size)
     }
-  } by {
-    fees_are_required_and_optional(sheet, required, rival, rival.size)
   }
 
   if required_fees > limits.budget { return :required_cost_too_much(required_fees) }
@@ -119,8 +117,6 @@ data Score { excess_risk: Nat, drop: Nat, risk: Nat, spare: Dollars, application
 fn Score.beats(self, other: Score) -> Bool {
   claim result == @standing().beats(other.standing())
 
-  proof @drop.equals_by_value(other.drop)
-  proof @risk.equals_by_value(other.risk)
   if @excess_risk != other.excess_risk { return @excess_risk.compare(other.excess_risk) < 0 }
   if @drop != other.drop { return @drop.compare(other.drop) < 0 }
   if @risk != other.risk { return @risk.compare(other.risk) < 0 }

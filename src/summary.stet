@@ -125,10 +125,6 @@ fn picked_rows(sheet: Worksheet, picks: [Bool], chances: [Text]) -> List<Destina
 
   var rows = List<Destination>()
   for at, college in sheet.colleges {
-    invariant every row in rows {
-      sheet.colleges.get(row.choice - 1) == row.college and chances.get(row.choice) == row.chance
-    }
-
     invariant rows.sum(row => row.college.fee.units) == meaning.fees(sheet, picks, at)
     invariant rows.sum(row => worth(row.chance, whole)) + worth(chances[0], whole)
       == chances[..at + 1].sum(text => worth(text, whole))

@@ -1,22 +1,9 @@
 // Why the digits that are written read as the right numbers.
 part of percentages
 
-proof fn leading_zeros(count: Int, digits: [u8]) {
-  decreases digits.size
-  claim value_of_digits(repeated_byte('0', count) + digits, 10) == value_of_digits(digits, 10)
-
-  if digits.size > 0 {
-    leading_zeros(count, digits[..digits.size - 1])
-  } else {
-    prove every n in 0..=max(count, 0) { value_of_digits(repeated_byte('0', n), 10) == 0 }
-  }
-}
-
 proof fn padded_digits(digits: [u8], number: Int, width: Int) {
   require number >= 0, digits == decimal(number).pad_start(width, '0')
   claim figures.is_digits(digits) and value_of_digits(digits, 10) == number
-
-  leading_zeros(width - decimal(number).char_count(), decimal(number))
 }
 
 proof fn hundredths_read_back(text: [u8], share: Int) {

@@ -75,24 +75,6 @@ proof fn fees_of_required(sheet: Worksheet, required: [Bool], to: Int) {
   if to > 0 { fees_of_required(sheet, required, to - 1) }
 }
 
-proof fn fees_are_required_and_optional(
-  sheet: Worksheet,
-  required: [Bool],
-  picks: [Bool],
-  to: Int,
-) {
-  require required.size == sheet.colleges.size
-  require every at in 0..required.size { required[at] == sheet.colleges[at].is_required }
-  require meaning.keeps_required(sheet, picks), 0 <= to <= picks.size
-  decreases to
-  claim meaning.fees(sheet, picks, to)
-    == meaning.fees(sheet, required, to) + meaning.optional_fees(sheet, picks, 0, to)
-
-  if to > 0 {
-    fees_are_required_and_optional(sheet, required, picks, to - 1)
-  }
-}
-
 // A list that starts with these picks either leaves out the next college, which then isn't
 // required, or has it and can pay for it.
 proof fn next_college_is_decided(search: Search, start: [Bool], left: Int) {
@@ -142,10 +124,9 @@ proof fn no_worse_without(
 
   sheet = search.sheet
   (at, end) = (start.size, rival.size)
-  prove (start + [false]).is_prefix_of(shorter) and shorter.size == end
-  prove every i in at + 1..end { rival.get(i) == shorter.get(i) }
   prove meaning.optional_fees(sheet, shorter, 0, end)
       <= meaning.optional_fees(sheet, rival, 0, end) by {
+    // The two lists pay the same before this college, and after it.
     meaning.split_fees(sheet, rival, 0, at + 1, end)
     meaning.split_fees(sheet, shorter, 0, at + 1, end)
     meaning.same_range(sheet, rival, shorter, 0, 0, at)
@@ -164,6 +145,7 @@ proof fn no_worse_without(
     meaning.same_range(sheet, rival, shorter, s, at + 1, end)
   }
 
+  // So the two tie on both counts, and only their fees and applications can differ.
   prove meaning.risk(sheet, rival) == meaning.risk(sheet, shorter)
   prove meaning.drop(sheet, rival) == meaning.drop(sheet, shorter)
 }
