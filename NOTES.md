@@ -4,7 +4,21 @@
 - **What makes a list the best?** The spec gives only a ranking. The best list is taken to be the
   one with the best expected place in that ranking, where no affordable offer counts as one place
   below the last college. So every step down the ranking costs the same, and a student can't say
-  that the first choice is far ahead of the second.
+  that the first choice is far ahead of the second. With two colleges, money for one and no
+  `--max-risk`, a first choice at 51% beats a second that's certain. Adding a third that never
+  admits reverses that advice, since no offer then counts as place 4. The alternative is for the
+  student to give each college, and no offer, a value.
+- **How long is a short list?** There's no limit, and a slow search prints nothing until it ends.
+  README.md says which lists are slow. The alternatives are a limit on colleges or on time, or an
+  answer that may not be the best.
+- **Should a file that's valid CSV, but probably mistyped, be refused?** These are read with no
+  warning. Refusing them would also refuse some files that are right.
+  - A lone `"` as a ditto mark in two rows' notes makes one long note, which swallows the colleges
+    after the first mark, even required ones. The alternative is to allow no line break in a cell.
+  - In a row that leaves off its blank notes, `12,5` for 12.5 shifts the cells after it into the
+    notes. The alternative is to require every cell of every row.
+  - Chances typed as fractions, such as 0.8 for 80%, are read as 0.8%. The alternative is to require
+    the `%` sign.
 - **What is an aid chance?** It's taken to be the chance that the college turns out affordable,
   given that it admits the student. A college that's affordable without aid has 100.
 - **Does "each number of offers" count offers that can't be afforded?** Both counts are shown.

@@ -40,7 +40,8 @@ then to fewer applications.
 
 If no list will do, the command says why, and exits with 1. When the risk is the reason, it names
 the safest list that's within the budget and has the required colleges. It exits with 2 for a
-mistake in the file or the options, and with 3 if its output couldn't be written.
+mistake in the file or the options, and with 3 if its output couldn't be written. If the program
+that's reading its output has gone, it ends quietly with 141.
 
 ## The file
 
@@ -61,9 +62,11 @@ It's CSV in UTF-8, as a spreadsheet saves it, with two tables:
   affordable once it has admitted the student, so it's 100 if no aid is needed.
 - Chances are percentages with up to two decimal places, so 0.5 means half of one percent.
 
-The search is exact, so its time can grow exponentially. Twenty colleges took under a second in
-every trial, and so did most lists of 40. Sixty can be slow, and so can 30 that each favor a
-different scenario: one such search was still running after 100 seconds.
+The search is exact, so its time can grow exponentially. Where the colleges all favor the same
+scenarios, lists of up to 40 took under a second in the trials, though 60 can be slow. It's much
+slower where they favor different scenarios, above all when no list can meet the limit on risk. Then
+20 colleges took about 2 seconds at worst. Thirty took half a minute with only three scenarios, and
+another search of 30 was still running after 100 seconds.
 
 ## What's proved and what's tested
 
@@ -102,13 +105,15 @@ The rows and percentages that go on the page:
 The proofs start at a worksheet and limits that have been read. They stop at those rows and
 percentages, before src/report.stet puts them in tables and sentences. So these are only tested:
 - Reading the file: generated worksheets of up to 40 colleges and 7 scenarios are typed out in many
-  ways, and have to read back the same. Mistakes and options are tested by example.
+  ways, and have to read back the same. A stray comma in a college's full row mustn't change what's
+  read. Other mistakes, and the options, are tested by example.
 - The page as a whole, including which figure goes where, names, dollar amounts and exit codes, and
   which rows get the hundredths that rounding leaves over. Generated files of up to 5 colleges have
   to print what a model does, digit for digit, rounded and with `--exact`. The pages for one file of
   12 colleges are checked too, with their alignment.
 - That the formulas are the right ones: that model lists every way the decisions can fall.
-- That the program finishes, and doesn't crash.
+- That the program finishes, and doesn't crash, and that colleges that can't change the outcome
+  don't hold up the search.
 
 Checked at run time: every number's range, that the scenarios' chances total 100, and that an exact
 percentage's digits come to an end.
