@@ -63,7 +63,7 @@ It's CSV in UTF-8, as a spreadsheet saves it, with two tables:
 - Chances are percentages with up to two decimal places, so 0.5 means half of one percent.
 
 The search is exact, so its time can grow exponentially. Where the colleges all favor the same
-scenarios, lists of up to 40 took under a second in the trials, though 60 can be slow. It's much
+scenarios, most lists of up to 40 took under a second in trials, though 60 can be slow. It's much
 slower where they favor different scenarios, above all when no list can meet the limit on risk. Then
 20 colleges took about 2 seconds at worst. Thirty took half a minute with only three scenarios, and
 another search of 30 was still running after 100 seconds.
