@@ -286,6 +286,36 @@ test "a file that can't be used is refused" with scenarios {
   })
 }
 
+test "ditto marks are refused, with the notes in the middle or last" with scenarios {
+  (colleges, line) = each(
+    (
+      """
+        college,rank,fee,notes,required,admit all,aid all
+        Oak,1,60,",,50,100
+        Elm,2,60,",yes,90,100
+        """,
+      5,
+    ),
+    (
+      """
+        college,rank,fee,required,admit all,aid all,notes
+        Oak,1,60,,25,100,visit in May
+        Elm,2,50,,50,100, "{" "}
+        State,3,40,yes,90,100, "{" "}
+        Pine,4,30,,75,100,
+        """,
+      6,
+    ),
+  )
+
+  with_tool(() => {
+    write_file("in.csv", "scenario,chance\nall,100\n\n{colleges}\n")
+    result = run_command("in.csv --budget 100")
+    expect result.exit_code == 2 and result.stdout.is_empty()
+    expect result.stderr.contains("line {line}: ") and result.stderr.contains("quotation mark")
+  })
+}
+
 test "a name can't send control characters to the terminal" with scenarios {
   with_tool(() => {
     write_file("in.csv", two_colleges.replace("Oak", "Oak\u{1b}[2J"))
