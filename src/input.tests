@@ -88,6 +88,37 @@ test "a stray comma anywhere in a college's row never changes the worksheet unno
   }
 }
 
+test "ditto marks in any cells are refused, at the first row that has one" (
+  seed: u64,
+  colleges: CollegeCount,
+  scenarios: ScenarioCount,
+) {
+  var rng = random.new(seed)
+  sheet = sample_files.any_sheet(edit rng, colleges, scenarios)
+  var lines = sample_files.cells_of(edit rng, sheet), first_row = lines.size
+  column = rng.below(lines[lines.size - 1].size)
+  for _ in 0..=rng.below(4) {
+    row = rng.below(lines.size)
+    lines[row].grow_to(column + 1, "")
+    lines[row][if rng.below(4) == 0 { rng.below(column + 1) } else { column }] = "DITTO"
+    first_row = min(first_row, row)
+  }
+
+  mark = ["\"", " \" ", "\"   ", "\"\t", "\"\u{a0}"][rng.below(5)]
+  text =
+    sample_files.as_csv(edit rng, lines + [[]]).replace(`"DITTO"`, "DITTO").replace("DITTO", mark)
+  line = 1 + lines[..first_row].sum(row => 1 + row.sum(cell => cell.count("\n")))
+
+  mistake: Mistake? = {
+    _ = parse(text)
+    none
+  } catch e {
+    e
+  }
+
+  expect mistake is some(found) and found.line == line and found.message.contains("quotation mark")
+}
+
 test "ranks are compared as numbers, and not as text" {
   expect parse(sample.replace("State,7", "State,10")) == parse(sample)
   expect complaint("State,7", "State,02") == "7: another college has rank 2 too"

@@ -99,7 +99,7 @@ fn college_cells(edit rng: Rng, college: College, rank: Int) -> List<Text> {
     "{rank}",
     "{one_of(edit rng, ["", "$"])}{number(edit rng, college.fee.units)}",
     any_case(edit rng, required),
-    one_of(edit rng, ["", "50", "visit in May,\nor June"]),
+    one_of(edit rng, ["", "50", "visit in May,\nor June", `"`, "\"Oak\",\n, too"]),
   ]
   for prospect in college.prospects {
     cells += [percent(edit rng, prospect.admit), percent(edit rng, prospect.aid)]
