@@ -13,8 +13,6 @@
   answer that may not be the best.
 - **Should a file that's valid CSV, but probably mistyped, be refused?** These are read with no
   warning. Refusing them would also refuse some files that are right.
-  - A lone `"` as a ditto mark in two rows' notes makes one long note, which swallows the colleges
-    after the first mark, even required ones. The alternative is to allow no line break in a cell.
   - In a row that leaves off its blank notes, `12,5` for 12.5 shifts the cells after it into the
     notes. The alternative is to require every cell of every row.
   - Chances typed as fractions, such as 0.8 for 80%, are read as 0.8%. The alternative is to require
@@ -34,6 +32,7 @@
 5. The chances of each final destination, including none, total exactly one, on the page too.
 6. The chances are exact for the estimates that I entered, and allow for decisions going the same
    way. Rounding never makes a list look safer than it is.
+7. Ditto marks never lose a college without my being told. README.md gives the rule and its limit.
 
 ## Other rules that a user would notice
 - A list that's exactly at the budget, or exactly at the limit on risk, is allowed.
@@ -48,6 +47,7 @@
   the command doesn't know are ignored. A blank chance or fee is a mistake, and never a zero.
 - A college's row may leave off blank cells at its end, but can't have more cells than the row of
   headings, even blank ones.
+- In the rule on ditto marks, a tab or a no-break space counts as a space.
 - A fee may start with `$`, and a chance may end with `%`. More than two decimal places are refused,
   even if they're zeros, and are never rounded. So thirds are entered as 33.33, 33.33 and 33.34.
 - After the chance of no offer is rounded up, the hundredths that a column still lacks go to the

@@ -61,6 +61,11 @@ It's CSV in UTF-8, as a spreadsheet saves it, with two tables:
 - Each scenario has an `admit` and an `aid` column. `aid` is the chance that the college is
   affordable once it has admitted the student, so it's 100 if no aid is needed.
 - Chances are percentages with up to two decimal places, so 0.5 means half of one percent.
+- Don't type `"` as a ditto mark. In CSV it opens a cell that takes in the rows down to the next
+  one. So a quoted cell whose text begins, after any spaces, with a comma or a line break is a
+  mistake, in any column. Other notes of several lines are read, and so is a ditto mark as a
+  spreadsheet saves it (`""""`). The rule's limit is a mark with more typed after it, as in `" too`.
+  That looks just like the start of a long note, and can still hide the rows below it.
 
 The search is exact, so its time can grow exponentially. Where the colleges all favor the same
 scenarios, most lists of up to 40 took under a second in trials, though 60 can be slow. It's much
@@ -106,7 +111,8 @@ The proofs start at a worksheet and limits that have been read. They stop at tho
 percentages, before src/report.stet puts them in tables and sentences. So these are only tested:
 - Reading the file: generated worksheets of up to 40 colleges and 7 scenarios are typed out in many
   ways, and have to read back the same. A stray comma in a college's full row mustn't change what's
-  read. Other mistakes, and the options, are tested by example.
+  read, and ditto marks in any cells have to be refused. Other mistakes, and the options, are
+  tested by example.
 - The page as a whole, including which figure goes where, names, dollar amounts and exit codes, and
   which rows get the hundredths that rounding leaves over. Generated files of up to 5 colleges have
   to print what a model does, digit for digit, rounded and with `--exact`. The pages for one file of

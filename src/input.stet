@@ -38,6 +38,8 @@ pub fn parse(text: Str) -> Worksheet {
 // Drops the blank cells and rows that a spreadsheet pads its tables with.
 fn read_rows(text: Str) -> List<Row> {
   repaired = csv.repair(text, ',', csv.Leniency { trim_around_quotes: true, allow_lone_cr: true })
+  refuse_ditto_marks(repaired)
+
   var reader = csv.reader(repaired, ','), rows = List<Row>()
   while reader.next() catch e { fail Mistake { line: e.line, message: "{e.kind.message()}" } } {
     trimmed: List<Text> = reader.row.map(cell => "{unicode.trim(cell)}")
@@ -46,6 +48,36 @@ fn read_rows(text: Str) -> List<Row> {
   }
 
   rows
+}
+
+// A lone `"` opens a quoted cell, which takes in the rows down to the next one. This goes by the
+// text and not by the reader's cells, since marks that don't pair up leave no cell to look at.
+fn refuse_ditto_marks(text: Str) {
+  var line = 1, row_line = 1, is_quoted = false, previous: u8 = '\n'
+  body = text.trim_prefix("\u{feff}")
+  for at, byte in body.bytes {
+    if byte == '"' {
+      starts_cell = not is_quoted and previous is ',' | '\n'
+      if starts_cell and begins_with_cell_end(body[at + 1..]) {
+        fail Mistake { line: row_line, message: ditto_message }
+      }
+
+      is_quoted = not is_quoted
+    } else if byte == '\n' {
+      line += 1
+      if not is_quoted { row_line = line }
+    }
+
+    previous = byte
+  }
+}
+
+const ditto_message = "a cell begins with a quotation mark and then a comma or a line break. "
+  + "If that's a ditto mark, write out what it stands for"
+
+fn begins_with_cell_end(text: Str) -> Bool {
+  (spaces, rest) = unicode.split_prefix_where(text, char => char.is_space())
+  spaces.has('\n') or spaces.has('\r') or rest.starts_with(",")
 }
 
 fn parse_scenarios(rows: [Row]) -> List<Scenario> {

@@ -119,6 +119,15 @@ test "ditto marks in any cells are refused, at the first row that has one" (
   expect mistake is some(found) and found.line == line and found.message.contains("quotation mark")
 }
 
+test "a ditto mark's line is the one where its row begins" {
+  expect complaint("State,7,40,yes", "\"State\nCollege\",7,40,\"") == "6: {ditto_message}"
+  expect complaint("scenario,", "\u{feff}\",") == "1: {ditto_message}"
+}
+
+test "a quote in the middle of a cell isn't taken for a ditto mark" {
+  expect complaint("State", `State 5"`) == "6: an unquoted cell contains a quote"
+}
+
 test "ranks are compared as numbers, and not as text" {
   expect parse(sample.replace("State,7", "State,10")) == parse(sample)
   expect complaint("State,7", "State,02") == "7: another college has rank 2 too"

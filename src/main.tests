@@ -167,7 +167,7 @@ test "a file's text gives the model's page, digit for digit" (
 test "made-up files give every kind of page" with scenarios {
   with_tool(() => {
     var rng = random.new(1), pages = ""
-    for _ in 0..100 {
+    for _ in 0..400 {
       sheet = sample_files.any_sheet(edit rng, 3, 2)
       pages += check_page(edit rng, sheet, any_limits(edit rng, sheet), false)
     }
