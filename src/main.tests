@@ -324,6 +324,27 @@ test "a name can't send control characters to the terminal" with scenarios {
   })
 }
 
+test "a direction mark in a name is left out of the safest list's sentence too" with scenarios {
+  with_tool(() => {
+    write_file(
+      "in.csv",
+      """
+        scenario,chance
+        all,100
+
+        college,rank,fee,required,admit all,aid all,notes
+        Oak\u{200e} College,1,60,,50,100,"visit in May,
+        ask about aid"
+        Elm,2,60,,40,100,{`""""`}
+        """,
+    )
+    result = run_command("in.csv --budget 60 --max-risk 5")
+    expect result.exit_code == 1 and result.stdout.starts_with("Whole list: 2 colleges")
+    expect result.stdout.contains("1  Oak College            $60.00  50.00%\n")
+    expect result.stdout.ends_with("The lowest that it gets is 50.00%, with Oak College.\n")
+  })
+}
+
 test "a line break in a name can't add a line to the page" with scenarios {
   with_tool(() => {
     command = "in.csv --budget 200 --max-risk 0"
