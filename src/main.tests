@@ -345,6 +345,28 @@ test "a direction mark in a name is left out of the safest list's sentence too" 
   })
 }
 
+// Direction marks and overrides, other invisible characters, and controls.
+const odd_chars = "\u{200e}\u{200f}\u{61c}\u{202e}\u{2066}\u{200d}\u{feff}\u{2028}\u{85}\u{1b}\t\n"
+
+test "any name reads the same everywhere as in the tables" (seed: u64, other: Char) with scenarios {
+  var rng = random.new(seed), chars = odd_chars.char_list() + [other]
+  rng.shuffle(edit chars)
+  name = "Oak{chars[..3].map(char => "{char}").join("")}North"
+  cell = "\"{name.replace(`"`, `""`)}\""
+  file = two_colleges.replace("Oak", cell)
+
+  with_tool(() => {
+    write_file("in.csv", file)
+    page = run_command("in.csv --budget 200 --max-risk 0").stdout
+    row = page.lines().first_where(line => line.contains("Oak")) else panic("Oak has a row")
+    in_table = "{row.trim_prefix("     1  ").cut_text("North").0}North"
+    expect page.ends_with(", with {in_table}; State.\n")
+
+    write_file("in.csv", file.replace("State", cell))
+    expect run_command("in.csv").stderr.ends_with("\"{in_table}\" is listed twice\n")
+  })
+}
+
 test "a line break in a name can't add a line to the page" with scenarios {
   with_tool(() => {
     command = "in.csv --budget 200 --max-risk 0"
