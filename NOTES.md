@@ -43,6 +43,8 @@
 - Two colleges can't share a rank. Only the order of ranks counts, so ranks 1, 5 and 9 are printed
   as choices 1, 2 and 3. The order of the rows makes no difference.
 - Two colleges, or two scenarios, can't share a name. Names and headings ignore case.
+- A college's name reads the same in tables, sentences and complaints. The direction marks U+200E,
+  U+200F and U+061C are left out, and any other control character is shown as U+FFFD.
 - `college` is the first column of its table. The others may come in any order, and columns that
   the command doesn't know are ignored. A blank chance or fee is a mistake, and never a zero.
 - A college's row may leave off blank cells at its end, but can't have more cells than the row of

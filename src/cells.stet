@@ -1,5 +1,6 @@
 // Reads single values as people type them, in a cell or on the command line.
 import decimal
+import unicode
 import ./worksheet { Dollars, Money, Percent, Percentage }
 
 pub const percent_rule = "a percentage from 0 to 100, with at most two decimal places"
@@ -15,6 +16,9 @@ pub fn dollars(text: Str) -> Dollars? {
 
 // A third decimal place is refused even if it's 0, since "1.500" is how many people write 1,500.
 fn hundredths(text: Str) -> Int? { decimal.read_entered(text, 2) }
+
+// A name as a table shows it: without direction marks, and with U+FFFD for a control character.
+pub fn shown_name(text: Str) -> Text { unicode.format_table([[text]], []).trim_suffix("\n") }
 
 pub fn rank(text: Str) -> Int? {
   number = try text.to_int()
@@ -34,5 +38,6 @@ expect ["100.01", "-1", "33.333", "", "%", "half"].all(text => percent(text) is 
 expect dollars("$62.50") == 62.5 and dollars("0") == 0
 expect ["-5", "1.005", "1,000", "", "1e30"].all(text => dollars(text) is none)
 expect dollars("1.500") is none and percent("50.000") is none
+expect shown_name("Oak\u{200e}\tNorth \u{200f}") == "Oak\u{fffd}North "
 expect rank("3") == 3 and ["0", "1.5", ""].all(text => rank(text) is none)
 expect yes_or_no("Yes") == true and yes_or_no("") == false and yes_or_no("maybe") is none

@@ -105,7 +105,10 @@ fn parse_scenarios(rows: [Row]) -> List<Scenario> {
 fn new_name(row: Row, edit taken: Set<Text>) -> Text {
   name = row.cell(0)
   if name.is_empty() { fail row.mistake("the name is blank") }
-  if not taken.add(unicode.name_key(name)) { fail row.mistake("\"{name}\" is listed twice") }
+  if not taken.add(unicode.name_key(name)) {
+    fail row.mistake("\"{cells.shown_name(name)}\" is listed twice")
+  }
+
   name
 }
 
@@ -153,7 +156,7 @@ fn parse_colleges(headings: Row, rows: [Row], scenarios: [Scenario]) -> List<Col
       fail row.mistake("there are more cells than headings")
     }
 
-    name = new_name(row, edit names)
+    name = cells.shown_name(new_name(row, edit names))
     rank = cells.rank(row.cell(columns.rank.at))
       else fail bad_cell(row, columns.rank, "a whole number from 1 up")
     if not ranks.add(rank) { fail row.mistake("another college has rank {rank} too") }

@@ -1,5 +1,4 @@
 // The text that the command prints.
-import printf
 import unicode
 import ./figures
 import ./meaning
@@ -90,7 +89,7 @@ fn lowest_risk(sheet: Worksheet, limits: Limits, safest: [Bool], precision: Prec
 fn names(sheet: Worksheet, picks: [Bool]) -> Text {
   var picked = List<Text>()
   for at, college in sheet.colleges {
-    if picks[at] { picked.push(printf.replace_control_chars(college.name)) }
+    if picks[at] { picked.push(college.name) }
   }
 
   if picked.is_empty() { "no applications" } else { picked.join("; ") }

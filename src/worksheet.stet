@@ -23,7 +23,7 @@ pub data Prospect { admit: Percent, aid: Percent }
 
 pub fn Prospect.affordable_offer(self) -> CollegeChance { @admit.units * @aid.units }
 
-// `prospects` has an entry for each scenario, in the worksheet's order.
+// `name` is ready to print. `prospects` has an entry for each scenario, in the worksheet's order.
 pub data College { name: Text, fee: Dollars, is_required: Bool, prospects: List<Prospect> }
 
 // What picking this college adds to the fees, once those of all the required ones are set aside.
