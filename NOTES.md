@@ -1,27 +1,7 @@
 # Notes
 
 ## Open questions about the spec
-- **What makes a list the best?** The spec gives only a ranking. The best list is taken to be the
-  one with the best expected place in that ranking, where no affordable offer counts as one place
-  below the last college. So every step down the ranking costs the same, and a student can't say
-  that the first choice is far ahead of the second. With two colleges, money for one and no
-  `--max-risk`, a first choice at 51% beats a second that's certain. Adding a third that never
-  admits reverses that advice, since no offer then counts as place 4. The alternative is for the
-  student to give each college, and no offer, a value.
-- **How long is a short list?** There's no limit, and a slow search prints nothing until it ends.
-  README.md says which lists are slow. The alternatives are a limit on colleges or on time, or an
-  answer that may not be the best.
-- **Should a file that's valid CSV, but probably mistyped, be refused?** These are read with no
-  warning. Refusing them would also refuse some files that are right.
-  - In a row that leaves off its blank notes, `12,5` for 12.5 shifts the cells after it into the
-    notes. The alternative is to require every cell of every row.
-  - Chances typed as fractions, such as 0.8 for 80%, are read as 0.8%. The alternative is to require
-    the `%` sign.
-- **What is an aid chance?** It's taken to be the chance that the college turns out affordable,
-  given that it admits the student. A college that's affordable without aid has 100.
-- **Does "each number of offers" count offers that can't be afforded?** Both counts are shown.
-- **Is anything linked within a scenario?** No. The scenario is all that the colleges share, and
-  within one, each decides by itself.
+None.
 
 ## Rules that must always hold
 1. The fees of the suggested list are never more than my budget.
@@ -33,13 +13,19 @@
 6. The chances are exact for the estimates that I entered, and allow for decisions going the same
    way. Rounding never makes a list look safer than it is.
 7. Ditto marks never lose a college without my being told. README.md gives the rule and its limit.
+8. With worths, no list within my limits has a higher expected worth than the one that I'm given.
+9. With worths, adding a college that isn't required and can't make an affordable offer never
+   changes the suggested list's expected worth, risk or fees.
 
 ## Other rules that a user would notice
 - A list that's exactly at the budget, or exactly at the limit on risk, is allowed.
-- Any college that improves the expected place and fits is added, however small the gain. One that
-  can't change the outcome is left out, even if it's free, unless it's required.
+- Any college that improves the expected place or worth and fits is added, however small the gain.
+  One that can't change the outcome is left out, even if it's free, unless it's required.
+- Among colleges of equal worth, the ranking decides which offer is taken, but not which list is
+  best. So a college is left out if an equally worthy one on the list is certain.
+- The search is exact, with no limit on colleges or time, and prints nothing until it ends.
 - With no limit on risk and nothing that fits the budget, the suggested list is empty.
-- `--max-risk` without `--budget` is refused.
+- `--max-risk` without `--budget` is refused. A repeated option takes its last value.
 - Two colleges can't share a rank. Only the order of ranks counts, so ranks 1, 5 and 9 are printed
   as choices 1, 2 and 3. The order of the rows makes no difference.
 - Two colleges, or two scenarios, can't share a name. Names and headings ignore case.
@@ -47,6 +33,8 @@
   U+200F and U+061C are left out, and any other control character is shown as U+FFFD.
 - `college` is the first column of its table. The others may come in any order, and columns that
   the command doesn't know are ignored. A blank chance or fee is a mistake, and never a zero.
+- Worths are checked even without `--budget`. If several colleges are worth more than the one ranked
+  just above, the complaint is about the highest-ranked of them. Two `worth` columns are refused.
 - A college's row may leave off blank cells at its end, but can't have more cells than the row of
   headings, even blank ones.
 - In the rule on ditto marks, a tab or a no-break space counts as a space.
@@ -56,4 +44,5 @@
   rows that lose most by being rounded down, and to the higher row if two tie.
 - A chance that's rounded to nothing but is possible reads `<0.01%`, and one that's rounded to 100%
   but isn't certain reads `>99.99%`. They count as 0 and 100 in a column's total.
+- Offers are counted twice: all of them, and just the affordable ones.
 - The whole list's chances are printed even when no list can be suggested.

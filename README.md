@@ -61,6 +61,8 @@ It's CSV in UTF-8, as a spreadsheet saves it, with two tables:
 - Each scenario has an `admit` and an `aid` column. `aid` is the chance that the college is
   affordable once it has admitted the student, so it's 100 if no aid is needed.
 - Chances are percentages with up to two decimal places, so 0.5 means half of one percent.
+- A row may leave off blank cells at its end. Take care to type 12.5 and not 12,5: in such a row, a
+  decimal comma can shift the later cells into the wrong columns, with no warning.
 - Don't type `"` as a ditto mark. In CSV it opens a cell that takes in the rows down to the next
   one. So a quoted cell whose text begins, after any spaces, with a comma or a line break is a
   mistake, in any column. Other notes of several lines are read, and so is a ditto mark as a
