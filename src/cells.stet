@@ -1,7 +1,7 @@
 // Reads single values as people type them, in a cell or on the command line.
 import decimal
 import unicode
-import ./worksheet { Dollars, Money, Percent, Percentage }
+import ./worksheet { Dollars, Money, Percent, Percentage, Worth }
 
 pub const percent_rule = "a percentage from 0 to 100, with at most two decimal places"
 pub const dollars_rule = "an amount such as 75 or 62.50"
@@ -25,6 +25,8 @@ pub fn rank(text: Str) -> Int? {
   if number >= 1 { number } else { none }
 }
 
+pub fn worth(text: Str) -> Worth? { Worth.of(try text.to_int()) }
+
 pub fn yes_or_no(text: Str) -> Bool? {
   match text.lower_ascii() {
     "yes" | "y" | "true" => true
@@ -40,4 +42,6 @@ expect ["-5", "1.005", "1,000", "", "1e30"].all(text => dollars(text) is none)
 expect dollars("1.500") is none and percent("50.000") is none
 expect shown_name("Oak\u{200e}\tNorth \u{200f}") == "Oak\u{fffd}North "
 expect rank("3") == 3 and ["0", "1.5", ""].all(text => rank(text) is none)
+expect worth("1") == 1 and worth("100") == 100
+expect ["0", "101", "-5", "7.5", "80.0", "80%", "high", ""].all(text => worth(text) is none)
 expect yes_or_no("Yes") == true and yes_or_no("") == false and yes_or_no("maybe") is none

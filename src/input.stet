@@ -2,7 +2,9 @@
 import csv
 import unicode
 import ./cells
-import ./worksheet { College, Dollars, Percent, Percentage, Prospect, Scenario, Worksheet, certain }
+import ./worksheet {
+  College, Dollars, Percent, Percentage, Prospect, Scenario, Worksheet, Worth, certain,
+}
 
 // A mistake in the file. It has no line if it's about the file as a whole.
 pub data Mistake { line: Size?, message: Text }
@@ -114,7 +116,14 @@ fn new_name(row: Row, edit taken: Set<Text>) -> Text {
 
 data Column { at: Size, heading: Text }
 data ProspectColumns { admit: Column, aid: Column }
-data Columns { rank: Column, fee: Column, required: Column, prospects: List<ProspectColumns> }
+
+data Columns {
+  rank: Column,
+  fee: Column,
+  required: Column,
+  worth: Column?,
+  prospects: List<ProspectColumns>,
+}
 
 fn find_columns(headings: Row, scenarios: [Scenario]) -> Columns {
   var prospects = List<ProspectColumns>()
@@ -129,17 +138,25 @@ fn find_columns(headings: Row, scenarios: [Scenario]) -> Columns {
     rank: find_column(headings, "rank"),
     fee: find_column(headings, "fee"),
     required: find_column(headings, "required"),
+    worth: find_optional_column(headings, "worth"),
     prospects,
   }
 }
 
 fn find_column(headings: Row, heading: Str) -> Column {
+  find_optional_column(headings, heading)
+    else fail headings.mistake("there's no column \"{heading}\"")
+}
+
+fn find_optional_column(headings: Row, heading: Str) -> Column? {
   keys = headings.cells.map(cell => unicode.name_key(cell))
   key = unicode.name_key(heading)
-  at = keys.find(key) else fail headings.mistake("there's no column \"{heading}\"")
+  at = try keys.find(key)
   if keys[at + 1..].has(key) { fail headings.mistake("there are two columns \"{heading}\"") }
   Column { at, heading }
 }
+
+data Entry { rank: Int, line: Size, college: College }
 
 // Returns the colleges in the student's order.
 fn parse_colleges(headings: Row, rows: [Row], scenarios: [Scenario]) -> List<College> {
@@ -148,7 +165,7 @@ fn parse_colleges(headings: Row, rows: [Row], scenarios: [Scenario]) -> List<Col
     fail headings.mistake("there are no colleges below the headings")
   }
 
-  var ranked = List<(Int, College)>(), names = Set<Text>(), ranks = Set<Int>()
+  var ranked = List<Entry>(), names = Set<Text>(), ranks = Set<Int>()
   var all_fees: Dollars = 0
   for row in rows {
     // Even a blank cell too many may be the only sign that a comma has split a number.
@@ -164,10 +181,25 @@ fn parse_colleges(headings: Row, rows: [Row], scenarios: [Scenario]) -> List<Col
     college = parse_college(row, name, columns)
     all_fees =
       all_fees.checked_add(college.fee) else fail row.mistake("the fees are too large to add up")
-    ranked.push((rank, college))
+    ranked.push(Entry { rank, line: row.line, college })
   }
 
-  ranked.sorted_by(((rank, _)) => rank).map(((_, college)) => college)
+  ranked.sort_by(entry => entry.rank)
+  check_worths(ranked)
+  ranked.map(entry => entry.college)
+}
+
+fn check_worths(ranked: [Entry]) {
+  for at in 1..ranked.size {
+    above = ranked[at - 1].college
+    college = ranked[at].college
+    if not college.can_follow(above) {
+      fail Mistake {
+        line: ranked[at].line,
+        message: "\"{college.name}\" can't be worth more than \"{above.name}\", which is ranked above it",
+      }
+    }
+  }
 }
 
 fn parse_college(row: Row, name: Str, columns: Columns) -> College {
@@ -175,13 +207,18 @@ fn parse_college(row: Row, name: Str, columns: Columns) -> College {
     else fail bad_cell(row, columns.fee, cells.dollars_rule)
   is_required = cells.yes_or_no(row.cell(columns.required.at))
     else fail bad_cell(row, columns.required, "yes, no or blank")
+  worth: Worth? = if columns.worth is some(column) { worth_in(row, column) } else { none }
 
   var prospects = List<Prospect>()
   for pair in columns.prospects {
     prospects.push(Prospect { admit: percent_in(row, pair.admit), aid: percent_in(row, pair.aid) })
   }
 
-  College { name, fee, is_required, prospects }
+  College { name, fee, is_required, worth, prospects }
+}
+
+fn worth_in(row: Row, column: Column) -> Worth {
+  cells.worth(row.cell(column.at)) else fail bad_cell(row, column, "a whole number from 1 to 100")
 }
 
 fn percent_in(row: Row, column: Column) -> Percent {

@@ -51,9 +51,10 @@ test "any worksheet is read back, however it's typed" (
   seed: u64,
   colleges: CollegeCount,
   scenarios: ScenarioCount,
+  has_worths: Bool,
 ) {
-  var rng = random.new(seed)
-  sheet = sample_files.any_sheet(edit rng, colleges, scenarios)
+  var rng = random.new(seed), sheet = sample_files.any_sheet(edit rng, colleges, scenarios)
+  if has_worths { sheet = sample_files.with_worths(edit rng, sheet) }
 
   expect parse(sample_files.typed(edit rng, sheet)) == sheet
 }
@@ -61,9 +62,10 @@ test "any worksheet is read back, however it's typed" (
 test "a stray comma anywhere in a college's row never changes the worksheet unnoticed" (
   seed: u64,
   scenarios: ScenarioCount,
+  has_worths: Bool,
 ) {
-  var rng = random.new(seed)
-  sheet = sample_files.any_sheet(edit rng, 2, scenarios)
+  var rng = random.new(seed), sheet = sample_files.any_sheet(edit rng, 2, scenarios)
+  if has_worths { sheet = sample_files.with_worths(edit rng, sheet) }
   var lines = sample_files.cells_of(edit rng, sheet)
 
   // A blank last column gives the cells somewhere to shift to.
@@ -178,6 +180,45 @@ test "mistakes in the colleges" {
   expect complaint(",70,60", ",70") == "7: \"aid bad\" is blank, and has to be {cells.percent_rule}"
   expect complaint(`"Oak, North"`, "Oak, North") == "7: there are more cells than headings"
   expect complaint(`North"`, "North") == "7: a quote isn't closed"
+}
+
+// The rows start on line 5, and each has a name, a rank and a worth.
+fn file_of_worths(rows: [Str]) -> Text {
+  "scenario,chance\nall,100\n\ncollege,fee,required,admit all,aid all,rank,Worth\n"
+    + rows.map(row => "{row.cut(',').0},60,,50,100,{row.cut(',').1 else ""}\n").join("")
+}
+
+test "worths may be equal, and go by rank and not by row" {
+  sheet = parse(file_of_worths(["Ash,9,1", "Oak,1,100", "Elm,5,100"]))
+
+  expect sheet.colleges.map(college => college.worth else 0) == [100, 100, 1]
+}
+
+test "with a column of worths, every college needs one" {
+  (row, found) = each(("Elm,2", "blank"), ("Elm,2,", "blank"), ("Elm,2,0", `"0"`))
+  message = "\"worth\" is {found}, and has to be a whole number from 1 to 100"
+
+  expect parse(file_of_worths(["Oak,1,80", row])) fails Mistake { line: 6, message }
+  expect parse(file_of_worths([row])) fails Mistake { line: 5, message }
+}
+
+test "a second column of worths is refused" {
+  expect parse(file_of_worths(["Oak,1,80,80"]).replace("Worth", "Worth,worth")) fails Mistake {
+    line: 4,
+    message: `there are two columns "worth"`,
+  }
+}
+
+test "the highest-ranked college that's worth more than the one above it is refused" {
+  message = `"Elm" can't be worth more than "Oak", which is ranked above it`
+
+  expect parse(file_of_worths(["Elm,2,81", "Oak,1,80"])) fails Mistake { line: 5, message }
+  expect parse(file_of_worths([
+    "Yew,40,99",
+    "Fir,1,90",
+    "Elm,20,81",
+    "Oak\u{200e},3,80",
+  ])) fails Mistake { line: 7, message }
 }
 
 test "a decimal comma can't push a row's chances into a blank column of notes" {

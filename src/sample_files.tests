@@ -1,11 +1,11 @@
 // Makes up worksheets, and types them into CSV in the many ways that the reader has to accept.
 import random { Rng }
-import ./worksheet { College, Dollars, Percent, Prospect, Scenario, Worksheet }
+import ./worksheet { College, Dollars, Percent, Prospect, Scenario, Worksheet, Worth }
 
 // Some of these begin or end with another, and every word from the headings is among them.
 const scenario_names: List<Text> = [
   "good", "good essay", "not good", "aid", "admit good", "so, so", "2",
-  "scenario", "chance", "college", "rank", "fee", "required", "admit",
+  "scenario", "chance", "college", "rank", "fee", "required", "worth", "admit",
 ]
 
 const college_names: List<Text> = [
@@ -50,6 +50,17 @@ pub fn any_sheet(edit rng: Rng, college_count: Size, scenario_count: ScenarioCou
   Worksheet { scenarios, colleges }
 }
 
+// The same colleges with worths. Often they're all equal, or there are only a few different ones.
+pub fn with_worths(edit rng: Rng, sheet: Worksheet) -> Worksheet {
+  levels = List.filled_by(one_of(edit rng, [1, 2, 3, 100]), _ => {
+    Worth(one_of(edit rng, [1, 50, 100, 1 + rng.below(100), 1 + rng.below(100)]))
+  })
+
+  worths = sheet.colleges.map(_ => one_of(edit rng, levels)).sorted().reversed()
+  colleges = List.filled_by(worths.size, at => College { ..sheet.colleges[at], worth: worths[at] })
+  Worksheet { ..sheet, colleges }
+}
+
 pub fn typed(edit rng: Rng, sheet: Worksheet) -> Text {
   lines = cells_of(edit rng, sheet)
   as_csv(edit rng, lines)
@@ -60,6 +71,7 @@ pub fn typed(edit rng: Rng, sheet: Worksheet) -> Text {
 pub fn cells_of(edit rng: Rng, sheet: Worksheet) -> List<List<Text>> {
   var headings: List<Text> = ["college", "rank", "fee", "required", "notes"]
   for scenario in sheet.scenarios { headings += ["admit {scenario.name}", "aid {scenario.name}"] }
+  if sheet.colleges.any(college => college.worth is not none) { headings.push("worth") }
 
   var rows = List<List<Text>>(), rank = 0
   for college in sheet.colleges {
@@ -104,6 +116,8 @@ fn college_cells(edit rng: Rng, college: College, rank: Int) -> List<Text> {
   for prospect in college.prospects {
     cells += [percent(edit rng, prospect.admit), percent(edit rng, prospect.aid)]
   }
+
+  if college.worth is some(worth) { cells.push("{worth}") }
 
   cells
 }

@@ -23,8 +23,26 @@ pub data Prospect { admit: Percent, aid: Percent }
 
 pub fn Prospect.affordable_offer(self) -> CollegeChance { @admit.units * @aid.units }
 
+// How good it would be to end up at a college, where no affordable offer is worth 0.
+pub type Worth = Int where 1 <= it <= 100
+
 // `name` is ready to print. `prospects` has an entry for each scenario, in the worksheet's order.
-pub data College { name: Text, fee: Dollars, is_required: Bool, prospects: List<Prospect> }
+pub data College {
+  name: Text,
+  fee: Dollars,
+  is_required: Bool,
+  worth: Worth? = none,
+  prospects: List<Prospect>,
+}
+
+// Either all the colleges have a worth or none does, and worths never rise down the ranking.
+pub fn College.can_follow(self, above: College) -> Bool {
+  match (@worth, above.worth) {
+    (some(own), some(higher)) => own <= higher
+    (none, none) => true
+    else => false
+  }
+}
 
 // What picking this college adds to the fees, once those of all the required ones are set aside.
 pub fn College.extra_fee(self) -> Dollars {
@@ -35,7 +53,8 @@ pub fn College.extra_fee(self) -> Dollars {
 // written as `picks`, which has a Bool for each of them.
 pub data Worksheet { scenarios: List<Scenario>, colleges: List<College> }
   where scenarios.sum(scenario => scenario.chance.units) == certain
-    and every college in colleges { college.prospects.size == scenarios.size }
+    and (every college in colleges { college.prospects.size == scenarios.size })
+    and every at in 1..colleges.size { colleges[at].can_follow(colleges[at - 1]) }
 
 // The chance that the college at `at` gives no affordable offer, which is sure if it isn't picked.
 pub fn Worksheet.miss(self, scenario: Size, at: Size, is_picked: Bool) -> CollegeChance {
