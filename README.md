@@ -34,9 +34,10 @@ The first run prints the chances for the whole list. The second goes on to sugge
 - `--exact` prints every digit. Otherwise chances are rounded so that each column totals 100%, with
   the chance of no offer always rounded up.
 
-The best list is the one with the best expected place in the student's ranking, where no affordable
-offer counts as one place below the last college. Ties go to the lower risk, then to lower fees, and
-then to fewer applications.
+If the file says what each college is worth, the best list is the one with the highest expected
+worth. If not, it's the one with the best expected place in the student's ranking, where no
+affordable offer counts as one place below the last college. Ties go to the lower risk, then to
+lower fees, and then to fewer applications.
 
 If no list will do, the command says why, and exits with 1. When the risk is the reason, it names
 the safest list that's within the budget and has the required colleges. It exits with 2 for a
@@ -68,6 +69,24 @@ It's CSV in UTF-8, as a spreadsheet saves it, with two tables:
   mistake, in any column. Other notes of several lines are read, and so is a ditto mark as a
   spreadsheet saves it (`""""`). The rule's limit is a mark with more typed after it, as in `" too`.
   That looks just like the start of a long note, and can still hide the rows below it.
+
+### Worths
+
+A ranking alone makes every step down count the same, so a 51% first choice beats a certain second.
+To say how much each college matters, add a `worth` column:
+
+    college,rank,fee,required,worth,admit all,aid all
+    Oak,1,60,,100,51,100
+    Elm,2,60,,90,100,100
+
+- A worth is a whole number from 1 to 100, for how good it would be to end up there. No affordable
+  offer is worth 0. With the column, every college needs one.
+- Worths may be equal, but a college can't be worth more than the one ranked just above it.
+- A list's expected worth is the sum of each college's worth times its chance of being the best
+  affordable offer. Here Oak alone gives 51 and Elm alone gives 90, so `--budget 60` suggests Elm.
+- The ranking still decides which offer the student takes, so worths don't change a list's chances.
+
+## How long it takes
 
 The search is exact, so its time can grow exponentially. Where the colleges all favor the same
 scenarios, most lists of up to 40 took under a second in trials, though 60 can be slow. It's much

@@ -87,11 +87,12 @@ fn Tail.best_with(
 
   // Rounding a fee down lets more lists fit, so the bound still holds.
   price = sheet.colleges[at].extra_fee().units / step
-  left_out = Stretch.of_college(per_college).then(@best[steps][scenario], @whole)
+  gap = sheet.gap(at)
+  left_out = Stretch.of_college(per_college, gap).then(@best[steps][scenario], @whole)
   if price > steps { return left_out }
 
-  picked =
-    Stretch.of_college(sheet.miss(scenario, at, true)).then(@best[steps - price][scenario], @whole)
+  picked = Stretch.of_college(sheet.miss(scenario, at, true), gap)
+    .then(@best[steps - price][scenario], @whole)
   prove is_least(@best[steps][scenario], sheet, step, scenario, at + 1, steps)
   prove is_least(@best[steps - price][scenario], sheet, step, scenario, at + 1, steps - price)
   spec miss = per_college - meaning.offer(sheet, scenario, at)

@@ -118,6 +118,60 @@ test "when the required colleges cost too much, it says so" with scenarios {
   })
 }
 
+test "with worths, the page is laid out as before, and the limits still hold" with scenarios {
+  file = """
+    scenario,chance
+    good,50
+    bad,50
+
+    college,rank,fee,required,worth,admit good,admit bad,aid good,aid bad
+    State,4,30,yes,30,90,50,100,100
+    Elm,2,50,,40,80,40,100,50
+    Oak,1,70,,100,60,20,100,100
+    Ash,3,50,,40,90,70,100,100
+    """
+
+  page = """
+    Whole list: 4 colleges, $200.00 in fees
+    Chance of at least one affordable offer: 95.16%
+    If decisions were unrelated, it would be: 98.20%
+
+    Choice  Best affordable offer     Fee  Chance
+         1  Oak                    $70.00  40.00%
+         2  Elm                    $50.00  24.00%
+         3  Ash                    $50.00  26.00%
+         4  State (required)       $30.00   5.16%
+            No affordable offer             4.84%
+
+    Number  Offers  Affordable offers
+         0   3.64%              4.84%
+         1  16.24%             19.34%
+         2  27.44%             26.94%
+         3  31.84%             28.74%
+         4  20.84%             20.14%
+
+    Suggested list: 2 colleges, $80.00 in fees
+    Chance of at least one affordable offer: 92.00%
+    If decisions were unrelated, it would be: 94.00%
+
+    Choice  Best affordable offer     Fee  Chance
+         3  Ash                    $50.00  80.00%
+         4  State (required)       $30.00  12.00%
+            No affordable offer             8.00%
+
+    Number  Offers  Affordable offers
+         0   8.00%              8.00%
+         1  34.00%             34.00%
+         2  58.00%             58.00%
+
+    """
+
+  with_tool(() => {
+    write_file("in.csv", file)
+    expect run_command("in.csv --budget 100 --max-risk 10") == CommandResult { stdout: page }
+  })
+}
+
 // Types the worksheet into a file, and compares all that's printed for it with the model's page.
 // Returns that output.
 fn check_page(edit rng: Rng, sheet: Worksheet, limits: Limits, is_exact: Bool) -> Text {
@@ -153,9 +207,11 @@ test "a file's text gives the model's page, digit for digit" (
   seed: u64,
   college_count: CollegeCount,
   scenario_count: ScenarioCount,
+  has_worths: Bool,
 ) with scenarios {
   var rng = random.new(seed)
-  sheet = sample_files.any_sheet(edit rng, college_count, scenario_count)
+  var sheet = sample_files.any_sheet(edit rng, college_count, scenario_count)
+  if has_worths { sheet = sample_files.with_worths(edit rng, sheet) }
   limits = any_limits(edit rng, sheet)
 
   with_tool(() => {

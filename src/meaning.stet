@@ -65,6 +65,20 @@ pub spec fn expected_place(sheet: Worksheet, picks: [Bool]) -> Int {
     + (sheet.colleges.size + 1) * risk(sheet, picks)
 }
 
+pub spec fn has_worths(sheet: Worksheet) -> Bool {
+  any college in sheet.colleges { college.worth is not none }
+}
+
+// What a college is worth. Past the last one, there's no affordable offer, which is worth 0.
+pub spec fn worth(sheet: Worksheet, at: Int) -> Int {
+  if sheet.colleges.get(at) is some(college) and college.worth is some(given) { given } else { 0 }
+}
+
+// Each college's worth times the chance that the student ends up there, out of `whole`.
+pub spec fn expected_worth(sheet: Worksheet, picks: [Bool]) -> Int {
+  range_list(0, sheet.colleges.size).sum(at => worth(sheet, at) * ends_at(sheet, picks, at))
+}
+
 // The chance that a college makes an offer of the kind that's being counted, out of per_college.
 pub spec fn counted(sheet: Worksheet, picks: [Bool], offers: Offers, s: Int, at: Int) -> Int {
   claim hit(sheet, picks, s, at) <= result <= per_college
@@ -117,27 +131,49 @@ pub spec fn unrelated_risk(sheet: Worksheet, picks: [Bool], to: Int) -> Int {
   unrelated_risk(sheet, picks, to - 1) * (certain * per_college - overall_hit(sheet, picks, to - 1))
 }
 
-// The expected number of colleges in a range that the student passes, before one that makes an
-// affordable offer, out of per_college^(to - from). A college is passed if it and all before it
-// miss.
+// How bad it is to end up at a college, or just past the last one, with no affordable offer.
+spec fn cost(sheet: Worksheet, at: Int) -> Int {
+  if has_worths(sheet) { -worth(sheet, at) } else { at + 1 }
+}
+
+// How much worse it is to end up one step below a college than at it.
+pub spec fn gap(sheet: Worksheet, at: Int) -> Int {
+  claim result >= 0
+
+  if at < 0 { 0 } else { cost(sheet, at + 1) - cost(sheet, at) }
+}
+
+// The expected total of the gaps below the colleges in a range that the student passes, before one
+// that makes an affordable offer, out of per_college^(to - from). A college is passed if it and all
+// before it miss.
 pub spec fn passed(sheet: Worksheet, picks: [Bool], s: Int, from: Int, to: Int) -> Int {
   decreases to - from
   claim result >= 0
 
   if to <= from { return 0 }
-  passed(sheet, picks, s, from, to - 1) * per_college + all_miss(sheet, picks, s, from, to)
+  passed(sheet, picks, s, from, to - 1) * per_college
+    + gap(sheet, to - 1) * all_miss(sheet, picks, s, from, to)
 }
 
-// How many places below the first choice the student can expect to end up.
+// How far, in places or in worth, below the first choice the student can expect to end up.
 pub spec fn drop(sheet: Worksheet, picks: [Bool]) -> Int {
   all_scenarios(sheet).sum(s => weight(sheet, s) * passed(sheet, picks, s, 0, sheet.colleges.size))
 }
 
-// The search compares drops, which orders lists just as their expected places do.
-pub proof fn place_is_one_more_than_drop(sheet: Worksheet, picks: [Bool]) {
-  claim expected_place(sheet, picks) == whole(sheet) + drop(sheet, picks)
+pub spec fn follows_from_drop(sheet: Worksheet, picks: [Bool]) -> Bool {
+  if has_worths(sheet) {
+    expected_worth(sheet, picks) == worth(sheet, 0) * whole(sheet) - drop(sheet, picks)
+  } else {
+    expected_place(sheet, picks) == whole(sheet) + drop(sheet, picks)
+  }
+}
 
-  expected_place_by_scenario(sheet, picks)
+// The search compares drops, which orders lists just as their expected worths or places do.
+pub proof fn drop_orders_lists(sheet: Worksheet, picks: [Bool]) {
+  claim follows_from_drop(sheet, picks)
+
+  expected_cost_is_place_or_worth(sheet, picks)
+  expected_cost_by_scenario(sheet, picks)
   drop_by_scenario(sheet, picks, sheet.scenarios.size)
 }
 

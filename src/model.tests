@@ -117,24 +117,36 @@ pub fn total(parts: [Nat]) -> Nat {
 }
 
 // What the spec judges a list by. `place` is the expected place in the student's ranking, where no
-// affordable offer comes one below the last college.
-pub data Verdict { risk: Nat, place: Nat, cents: Int, applications: Int }
+// affordable offer comes one below the last college. `worth` is the expected worth, and it's none
+// if the colleges have no worths.
+pub data Verdict { risk: Nat, worth: Nat?, place: Nat, cents: Int, applications: Int }
 
 pub fn verdict(sheet: Worksheet, picks: [Bool], chances: [Nat]) -> Verdict {
   var place = times(chances[0], picks.size + 1), cents = 0, applications = 0
+  var worth: Nat? = none
   for at, entry in sheet.colleges {
     place = place.add(times(chances[at + 1], at + 1))
+    if entry.worth is some(given) {
+      worth = times(chances[at + 1], given).add(worth else Nat.zero())
+    }
+
     if picks[at] {
       cents += entry.fee.units
       applications += 1
     }
   }
 
-  Verdict { risk: chances[0], place, cents, applications }
+  Verdict { risk: chances[0], worth, place, cents, applications }
 }
 
 pub fn Verdict.is_better_than(self, other: Verdict) -> Bool {
-  (@place.compare(other.place), @risk.compare(other.risk), @cents, @applications)
+  order = if @worth is some(own) and other.worth is some(rival) {
+    rival.compare(own)
+  } else {
+    @place.compare(other.place)
+  }
+
+  (order, @risk.compare(other.risk), @cents, @applications)
     < (0, 0, other.cents, other.applications)
 }
 

@@ -28,9 +28,14 @@ pub spec fn is_safe_enough(sheet: Worksheet, limits: Limits, picks: [Bool]) -> B
   meaning.risk(sheet, picks) * certain <= limits.max_risk.units * meaning.whole(sheet)
 }
 
-// A better expected place decides, and then a lower risk, lower fees and fewer applications.
+// A higher expected worth decides, or without worths, a better expected place. Ties go to a lower
+// risk, lower fees and fewer applications.
 pub spec fn is_better(sheet: Worksheet, a: [Bool], b: [Bool]) -> Bool {
-  if meaning.expected_place(sheet, a) != meaning.expected_place(sheet, b) {
+  if meaning.has_worths(sheet) {
+    if meaning.expected_worth(sheet, a) != meaning.expected_worth(sheet, b) {
+      return meaning.expected_worth(sheet, a) > meaning.expected_worth(sheet, b)
+    }
+  } else if meaning.expected_place(sheet, a) != meaning.expected_place(sheet, b) {
     return meaning.expected_place(sheet, a) < meaning.expected_place(sheet, b)
   }
 
@@ -101,10 +106,8 @@ pub fn advise(sheet: Worksheet, limits: Limits) -> Advice {
     is_safe_enough(sheet, limits, rival) == (search.standing(rival).excess_risk == 0)
   }
 
-  prove every rival: List<Bool> {
-    meaning.expected_place(sheet, rival) == meaning.whole(sheet) + meaning.drop(sheet, rival)
-  } by {
-    meaning.place_is_one_more_than_drop(sheet, rival)
+  prove every rival: List<Bool> { meaning.follows_from_drop(sheet, rival) } by {
+    meaning.drop_orders_lists(sheet, rival)
   }
 
   if found.score.excess_risk.is_zero() { :apply_to(found.picks) } else { :too_risky(found.picks) }
@@ -183,12 +186,13 @@ fn Search.decided(self, draft: Draft, is_picked: Bool) -> Draft {
   at = draft.picks.size
   picks = draft.picks + [is_picked]
   whole = nat(per_college)
+  gap = @sheet.gap(at)
   var stretches = List<Stretch>()
   for scenario, stretch in draft.stretches {
     invariant stretches.size == scenario
       and every s, done in stretches { done.describes(@sheet, picks, s) }
 
-    longer = stretch.then(Stretch.of_college(@sheet.miss(scenario, at, is_picked)), whole)
+    longer = stretch.then(Stretch.of_college(@sheet.miss(scenario, at, is_picked), gap), whole)
     prove longer.describes(@sheet, picks, scenario) by {
       meaning.same_start(@sheet, draft.picks, picks, scenario, at)
     }

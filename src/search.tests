@@ -1,12 +1,15 @@
 import random
 import ./model { Estimate, Sketch, college }
-import ./worksheet { College, Prospect }
+import ./sample_files
+import ./worksheet { College, Prospect, Worth }
 
 fn one_scenario(colleges: [College]) -> Worksheet {
   Worksheet { scenarios: model.scenarios_of([100]), colleges }
 }
 
 fn required(take entry: College) -> College { College { ..entry, is_required: true } }
+
+fn worth(worth: Worth, take entry: College) -> College { College { ..entry, worth } }
 
 test "the limit on risk trades a reach for a safety" {
   sheet = one_scenario([college(50, [60]), college(50, [60]), college(50, [90])])
@@ -109,6 +112,31 @@ test "of two lists with the same expected place, the safer wins, and then the ch
   expect advise(sheet, limits) == :apply_to([true, false, true])
 }
 
+test "worths decide between a likely first choice and a certain second" {
+  (second, picks) = each((90, [false, true]), (50, [true, false]))
+  colleges = [worth(100, college(60, [51])), worth(Worth(second), college(60, [100]))]
+  limits = Limits { budget: 60, max_risk: 100 }
+
+  expect advise(one_scenario(colleges), limits) == :apply_to(picks)
+  expect advise(one_scenario(colleges + [worth(1, college(0, [0]))]), limits)
+    == :apply_to(picks + [false])
+}
+
+test "of two lists with the same expected worth, the safer wins, then the cheaper and the shorter" {
+  limits = Limits { budget: 50, max_risk: 100 }
+  safer = [worth(80, college(40, [50])), worth(40, college(50, [100]))]
+  expect advise(one_scenario(safer), limits) == :apply_to([false, true])
+
+  // Together, the first two are as likely as the third.
+  half = worth(70, college(25, [50]))
+  expect advise(one_scenario([half, half, worth(70, college(50, [75]))]), limits)
+    == :apply_to([false, false, true])
+  expect advise(
+    one_scenario([half, College { ..half, fee: 24 }, worth(70, college(50, [75]))]),
+    limits,
+  ) == :apply_to([true, true, false])
+}
+
 // Checks the advice against every list that there is.
 fn check_advice(sheet: Worksheet, limits: Limits, chances_of: fn([Bool]) -> List<Nat>) {
   lists = model.lists_within(sheet, limits.budget)
@@ -150,6 +178,19 @@ test "the advice matches the model" (
   check_advice(sheet, limits, picks => model.destinations(sheet, picks))
 }
 
+test "with worths, the advice matches the model" (
+  seed: u64,
+  cuts: [Estimate; 2],
+  sketches: List<Sketch>,
+  steps: Steps,
+  risk: Estimate,
+) {
+  var rng = random.new(seed)
+  sheet = sample_files.with_worths(edit rng, model.sketched(cuts, sketches.first_items(5)))
+  limits = Limits { budget: Dollars.units(steps * 2_500), max_risk: risk.percent() }
+  check_advice(sheet, limits, picks => model.destinations(sheet, picks))
+}
+
 // Harder colleges are ranked higher, and every college likes a stronger application more.
 fn realistic(edit rng: random.Rng, size: Size, fee_step: Int) -> Worksheet {
   var colleges = List<College>()
@@ -170,12 +211,12 @@ fn realistic(edit rng: random.Rng, size: Size, fee_step: Int) -> Worksheet {
 // These are too long for the model, so each list's chances come from `odds`, which the model
 // checks. Fees in odd cents make the bounds count money in coarse steps.
 test "skipping drafts loses no better list" {
-  var rng = random.new(each(0..12))
-  sheet = realistic(edit rng, 10, each(1, 500))
+  var rng = random.new(each(0..12)), sheet = realistic(edit rng, 10, each(1, 500))
   limits = Limits {
     budget: Dollars.units(10_000 + rng.below(20_000)),
     max_risk: Percent.units(500 + rng.below(2_000)),
   }
 
+  if each(false, true) { sheet = sample_files.with_worths(edit rng, sheet) }
   check_advice(sheet, limits, picks => odds.destinations(sheet, picks).parts)
 }

@@ -2,18 +2,19 @@
 import big { Nat }
 import ./meaning
 import ./odds { nat }
-import ./worksheet { CollegeChance, Worksheet }
+import ./worksheet { CollegeChance, Gap, Worksheet }
 
 // What comes of some neighboring colleges in the ranking, in one scenario. `risk` is the chance
-// that none of them makes an affordable offer, and `drop` is the expected number of them that the
-// student passes before reaching one that does. For k colleges, both are out of per_college^k.
+// that none of them makes an affordable offer, and `drop` is the expected total of the gaps below
+// those that the student passes before reaching one that does. For k colleges, both are out of
+// per_college^k.
 pub data Stretch { risk: Nat, drop: Nat }
 
 // No colleges at all. The weight multiplies everything that's added after it.
 pub fn Stretch.start(weight: Size) -> Stretch { Stretch { risk: nat(weight), drop: Nat.zero() } }
 
-pub fn Stretch.of_college(miss: CollegeChance) -> Stretch {
-  Stretch { risk: nat(miss), drop: nat(miss) }
+pub fn Stretch.of_college(miss: CollegeChance, gap: Gap) -> Stretch {
+  Stretch { risk: nat(miss), drop: nat(miss * gap) }
 }
 
 // These colleges followed by the next ones, whose numbers are out of `next_whole`. The student only

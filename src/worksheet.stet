@@ -26,6 +26,9 @@ pub fn Prospect.affordable_offer(self) -> CollegeChance { @admit.units * @aid.un
 // How good it would be to end up at a college, where no affordable offer is worth 0.
 pub type Worth = Int where 1 <= it <= 100
 
+// The difference between one worth and the next.
+pub type Gap = Int where 0 <= it <= 100
+
 // `name` is ready to print. `prospects` has an entry for each scenario, in the worksheet's order.
 pub data College {
   name: Text,
@@ -60,6 +63,16 @@ pub data Worksheet { scenarios: List<Scenario>, colleges: List<College> }
 pub fn Worksheet.miss(self, scenario: Size, at: Size, is_picked: Bool) -> CollegeChance {
   if not is_picked { return per_college }
   per_college - @colleges[at].prospects[scenario].affordable_offer()
+}
+
+// How much the student loses by ending up one step below the college at `at`, which after the last
+// college is with no offer. Without worths, every step is the same.
+pub fn Worksheet.gap(self, at: Size) -> Gap {
+  claim result == meaning.gap(self, at)
+
+  worth = @colleges[at].worth else return 1
+  next = @colleges.get(at + 1) else return worth
+  worth - (next.worth else panic("every college has a worth"))
 }
 
 pub fn Worksheet.fees(self, picks: [Bool]) -> Dollars {

@@ -20,12 +20,12 @@ spec fn least_drop(sheet: Worksheet, step: StepCents, s: Int, from: Int, steps: 
 
   if from >= sheet.colleges.size { return 0 }
   price = meaning.optional_fee(sheet, from) / step
-  whole = power(per_college, sheet.colleges.size - from - 1)
-  left_out = per_college * (whole + least_drop(sheet, step, s, from + 1, steps))
+  gap = meaning.gap(sheet, from) * power(per_college, sheet.colleges.size - from - 1)
+  left_out = per_college * (gap + least_drop(sheet, step, s, from + 1, steps))
   if price > steps { return left_out }
 
   miss = per_college - meaning.offer(sheet, s, from)
-  min(left_out, miss * (whole + least_drop(sheet, step, s, from + 1, steps - price)))
+  min(left_out, miss * (gap + least_drop(sheet, step, s, from + 1, steps - price)))
 }
 
 spec fn is_least(
@@ -81,7 +81,7 @@ proof fn no_tail_does_better(
     no_tail_does_better(sheet, picks, step, s, from + 1, steps - price)
 
     miss = per_college - meaning.hit(sheet, picks, s, from)
-    whole = power(per_college, end - from - 1)
+    gap = meaning.gap(sheet, from) * power(per_college, end - from - 1)
     scale_order(
       miss,
       least_risk(sheet, step, s, from + 1, steps - price),
@@ -89,8 +89,8 @@ proof fn no_tail_does_better(
     )
     scale_order(
       miss,
-      whole + least_drop(sheet, step, s, from + 1, steps - price),
-      whole + meaning.passed(sheet, picks, s, from + 1, end),
+      gap + least_drop(sheet, step, s, from + 1, steps - price),
+      gap + meaning.passed(sheet, picks, s, from + 1, end),
     )
   }
 }
