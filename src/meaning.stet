@@ -266,3 +266,59 @@ pub proof fn same_start(sheet: Worksheet, start: [Bool], picks: [Bool], s: Int, 
 
   if to > 0 { same_start(sheet, start, picks, s, to - 1) }
 }
+
+// The two lists differ only in the order of the chances at `at` and the next college, which are
+// worth the same.
+pub spec fn trade_places(
+  sheet: Worksheet,
+  a: [Bool],
+  other: Worksheet,
+  b: [Bool],
+  at: Int,
+) -> Bool {
+  0 <= at < sheet.colleges.size - 1
+    and gap(sheet, at) == 0
+    and other.scenarios == sheet.scenarios
+    and other.colleges.size == sheet.colleges.size
+    and (every i in 0..sheet.colleges.size { gap(sheet, i) == gap(other, i) })
+    and every s in 0..sheet.scenarios.size {
+      every i in 0..sheet.colleges.size {
+        hit(sheet, a, s, i)
+          == hit(other, b, s, if i == at { at + 1 } else if i == at + 1 { at } else { i })
+      }
+    }
+}
+
+pub proof fn same_chances(sheet: Worksheet, a: [Bool], other: Worksheet, b: [Bool], at: Int) {
+  require trade_places(sheet, a, other, b, at)
+  claim risk(sheet, a) == risk(other, b) and drop(sheet, a) == drop(other, b)
+
+  end = sheet.colleges.size
+  prove every s in all_scenarios(sheet) {
+    weight(sheet, s) * all_miss(sheet, a, s, 0, end)
+        == weight(other, s) * all_miss(other, b, s, 0, end)
+      and weight(sheet, s) * passed(sheet, a, s, 0, end)
+        == weight(other, s) * passed(other, b, s, 0, end)
+  } by {
+    same_chances_in(sheet, a, other, b, at, s, end)
+  }
+}
+
+// Fees don't depend on what's outside a range.
+pub proof fn same_fees(
+  sheet: Worksheet,
+  a: [Bool],
+  other: Worksheet,
+  b: [Bool],
+  from: Int,
+  to: Int,
+) {
+  require every at in from..to {
+    a.get(at) == b.get(at) and optional_fee(sheet, at) == optional_fee(other, at)
+  }
+
+  decreases to - from
+  claim optional_fees(sheet, a, from, to) == optional_fees(other, b, from, to)
+
+  if from < to { same_fees(sheet, a, other, b, from, to - 1) }
+}

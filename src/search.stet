@@ -1,9 +1,10 @@
-// Finds the best list by branch and bound. It decides on one college at a time, in the student's
-// order, and gives up on a draft as soon as it can't beat the best list so far.
+// Finds the best list by branch and bound. It decides on one college at a time, down the lineup,
+// and gives up on a draft as soon as it can't beat the best list so far.
 part proofs/search
 
 import big { Nat, power }
 import ./bounds { Bounds }
+import ./lineup { Lineup, moved }
 import ./meaning
 import ./odds { nat }
 import ./stretch { Stretch, describe }
@@ -91,26 +92,34 @@ pub fn advise(sheet: Worksheet, limits: Limits) -> Advice {
   if required_fees > limits.budget { return :required_cost_too_much(required_fees) }
 
   spare = limits.budget - required_fees
+  lined_up = Lineup.of(sheet)
   search = Search {
-    sheet,
+    sheet: lined_up.sheet,
     spare,
     max_risk: nat(limits.max_risk.units).mul(nat(per_college).pow(sheet.colleges.size)),
-    bounds: Bounds.new(sheet, spare),
+    bounds: Bounds.new(lined_up.sheet, spare),
   }
 
   var best: Draft? = none
   search.explore(search.first_draft(), edit best)
   found = best else panic("the required colleges alone make a list")
-  prove every rival: List<Bool> { fits(sheet, limits, rival) == search.allows(rival) }
+  picks = lined_up.in_ranking(found.picks)
   prove every rival: List<Bool> {
-    is_safe_enough(sheet, limits, rival) == (search.standing(rival).excess_risk == 0)
+    fits(sheet, limits, rival) == search.allows(moved(rival, lined_up.swaps))
+  }
+
+  prove every rival: List<Bool> {
+    if rival.size == sheet.colleges.size {
+      is_safe_enough(sheet, limits, rival)
+        == (search.standing(moved(rival, lined_up.swaps)).excess_risk == 0)
+    }
   }
 
   prove every rival: List<Bool> { meaning.follows_from_drop(sheet, rival) } by {
     meaning.drop_orders_lists(sheet, rival)
   }
 
-  if found.score.excess_risk.is_zero() { :apply_to(found.picks) } else { :too_risky(found.picks) }
+  if found.score.excess_risk.is_zero() { :apply_to(picks) } else { :too_risky(picks) }
 }
 
 // Lists are compared by each field in turn. Since the risk beyond the limit comes first, the winner

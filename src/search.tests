@@ -137,6 +137,18 @@ test "of two lists with the same expected worth, the safer wins, then the cheape
   ) == :apply_to([true, true, false])
 }
 
+test "free colleges above a certain one of equal worth don't slow the search" {
+  var rng = random.new(each(0..4))
+  free = List.filled_by(39, _ => college(0, List.filled_by(3, _ => any_chance(edit rng))))
+  sheet = Worksheet {
+    scenarios: model.scenarios_of([25, 50, 25]),
+    colleges: (free + [college(63.5, [100, 100, 100])]).map(entry => worth(50, entry)),
+  }
+
+  expect advise(sheet, Limits { budget: 800, max_risk: 100 })
+    == :apply_to(List.filled(39, false) + [true])
+}
+
 // Checks the advice against every list that there is.
 fn check_advice(sheet: Worksheet, limits: Limits, chances_of: fn([Bool]) -> List<Nat>) {
   lists = model.lists_within(sheet, limits.budget)

@@ -121,3 +121,23 @@ proof fn drop_by_scenario(sheet: Worksheet, picks: [Bool], count: Int) {
     cost_in_follows_from_passed(sheet, picks, count - 1, sheet.colleges.size)
   }
 }
+
+// Only the chance of missing everything down to `at` can differ, and its gap is 0.
+proof fn same_chances_in(
+  sheet: Worksheet,
+  a: [Bool],
+  other: Worksheet,
+  b: [Bool],
+  at: Int,
+  s: Int,
+  to: Int,
+) {
+  require trade_places(sheet, a, other, b, at)
+  require 0 <= s < sheet.scenarios.size, 0 <= to <= sheet.colleges.size
+  decreases to
+  claim to == at + 1 or all_miss(sheet, a, s, 0, to) == all_miss(other, b, s, 0, to)
+  claim passed(sheet, a, s, 0, to) == passed(other, b, s, 0, to)
+
+  if to > 0 { same_chances_in(sheet, a, other, b, at, s, to - 1) }
+  if to == at + 2 { same_chances_in(sheet, a, other, b, at, s, at) }
+}
