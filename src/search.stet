@@ -174,10 +174,44 @@ fn Search.explore(self, draft: Draft, edit best: Draft?) {
     return @explore(second, edit best)
   }
 
+  second = @without_twins(second)
+
   // The sooner a good list is found, the more drafts it rules out.
   if second.score.beats(first.score) { swap(edit first, edit second) }
   @explore(first, edit best)
   @explore(second, edit best)
+}
+
+// Having left out a college, leaves out its twins too. A list that has one of them would do as well
+// with that college, and otherwise the search would try every way of choosing among them.
+fn Search.without_twins(self, take draft: Draft) -> Draft {
+  proved require @is_sound(draft) and draft.picks.last() == false
+  spec start = (old draft).picks[..(old draft).picks.size - 1]
+  claim @is_sound(result)
+  claim every score: Score {
+    if @none_beats(start + [true], score) and @none_beats(result.picks, score) {
+      @none_beats(start + [false], score)
+    }
+  }
+
+  if not @has_twin_next(draft.picks.size - 1) { return draft }
+
+  proof twin_never_wins(self, start)
+  proof next_college_is_decided(self, draft.picks, draft.score.spare.units)
+  @without_twins(@decided(draft, false))
+}
+
+// The next college is optional, has the same worth and chances, and costs no less.
+fn Search.has_twin_next(self, at: Size) -> Bool {
+  claim if result { are_twins(@sheet, at) }
+
+  next = @sheet.colleges.get(at + 1) else return false
+  @sheet.gap(at) == 0
+    and not next.is_required
+    and next.fee >= @sheet.colleges[at].fee
+    and every s in 0..@sheet.scenarios.size {
+      @sheet.miss(s, at, true) == @sheet.miss(s, at + 1, true)
+    }
 }
 
 fn Search.first_draft(self) -> Draft {

@@ -149,6 +149,17 @@ test "free colleges above a certain one of equal worth don't slow the search" {
     == :apply_to(List.filled(39, false) + [true])
 }
 
+test "of colleges that are just alike, the cheapest and then the highest-ranked are picked" {
+  // Each kind favors a different scenario, so the bounds can't settle it early.
+  kinds = [worth(50, college(50, [30, 10])), worth(50, college(50, [10, 30]))]
+  var colleges = List.filled_by(40, at => kinds[at % 2])
+  colleges[39].fee = 49.99
+  sheet = Worksheet { scenarios: model.scenarios_of([50, 50]), colleges }
+
+  expect advise(sheet, Limits { budget: 800, max_risk: 100 })
+    == :apply_to(List.filled(15, true) + List.filled(24, false) + [true])
+}
+
 // Checks the advice against every list that there is.
 fn check_advice(sheet: Worksheet, limits: Limits, chances_of: fn([Bool]) -> List<Nat>) {
   lists = model.lists_within(sheet, limits.budget)
@@ -230,5 +241,24 @@ test "skipping drafts loses no better list" {
   }
 
   if each(false, true) { sheet = sample_files.with_worths(edit rng, sheet) }
+  check_advice(sheet, limits, picks => odds.destinations(sheet, picks).parts)
+}
+
+test "lining up equal worths and skipping twins loses no better list" (
+  seed: u64,
+  cuts: [Estimate; 2],
+  kinds: [Sketch; 3],
+  steps: Steps,
+  risk: Estimate,
+) {
+  var rng = random.new(seed)
+  sketches = List.filled_by(7, _ => Sketch {
+    ..kinds[rng.below(3)],
+    fee: model.SmallFee(rng.below(5)),
+    need: model.Eighth(rng.below(8)),
+  })
+
+  sheet = sample_files.with_worths(edit rng, model.sketched(cuts, sketches))
+  limits = Limits { budget: Dollars.units(steps * 2_500), max_risk: risk.percent() }
   check_advice(sheet, limits, picks => odds.destinations(sheet, picks).parts)
 }

@@ -150,6 +150,45 @@ proof fn no_worse_without(
   prove meaning.drop(sheet, rival) == meaning.drop(sheet, shorter)
 }
 
+// A list that has a college's twin in its place is no better than the one that has the college.
+proof fn twin_never_wins(search: Search, start: [Bool]) {
+  require are_twins(search.sheet, start.size)
+  claim every rival: List<Bool> {
+    if search.allows(rival) and (start + [false] + [true]).is_prefix_of(rival) {
+      traded = rival.swapped(start.size, start.size + 1)
+      search.allows(traded)
+        and (start + [true]).is_prefix_of(traded)
+        and not search.standing(rival).beats(search.standing(traded))
+    }
+  } by {
+    no_worse_traded(search, rival, rival.swapped(start.size, start.size + 1), start.size)
+  }
+}
+
+spec fn are_twins(sheet: Worksheet, at: Int) -> Bool {
+  0 <= at < sheet.colleges.size - 1
+    and meaning.gap(sheet, at) == 0
+    and not sheet.colleges[at + 1].is_required
+    and meaning.optional_fee(sheet, at) <= meaning.optional_fee(sheet, at + 1)
+    and every s in 0..sheet.scenarios.size {
+      meaning.offer(sheet, s, at) == meaning.offer(sheet, s, at + 1)
+    }
+}
+
+proof fn no_worse_traded(search: Search, rival: [Bool], traded: [Bool], at: Int) {
+  require are_twins(search.sheet, at), search.allows(rival), not rival[at], rival[at + 1]
+  require traded == rival.swapped(at, at + 1)
+  claim search.allows(traded) and not search.standing(rival).beats(search.standing(traded))
+
+  (sheet, end) = (search.sheet, rival.size)
+  meaning.same_chances(sheet, rival, sheet, traded, at)
+  meaning.split_fees(sheet, rival, 0, at + 2, end)
+  meaning.split_fees(sheet, traded, 0, at + 2, end)
+  meaning.same_fees(sheet, rival, sheet, traded, 0, at)
+  meaning.same_fees(sheet, rival, sheet, traded, at + 2, end)
+  prove traded.count_of(true) == rival.count_of(true)
+}
+
 // A list's share of the risk and the drop depends on its start only through that start's stretch.
 proof fn stretch_decides(sheet: Worksheet, start: [Bool], picks: [Bool], stretch: Stretch, s: Int) {
   require start.is_prefix_of(picks), stretch.describes(sheet, start, s)
