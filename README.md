@@ -101,8 +101,11 @@ define each chance are in src/meaning.stet, and src/figures.stet says how a perc
 
 The advice:
 - The suggested list is within the budget, has every required college and meets the limit on risk.
-- If any list does all that, one is suggested, and no such list is better. The expected place that
-  decides this is the sum of each place times the chance of ending up there.
+- If any list does all that, one is suggested, and no such list is better. The expected worth that
+  decides this is the sum of each college's worth times the chance of ending up there. Without
+  worths, it's the expected place: the sum of each place times that chance.
+- With worths, adding a college that isn't required and can't make an affordable offer changes
+  neither whether a list is suggested, nor that list's expected worth, risk or fees.
 - The list that's named as the safest is the safest of those within the budget that have the
   required colleges.
 - The required colleges are blamed just when their fees are over the budget, and the amount that's

@@ -214,6 +214,42 @@ test "with worths, the advice matches the model" (
   check_advice(sheet, limits, picks => model.destinations(sheet, picks))
 }
 
+test "with worths, a college that can't make an affordable offer changes no suggestion" (
+  seed: u64,
+  cuts: [Estimate; 2],
+  sketches: List<Sketch>,
+  extra: Sketch,
+  steps: Steps,
+  risk: Estimate,
+) {
+  var rng = random.new(seed)
+  var all = copy sketches.first_items(8)
+  var hopeless = Sketch { ..extra, need: 0 }
+  for s in 0..3 {
+    if rng.below(2) == 0 { hopeless.admit[s] = :nil } else { hopeless.aid[s] = :nil }
+  }
+
+  at = rng.below(all.size + 1)
+  all.insert(at, hopeless)
+  longer = sample_files.with_worths(edit rng, model.sketched(cuts, all))
+  sheet = Worksheet { ..longer, colleges: longer.colleges[..at] + longer.colleges[at + 1..] }
+  limits = Limits { budget: Dollars.units(steps * 2_500), max_risk: risk.percent() }
+
+  // Both lists are judged on the longer worksheet, so that their chances have the same whole.
+  judged = match (advise(sheet, limits), advise(longer, limits)) {
+    (:apply_to(a), :apply_to(b)) => [a[..at] + [false] + a[at..], b].map(picks => {
+      verdict = model.verdict(longer, picks, odds.destinations(longer, picks).parts)
+      (verdict.worth, verdict.risk, verdict.cents)
+    })
+    (a, b) => {
+      expect a is not :apply_to(_) and b is not :apply_to(_)
+      return
+    }
+  }
+
+  expect judged[0] == judged[1]
+}
+
 // Harder colleges are ranked higher, and every college likes a stronger application more.
 fn realistic(edit rng: random.Rng, size: Size, fee_step: Int) -> Worksheet {
   var colleges = List<College>()
