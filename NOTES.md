@@ -22,7 +22,8 @@ None.
 - Any college that improves the expected place or worth and fits is added, however small the gain.
   One that can't change the outcome is left out, even if it's free, unless it's required.
 - Among colleges of equal worth, the ranking decides which offer is taken, but not which list is
-  best. So a college is left out if an equally worthy one on the list is certain.
+  best. So an optional college is left out if another of the same worth on the list is certain. Of
+  colleges with the same worth, chances and fee, the higher-ranked are picked first.
 - The search is exact, with no limit on colleges or time, and prints nothing until it ends.
 - With no limit on risk and nothing that fits the budget, the suggested list is empty.
 - `--max-risk` without `--budget` is refused. A repeated option takes its last value.

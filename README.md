@@ -92,7 +92,8 @@ The search is exact, so its time can grow exponentially. Where the colleges all 
 scenarios, most lists of up to 40 took under a second in trials, though 60 can be slow. It's much
 slower where they favor different scenarios, above all when no list can meet the limit on risk. Then
 20 colleges took about 2 seconds at worst. Thirty took half a minute with only three scenarios, and
-another search of 30 was still running after 100 seconds.
+another search of 30 was still running after 100 seconds. Lists with worths were about as quick,
+even when all the worths were equal.
 
 ## What's proved and what's tested
 
@@ -133,17 +134,18 @@ The rows and percentages that go on the page:
 
 The proofs start at a worksheet and limits that have been read. They stop at those rows and
 percentages, before src/report.stet puts them in tables and sentences. So these are only tested:
-- Reading the file: generated worksheets of up to 40 colleges and 7 scenarios are typed out in many
-  ways, and have to read back the same. A stray comma in a college's full row mustn't change what's
-  read, and ditto marks in any cells have to be refused. Other mistakes, and the options, are
-  tested by example.
+- Reading the file: generated worksheets of up to 40 colleges and 7 scenarios, with and without
+  worths, are typed out in many ways, and have to read back the same. A stray comma in a college's
+  full row mustn't change what's read, and ditto marks in any cells have to be refused. Other
+  mistakes, and the options, are tested by example.
 - The page as a whole, including which figure goes where, names, dollar amounts and exit codes, and
   which rows get the hundredths that rounding leaves over. Generated files of up to 5 colleges have
   to print what a model does, digit for digit, rounded and with `--exact`. The pages for one file of
-  12 colleges are checked too, with their alignment.
+  12 colleges are checked too, with their alignment. Generated names have to read the same in the
+  tables, the safest list's sentence and the complaint about a name that's listed twice.
 - That the formulas are the right ones: that model lists every way the decisions can fall.
-- That the program finishes, and doesn't crash, and that colleges that can't change the outcome
-  don't hold up the search.
+- That the program finishes, and doesn't crash, and that neither equal worths nor colleges that
+  can't change the outcome hold up the search.
 
-Checked at run time: every number's range, that the scenarios' chances total 100, and that an exact
-percentage's digits come to an end.
+Checked at run time: every number's range, that the scenarios' chances total 100, that worths never
+rise down the ranking, and that an exact percentage's digits come to an end.

@@ -141,8 +141,8 @@ fn Score.beats(self, other: Score) -> Bool {
 // picks so far and all the required colleges. No way of finishing it beats its score.
 data Draft { picks: List<Bool>, stretches: List<Stretch>, score: Score }
 
-// `spare` is the budget less the required colleges' fees. `max_risk` is out of the same whole as a
-// score's risk.
+// `sheet` is in the lineup's order. `spare` is the budget less the required colleges' fees.
+// `max_risk` is out of the same whole as a score's risk.
 type Search { sheet: Worksheet, spare: Dollars, max_risk: Nat, bounds: Bounds }
   claim @bounds.are_for(@sheet)
 

@@ -1,6 +1,7 @@
 #!/bin/sh
 # Runs the built program, $PROGRAM, on 40 colleges under 5 scenarios. That makes about a trillion
-# lists, so it only finishes in time if the search skips nearly all of them.
+# lists, so it only finishes in time if the search skips nearly all of them. It does so without
+# worths, with different ones and with equal ones.
 set -eu
 
 awk 'BEGIN {
@@ -16,21 +17,37 @@ awk 'BEGIN {
     }
     print ""
   }
-}' > in.csv
+}' > ranked.csv
 
-timeout 60 "$PROGRAM" in.csv --budget 800 --max-risk 5 > out
+# Adds a column of worths, in which each run of $1 colleges is equal.
+with_worths() {
+  awk -F, -v run="$1" '
+    /^college/ { $0 = $0 ",worth" }
+    /^C[0-9]/ { $0 = $0 "," (100 - 2 * run * int(($2 - 1) / run)) }
+    { print }' ranked.csv
+}
 
-# Adds up the suggested list's table as a reader would, in cents and hundredths of a percent.
-sed -n '/^Suggested list/,/^Number/p' out | tr -d '.%$>' | sed 's/<001/0/' | awk '
-  $2 ~ /^C[0-9]+$/ { fees += $(NF - 1); total += $NF }
-  /No affordable offer/ { risk = $NF + 0; total += $NF }
-  /C17 \(required\)/ { has_required = 1 }
-  END {
-    print "fees", fees, "risk", risk, "total", total
-    exit !(has_required && fees <= 80000 && risk <= 500 && total == 10000)
-  }'
+check() {
+  timeout 60 "$PROGRAM" "$1" --budget 800 --max-risk 5 > out
 
-code=0
-timeout 60 "$PROGRAM" in.csv --budget 800 --max-risk 0.1 > out || code=$?
-[ "$code" = 1 ]
-grep -q 'No list can meet the limits' out
+  # Adds up the suggested list's table as a reader would, in cents and hundredths of a percent.
+  sed -n '/^Suggested list/,/^Number/p' out | tr -d '.%$>' | sed 's/<001/0/' | awk '
+    $2 ~ /^C[0-9]+$/ { fees += $(NF - 1); total += $NF }
+    /No affordable offer/ { risk = $NF + 0; total += $NF }
+    /C17 \(required\)/ { has_required = 1 }
+    END {
+      print "fees", fees, "risk", risk, "total", total
+      exit !(has_required && fees <= 80000 && risk <= 500 && total == 10000)
+    }'
+
+  code=0
+  timeout 60 "$PROGRAM" "$1" --budget 800 --max-risk 0.1 > out || code=$?
+  [ "$code" = 1 ]
+  grep -q 'No list can meet the limits' out
+}
+
+check ranked.csv
+for run in 1 10 40; do
+  with_worths "$run" > worths.csv
+  check worths.csv
+done
