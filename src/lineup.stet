@@ -16,11 +16,7 @@ pub fn Lineup.of(sheet: Worksheet) -> Lineup {
 
   var lineup = Lineup { sheet, swaps: [] }
   for end in 1..sheet.colleges.size {
-    invariant lineup.stands_for(sheet)
-
     for at in reverse 0..end {
-      invariant lineup.stands_for(sheet)
-
       if lineup.sheet.gap(at) > 0 or lineup.key(at) <= lineup.key(at + 1) { break }
 
       spec before = lineup
@@ -47,7 +43,6 @@ pub fn Lineup.in_ranking(self, picks: [Bool]) -> List<Bool> {
 
   var ranked = copy picks
   for done, at in reverse @swaps {
-    invariant ranked.size == picks.size
     invariant every start: List<Bool> {
       if moved(start, @swaps[..done]) == ranked { moved(start, @swaps) == picks }
     }

@@ -81,7 +81,6 @@ pub fn advise(sheet: Worksheet, limits: Limits) -> Advice {
 
   required = sheet.colleges.map(college => college.is_required)
   required_fees = sheet.fees(required)
-  proof fees_of_required(sheet, required, required.size)
   prove every rival: List<Bool> {
     if rival.size == sheet.colleges.size and meaning.keeps_required(sheet, rival) {
       meaning.fees(sheet, rival, rival.size)
@@ -244,7 +243,6 @@ fn Search.decided(self, draft: Draft, is_picked: Bool) -> Draft {
   }
 
   fee: Dollars = if is_picked { @sheet.colleges[at].extra_fee() } else { 0 }
-  proof meaning.same_start(@sheet, draft.picks, picks, 0, at)
   @draft(picks, stretches, draft.score.spare - fee)
 }
 

@@ -65,16 +65,6 @@ spec fn Search.is_finished(self, draft: Draft) -> Bool {
   @allows(draft.picks) and draft.score.standing() == @standing(draft.picks)
 }
 
-proof fn fees_of_required(sheet: Worksheet, required: [Bool], to: Int) {
-  require required.size == sheet.colleges.size, 0 <= to <= required.size
-  require every at in 0..required.size { required[at] == sheet.colleges[at].is_required }
-  decreases to
-  claim meaning.fees(sheet, required, to)
-    == sheet.colleges[..to].sum(college => if college.is_required { college.fee.units } else { 0 })
-
-  if to > 0 { fees_of_required(sheet, required, to - 1) }
-}
-
 // A list that starts with these picks either leaves out the next college, which then isn't
 // required, or has it and can pay for it.
 proof fn next_college_is_decided(search: Search, start: [Bool], left: Int) {
@@ -184,9 +174,6 @@ proof fn no_worse_traded(search: Search, rival: [Bool], traded: [Bool], at: Int)
   meaning.same_chances(sheet, rival, sheet, traded, at)
   meaning.split_fees(sheet, rival, 0, at + 2, end)
   meaning.split_fees(sheet, traded, 0, at + 2, end)
-  meaning.same_fees(sheet, rival, sheet, traded, 0, at)
-  meaning.same_fees(sheet, rival, sheet, traded, at + 2, end)
-  prove traded.count_of(true) == rival.count_of(true)
 }
 
 // A list's share of the risk and the drop depends on its start only through that start's stretch.
