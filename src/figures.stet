@@ -41,11 +41,39 @@ pub spec fn denominator(text: [u8]) -> Int {
   100 * power(10, after_point(text).size)
 }
 
-// The text is a true figure for the chance `part` over `whole`. If it's rounded, it's off by less
-// than 0.01%, and it only looks impossible or certain if it is.
+// Of "100/3%", these are "100" and "3".
+spec fn above_slash(text: [u8]) -> [u8] { text[..text.find_where(c => c == '/') else 0] }
+
+spec fn below_slash(text: [u8]) -> [u8] {
+  start = above_slash(text).size + 1
+  if start < text.size { text[start..text.size - 1] } else { [] }
+}
+
+pub spec fn dividend(text: [u8]) -> Int { value_of_digits(above_slash(text), 10) }
+pub spec fn divisor(text: [u8]) -> Int { value_of_digits(below_slash(text), 10) }
+
+pub spec fn is_fraction(text: [u8]) -> Bool {
+  text == above_slash(text) + ['/'] + below_slash(text) + ['%']
+    and above_slash(text).size > 0
+    and is_digits(above_slash(text))
+    and is_digits(below_slash(text))
+    and divisor(text) > 0
+}
+
+// No number of decimal places is enough for `number` over `whole`.
+pub spec fn never_ends(number: Int, whole: Int) -> Bool {
+  whole > 0 and every places: Int { number * power(10, places) % whole != 0 }
+}
+
+// The text is a true figure for the chance `part` over `whole`. If it's exact, it's only a fraction
+// if its digits never end. If it's rounded, it's off by less than 0.01%, and it only looks
+// impossible or certain if it is.
 pub spec fn shows(text: [u8], part: Int, whole: Int, precision: Precision) -> Bool {
   if precision == :exact {
-    return is_percentage(text) and numerator(text) * whole == part * denominator(text)
+    if is_percentage(text) { return numerator(text) * whole == part * denominator(text) }
+    return is_fraction(text)
+      and dividend(text) * whole == 100 * part * divisor(text)
+      and never_ends(100 * part, whole)
   }
 
   if text == "<0.01%" { return 0 < certain * part < whole }
@@ -65,6 +93,10 @@ pub spec fn shows(text: [u8], part: Int, whole: Int, precision: Precision) -> Bo
 pub spec fn worth(text: [u8], whole: Int) -> Int {
   if text == "<0.01%" { return 0 }
   if text == ">99.99%" { return certain * whole }
+  if not is_percentage(text) and is_fraction(text) {
+    return dividend(text) * certain * whole / (100 * divisor(text))
+  }
+
   numerator(text) * certain * whole / denominator(text)
 }
 
@@ -83,4 +115,11 @@ pub proof fn reads_back(before: [u8], after: [u8]) {
   claim numerator(written(before, after)) == value_of_digits(before + after, 10)
   claim denominator(written(before, after)) == 100 * power(10, after.size)
   claim written(before, after) != "<0.01%" and written(before, after) != ">99.99%"
+}
+
+pub proof fn fraction_reads_back(text: [u8], above: [u8], below: [u8]) {
+  require text == above + ['/'] + below + ['%']
+  require above.size > 0, is_digits(above), is_digits(below), value_of_digits(below, 10) > 0
+  claim is_fraction(text) and not is_percentage(text) and text != "<0.01%" and text != ">99.99%"
+  claim dividend(text) == value_of_digits(above, 10) and divisor(text) == value_of_digits(below, 10)
 }

@@ -149,21 +149,37 @@ fn rounded_text(share: Int, part: Nat, whole: Nat) -> Text {
   text
 }
 
-// Every estimate is a decimal, so the whole is a power of ten, and the digits come to an end.
+// All the digits if they come to an end, and otherwise a fraction.
 fn exact_text(part: Nat, whole: Nat) -> Text {
   claim figures.shows(result, part.value(), whole.value(), :exact)
   claim figures.worth(result, whole.value()) == certain * part.value()
 
-  places = whole.decimal().size - 1
-  if whole != nat(10).pow(places) { panic("the whole is a power of ten") }
+  // Every estimate is a decimal, so until there are results, there's no need to divide.
+  percent = part.mul(nat(100))
+  zeros = whole.decimal().size - 1
+  if whole == nat(10).pow(zeros) { return decimal_text(percent, zeros) }
 
-  digits = part.mul(nat(100)).decimal().pad_start(places + 1, '0')
-  proof padded_digits(digits, 100 * part.value(), places + 1)
+  // Digits that end take a place for each 2 or each 5 in the whole, which has fewer than its bits.
+  places = whole.bit_length()
+  division = percent.mul(nat(10).pow(places)).div_rem(whole) else panic("the whole isn't zero")
+  if division.remainder.is_zero() { return decimal_text(division.quotient, places) }
+
+  fraction_text(percent, whole)
+}
+
+// The percentage that's `number` over 10^places, without zeros at its end.
+fn decimal_text(number: Nat, places: Size) -> Text {
+  claim figures.is_percentage(result) and result != "<0.01%" and result != ">99.99%"
+  claim 100 * figures.numerator(result) * power(10, places)
+    == number.value() * figures.denominator(result)
+
+  digits = number.decimal().pad_start(places + 1, '0')
+  proof padded_digits(digits, number.value(), places + 1)
   point = digits.size - places
   var end = digits.size
   while end > point and digits[end - 1] == '0' {
-    invariant value_of_digits(digits.bytes[..end], 10) * whole.value()
-      == 100 * part.value() * power(10, end - point)
+    invariant value_of_digits(digits.bytes[..end], 10) * power(10, places)
+      == number.value() * power(10, end - point)
 
     end -= 1
   }
@@ -171,4 +187,23 @@ fn exact_text(part: Nat, whole: Nat) -> Text {
   text = if end == point { "{digits[..point]}%" } else { "{digits[..point]}.{digits[point..end]}%" }
   proof figures.reads_back(digits.bytes[..point], digits.bytes[point..end])
   text
+}
+
+// The percentage that's `number` over `whole`, in lowest terms.
+fn fraction_text(number: Nat, whole: Nat) -> Text {
+  proved require whole.value() > 0
+  claim figures.is_fraction(result) and not figures.is_percentage(result)
+  claim result != "<0.01%" and result != ">99.99%"
+  claim figures.dividend(result) * whole.value() == number.value() * figures.divisor(result)
+
+  common = number.gcd(whole)
+  "{without_factor(number, common).decimal()}/{without_factor(whole, common).decimal()}%"
+}
+
+fn without_factor(number: Nat, factor: Nat) -> Nat {
+  claim result.value() * factor.value() == number.value()
+
+  division = number.div_rem(factor) else panic("a factor isn't zero")
+  if not division.remainder.is_zero() { panic("a factor leaves no remainder") }
+  division.quotient
 }

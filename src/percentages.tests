@@ -36,6 +36,25 @@ test "exact percentages keep their digits beyond those that an Int holds" {
     == ["0.{"0".repeat(26)}1%", "99.{"9".repeat(27)}%"]
 }
 
+fn exactly(parts: [Size]) -> Text {
+  texts(Distribution.of(parts.map(part => nat(part))), :exact).join(" ")
+}
+
+test "digits that never end are written as a fraction in lowest terms" {
+  expect exactly([10, 20]) == "100/3% 200/3%"
+  expect exactly([0, 3, 7, 11, 21]) == "0% 50/7% 50/3% 550/21% 50%"
+  expect exactly([1, 299]) == "1/3% 299/3%"
+}
+
+test "digits that end are all written, whatever the whole is" {
+  expect exactly([0, 3]) == "0% 100%"
+  expect exactly([3, 3_069]) == "0.09765625% 99.90234375%"
+
+  // Of all the wholes of its size, a power of two takes the most places.
+  expect texts(Distribution.either(nat(1), nat(2).pow(202)), :exact)[0]
+    == "0.{nat(5).pow(202).decimal().pad_start(200, '0')}%"
+}
+
 type Cut = Int where 0 <= it <= 1_000_000
 
 test "shares total 100%, and each is off by less than 0.01%" (cuts: List<Cut>) {
