@@ -32,7 +32,7 @@ pub fn Bounds.new(sheet: Worksheet, spare: Dollars) -> Bounds {
   claim result.are_for(sheet)
 
   step = step_for(sheet, spare)
-  no_colleges = List.filled(sheet.scenarios.size, Stretch.start(1))
+  no_colleges = List.filled(sheet.scenarios.size, Stretch.start(nat(1)))
   var tails: List<Tail> = [
     Tail { whole: nat(1), best: List.filled(spare.units / step + 1, no_colleges) },
   ]

@@ -6,13 +6,19 @@ import big { power }
 import ./odds { Offers }
 import ./worksheet { Worksheet, certain, per_college }
 
-// The chance of an affordable offer from a college that's applied to, out of per_college.
+// The chance of an affordable offer from a college that's applied to, out of per_college. What its
+// status tells is certain.
 pub spec fn offer(sheet: Worksheet, s: Int, at: Int) -> Int {
   claim 0 <= result <= per_college
 
   college = sheet.colleges.get(at) else return 0
   prospect = college.prospects.get(s) else return 0
-  prospect.admit.units * prospect.aid.units
+  match college.status else :applied {
+    :applied => prospect.admit.units * prospect.aid.units
+    :admitted => certain * prospect.aid.units
+    :affordable => per_college
+    :denied | :unaffordable => 0
+  }
 }
 
 // The same for a college that may not be on the list.
@@ -34,17 +40,54 @@ pub spec fn best_is(sheet: Worksheet, picks: [Bool], s: Int, at: Int, to: Int) -
   all_miss(sheet, picks, s, 0, at) * hit(sheet, picks, s, at) * power(per_college, to - at - 1)
 }
 
-// A scenario's chance, out of `certain`.
-pub spec fn weight(sheet: Worksheet, s: Int) -> Int {
+// A scenario's chance as it was entered, out of `certain`.
+pub spec fn prior(sheet: Worksheet, s: Int) -> Int {
   claim result >= 0
 
   if sheet.scenarios.get(s) is some(scenario) { scenario.chance.units } else { 0 }
 }
 
+// The chance of a college's result, out of per_college. With no result, it's 1 out of 1.
+pub spec fn likelihood(sheet: Worksheet, s: Int, at: Int) -> Int {
+  claim result >= 0
+
+  college = sheet.colleges.get(at) else return 1
+  prospect = college.prospects.get(s) else return 1
+  match college.status else :applied {
+    :applied => 1
+    :denied => (certain - prospect.admit.units) * certain
+    :admitted => prospect.admit.units * certain
+    :affordable => prospect.admit.units * prospect.aid.units
+    :unaffordable => prospect.admit.units * (certain - prospect.aid.units)
+  }
+}
+
+// A scenario's chance as it was entered, times that of each result of the first `to` colleges.
+pub spec fn weight_after(sheet: Worksheet, s: Int, to: Int) -> Int {
+  decreases to
+  claim result >= 0
+
+  if to <= 0 { return prior(sheet, s) }
+  weight_after(sheet, s, to - 1) * likelihood(sheet, s, to - 1)
+}
+
+// A scenario's chance now, out of total_weight.
+pub spec fn weight(sheet: Worksheet, s: Int) -> Int {
+  claim result >= 0
+
+  weight_after(sheet, s, sheet.colleges.size)
+}
+
 pub spec fn all_scenarios(sheet: Worksheet) -> List<Int> { range_list(0, sheet.scenarios.size) }
 
+pub spec fn total_weight(sheet: Worksheet) -> Int {
+  all_scenarios(sheet).sum(s => weight(sheet, s))
+}
+
 // What the chances over all the scenarios are out of.
-pub spec fn whole(sheet: Worksheet) -> Int { certain * power(per_college, sheet.colleges.size) }
+pub spec fn whole(sheet: Worksheet) -> Int {
+  total_weight(sheet) * power(per_college, sheet.colleges.size)
+}
 
 // The chance of no affordable offer.
 pub spec fn risk(sheet: Worksheet, picks: [Bool]) -> Int {
@@ -86,7 +129,11 @@ pub spec fn counted(sheet: Worksheet, picks: [Bool], offers: Offers, s: Int, at:
   if offers == :affordable or picks.get(at) != true { return hit(sheet, picks, s, at) }
   college = sheet.colleges.get(at) else return 0
   prospect = college.prospects.get(s) else return 0
-  prospect.admit.units * certain
+  match college.status else :applied {
+    :applied => prospect.admit.units * certain
+    :admitted | :affordable | :unaffordable => per_college
+    :denied => 0
+  }
 }
 
 // The chance of exactly `count` offers from the first `to` colleges, out of per_college^to.
@@ -117,18 +164,21 @@ pub spec fn gets(sheet: Worksheet, picks: [Bool], offers: Offers, count: Int) ->
     .sum(s => weight(sheet, s) * exactly(sheet, picks, offers, s, count, sheet.colleges.size))
 }
 
-// A college's chance of an affordable offer over all the scenarios, out of certain * per_college.
+// What one college's chances over all the scenarios are out of.
+pub spec fn overall_whole(sheet: Worksheet) -> Int { total_weight(sheet) * per_college }
+
+// A college's chance of an affordable offer over all the scenarios, out of overall_whole.
 pub spec fn overall_hit(sheet: Worksheet, picks: [Bool], at: Int) -> Int {
   all_scenarios(sheet).sum(s => weight(sheet, s) * hit(sheet, picks, s, at))
 }
 
 // The chance of no affordable offer from the first `to` colleges if their decisions were unrelated,
-// out of (certain * per_college)^to.
+// out of overall_whole^to.
 pub spec fn unrelated_risk(sheet: Worksheet, picks: [Bool], to: Int) -> Int {
   decreases to
 
   if to <= 0 { return 1 }
-  unrelated_risk(sheet, picks, to - 1) * (certain * per_college - overall_hit(sheet, picks, to - 1))
+  unrelated_risk(sheet, picks, to - 1) * (overall_whole(sheet) - overall_hit(sheet, picks, to - 1))
 }
 
 // How bad it is to end up at a college, or just past the last one, with no affordable offer.
@@ -279,6 +329,7 @@ pub spec fn trade_places(
   0 <= at < sheet.colleges.size - 1
     and gap(sheet, at) == 0
     and other.scenarios == sheet.scenarios
+    and (every s in 0..sheet.scenarios.size { weight(sheet, s) == weight(other, s) })
     and other.colleges.size == sheet.colleges.size
     and (every i in 0..sheet.colleges.size { gap(sheet, i) == gap(other, i) })
     and every s in 0..sheet.scenarios.size {

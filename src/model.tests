@@ -1,7 +1,7 @@
 // Worksheets for tests, and a slow model that's written from the spec. The model lists every way
 // that the decisions can fall, and shares no arithmetic with the program.
 import big { Nat }
-import ./worksheet { College, Dollars, Percent, Prospect, Scenario, Worksheet }
+import ./worksheet { College, Dollars, Percent, Prospect, Scenario, Status, Worksheet }
 
 // Round chances make ties and certainties common.
 pub type Estimate = nil | half | sure | exactly(Percent)
@@ -65,6 +65,29 @@ data World { decisions: List<Decision>, chance: Nat }
 
 pub fn times(chance: Nat, factor: Int) -> Nat { chance.mul(Nat.from_u64(u64(factor))) }
 
+pub fn agrees(status: Status?, decision: Decision) -> Bool {
+  match status {
+    none | some(:applied) => true
+    some(:denied) => decision == :no_offer
+    some(:admitted) => decision != :no_offer
+    some(:affordable) => decision == :affordable
+    some(:unaffordable) => decision == :too_costly
+  }
+}
+
+// Each decision with its chance, out of 100,000,000.
+pub fn ways_to_decide(prospect: Prospect) -> List<(Decision, Int)> {
+  (admit, aid) = (prospect.admit.units, prospect.aid.units)
+  [
+    (:no_offer, (10_000 - admit) * 10_000),
+    (:too_costly, admit * (10_000 - aid)),
+    (:affordable, admit * aid),
+  ]
+}
+
+// The worlds that agree with the results, each with the chance that the estimates give it. So they
+// total the chance of the results. A college that isn't picked still tells its result, but its
+// offer doesn't count.
 fn worlds(sheet: Worksheet, picks: [Bool]) -> List<World> {
   var all = List<World>()
   for s, scenario in sheet.scenarios {
@@ -72,17 +95,9 @@ fn worlds(sheet: Worksheet, picks: [Bool]) -> List<World> {
       World { decisions: [], chance: Nat.from_u64(u64(scenario.chance.units)) },
     ]
     for at, entry in sheet.colleges {
-      admit = entry.prospects[s].admit.units
-      aid = entry.prospects[s].aid.units
-      ways: List<(Decision, Int)> = if picks[at] {
-        [
-          (:no_offer, (10_000 - admit) * 10_000),
-          (:too_costly, admit * (10_000 - aid)),
-          (:affordable, admit * aid),
-        ]
-      } else {
-        [(:no_offer, 100_000_000)]
-      }
+      var ways = ways_to_decide(entry.prospects[s])
+      ways.retain(((decision, _)) => agrees(entry.status, decision))
+      if not picks[at] { ways = [(:no_offer, ways.sum(((_, chance)) => chance))] }
 
       found = found.flat_map(world => ways.map(((decision, chance)) => {
         World { decisions: world.decisions + [decision], chance: times(world.chance, chance) }

@@ -4,6 +4,7 @@ part proofs/odds
 
 import big { Nat, power }
 import ./meaning
+import ./results
 import ./worksheet { CollegeChance, Prospect, Worksheet, certain, per_college }
 
 // The chances of outcomes of which exactly one happens. Each is its entry in `parts` over `whole`.
@@ -82,7 +83,7 @@ fn destinations_in(sheet: Worksheet, picks: [Bool], scenario: Size) -> List<Nat>
     }
 
     miss = sheet.miss(scenario, at, is_picked)
-    placed = scaled(placed, per_college)
+    placed = scaled(placed, nat(per_college))
     placed.push(unplaced.mul(nat(per_college - miss)))
     unplaced = unplaced.mul(nat(miss))
   }
@@ -90,16 +91,16 @@ fn destinations_in(sheet: Worksheet, picks: [Bool], scenario: Size) -> List<Nat>
   [unplaced] + placed
 }
 
-fn scaled(parts: [Nat], factor: Size) -> List<Nat> {
-  claim result.size == parts.size and total(result) == factor * total(parts)
-  claim every at in 0..parts.size { result[at].value() == factor * parts[at].value() }
+fn scaled(parts: [Nat], factor: Nat) -> List<Nat> {
+  claim result.size == parts.size and total(result) == factor.value() * total(parts)
+  claim every at in 0..parts.size { result[at].value() == factor.value() * parts[at].value() }
 
   var products = List<Nat>()
   for at, part in parts {
-    invariant products.size == at and total(products) == factor * total(parts[..at])
-    invariant every i in 0..at { products[i].value() == factor * parts[i].value() }
+    invariant products.size == at and total(products) == factor.value() * total(parts[..at])
+    invariant every i in 0..at { products[i].value() == factor.value() * parts[i].value() }
 
-    products.push(part.mul(nat(factor)))
+    products.push(part.mul(factor))
   }
 
   products
@@ -168,7 +169,7 @@ fn offer_counts_in(sheet: Worksheet, picks: [Bool], offers: Offers, scenario: Si
       part.value() == meaning.exactly(sheet, picks, offers, scenario, count, at)
     }
 
-    chance = if is_picked { offers.chance(sheet.colleges[at].prospects[scenario]) } else { 0 }
+    chance = if is_picked { offers.chance(sheet.colleges[at].prospect_now(scenario)) } else { 0 }
     counts = with_one_more_college(counts, chance)
   }
 
@@ -204,7 +205,8 @@ fn with_one_more_college(counts: [Nat], chance: CollegeChance) -> List<Nat> {
 // the rest.
 pub fn if_unrelated(sheet: Worksheet, picks: [Bool]) -> Distribution {
   require picks.size == sheet.colleges.size
-  claim result.whole.value() == power(certain * per_college, picks.size) and result.parts.size == 2
+  claim result.whole.value() == power(meaning.overall_whole(sheet), picks.size)
+    and result.parts.size == 2
   claim result.parts[0].value() == meaning.unrelated_risk(sheet, picks, picks.size)
 
   // Where the colleges have nothing to react to, it's the real risk.
@@ -213,23 +215,24 @@ pub fn if_unrelated(sheet: Worksheet, picks: [Bool]) -> Distribution {
       == meaning.risk(sheet, picks) * result.whole.value()
   }
 
+  weights = results.scenario_chances(sheet)
   var all_miss = nat(1), whole = nat(1)
   for at, is_picked in picks {
     invariant all_miss.value() == meaning.unrelated_risk(sheet, picks, at)
-    invariant whole.value() == power(certain * per_college, at)
+    invariant whole.value() == power(meaning.overall_whole(sheet), at)
 
-    var miss = 0
-    for s, scenario in sheet.scenarios {
-      invariant miss
-        == sheet.scenarios[..s].sum(done => done.chance.units) * per_college - range_list(0, s)
+    var miss = Nat.zero()
+    for s, weight in weights.parts {
+      invariant miss.value()
+        == total(weights.parts[..s]) * per_college - range_list(0, s)
           .sum(done => meaning.weight(sheet, done) * meaning.hit(sheet, picks, done, at))
 
-      miss += scenario.chance.units * sheet.miss(s, at, is_picked)
+      miss = miss.add(weight.mul(nat(sheet.miss(s, at, is_picked))))
     }
 
-    prove miss == certain * per_college - meaning.overall_hit(sheet, picks, at)
-    all_miss = all_miss.mul(nat(miss))
-    whole = whole.mul(nat(certain * per_college))
+    prove miss.value() == meaning.overall_whole(sheet) - meaning.overall_hit(sheet, picks, at)
+    all_miss = all_miss.mul(miss)
+    whole = whole.mul(weights.whole.mul(nat(per_college)))
   }
 
   prove if sheet.scenarios.size == 1 {
@@ -270,20 +273,20 @@ fn weighted(sheet: Worksheet, by_scenario: [List<Nat>]) -> Distribution {
       .sum(s => meaning.weight(sheet, s) * entry(by_scenario, s, outcome))
   }
 
+  weights = results.scenario_chances(sheet)
   per_scenario = nat(per_college).pow(sheet.colleges.size)
   var parts = List.filled(sheet.colleges.size + 1, Nat.zero())
-  for at, scenario in sheet.scenarios {
-    invariant total(parts)
-      == sheet.scenarios[..at].sum(done => done.chance.units) * per_scenario.value()
+  for at, weight in weights.parts {
+    invariant total(parts) == total(weights.parts[..at]) * per_scenario.value()
     invariant every outcome in 0..parts.size {
       parts[outcome].value()
         == range_list(0, at).sum(s => meaning.weight(sheet, s) * entry(by_scenario, s, outcome))
     }
 
-    parts = added(parts, scaled(by_scenario[at], scenario.chance.units))
+    parts = added(parts, scaled(by_scenario[at], weight))
   }
 
-  Distribution { parts, whole: per_scenario.mul(nat(certain)) }
+  Distribution { parts, whole: per_scenario.mul(weights.whole) }
 }
 
 fn added(a: [Nat], b: [Nat]) -> List<Nat> {

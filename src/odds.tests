@@ -1,4 +1,7 @@
+import random
 import ./model { Estimate, Sketch, college }
+import ./sample_files
+import ./worksheet { College, Status }
 
 // Each chance in hundredths of a percent, for cases where that's exact.
 fn Distribution.in_units(self) -> List<u64> {
@@ -79,4 +82,48 @@ test "with one sure scenario, decisions really are unrelated" (
   unrelated = if_unrelated(sheet, picks)
 
   expect real.parts[0].mul(unrelated.whole) == unrelated.parts[0].mul(real.whole)
+}
+
+test "what a status tells is certain, and it reweighs the scenarios" {
+  (status, good, admitted, affordable) = each(
+    (Status.applied, 5_000, 5_000, 3_000),
+    (Status.denied, 2_500, 0, 0),
+    (Status.admitted, 7_500, 10_000, 6_000),
+    (Status.affordable, 8_750, 10_000, 10_000),
+    (Status.unaffordable, 5_625, 10_000, 0),
+  )
+
+  prospects: List<Prospect> = [Prospect { admit: 75, aid: 70 }, Prospect { admit: 25, aid: 30 }]
+  sheet = Worksheet {
+    scenarios: model.scenarios_of([50, 50]),
+    colleges: [College { ..college(50, []), status, prospects }],
+  }
+
+  expect results.scenario_chances(sheet).in_units()[0] == good
+  expect offer_counts(sheet, [true], :admitted).in_units()[1] == admitted
+  expect destinations(sheet, [true]).in_units()[1] == affordable
+  expect if_unrelated(sheet, [true]).in_units()[1] == affordable
+}
+
+// `joint` has the chance of each outcome and the results together.
+fn Distribution.follows_from(self, joint: [Nat]) -> Bool {
+  @parts.map(part => part.mul(model.total(joint))) == joint.map(part => part.mul(@whole))
+}
+
+test "with statuses, each chance is that of the outcome and the results, over that of the results" (
+  seed: u64,
+  cuts: [Estimate; 2],
+  sketches: List<Sketch>,
+  skipped: u8,
+) {
+  var rng = random.new(seed)
+  sheet = sample_files.with_statuses(edit rng, model.sketched(cuts, sketches.first_items(5)))
+  picks = model.picks_of(Int(~skipped), sheet.colleges.size)
+  admitted = model.tally(sheet, picks, decisions => decisions.count(one => one != :no_offer))
+  affordable = model.tally(sheet, picks, decisions => decisions.count(one => one == :affordable))
+
+  expect not model.total(admitted).is_zero()
+  expect destinations(sheet, picks).follows_from(model.destinations(sheet, picks))
+  expect offer_counts(sheet, picks, :admitted).follows_from(admitted)
+  expect offer_counts(sheet, picks, :affordable).follows_from(affordable)
 }

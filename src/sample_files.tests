@@ -1,6 +1,7 @@
 // Makes up worksheets, and types them into CSV in the many ways that the reader has to accept.
 import random { Rng }
-import ./worksheet { College, Dollars, Percent, Prospect, Scenario, Worksheet, Worth }
+import ./model
+import ./worksheet { College, Dollars, Percent, Prospect, Scenario, Status, Worksheet, Worth }
 
 // Some of these begin or end with another, and every word from the headings is among them.
 const scenario_names: List<Text> = [
@@ -58,6 +59,24 @@ pub fn with_worths(edit rng: Rng, sheet: Worksheet) -> Worksheet {
 
   worths = sheet.colleges.map(_ => one_of(edit rng, levels)).sorted().reversed()
   colleges = List.filled_by(worths.size, at => College { ..sheet.colleges[at], worth: worths[at] })
+  Worksheet { ..sheet, colleges }
+}
+
+// The same colleges, of which a few, most or all have a status. The results are possible together,
+// since they're drawn from one scenario that may happen.
+pub fn with_statuses(edit rng: Rng, sheet: Worksheet) -> Worksheet {
+  possible = List.filled_by(sheet.scenarios.size, s => s).filter(s => sheet.scenarios[s].chance > 0)
+  scenario = one_of(edit rng, possible)
+  quarters = 1 + rng.below(4)
+  var colleges = copy sheet.colleges
+  for edit college in colleges {
+    if rng.below(4) >= quarters { continue }
+
+    ways = model.ways_to_decide(college.prospects[scenario]).filter(((_, chance)) => chance > 0)
+    (decision, _) = one_of(edit rng, ways)
+    college.status = one_of(edit rng, Status.all.filter(status => model.agrees(status, decision)))
+  }
+
   Worksheet { ..sheet, colleges }
 }
 

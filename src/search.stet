@@ -7,6 +7,7 @@ import ./bounds { Bounds }
 import ./lineup { Lineup, moved }
 import ./meaning
 import ./odds { nat }
+import ./results
 import ./stretch { Stretch, describe }
 import ./worksheet { Dollars, Percent, Worksheet, certain, per_college }
 
@@ -91,11 +92,12 @@ pub fn advise(sheet: Worksheet, limits: Limits) -> Advice {
   if required_fees > limits.budget { return :required_cost_too_much(required_fees) }
 
   spare = limits.budget - required_fees
+  whole = results.scenario_chances(sheet).whole.mul(nat(per_college).pow(sheet.colleges.size))
   lined_up = Lineup.of(sheet)
   search = Search {
     sheet: lined_up.sheet,
     spare,
-    max_risk: nat(limits.max_risk.units).mul(nat(per_college).pow(sheet.colleges.size)),
+    max_risk: nat(limits.max_risk.units).mul(whole),
     bounds: Bounds.new(lined_up.sheet, spare),
   }
 
@@ -141,7 +143,7 @@ fn Score.beats(self, other: Score) -> Bool {
 data Draft { picks: List<Bool>, stretches: List<Stretch>, score: Score }
 
 // `sheet` is in the lineup's order. `spare` is the budget less the required colleges' fees.
-// `max_risk` is out of the same whole as a score's risk.
+// `max_risk` is out of the same whole as a score's risk, times `certain`.
 type Search { sheet: Worksheet, spare: Dollars, max_risk: Nat, bounds: Bounds }
   claim @bounds.are_for(@sheet)
 
@@ -216,7 +218,7 @@ fn Search.has_twin_next(self, at: Size) -> Bool {
 fn Search.first_draft(self) -> Draft {
   claim @is_sound(result) and result.picks.is_empty()
 
-  @draft([], @sheet.scenarios.map(scenario => Stretch.start(scenario.chance.units)), @spare)
+  @draft([], results.scenario_chances(@sheet).parts.map(weight => Stretch.start(weight)), @spare)
 }
 
 // The draft with its next college picked or left out.
@@ -256,7 +258,7 @@ fn Search.draft(
   claim @is_sound(result) and result.picks == old picks
 
   Stretch { risk, drop } = @bounds.at_best(@sheet, picks, stretches, spare)
-  excess_risk = risk.checked_sub(@max_risk) else Nat.zero()
+  excess_risk = risk.mul(nat(certain)).checked_sub(@max_risk) else Nat.zero()
   applications = picks.count(is_picked => is_picked)
   score = Score { excess_risk, drop, risk, spare, applications }
   prove applications == picks.count_of(true)

@@ -11,7 +11,7 @@ import ./worksheet { CollegeChance, Gap, Worksheet }
 pub data Stretch { risk: Nat, drop: Nat }
 
 // No colleges at all. The weight multiplies everything that's added after it.
-pub fn Stretch.start(weight: Size) -> Stretch { Stretch { risk: nat(weight), drop: Nat.zero() } }
+pub fn Stretch.start(take weight: Nat) -> Stretch { Stretch { risk: weight, drop: Nat.zero() } }
 
 pub fn Stretch.of_college(miss: CollegeChance, gap: Gap) -> Stretch {
   Stretch { risk: nat(miss), drop: nat(miss * gap) }

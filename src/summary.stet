@@ -5,7 +5,7 @@ import ./figures { shows, worth }
 import ./meaning
 import ./odds { Offers }
 import ./percentages { Precision }
-import ./worksheet { College, Dollars, Worksheet, certain, per_college }
+import ./worksheet { College, Dollars, Worksheet, certain }
 
 // `choice` is 1 for the student's first choice.
 pub data Destination { choice: Size, college: College, chance: Text }
@@ -45,7 +45,7 @@ pub fn Summary.of(sheet: Worksheet, picks: [Bool], precision: Precision) -> Summ
   claim counts_offers(result.admitted, sheet, picks, :admitted, precision)
   claim counts_offers(result.affordable, sheet, picks, :affordable, precision)
 
-  spec unrelated_whole = power(certain * per_college, picks.size)
+  spec unrelated_whole = power(meaning.overall_whole(sheet), picks.size)
   claim shows(
     result.if_unrelated,
     unrelated_whole - meaning.unrelated_risk(sheet, picks, picks.size),

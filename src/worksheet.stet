@@ -29,13 +29,30 @@ pub type Worth = Int where 1 <= it <= 100
 // The difference between one worth and the next.
 pub type Gap = Int where 0 <= it <= 100
 
-// `name` is ready to print. `prospects` has an entry for each scenario, in the worksheet's order.
+// What has come of an application that's been sent. With `admitted`, the aid isn't known yet.
+pub type Status = applied | denied | admitted | affordable | unaffordable
+
+// `name` is ready to print. `prospects` has the estimates as they were entered, with an entry for
+// each scenario, in the worksheet's order.
 pub data College {
   name: Text,
   fee: Dollars,
   is_required: Bool,
   worth: Worth? = none,
+  status: Status? = none,
   prospects: List<Prospect>,
+}
+
+// The college's chances in a scenario, where what's known is certain.
+pub fn College.prospect_now(self, scenario: Size) -> Prospect {
+  estimate = @prospects[scenario]
+  match @status else :applied {
+    :applied => estimate
+    :denied => Prospect { ..estimate, admit: 0 }
+    :admitted => Prospect { ..estimate, admit: 100 }
+    :affordable => Prospect { admit: 100, aid: 100 }
+    :unaffordable => Prospect { admit: 100, aid: 0 }
+  }
 }
 
 // Either all the colleges have a worth or none does, and worths never rise down the ranking.
@@ -62,7 +79,7 @@ pub data Worksheet { scenarios: List<Scenario>, colleges: List<College> }
 // The chance that the college at `at` gives no affordable offer, which is sure if it isn't picked.
 pub fn Worksheet.miss(self, scenario: Size, at: Size, is_picked: Bool) -> CollegeChance {
   if not is_picked { return per_college }
-  per_college - @colleges[at].prospects[scenario].affordable_offer()
+  per_college - @colleges[at].prospect_now(scenario).affordable_offer()
 }
 
 // How much the student loses by ending up one step below the college at `at`, which after the last

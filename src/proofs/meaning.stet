@@ -111,7 +111,7 @@ proof fn drop_by_scenario(sheet: Worksheet, picks: [Bool], count: Int) {
   decreases count
   claim range_list(0, count)
       .sum(s => weight(sheet, s) * cost_in(sheet, picks, s, sheet.colleges.size))
-    == cost(sheet, 0) * sheet.scenarios[..count].sum(scenario => scenario.chance.units)
+    == cost(sheet, 0) * range_list(0, count).sum(s => weight(sheet, s))
         * power(per_college, sheet.colleges.size)
       + range_list(0, count)
         .sum(s => weight(sheet, s) * passed(sheet, picks, s, 0, sheet.colleges.size))

@@ -63,12 +63,13 @@ proof fn one_scenario_is_unrelated(sheet: Worksheet, picks: [Bool], to: Int) {
   require sheet.scenarios.size == 1, to >= 0
   decreases to
   claim meaning.unrelated_risk(sheet, picks, to)
-    == power(certain, to) * meaning.all_miss(sheet, picks, 0, 0, to)
-  claim power(certain * per_college, to) == power(certain, to) * power(per_college, to)
+    == power(meaning.total_weight(sheet), to) * meaning.all_miss(sheet, picks, 0, 0, to)
+  claim power(meaning.overall_whole(sheet), to)
+    == power(meaning.total_weight(sheet), to) * power(per_college, to)
 
   if to > 0 {
     one_scenario_is_unrelated(sheet, picks, to - 1)
     prove meaning.overall_hit(sheet, picks, to - 1)
-      == certain * meaning.hit(sheet, picks, 0, to - 1)
+      == meaning.total_weight(sheet) * meaning.hit(sheet, picks, 0, to - 1)
   }
 }

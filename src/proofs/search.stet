@@ -25,7 +25,7 @@ spec fn Score.standing(self) -> Standing {
 // The standing that a finished list deserves.
 spec fn Search.standing(self, picks: [Bool]) -> Standing {
   Standing {
-    excess_risk: max(meaning.risk(@sheet, picks) - @max_risk.value(), 0),
+    excess_risk: max(meaning.risk(@sheet, picks) * certain - @max_risk.value(), 0),
     drop: meaning.drop(@sheet, picks),
     risk: meaning.risk(@sheet, picks),
     spare: @left_after(picks),

@@ -1,0 +1,41 @@
+// What the results so far say about how the application is being received.
+import big { Nat }
+import ./meaning
+import ./odds { Distribution, nat }
+import ./worksheet { College, CollegeChance, Worksheet, certain }
+
+// Each scenario's chance, now that the results are in. They have to be possible.
+pub fn scenario_chances(sheet: Worksheet) -> Distribution {
+  claim result.parts.size == sheet.scenarios.size
+  claim every s, part in result.parts { part.value() == meaning.weight(sheet, s) }
+  claim result.whole.value() == meaning.total_weight(sheet)
+
+  Distribution.of(List.filled_by(sheet.scenarios.size, s => weight(sheet, s)))
+}
+
+fn weight(sheet: Worksheet, scenario: Size) -> Nat {
+  require scenario < sheet.scenarios.size
+  claim result.value() == meaning.weight(sheet, scenario)
+
+  var product = nat(sheet.scenarios[scenario].chance.units)
+  for at, college in sheet.colleges {
+    invariant product.value() == meaning.weight_after(sheet, scenario, at)
+
+    product = product.mul(nat(likelihood(college, scenario)))
+  }
+
+  product
+}
+
+// In proportion to the chance of the college's result in each scenario. Without one it's 1, and not
+// per_college, which keeps the numbers small.
+fn likelihood(college: College, scenario: Size) -> CollegeChance {
+  estimate = college.prospects[scenario]
+  match college.status else :applied {
+    :applied => 1
+    :denied => (certain - estimate.admit.units) * certain
+    :admitted => estimate.admit.units * certain
+    :affordable => estimate.affordable_offer()
+    :unaffordable => estimate.admit.units * (certain - estimate.aid.units)
+  }
+}
