@@ -8,13 +8,13 @@ import ./meaning {
 import ./search { Limits, advise, fits, is_safe_enough }
 import ./worksheet { Worksheet, per_college }
 
-// `longer` is the worksheet with one more college, at `extra`, which isn't required and can't make
-// an affordable offer in any scenario that may happen.
+// `longer` is the worksheet with one more college, at `extra`, which isn't required, has no status,
+// and can't make an affordable offer in any scenario that may happen.
 pub spec fn is_added(sheet: Worksheet, longer: Worksheet, extra: Int) -> Bool {
   0 <= extra < longer.colleges.size
     and longer.scenarios == sheet.scenarios
     and longer.colleges.without(extra) == sheet.colleges
-    and not longer.colleges[extra].is_required
+    and not longer.colleges[extra].is_committed()
     and every s in 0..longer.scenarios.size {
       weight(longer, s) == 0 or meaning.offer(longer, s, extra) == 0
     }

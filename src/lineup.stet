@@ -29,12 +29,12 @@ pub fn Lineup.of(sheet: Worksheet) -> Lineup {
   lineup
 }
 
-// The required colleges come first, and then those that are surest in some scenario. Colleges with
+// The committed colleges come first, and then those that are surest in some scenario. Colleges with
 // the same chances end up side by side, with the cheapest first.
 fn Lineup.key(self, at: Size) -> (Bool, List<Int>, List<Int>, Int) {
   college = @sheet.colleges[at]
   misses: List<Int> = List.filled_by(@sheet.scenarios.size, s => @sheet.miss(s, at, true))
-  (not college.is_required, misses.sorted(), misses, college.fee.units)
+  (not college.is_committed(), misses.sorted(), misses, college.fee.units)
 }
 
 // Puts picks that were made in the lineup's order back into the student's.
@@ -75,6 +75,6 @@ pub spec fn are_alike(sheet: Worksheet, a: [Bool], other: Worksheet, b: [Bool]) 
   meaning.risk(sheet, a) == meaning.risk(other, b)
     and meaning.drop(sheet, a) == meaning.drop(other, b)
     and meaning.optional_fees(sheet, a, 0, a.size) == meaning.optional_fees(other, b, 0, b.size)
-    and meaning.keeps_required(sheet, a) == meaning.keeps_required(other, b)
+    and meaning.keeps_committed(sheet, a) == meaning.keeps_committed(other, b)
     and a.count_of(true) == b.count_of(true)
 }

@@ -4,7 +4,7 @@ part proofs/meaning
 
 import big { power }
 import ./odds { Offers }
-import ./worksheet { Worksheet, certain, per_college }
+import ./worksheet { College, Worksheet, certain, per_college }
 
 // The chance of an affordable offer from a college that's applied to, out of per_college. What its
 // status tells is certain.
@@ -241,29 +241,34 @@ pub spec fn fees(sheet: Worksheet, picks: [Bool], to: Int) -> Int {
   fees(sheet, picks, to - 1) + fee
 }
 
-// The fees in cents of all the required colleges.
-pub spec fn required_fees(sheet: Worksheet) -> Int {
-  sheet.colleges.sum(college => if college.is_required { college.fee.units } else { 0 })
+// The college is required, or has been applied to.
+pub spec fn is_committed(college: College) -> Bool {
+  college.is_required or college.status is not none
 }
 
-// Every required college is picked, as far as the picks go.
-pub spec fn keeps_required(sheet: Worksheet, picks: [Bool]) -> Bool {
+// The fees in cents of all the committed colleges.
+pub spec fn committed_fees(sheet: Worksheet) -> Int {
+  sheet.colleges.sum(college => if is_committed(college) { college.fee.units } else { 0 })
+}
+
+// Every committed college is picked, as far as the picks go.
+pub spec fn keeps_committed(sheet: Worksheet, picks: [Bool]) -> Bool {
   picks.size <= sheet.colleges.size
-    and every at in 0..picks.size { picks[at] or not sheet.colleges[at].is_required }
+    and every at in 0..picks.size { picks[at] or not is_committed(sheet.colleges[at]) }
 }
 
-// A college's fee in cents, or 0 if it's required.
+// A college's fee in cents, or 0 if it's committed.
 pub spec fn optional_fee(sheet: Worksheet, at: Int) -> Int {
   claim result >= 0
 
-  if sheet.colleges.get(at) is some(college) and not college.is_required {
+  if sheet.colleges.get(at) is some(college) and not is_committed(college) {
     college.fee.units
   } else {
     0
   }
 }
 
-// The fees of the picks in a range that aren't required.
+// The fees of the picks in a range that aren't committed.
 pub spec fn optional_fees(sheet: Worksheet, picks: [Bool], from: Int, to: Int) -> Int {
   decreases to - from
   claim result >= 0

@@ -169,17 +169,18 @@ pub fn is_within_limit(chances: [Nat], max_risk: Percent) -> Bool {
   times(chances[0], 10_000).compare(times(total(chances), max_risk.units)) <= 0
 }
 
-// Every list that has the required colleges and fits the budget.
+// Every list that has the required colleges and those with a status, and fits the budget.
 pub fn lists_within(sheet: Worksheet, budget: Dollars) -> List<List<Bool>> {
   var lists = List<List<Bool>>()
   for bits in 0..(1 << sheet.colleges.size) {
     picks = picks_of(bits, sheet.colleges.size)
-    var cents = 0, lacks_required = false
+    var cents = 0, lacks_one = false
     for at, entry in sheet.colleges {
-      if picks[at] { cents += entry.fee.units } else if entry.is_required { lacks_required = true }
+      is_needed = entry.is_required or entry.status is not none
+      if picks[at] { cents += entry.fee.units } else if is_needed { lacks_one = true }
     }
 
-    if cents <= budget.units and not lacks_required { lists.push(picks) }
+    if cents <= budget.units and not lacks_one { lists.push(picks) }
   }
 
   lists

@@ -19,8 +19,8 @@ pub fn suggestion(sheet: Worksheet, limits: Limits, advice: Advice, precision: P
   proved require match advice {
     :apply_to(picks) =>
       search.fits(sheet, limits, picks) and search.is_safe_enough(sheet, limits, picks)
-    :required_cost_too_much(fees) =>
-      fees.units == meaning.required_fees(sheet) and fees > limits.budget
+    :committed_cost_too_much(fees) =>
+      fees.units == meaning.committed_fees(sheet) and fees > limits.budget
     :too_risky(safest) =>
       search.fits(sheet, limits, safest) and not search.is_safe_enough(sheet, limits, safest)
   }
@@ -31,11 +31,19 @@ pub fn suggestion(sheet: Worksheet, limits: Limits, advice: Advice, precision: P
   match advice {
     :apply_to(picks) =>
       list_section("Suggested list", suggested(sheet, limits, picks, precision), precision)
-    :required_cost_too_much(fees) => """
-      No list can meet the limits.
-      The required colleges alone cost ${fees}, and the budget is ${limits.budget}.
+    :committed_cost_too_much(fees) => {
+      colleges = if sheet.has_statuses() {
+        "colleges that are required or already applied to"
+      } else {
+        "required colleges alone"
+      }
 
       """
+        No list can meet the limits.
+        The {colleges} cost ${fees}, and the budget is ${limits.budget}.
+
+        """
+    }
     :too_risky(safest) => {
       risk = lowest_risk(sheet, limits, safest, precision)
       has_required = sheet.colleges.any(college => college.is_required)
@@ -50,13 +58,14 @@ pub fn suggestion(sheet: Worksheet, limits: Limits, advice: Advice, precision: P
   }
 }
 
-// What the student would check: the fees add up to no more than the budget, each required college
-// has a row, and the figure for no affordable offer isn't above the limit.
+// What the student would check: the fees add up to no more than the budget, each college that's
+// required or has been applied to has a row, and the figure for no affordable offer isn't above the
+// limit.
 spec fn keeps_limits(list: Summary, sheet: Worksheet, limits: Limits) -> Bool {
   whole = meaning.whole(sheet)
   list.destinations.sum(row => row.college.fee.units) <= limits.budget.units
     and (every at, college in sheet.colleges {
-      not college.is_required
+      (not college.is_required and college.status is none)
         or any row in list.destinations { row.choice == at + 1 and row.college == college }
     })
     and figures.worth(list.no_offer, whole) <= limits.max_risk.units * whole

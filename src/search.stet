@@ -16,13 +16,13 @@ pub data Limits { budget: Dollars, max_risk: Percent }
 
 pub type Advice =
   | apply_to(List<Bool>)
-  | required_cost_too_much(Dollars)
+  | committed_cost_too_much(Dollars)
   | too_risky(safest: List<Bool>)  // No list meets the limit, and this one comes closest.
 
-// The list has every required college, and is within the budget.
+// The list has every college that's required or has been applied to, and is within the budget.
 pub spec fn fits(sheet: Worksheet, limits: Limits, picks: [Bool]) -> Bool {
   picks.size == sheet.colleges.size
-    and meaning.keeps_required(sheet, picks)
+    and meaning.keeps_committed(sheet, picks)
     and meaning.fees(sheet, picks, picks.size) <= limits.budget.units
 }
 
@@ -50,7 +50,7 @@ pub spec fn is_better(sheet: Worksheet, a: [Bool], b: [Bool]) -> Bool {
 }
 
 pub fn advise(sheet: Worksheet, limits: Limits) -> Advice {
-  // A suggested list is within the budget, has every required college and meets the limit on risk.
+  // A suggested list is within the budget, has every committed college and meets the limit on risk.
   claim if result is :apply_to(picks) {
     fits(sheet, limits, picks) and is_safe_enough(sheet, limits, picks)
   }
@@ -67,7 +67,7 @@ pub fn advise(sheet: Worksheet, limits: Limits) -> Advice {
     if fits(sheet, limits, rival) {
       match result {
         :apply_to(_) => true
-        :required_cost_too_much(_) => false
+        :committed_cost_too_much(_) => false
         :too_risky(safest) => meaning.risk(sheet, safest) <= meaning.risk(sheet, rival)
       }
     }
@@ -75,23 +75,23 @@ pub fn advise(sheet: Worksheet, limits: Limits) -> Advice {
 
   claim if result is :too_risky(safest) { fits(sheet, limits, safest) }
 
-  // The required colleges are blamed just when they're over the budget, and for their real total.
-  claim (result is :required_cost_too_much(_))
-    == (meaning.required_fees(sheet) > limits.budget.units)
-  claim if result is :required_cost_too_much(fees) { fees.units == meaning.required_fees(sheet) }
+  // The committed colleges are blamed just when they're over the budget, and for their real total.
+  claim (result is :committed_cost_too_much(_))
+    == (meaning.committed_fees(sheet) > limits.budget.units)
+  claim if result is :committed_cost_too_much(fees) { fees.units == meaning.committed_fees(sheet) }
 
-  required = sheet.colleges.map(college => college.is_required)
-  required_fees = sheet.fees(required)
+  committed = sheet.colleges.map(college => college.is_committed())
+  committed_fees = sheet.fees(committed)
   prove every rival: List<Bool> {
-    if rival.size == sheet.colleges.size and meaning.keeps_required(sheet, rival) {
+    if rival.size == sheet.colleges.size and meaning.keeps_committed(sheet, rival) {
       meaning.fees(sheet, rival, rival.size)
-        == required_fees.units + meaning.optional_fees(sheet, rival, 0, rival.size)
+        == committed_fees.units + meaning.optional_fees(sheet, rival, 0, rival.size)
     }
   }
 
-  if required_fees > limits.budget { return :required_cost_too_much(required_fees) }
+  if committed_fees > limits.budget { return :committed_cost_too_much(committed_fees) }
 
-  spare = limits.budget - required_fees
+  spare = limits.budget - committed_fees
   whole = results.scenario_chances(sheet).whole.mul(nat(per_college).pow(sheet.colleges.size))
   lined_up = Lineup.of(sheet)
   search = Search {
@@ -103,7 +103,7 @@ pub fn advise(sheet: Worksheet, limits: Limits) -> Advice {
 
   var best: Draft? = none
   search.explore(search.first_draft(), edit best)
-  found = best else panic("the required colleges alone make a list")
+  found = best else panic("the committed colleges alone make a list")
   picks = lined_up.in_ranking(found.picks)
   prove every rival: List<Bool> {
     fits(sheet, limits, rival) == search.allows(moved(rival, lined_up.swaps))
@@ -139,10 +139,10 @@ fn Score.beats(self, other: Score) -> Bool {
 
 // A list on which only the first colleges have been decided. It has a stretch of those for each
 // scenario, weighted by its chance. The money that's spare is what's left of the budget after the
-// picks so far and all the required colleges. No way of finishing it beats its score.
+// picks so far and all the committed colleges. No way of finishing it beats its score.
 data Draft { picks: List<Bool>, stretches: List<Stretch>, score: Score }
 
-// `sheet` is in the lineup's order. `spare` is the budget less the required colleges' fees.
+// `sheet` is in the lineup's order. `spare` is the budget less the committed colleges' fees.
 // `max_risk` is out of the same whole as a score's risk, times `certain`.
 type Search { sheet: Worksheet, spare: Dollars, max_risk: Nat, bounds: Bounds }
   claim @bounds.are_for(@sheet)
@@ -163,7 +163,7 @@ fn Search.explore(self, draft: Draft, edit best: Draft?) {
   }
 
   proof next_college_is_decided(self, draft.picks, draft.score.spare.units)
-  if college.is_required { return @explore(@decided(draft, true), edit best) }
+  if college.is_committed() { return @explore(@decided(draft, true), edit best) }
   if college.fee > draft.score.spare { return @explore(@decided(draft, false), edit best) }
 
   var first = @decided(draft, true), second = @decided(draft, false)
@@ -208,7 +208,7 @@ fn Search.has_twin_next(self, at: Size) -> Bool {
 
   next = @sheet.colleges.get(at + 1) else return false
   @sheet.gap(at) == 0
-    and not next.is_required
+    and not next.is_committed()
     and next.fee >= @sheet.colleges[at].fee
     and every s in 0..@sheet.scenarios.size {
       @sheet.miss(s, at, true) == @sheet.miss(s, at + 1, true)
@@ -224,7 +224,7 @@ fn Search.first_draft(self) -> Draft {
 // The draft with its next college picked or left out.
 fn Search.decided(self, draft: Draft, is_picked: Bool) -> Draft {
   proved require @is_sound(draft) and draft.picks.size < @sheet.colleges.size
-  proved require is_picked or not @sheet.colleges[draft.picks.size].is_required
+  proved require is_picked or not @sheet.colleges[draft.picks.size].is_committed()
   claim @is_sound(result) and result.picks == draft.picks + [is_picked]
 
   at = draft.picks.size

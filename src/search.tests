@@ -1,7 +1,7 @@
 import random
 import ./model { Estimate, Sketch, college }
 import ./sample_files
-import ./worksheet { College, Prospect, Worth }
+import ./worksheet { College, Prospect, Status, Worth }
 
 fn one_scenario(colleges: [College]) -> Worksheet {
   Worksheet { scenarios: model.scenarios_of([100]), colleges }
@@ -41,14 +41,42 @@ test "a required college is kept even if it's hopeless" {
   sheet = one_scenario([college(50, [100]), required(college(60, [0]))])
 
   expect advise(sheet, Limits { budget: 60, max_risk: 100 }) == :apply_to([false, true])
-  expect advise(sheet, Limits { budget: 59.99, max_risk: 100 }) == :required_cost_too_much(60)
+  expect advise(sheet, Limits { budget: 59.99, max_risk: 100 }) == :committed_cost_too_much(60)
 }
 
 test "the amount that's too much is that of all the required colleges, and no others" {
   sheet =
     one_scenario([required(college(60.01, [10])), college(7, [50]), required(college(45, [90]))])
 
-  expect advise(sheet, Limits { budget: 50, max_risk: 0 }) == :required_cost_too_much(105.01)
+  expect advise(sheet, Limits { budget: 50, max_risk: 0 }) == :committed_cost_too_much(105.01)
+}
+
+test "a college with any status is kept, and its fee counts once" {
+  sent = College {
+    name: "Sent",
+    fee: 60,
+    is_required: each(false, true),
+    status: each(Status.all),
+    prospects: [Prospect { admit: 50, aid: 50 }],
+  }
+
+  sheet = one_scenario([college(50, [100]), sent])
+
+  expect advise(sheet, Limits { budget: 110, max_risk: 100 }) == :apply_to([true, true])
+  expect advise(sheet, Limits { budget: 109.99, max_risk: 100 }) == :apply_to([false, true])
+  expect advise(sheet, Limits { budget: 59.99, max_risk: 100 }) == :committed_cost_too_much(60)
+}
+
+test "the limit on risk goes by the exact new chances" {
+  // The denial leaves a third and two thirds, so the last college's risk is exactly 25%.
+  denied = College { ..college(60, [60, 20]), status: :denied }
+  sheet = Worksheet {
+    scenarios: model.scenarios_of([50, 50]),
+    colleges: [denied, college(50, [100, 50]), college(50, [85, 70])],
+  }
+
+  expect advise(sheet, Limits { budget: 110, max_risk: 25 }) == :apply_to([true, false, true])
+  expect advise(sheet, Limits { budget: 110, max_risk: 24.99 }) == :too_risky([true, false, true])
 }
 
 test "a college that can't change the outcome is left out, even if it's free" {
@@ -95,7 +123,7 @@ test "colleges that can't change the outcome change neither the advice nor the w
   expected: Advice = match advise(Worksheet { scenarios, colleges: [sure] + useful }, limits) {
     :apply_to(picks) => :apply_to([true] + left_out + picks[1..])
     :too_risky(picks) => :too_risky([true] + left_out + picks[1..])
-    :required_cost_too_much(_) => panic("the required college is free")
+    :committed_cost_too_much(_) => panic("the required college is free")
   }
 
   expect advise(Worksheet { scenarios, colleges: [sure] + useless + useful }, limits) == expected
@@ -149,6 +177,19 @@ test "free colleges above a certain one of equal worth don't slow the search" {
     == :apply_to(List.filled(39, false) + [true])
 }
 
+test "free colleges above an offer in hand of equal worth don't slow the search" {
+  var rng = random.new(each(0..4))
+  free = List.filled_by(39, _ => college(0, List.filled_by(3, _ => any_chance(edit rng))))
+  in_hand = College { ..college(63.5, [10, 20, 30]), status: :affordable }
+  sheet = Worksheet {
+    scenarios: model.scenarios_of([25, 50, 25]),
+    colleges: (free + [in_hand]).map(entry => worth(50, entry)),
+  }
+
+  expect advise(sheet, Limits { budget: 800, max_risk: 100 })
+    == :apply_to(List.filled(39, false) + [true])
+}
+
 test "of colleges that are just alike, the cheapest and then the highest-ranked are picked" {
   // Each kind favors a different scenario, so the bounds can't settle it early.
   kinds = [worth(50, college(50, [30, 10])), worth(50, college(50, [10, 30]))]
@@ -164,7 +205,7 @@ test "of colleges that are just alike, the cheapest and then the highest-ranked 
 fn check_advice(sheet: Worksheet, limits: Limits, chances_of: fn([Bool]) -> List<Nat>) {
   lists = model.lists_within(sheet, limits.budget)
   match advise(sheet, limits) {
-    :required_cost_too_much(_) => { expect lists.is_empty() }
+    :committed_cost_too_much(_) => { expect lists.is_empty() }
     :too_risky(safest) => {
       expect lists.has(safest)
       least_risk = chances_of(safest)[0]
@@ -214,8 +255,24 @@ test "with worths, the advice matches the model" (
   check_advice(sheet, limits, picks => model.destinations(sheet, picks))
 }
 
+test "with statuses, the advice matches the model" (
+  seed: u64,
+  cuts: [Estimate; 2],
+  sketches: List<Sketch>,
+  has_worths: Bool,
+  steps: Steps,
+  risk: Estimate,
+) {
+  var rng = random.new(seed)
+  var sheet = sample_files.with_statuses(edit rng, model.sketched(cuts, sketches.first_items(5)))
+  if has_worths { sheet = sample_files.with_worths(edit rng, sheet) }
+  limits = Limits { budget: Dollars.units(steps * 2_500), max_risk: risk.percent() }
+  check_advice(sheet, limits, picks => model.destinations(sheet, picks))
+}
+
 test "with worths, a college that can't make an affordable offer changes no suggestion" (
   seed: u64,
+  has_statuses: Bool,
   cuts: [Estimate; 2],
   sketches: List<Sketch>,
   extra: Sketch,
@@ -231,7 +288,9 @@ test "with worths, a college that can't make an affordable offer changes no sugg
 
   at = rng.below(all.size + 1)
   all.insert(at, hopeless)
-  longer = sample_files.with_worths(edit rng, model.sketched(cuts, all))
+  var longer = sample_files.with_worths(edit rng, model.sketched(cuts, all))
+  if has_statuses { longer = sample_files.with_statuses(edit rng, longer) }
+  longer.colleges[at].status = none
   sheet = Worksheet { ..longer, colleges: longer.colleges[..at] + longer.colleges[at + 1..] }
   limits = Limits { budget: Dollars.units(steps * 2_500), max_risk: risk.percent() }
 
@@ -277,6 +336,7 @@ test "skipping drafts loses no better list" {
   }
 
   if each(false, true) { sheet = sample_files.with_worths(edit rng, sheet) }
+  if each(false, true) { sheet = sample_files.with_statuses(edit rng, sheet) }
   check_advice(sheet, limits, picks => odds.destinations(sheet, picks).parts)
 }
 
@@ -284,6 +344,7 @@ test "lining up equal worths and skipping twins loses no better list" (
   seed: u64,
   cuts: [Estimate; 2],
   kinds: [Sketch; 3],
+  has_statuses: Bool,
   steps: Steps,
   risk: Estimate,
 ) {
@@ -294,7 +355,8 @@ test "lining up equal worths and skipping twins loses no better list" (
     need: model.Eighth(rng.below(8)),
   })
 
-  sheet = sample_files.with_worths(edit rng, model.sketched(cuts, sketches))
+  var sheet = sample_files.with_worths(edit rng, model.sketched(cuts, sketches))
+  if has_statuses { sheet = sample_files.with_statuses(edit rng, sheet) }
   limits = Limits { budget: Dollars.units(steps * 2_500), max_risk: risk.percent() }
   check_advice(sheet, limits, picks => odds.destinations(sheet, picks).parts)
 }

@@ -64,9 +64,12 @@ pub fn College.can_follow(self, above: College) -> Bool {
   }
 }
 
-// What picking this college adds to the fees, once those of all the required ones are set aside.
+// The college is on every list, because it's required or has been applied to.
+pub fn College.is_committed(self) -> Bool { @is_required or @status is not none }
+
+// What picking this college adds to the fees, once those of all the committed ones are set aside.
 pub fn College.extra_fee(self) -> Dollars {
-  if @is_required { 0 } else { @fee }
+  if @is_committed() { 0 } else { @fee }
 }
 
 // The colleges are in the student's order, with the first choice first. A list of applications is
@@ -75,6 +78,8 @@ pub data Worksheet { scenarios: List<Scenario>, colleges: List<College> }
   where scenarios.sum(scenario => scenario.chance.units) == certain
     and (every college in colleges { college.prospects.size == scenarios.size })
     and every at in 1..colleges.size { colleges[at].can_follow(colleges[at - 1]) }
+
+pub fn Worksheet.has_statuses(self) -> Bool { @colleges.any(college => college.status is not none) }
 
 // The chance that the college at `at` gives no affordable offer, which is sure if it isn't picked.
 pub fn Worksheet.miss(self, scenario: Size, at: Size, is_picked: Bool) -> CollegeChance {

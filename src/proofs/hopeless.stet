@@ -22,7 +22,7 @@ proof fn same_without(sheet: Worksheet, a: [Bool], longer: Worksheet, b: [Bool],
   claim have_same_chances(sheet, a, longer, b)
   claim fees(longer, b, b.size)
     == fees(sheet, a, a.size) + if b[extra] { longer.colleges[extra].fee.units } else { 0 }
-  claim meaning.keeps_required(longer, b) == meaning.keeps_required(sheet, a)
+  claim meaning.keeps_committed(longer, b) == meaning.keeps_committed(sheet, a)
 
   same_fees(sheet, a, longer, b, extra, b.size)
   same_worth(sheet, a, longer, b, extra, b.size)

@@ -39,12 +39,12 @@ spec fn Search.left_after(self, picks: [Bool]) -> Int {
 
 spec fn Search.allows(self, picks: [Bool]) -> Bool {
   picks.size == @sheet.colleges.size
-    and meaning.keeps_required(@sheet, picks)
+    and meaning.keeps_committed(@sheet, picks)
     and @left_after(picks) >= 0
 }
 
 spec fn Search.can_start(self, start: [Bool], left: Int) -> Bool {
-  meaning.keeps_required(@sheet, start) and left == @left_after(start)
+  meaning.keeps_committed(@sheet, start) and left == @left_after(start)
 }
 
 // No list that starts with these picks beats the score.
@@ -66,12 +66,13 @@ spec fn Search.is_finished(self, draft: Draft) -> Bool {
 }
 
 // A list that starts with these picks either leaves out the next college, which then isn't
-// required, or has it and can pay for it.
+// committed, or has it and can pay for it.
 proof fn next_college_is_decided(search: Search, start: [Bool], left: Int) {
   require search.can_start(start, left), start.size < search.sheet.colleges.size
   claim every rival: List<Bool> {
     if search.allows(rival) and start.is_prefix_of(rival) {
-      ((start + [false]).is_prefix_of(rival) and not search.sheet.colleges[start.size].is_required)
+      ((start + [false]).is_prefix_of(rival)
+          and not search.sheet.colleges[start.size].is_committed())
         or ((start + [true]).is_prefix_of(rival)
           and meaning.optional_fee(search.sheet, start.size) <= left)
     }
@@ -80,7 +81,8 @@ proof fn next_college_is_decided(search: Search, start: [Bool], left: Int) {
 
 // If the next college changes nothing, a list that has it is no better than the same one without.
 proof fn useless_pick_never_wins(search: Search, start: [Bool], stretches: [Stretch]) {
-  require start.size < search.sheet.colleges.size, not search.sheet.colleges[start.size].is_required
+  require start.size < search.sheet.colleges.size,
+    not search.sheet.colleges[start.size].is_committed()
   require describe(stretches, search.sheet, start + [true])
   require describe(stretches, search.sheet, start + [false])
   claim every rival: List<Bool> {
@@ -106,7 +108,8 @@ proof fn no_worse_without(
   stretches: [Stretch],
 ) {
   require search.allows(rival), (start + [true]).is_prefix_of(rival)
-  require shorter == without(rival, start.size), not search.sheet.colleges[start.size].is_required
+  require shorter == without(rival, start.size),
+    not search.sheet.colleges[start.size].is_committed()
   require describe(stretches, search.sheet, start + [true])
   require describe(stretches, search.sheet, start + [false])
   claim search.allows(shorter) and (start + [false]).is_prefix_of(shorter)
@@ -158,7 +161,7 @@ proof fn twin_never_wins(search: Search, start: [Bool]) {
 spec fn are_twins(sheet: Worksheet, at: Int) -> Bool {
   0 <= at < sheet.colleges.size - 1
     and meaning.gap(sheet, at) == 0
-    and not sheet.colleges[at + 1].is_required
+    and not sheet.colleges[at + 1].is_committed()
     and meaning.optional_fee(sheet, at) <= meaning.optional_fee(sheet, at + 1)
     and every s in 0..sheet.scenarios.size {
       meaning.offer(sheet, s, at) == meaning.offer(sheet, s, at + 1)
