@@ -1,10 +1,11 @@
 // Reads single values as people type them, in a cell or on the command line.
 import decimal
 import unicode
-import ./worksheet { Dollars, Money, Percent, Percentage, Worth }
+import ./worksheet { Dollars, Money, Percent, Percentage, Status, Worth }
 
 pub const percent_rule = "a percentage from 0 to 100, with at most two decimal places"
 pub const dollars_rule = "an amount such as 75 or 62.50"
+pub const status_rule = "applied, denied, admitted, affordable, unaffordable or blank"
 
 pub fn percent(text: Str) -> Percent? {
   Percent.of(Percentage.units(try hundredths(text.trim_suffix("%"))))
@@ -27,6 +28,8 @@ pub fn rank(text: Str) -> Int? {
 
 pub fn worth(text: Str) -> Worth? { Worth.of(try text.to_int()) }
 
+pub fn status(text: Str) -> Status? { Status.from_name(text.lower_ascii()) }
+
 pub fn yes_or_no(text: Str) -> Bool? {
   match text.lower_ascii() {
     "yes" | "y" | "true" => true
@@ -44,4 +47,6 @@ expect shown_name("Oak\u{200e}\tNorth \u{200f}") == "Oak\u{fffd}North "
 expect rank("3") == 3 and ["0", "1.5", ""].all(text => rank(text) is none)
 expect worth("1") == 1 and worth("100") == 100
 expect ["0", "101", "-5", "7.5", "80.0", "80%", "high", ""].all(text => worth(text) is none)
+expect status("denied") == :denied and status("UnAffordable") == :unaffordable
+expect ["deferred", "admit", "denied?", ""].all(text => status(text) is none)
 expect yes_or_no("Yes") == true and yes_or_no("") == false and yes_or_no("maybe") is none

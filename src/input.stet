@@ -2,8 +2,9 @@
 import csv
 import unicode
 import ./cells
+import ./results
 import ./worksheet {
-  College, Dollars, Percent, Percentage, Prospect, Scenario, Worksheet, Worth, certain,
+  College, Dollars, Percent, Percentage, Prospect, Scenario, Status, Worksheet, Worth, certain,
 }
 
 // A mistake in the file. It has no line if it's about the file as a whole.
@@ -33,8 +34,11 @@ pub fn parse(text: Str) -> Worksheet {
   }
 
   scenarios = parse_scenarios(rows[..split])
-  colleges = parse_colleges(rows[split], rows[split + 1..], scenarios)
-  Worksheet { scenarios, colleges }
+  ranked = parse_colleges(rows[split], rows[split + 1..], scenarios)
+  sheet = Worksheet { scenarios, colleges: ranked.map(entry => entry.college) }
+  if results.first_impossible(sheet) is some(at) { fail impossible_result(ranked[at]) }
+
+  sheet
 }
 
 // Drops the blank cells and rows that a spreadsheet pads its tables with.
@@ -122,6 +126,7 @@ data Columns {
   fee: Column,
   required: Column,
   worth: Column?,
+  status: Column?,
   prospects: List<ProspectColumns>,
 }
 
@@ -139,6 +144,7 @@ fn find_columns(headings: Row, scenarios: [Scenario]) -> Columns {
     fee: find_column(headings, "fee"),
     required: find_column(headings, "required"),
     worth: find_optional_column(headings, "worth"),
+    status: find_optional_column(headings, "status"),
     prospects,
   }
 }
@@ -159,7 +165,7 @@ fn find_optional_column(headings: Row, heading: Str) -> Column? {
 data Entry { rank: Int, line: Size, college: College }
 
 // Returns the colleges in the student's order.
-fn parse_colleges(headings: Row, rows: [Row], scenarios: [Scenario]) -> List<College> {
+fn parse_colleges(headings: Row, rows: [Row], scenarios: [Scenario]) -> List<Entry> {
   columns = find_columns(headings, scenarios)
   if rows.is_empty() {
     fail headings.mistake("there are no colleges below the headings")
@@ -186,7 +192,7 @@ fn parse_colleges(headings: Row, rows: [Row], scenarios: [Scenario]) -> List<Col
 
   ranked.sort_by(entry => entry.rank)
   check_worths(ranked)
-  ranked.map(entry => entry.college)
+  ranked
 }
 
 fn check_worths(ranked: [Entry]) {
@@ -202,23 +208,40 @@ fn check_worths(ranked: [Entry]) {
   }
 }
 
+fn impossible_result(entry: Entry) -> Mistake {
+  Mistake {
+    line: entry.line,
+    message: "the result at \"{entry.college.name}\" is impossible, "
+      + "given the chances and any results at the colleges ranked above it",
+  }
+}
+
 fn parse_college(row: Row, name: Str, columns: Columns) -> College {
   fee = cells.dollars(row.cell(columns.fee.at))
     else fail bad_cell(row, columns.fee, cells.dollars_rule)
   is_required = cells.yes_or_no(row.cell(columns.required.at))
     else fail bad_cell(row, columns.required, "yes, no or blank")
   worth: Worth? = if columns.worth is some(column) { worth_in(row, column) } else { none }
+  status: Status? = if columns.status is some(column) { status_in(row, column) } else { none }
 
   var prospects = List<Prospect>()
   for pair in columns.prospects {
     prospects.push(Prospect { admit: percent_in(row, pair.admit), aid: percent_in(row, pair.aid) })
   }
 
-  College { name, fee, is_required, worth, prospects }
+  College { name, fee, is_required, worth, status, prospects }
 }
 
 fn worth_in(row: Row, column: Column) -> Worth {
   cells.worth(row.cell(column.at)) else fail bad_cell(row, column, "a whole number from 1 to 100")
+}
+
+// Returns none if the cell is blank.
+fn status_in(row: Row, column: Column) -> Status? {
+  cell = row.cell(column.at)
+  if cell.is_empty() { return none }
+  status = cells.status(cell) else fail bad_cell(row, column, cells.status_rule)
+  status
 }
 
 fn percent_in(row: Row, column: Column) -> Percent {

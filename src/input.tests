@@ -1,4 +1,5 @@
 import random
+import ./model { Estimate, Sketch }
 import ./sample_files { ScenarioCount }
 
 const sample = """
@@ -52,9 +53,11 @@ test "any worksheet is read back, however it's typed" (
   colleges: CollegeCount,
   scenarios: ScenarioCount,
   has_worths: Bool,
+  has_statuses: Bool,
 ) {
   var rng = random.new(seed), sheet = sample_files.any_sheet(edit rng, colleges, scenarios)
   if has_worths { sheet = sample_files.with_worths(edit rng, sheet) }
+  if has_statuses { sheet = sample_files.with_statuses(edit rng, sheet) }
 
   expect parse(sample_files.typed(edit rng, sheet)) == sheet
 }
@@ -63,9 +66,11 @@ test "a stray comma anywhere in a college's row never changes the worksheet unno
   seed: u64,
   scenarios: ScenarioCount,
   has_worths: Bool,
+  has_statuses: Bool,
 ) {
   var rng = random.new(seed), sheet = sample_files.any_sheet(edit rng, 2, scenarios)
   if has_worths { sheet = sample_files.with_worths(edit rng, sheet) }
+  if has_statuses { sheet = sample_files.with_statuses(edit rng, sheet) }
   var lines = sample_files.cells_of(edit rng, sheet)
 
   // A blank last column gives the cells somewhere to shift to.
@@ -219,6 +224,77 @@ test "the highest-ranked college that's worth more than the one above it is refu
     "Elm,20,81",
     "Oak\u{200e},3,80",
   ])) fails Mistake { line: 7, message }
+}
+
+// The rows start on line 7.
+fn file_of_statuses(rows: [Str]) -> Text {
+  "scenario,chance\ngood,50\nbad,50\nnever,0\n\n"
+    + "college,rank,admit good,admit bad,aid good,aid bad,Status,fee,required,admit never,aid never\n"
+    + rows.map(row => "{row},60,,50,50\n").join("")
+}
+
+test "an unknown status is refused, and so is a second column of them" {
+  file = file_of_statuses(["Oak,1,60,20,100,100,deferred"])
+
+  expect parse(file) fails Mistake {
+    line: 7,
+    message: "\"status\" is \"deferred\", and has to be {cells.status_rule}",
+  }
+
+  expect parse(file.replace("aid never", "aid never,status")) fails Mistake {
+    line: 6,
+    message: `there are two columns "status"`,
+  }
+}
+
+fn impossible(line: Size, name: Str) -> Mistake {
+  rest = "given the chances and any results at the colleges ranked above it"
+  Mistake { line, message: "the result at \"{name}\" is impossible, {rest}" }
+}
+
+fn mistake_in(text: Str) -> Mistake? {
+  _ = parse(text) catch e { return e }
+  none
+}
+
+test "a result that only fits a scenario with no chance is impossible" {
+  row = each(
+    "100,100,50,50,denied",
+    "0,0,50,50,admitted",
+    "0,50,50,0,affordable",
+    "0,50,50,100,unaffordable",
+  )
+
+  expect mistake_in(file_of_statuses(["Oak\u{200e},1,{row}"])) == impossible(7, "Oak")
+}
+
+test "results that are impossible together are found by rank, and not by row" {
+  file = file_of_statuses([
+    "Elm,2,100,50,100,100,denied",
+    "Oak,1,60,0,100,100,admitted",
+    "Ash,3,100,100,100,100,denied",
+  ])
+
+  expect mistake_in(file) == impossible(7, "Elm")
+  expect mistake_in(file.replace("admitted", "applied")) == impossible(9, "Ash")
+}
+
+test "any results are refused just where the model first gives them no chance" (
+  seed: u64,
+  cuts: [Estimate; 2],
+  sketches: [Sketch; 4],
+  statuses: [Status?; 4],
+) {
+  var rng = random.new(seed), sheet = model.sketched(cuts, sketches), blamed: Text? = none
+  for at, status in statuses {
+    sheet.colleges[at].status = status
+    if blamed is none and model.total(model.destinations(sheet, [false; 4])).is_zero() {
+      blamed = sheet.colleges[at].name
+    }
+  }
+
+  expect mistake_in(sample_files.typed(edit rng, sheet))?.message
+    == blamed.map(name => impossible(0, name).message)
 }
 
 test "a decimal comma can't push a row's chances into a blank column of notes" {

@@ -71,6 +71,11 @@ pub spec fn weight_after(sheet: Worksheet, s: Int, to: Int) -> Int {
   weight_after(sheet, s, to - 1) * likelihood(sheet, s, to - 1)
 }
 
+// The results of the first `to` colleges have some chance together.
+pub spec fn are_possible(sheet: Worksheet, to: Int) -> Bool {
+  any s in 0..sheet.scenarios.size { weight_after(sheet, s, to) > 0 }
+}
+
 // A scenario's chance now, out of total_weight.
 pub spec fn weight(sheet: Worksheet, s: Int) -> Int {
   claim result >= 0

@@ -13,6 +13,25 @@ pub fn scenario_chances(sheet: Worksheet) -> Distribution {
   Distribution.of(List.filled_by(sheet.scenarios.size, s => weight(sheet, s)))
 }
 
+// The position of the first college in the ranking whose result has no chance, together with the
+// results above it.
+pub fn first_impossible(sheet: Worksheet) -> Size? {
+  claim (result is none) == meaning.are_possible(sheet, sheet.colleges.size)
+  claim if result is some(at) {
+    at < sheet.colleges.size
+      and meaning.are_possible(sheet, at)
+      and not meaning.are_possible(sheet, at + 1)
+  }
+
+  var is_open = sheet.scenarios.map(scenario => scenario.chance > 0)
+  for at, college in sheet.colleges {
+    is_open = List.filled_by(is_open.size, s => is_open[s] and likelihood(college, s) > 0)
+    if not is_open.has(true) { return at }
+  }
+
+  none
+}
+
 fn weight(sheet: Worksheet, scenario: Size) -> Nat {
   require scenario < sheet.scenarios.size
   claim result.value() == meaning.weight(sheet, scenario)

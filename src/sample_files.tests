@@ -6,7 +6,7 @@ import ./worksheet { College, Dollars, Percent, Prospect, Scenario, Status, Work
 // Some of these begin or end with another, and every word from the headings is among them.
 const scenario_names: List<Text> = [
   "good", "good essay", "not good", "aid", "admit good", "so, so", "2",
-  "scenario", "chance", "college", "rank", "fee", "required", "worth", "admit",
+  "scenario", "chance", "college", "rank", "fee", "required", "worth", "status", "admit",
 ]
 
 const college_names: List<Text> = [
@@ -91,6 +91,9 @@ pub fn cells_of(edit rng: Rng, sheet: Worksheet) -> List<List<Text>> {
   var headings: List<Text> = ["college", "rank", "fee", "required", "notes"]
   for scenario in sheet.scenarios { headings += ["admit {scenario.name}", "aid {scenario.name}"] }
   if sheet.colleges.any(college => college.worth is not none) { headings.push("worth") }
+  if sheet.colleges.any(college => college.status is not none) or rng.below(4) == 0 {
+    headings.push("status")
+  }
 
   var rows = List<List<Text>>(), rank = 0
   for college in sheet.colleges {
@@ -137,6 +140,7 @@ fn college_cells(edit rng: Rng, college: College, rank: Int) -> List<Text> {
   }
 
   if college.worth is some(worth) { cells.push("{worth}") }
+  cells.push(if college.status is some(status) { any_case(edit rng, status.name) } else { "" })
 
   cells
 }
