@@ -57,7 +57,9 @@ fn main() -> u8 {
   }
 
   precision: Precision = if options.exact { :exact } else { :two_places }
-  var output = report.whole_list(sheet, precision), exit_code: u8 = 0
+  var output = "", exit_code: u8 = 0
+  if sheet.has_statuses() { output += report.scenario_table(sheet, precision) + "\n" }
+  output += report.whole_list(sheet, precision)
   if wanted is some(limits) {
     advice = search.advise(sheet, limits)
     output += "\n" + report.suggestion(sheet, limits, advice, precision)

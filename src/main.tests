@@ -172,6 +172,43 @@ test "with worths, the page is laid out as before, and the limits still hold" wi
   })
 }
 
+const early_denial = """
+  scenario,chance
+  good,50
+  bad,50
+
+  college,rank,fee,required,status,admit good,admit bad,aid good,aid bad
+  Oak,1,60,,denied,60,20,100,100
+  Elm,2,50,,,80,50,100,100
+  Ash,3,40,,,70,20,100,100
+  """
+
+test "with a status, the page begins with the scenarios" with scenarios {
+  (exact, rows) = each(
+    ("", "Scenario  Before     Now\ngood      50.00%  33.33%\nbad       50.00%  66.67%\n"),
+    (" --exact", "Scenario  Before  Now\ngood      50%     100/3%\nbad       50%     200/3%\n"),
+  )
+
+  with_tool(() => {
+    write_file("in.csv", early_denial)
+    expect run_command("in.csv{exact}").stdout.starts_with("{rows}\nWhole list: ")
+  })
+}
+
+test "a scenario's name is shown as a college's is" with scenarios {
+  with_tool(() => {
+    write_file("in.csv", early_denial.replace("good", "go\u{200e}od\u{1b}"))
+    expect run_command("in.csv").stdout.contains("\ngood\u{fffd}     50.00%  33.33%\n")
+  })
+}
+
+test "a column of blank statuses changes nothing" with scenarios {
+  with_tool(() => {
+    write_file("in.csv", two_colleges.replace("aid bad", "aid bad,status"))
+    expect run_command("in.csv") == CommandResult { stdout: whole_list }
+  })
+}
+
 // Types the worksheet into a file, and compares all that's printed for it with the model's page.
 // Returns that output.
 fn check_page(edit rng: Rng, sheet: Worksheet, limits: Limits, is_exact: Bool) -> Text {

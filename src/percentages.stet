@@ -9,7 +9,11 @@ import ./worksheet { Percent, certain }
 pub type Precision = two_places | exact
 
 // A percentage for each of the distribution's outcomes.
-pub fn texts(chances: Distribution, precision: Precision) -> List<Text> {
+pub fn texts(
+  chances: Distribution,
+  precision: Precision,
+  is_risk_first: Bool = true,
+) -> List<Text> {
   spec whole = chances.whole.value()
   claim result.size == chances.parts.size
   claim every at, text in result {
@@ -22,8 +26,9 @@ pub fn texts(chances: Distribution, precision: Precision) -> List<Text> {
     chances.parts[at].value() > 0 or figures.worth(text, whole) == 0
   }
 
-  claim figures.worth(result[0], whole)
-    == figures.cautious(chances.parts[0].value(), whole, precision)
+  claim if is_risk_first {
+    figures.worth(result[0], whole) == figures.cautious(chances.parts[0].value(), whole, precision)
+  }
 
   match precision {
     :exact => {
@@ -38,7 +43,7 @@ pub fn texts(chances: Distribution, precision: Precision) -> List<Text> {
       written
     }
     :two_places => {
-      shares = rounded(chances)
+      shares = rounded(chances, is_risk_first)
       prove every part in chances.parts { part.value() <= whole }
       written = List.filled_by(
         shares.size,
@@ -65,12 +70,14 @@ pub fn text_of_rest(chances: Distribution, precision: Precision) -> Text {
   both[1]
 }
 
-// Rounds to hundredths of a percent that total 100%. The first outcome is always the bad one, so
-// it's rounded up: a list never looks safer than it is, and its risk reads the same in every table.
+// Rounds to hundredths of a percent that total 100%. If the first outcome is a risk, it's
+// rounded up: a list never looks safer than it is, and its risk reads the same in every table.
 // The hundredths that are left over go to the outcomes that would lose most by being rounded down.
-fn rounded(chances: Distribution) -> List<Int> {
+fn rounded(chances: Distribution, is_risk_first: Bool) -> List<Int> {
   claim result.size == chances.parts.size and result.sum() == certain
-  claim result[0] * chances.whole.value() >= certain * chances.parts[0].value()
+  claim if is_risk_first {
+    result[0] * chances.whole.value() >= certain * chances.parts[0].value()
+  }
 
   // Each is off by less than a hundredth of a percent.
   claim every at, share in result {
@@ -93,14 +100,17 @@ fn rounded(chances: Distribution) -> List<Int> {
   while shares.sum() < certain {
     invariant shares.sum() <= certain and shares.sum() * whole + total(losses) >= certain * whole
 
-    // Nothing else is rounded up before the first outcome is.
-    invariant losses[0].value() == 0 or shares.sum() * whole + total(losses) == certain * whole
+    // Nothing else is rounded up before the risk is.
+    invariant if is_risk_first {
+      losses[0].value() == 0 or shares.sum() * whole + total(losses) == certain * whole
+    }
+
     invariant every i in 0..shares.size {
       is_rounded_down(chances.parts[i], whole, shares[i], losses[i])
         or is_rounded_up(chances.parts[i], whole, shares[i], losses[i])
     }
 
-    at = if losses[0].is_zero() { find_largest(losses) } else { 0 }
+    at = if is_risk_first and not losses[0].is_zero() { 0 } else { find_largest(losses) }
     prove total(losses) > 0
     prove losses[at].value() > 0
     shares[at] += 1
@@ -108,7 +118,7 @@ fn rounded(chances: Distribution) -> List<Int> {
   }
 
   prove losses[0].value() <= total(losses)
-  prove losses[0].value() == 0
+  prove if is_risk_first { losses[0].value() == 0 }
   shares
 }
 

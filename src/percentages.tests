@@ -17,6 +17,18 @@ test "the risk is rounded up, and the chance of anything else down" {
   expect text_of_rest(out_of_a_million([50_001, 900_000, 49_999]), :two_places) == "94.99%"
 }
 
+test "where no outcome is a risk, none is rounded up first" {
+  (parts, expected) = each(
+    ([333_333, 666_667], "33.33% 66.67%"),
+    ([333_350, 666_650], "33.34% 66.66%"),
+    ([1, 999_999], "<0.01% >99.99%"),
+  )
+
+  expect texts(out_of_a_million(parts.map(part => Size(part))), :two_places, is_risk_first: false)
+      .join(" ")
+    == expected
+}
+
 test "only what's impossible or certain looks it" {
   expect shown([0, 1, 999_999]) == "0.00% <0.01% >99.99%"
   expect shown([1, 999_999]) == "0.01% 99.99%"
@@ -57,7 +69,10 @@ test "digits that end are all written, whatever the whole is" {
 
 type Cut = Int where 0 <= it <= 1_000_000
 
-test "shares total 100%, and each is off by less than 0.01%" (cuts: List<Cut>) {
+test "shares total 100%, and each is off by less than 0.01%" (
+  cuts: List<Cut>,
+  is_risk_first: Bool,
+) {
   var parts = List<Size>(), previous = 0
   for cut in cuts.sorted() {
     parts.push(cut - previous)
@@ -65,9 +80,9 @@ test "shares total 100%, and each is off by less than 0.01%" (cuts: List<Cut>) {
   }
 
   parts.push(1_000_000 - previous)
-  shares = rounded(out_of_a_million(parts))
+  shares = rounded(out_of_a_million(parts), is_risk_first)
 
   expect shares.sum() == 10_000
-  expect shares[0] * 100 >= parts[0]
+  expect shares[0] * 100 >= parts[0] or not is_risk_first
   for at, share in shares { expect (share * 100 - parts[at]).abs() < 100 }
 }

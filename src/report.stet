@@ -5,8 +5,19 @@ import ./meaning
 import ./odds
 import ./percentages { Precision }
 import ./search { Advice, Limits }
-import ./summary { Summary }
+import ./summary { ScenarioColumns, Summary }
 import ./worksheet { Worksheet }
+
+// How the results have changed each scenario's chance.
+pub fn scenario_table(sheet: Worksheet, precision: Precision) -> Text {
+  columns = ScenarioColumns.of(sheet, precision)
+  var rows: List<List<Text>> = [["Scenario", "Before", "Now"]]
+  for s, scenario in sheet.scenarios {
+    rows.push([scenario.name, columns.before[s], columns.now[s]])
+  }
+
+  unicode.format_table(rows, [:left, alignment(precision), alignment(precision)])
+}
 
 // The chances if the student applies to every college on the worksheet.
 pub fn whole_list(sheet: Worksheet, precision: Precision) -> Text {

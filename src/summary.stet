@@ -1,11 +1,33 @@
-// All that's printed about one list of applications, with each chance already written out. The
-// rules about the page are proved here, so that src/report.stet only has to lay it out.
+// All that's printed about the scenarios and about one list of applications, with each chance
+// already written out. The rules about the page are proved here, so that src/report.stet only has
+// to lay it out.
 import big { power }
 import ./figures { shows, worth }
 import ./meaning
-import ./odds { Offers }
+import ./odds { Distribution, Offers, nat }
 import ./percentages { Precision }
+import ./results
 import ./worksheet { College, Dollars, Worksheet, certain }
+
+// Each scenario's chance as it was entered, and given the results, in the worksheet's order.
+pub data ScenarioColumns { before: List<Text>, now: List<Text> }
+
+pub fn ScenarioColumns.of(sheet: Worksheet, precision: Precision) -> ScenarioColumns {
+  spec whole = meaning.total_weight(sheet)
+  claim result.before.size == sheet.scenarios.size and result.now.size == sheet.scenarios.size
+  claim every s, text in result.before { shows(text, meaning.prior(sheet, s), certain, precision) }
+  claim every s, text in result.now { shows(text, meaning.weight(sheet, s), whole, precision) }
+
+  // Both columns total 100%.
+  claim result.before.sum(text => worth(text, certain)) == certain * certain
+  claim result.now.sum(text => worth(text, whole)) == certain * whole
+
+  entered = Distribution.of(sheet.scenarios.map(scenario => nat(scenario.chance.units)))
+  ScenarioColumns {
+    before: percentages.texts(entered, precision, is_risk_first: false),
+    now: percentages.texts(results.scenario_chances(sheet), precision, is_risk_first: false),
+  }
+}
 
 // `choice` is 1 for the student's first choice.
 pub data Destination { choice: Size, college: College, chance: Text }
