@@ -4,7 +4,7 @@ import server/scenarios { CommandResult, run_command, start_command, write_file 
 import ./model
 import ./model_page
 import ./sample_files { ScenarioCount }
-import ./worksheet { College, Dollars, Percent, Worksheet }
+import ./worksheet { College, Dollars, Percent, Status, Worksheet }
 
 // Small enough to check by hand. Oak is affordable with chance 0.4 or 0.1, and State 0.9 or 0.6.
 const two_colleges = """
@@ -222,7 +222,7 @@ fn check_page(edit rng: Rng, sheet: Worksheet, limits: Limits, is_exact: Bool) -
   (exit_code, endings) = model_page.advice(sheet, limits.budget, limits.max_risk, is_exact)
   printed = model_page.unaligned(result.stdout)
   ending = endings.first_where(lines => printed.last_items(lines.size) == lines) else endings[0]
-  expect printed == all + [""] + ending
+  expect printed == model_page.opening(sheet, is_exact) + all + [""] + ending
   expect result.exit_code == exit_code and result.stderr.is_empty()
 
   result.stdout
@@ -256,7 +256,24 @@ test "a file's text gives the model's page, digit for digit" (
   })
 }
 
-// The test above would pass even if its inputs only ever led to one kind of page.
+test "with statuses, a file's text gives the model's page, digit for digit" (
+  seed: u64,
+  college_count: CollegeCount,
+  scenario_count: ScenarioCount,
+  has_worths: Bool,
+) with scenarios {
+  var rng = random.new(seed)
+  var sheet = sample_files.any_sheet(edit rng, college_count, scenario_count)
+  if has_worths { sheet = sample_files.with_worths(edit rng, sheet) }
+  sheet = sample_files.with_statuses(edit rng, sheet)
+  limits = any_limits(edit rng, sheet)
+
+  with_tool(() => {
+    for is_exact in [false, true] { _ = check_page(edit rng, sheet, limits, is_exact) }
+  })
+}
+
+// The tests above would pass even if their inputs only ever led to one kind of page.
 test "made-up files give every kind of page" with scenarios {
   with_tool(() => {
     var rng = random.new(1), pages = ""
@@ -270,6 +287,28 @@ test "made-up files give every kind of page" with scenarios {
     }
 
     for words in ["alone cost", "with no applications", "; ", "(required)", "<0.01%", ">99.99%"] {
+      expect pages.contains(words)
+    }
+  })
+}
+
+test "made-up files with statuses give every kind of page" with scenarios {
+  with_tool(() => {
+    var rng = random.new(1), pages = ""
+    for round in 0..200 {
+      plain = sample_files.any_sheet(edit rng, 3, 2)
+      sheet = sample_files.with_statuses(edit rng, plain)
+      pages += check_page(edit rng, sheet, any_limits(edit rng, sheet), round % 2 == 0)
+    }
+
+    for status in Status.all { expect pages.contains("({status.name})") }
+    for words in [
+      "already applied to",
+      "The lowest",
+      "Suggested",
+      "Still to send: 0 colleges",
+      "/",
+    ] {
       expect pages.contains(words)
     }
   })

@@ -61,7 +61,7 @@ pub fn picks_of(bits: Int, size: Size) -> List<Bool> {
 
 pub type Decision = no_offer | too_costly | affordable
 
-data World { decisions: List<Decision>, chance: Nat }
+data World { scenario: Size, decisions: List<Decision>, chance: Nat }
 
 pub fn times(chance: Nat, factor: Int) -> Nat { chance.mul(Nat.from_u64(u64(factor))) }
 
@@ -92,7 +92,7 @@ fn worlds(sheet: Worksheet, picks: [Bool]) -> List<World> {
   var all = List<World>()
   for s, scenario in sheet.scenarios {
     var found: List<World> = [
-      World { decisions: [], chance: Nat.from_u64(u64(scenario.chance.units)) },
+      World { scenario: s, decisions: [], chance: Nat.from_u64(u64(scenario.chance.units)) },
     ]
     for at, entry in sheet.colleges {
       var ways = ways_to_decide(entry.prospects[s])
@@ -100,7 +100,11 @@ fn worlds(sheet: Worksheet, picks: [Bool]) -> List<World> {
       if not picks[at] { ways = [(:no_offer, ways.sum(((_, chance)) => chance))] }
 
       found = found.flat_map(world => ways.map(((decision, chance)) => {
-        World { decisions: world.decisions + [decision], chance: times(world.chance, chance) }
+        World {
+          ..world,
+          decisions: world.decisions + [decision],
+          chance: times(world.chance, chance),
+        }
       }))
     }
 
@@ -116,6 +120,16 @@ pub fn tally(sheet: Worksheet, picks: [Bool], outcome_of: fn([Decision]) -> Int)
   for world in worlds(sheet, picks) {
     outcome = outcome_of(world.decisions)
     chances[outcome] = chances[outcome].add(world.chance)
+  }
+
+  chances
+}
+
+// The chance of each scenario and the results together.
+pub fn scenario_chances(sheet: Worksheet) -> List<Nat> {
+  var chances = List.filled(sheet.scenarios.size, Nat.zero())
+  for world in worlds(sheet, List.filled(sheet.colleges.size, false)) {
+    chances[world.scenario] = chances[world.scenario].add(world.chance)
   }
 
   chances

@@ -1,6 +1,6 @@
 // What the command should print, worked out from the model alone. It's written from README.md and
 // NOTES.md, and shares no code with the report or with the program's rounding.
-import big { Nat }
+import big { Nat, NatDivision }
 import ./model { times }
 import ./worksheet { Dollars, Percent, Worksheet }
 
@@ -11,15 +11,50 @@ pub fn unaligned(page: Str) -> List<Text> {
   })
 }
 
+fn has_statuses(sheet: Worksheet) -> Bool {
+  not sheet.colleges.all(college => college.status is none)
+}
+
+// What comes before the whole list.
+pub fn opening(sheet: Worksheet, is_exact: Bool) -> List<Text> {
+  if not has_statuses(sheet) { return [] }
+
+  // A first row with no chance keeps the others from being rounded up.
+  chances = model.scenario_chances(sheet)
+  now = column([Nat.zero()] + chances, model.total(chances), is_exact)[1..]
+  var lines: List<Text> = ["Scenario | Before | Now"]
+  for s, scenario in sheet.scenarios {
+    units = scenario.chance.units
+    before = if is_exact {
+      exact(Nat.from_u64(u64(units)), Nat.from_u64(10_000))
+    } else {
+      "{two_places(units)}%"
+    }
+
+    lines.push("{scenario.name} | {before} | {now[s]}")
+  }
+
+  lines + [""]
+}
+
+fn size_and_fees(sheet: Worksheet, picked: [Int]) -> Text {
+  cents = picked.sum(at => sheet.colleges[at].fee.units)
+  noun = if picked.size == 1 { "college" } else { "colleges" }
+  "{picked.size} {noun}, ${two_places(cents)} in fees"
+}
+
 pub fn section(title: Str, sheet: Worksheet, picks: [Bool], is_exact: Bool) -> List<Text> {
   picked = List.filled_by(picks.size, at => at).filter(at => picks[at])
   chances = model.destinations(sheet, picks)
   whole = model.total(chances)
-  cents = picked.sum(at => sheet.colleges[at].fee.units)
-  noun = if picked.size == 1 { "college" } else { "colleges" }
 
-  var lines: List<Text> = [
-    "{title}: {picked.size} {noun}, ${two_places(cents)} in fees",
+  var lines: List<Text> = ["{title}: {size_and_fees(sheet, picked)}"]
+  if has_statuses(sheet) {
+    unsent = picked.filter(at => sheet.colleges[at].status is none)
+    lines.push("Still to send: {size_and_fees(sheet, unsent)}")
+  }
+
+  lines += [
     "Chance of at least one affordable offer: {risk_and_rest(chances[0], whole, is_exact)[1]}",
     "If decisions were unrelated, it would be: {unrelated(sheet, picked, is_exact)}",
     "",
@@ -29,7 +64,11 @@ pub fn section(title: Str, sheet: Worksheet, picks: [Bool], is_exact: Bool) -> L
   destinations = column([chances[0]] + picked.map(at => chances[at + 1]), whole, is_exact)
   for row, at in picked {
     college = sheet.colleges[at]
-    name = "{college.name}{if college.is_required { " (required)" } else { "" }}"
+    name = college.name + match college.status {
+      some(status) => " ({status.name})"
+      none => if college.is_required { " (required)" } else { "" }
+    }
+
     lines.push("{at + 1} | {name} | ${two_places(college.fee.units)} | {destinations[row + 1]}")
   }
 
@@ -54,8 +93,16 @@ pub fn advice(
   money = "${two_places(budget.units)}"
   lists = model.lists_within(sheet, budget).map(picks => (picks, model.destinations(sheet, picks)))
   if lists.is_empty() {
-    cents = sheet.colleges.filter(college => college.is_required).sum(college => college.fee.units)
-    reason = "The required colleges alone cost ${two_places(cents)}, and the budget is {money}."
+    cents = sheet.colleges
+      .filter(college => college.is_required or college.status is not none)
+      .sum(college => college.fee.units)
+    subject = if has_statuses(sheet) {
+      "The colleges that are required or already applied to"
+    } else {
+      "The required colleges alone"
+    }
+
+    reason = "{subject} cost ${two_places(cents)}, and the budget is {money}."
     return (1, [[refusal, reason]])
   }
 
@@ -110,7 +157,7 @@ fn risk_and_rest(risk: Nat, whole: Nat, is_exact: Bool) -> List<Text> {
 // The first chance is the bad one.
 fn column(parts: [Nat], whole: Nat, is_exact: Bool) -> List<Text> {
   expect model.total(parts) == whole
-  if is_exact { return parts.map(part => long_division(part, whole)) }
+  if is_exact { return parts.map(part => exact(part, whole)) }
 
   divisions = parts.map(part => divided(times(part, 10_000), whole))
   var shares = divisions.map(((share, _)) => share)
@@ -127,6 +174,22 @@ fn column(parts: [Nat], whole: Nat, is_exact: Bool) -> List<Text> {
   })
 }
 
+// In lowest terms, the digits end just if the denominator has no factors but 2 and 5.
+fn exact(part: Nat, whole: Nat) -> Text {
+  percent = times(part, 100)
+  var common = copy whole, left = copy percent
+  while not left.is_zero() { (common, left) = (left, division(common, left).remainder) }
+
+  denominator = division(whole, common).quotient
+  var rest = copy denominator
+  for factor in [Nat.from_u64(2), Nat.from_u64(5)] {
+    while division(rest, factor).remainder.is_zero() { rest = division(rest, factor).quotient }
+  }
+
+  if rest == Nat.from_u64(1) { return long_division(part, whole) }
+  "{division(percent, common).quotient}/{denominator}%"
+}
+
 fn long_division(part: Nat, whole: Nat) -> Text {
   (units, remainder) = divided(times(part, 100), whole)
   var digits = "", left = remainder
@@ -139,9 +202,13 @@ fn long_division(part: Nat, whole: Nat) -> Text {
   if digits.is_empty() { "{units}%" } else { "{units}.{digits}%" }
 }
 
+fn division(number: Nat, divisor: Nat) -> NatDivision {
+  number.div_rem(divisor) else panic("the divisor isn't 0")
+}
+
 fn divided(number: Nat, divisor: Nat) -> (Int, Nat) {
-  division = number.div_rem(divisor) else panic("the divisor isn't 0")
-  (Int(division.quotient.to_u64() else panic("the quotient is small")), division.remainder)
+  NatDivision { quotient, remainder } = division(number, divisor)
+  (Int(quotient.to_u64() else panic("the quotient is small")), remainder)
 }
 
 fn two_places(hundredths: Int) -> Text { "{hundredths / 100}.{(hundredths % 100).zero_pad(2)}" }

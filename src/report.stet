@@ -6,7 +6,7 @@ import ./odds
 import ./percentages { Precision }
 import ./search { Advice, Limits }
 import ./summary { ScenarioColumns, Summary }
-import ./worksheet { Worksheet }
+import ./worksheet { College, Dollars, Worksheet }
 
 // How the results have changed each scenario's chance.
 pub fn scenario_table(sheet: Worksheet, precision: Precision) -> Text {
@@ -22,7 +22,7 @@ pub fn scenario_table(sheet: Worksheet, precision: Precision) -> Text {
 // The chances if the student applies to every college on the worksheet.
 pub fn whole_list(sheet: Worksheet, precision: Precision) -> Text {
   all = List.filled(sheet.colleges.size, true)
-  list_section("Whole list", Summary.of(sheet, all, precision), precision)
+  list_section("Whole list", Summary.of(sheet, all, precision), sheet.has_statuses(), precision)
 }
 
 // The suggested list with its chances, or the reason that there's none.
@@ -37,11 +37,13 @@ pub fn suggestion(sheet: Worksheet, limits: Limits, advice: Advice, precision: P
   }
 
   // A list is only laid out if its own rows and figures keep to the limits.
-  claim before list_section(_, list, _) { keeps_limits(list, sheet, limits) }
+  claim before list_section(_, list, _, _) { keeps_limits(list, sheet, limits) }
 
   match advice {
-    :apply_to(picks) =>
-      list_section("Suggested list", suggested(sheet, limits, picks, precision), precision)
+    :apply_to(picks) => {
+      list = suggested(sheet, limits, picks, precision)
+      list_section("Suggested list", list, sheet.has_statuses(), precision)
+    }
     :committed_cost_too_much(fees) => {
       colleges = if sheet.has_statuses() {
         "colleges that are required or already applied to"
@@ -115,9 +117,14 @@ fn names(sheet: Worksheet, picks: [Bool]) -> Text {
   if picked.is_empty() { "no applications" } else { picked.join("; ") }
 }
 
-fn list_section(title: Str, list: Summary, precision: Precision) -> Text {
+fn list_section(title: Str, list: Summary, has_statuses: Bool, precision: Precision) -> Text {
+  var heading = count_line(title, list.destinations.size, list.fees)
+  if has_statuses {
+    heading += "\n" + count_line("Still to send", list.unsent.count, list.unsent.fees)
+  }
+
   """
-    {title}: {list.destinations.size.with_noun("college", "colleges")}, ${list.fees} in fees
+    {heading}
     Chance of at least one affordable offer: {list.at_least_one}
     If decisions were unrelated, it would be: {list.if_unrelated}
 
@@ -126,12 +133,19 @@ fn list_section(title: Str, list: Summary, precision: Precision) -> Text {
     """
 }
 
+fn count_line(title: Str, count: Size, fees: Dollars) -> Text {
+  "{title}: {count.with_noun("college", "colleges")}, ${fees} in fees"
+}
+
+fn label(college: College) -> Text {
+  if college.status is some(status) { return "{college.name} ({status.name})" }
+  if college.is_required { "{college.name} (required)" } else { college.name }
+}
+
 fn destination_table(list: Summary, precision: Precision) -> Text {
   var rows: List<List<Text>> = [["Choice", "Best affordable offer", "Fee", "Chance"]]
   for row in list.destinations {
-    college = row.college
-    name = if college.is_required { "{college.name} (required)" } else { college.name }
-    rows.push(["{row.choice}", name, "${college.fee}", row.chance])
+    rows.push(["{row.choice}", label(row.college), "${row.college.fee}", row.chance])
   }
 
   rows.push(["", "No affordable offer", "", list.no_offer])

@@ -32,9 +32,13 @@ pub fn ScenarioColumns.of(sheet: Worksheet, precision: Precision) -> ScenarioCol
 // `choice` is 1 for the student's first choice.
 pub data Destination { choice: Size, college: College, chance: Text }
 
+// The applications on a list that are still to be sent.
+pub data Unsent { count: Size, fees: Dollars }
+
 // Entry k of `admitted` and of `affordable` is the chance of exactly k such offers.
 pub data Summary {
   fees: Dollars,
+  unsent: Unsent,
   at_least_one: Text,
   if_unrelated: Text,
   destinations: List<Destination>,
@@ -52,6 +56,14 @@ pub fn Summary.of(sheet: Worksheet, picks: [Bool], precision: Precision) -> Summ
   claim lists_picks(result.destinations, sheet, picks, precision)
   claim result.fees.units == meaning.fees(sheet, picks, picks.size)
   claim result.fees.units == result.destinations.sum(row => row.college.fee.units)
+
+  // What's still to send is the rows that have no status.
+  claim result.unsent.count == result.destinations.count(row => row.college.status is none)
+  claim result.unsent.fees.units == result.destinations.sum(row => if row.college.status is none {
+    row.college.fee.units
+  } else {
+    0
+  })
 
   // The destinations total 100%, though the colleges that weren't picked are left out.
   claim result.destinations.sum(row => worth(row.chance, whole)) + worth(result.no_offer, whole)
@@ -81,11 +93,13 @@ pub fn Summary.of(sheet: Worksheet, picks: [Bool], precision: Precision) -> Summ
   // No chance is lost with the rows that are left out.
   prove every at in 0..picks.size { picks[at] or meaning.ends_at(sheet, picks, at) == 0 }
 
+  rows = picked_rows(sheet, picks, chances)
   Summary {
     fees: sheet.fees(picks),
+    unsent: Unsent.among(rows),
     at_least_one: percentages.text_of_rest(destinations, precision),
     if_unrelated: percentages.text_of_rest(odds.if_unrelated(sheet, picks), precision),
-    destinations: picked_rows(sheet, picks, chances),
+    destinations: rows,
     no_offer: chances[0],
     admitted: offer_column(sheet, picks, :admitted, precision),
     affordable: offer_column(sheet, picks, :affordable, precision),
@@ -157,6 +171,18 @@ fn picked_rows(sheet: Worksheet, picks: [Bool], chances: [Text]) -> List<Destina
   }
 
   rows
+}
+
+fn Unsent.among(rows: [Destination]) -> Unsent {
+  var unsent = Unsent { count: 0, fees: 0 }
+  for row in rows {
+    if row.college.status is none {
+      unsent.count += 1
+      unsent.fees += row.college.fee
+    }
+  }
+
+  unsent
 }
 
 fn offer_column(
