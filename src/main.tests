@@ -359,6 +359,59 @@ test "twelve colleges, whose ranks, choices and counts run to two digits" with s
   })
 }
 
+// The owner supplied these pages, so don't save new ones over them either.
+const golden = embed "golden/"
+
+fn golden_text(name: Str) -> Text {
+  (_, contents) =
+    golden.first_where(((found, _)) => found == name) else panic("there's no such file")
+  contents.utf8_lossy()
+}
+
+test "the owner's early rounds" with scenarios {
+  (name, options, exit_code) = each(
+    ("two_denials", "--budget 300 --max-risk 5", 1),
+    ("mixed_statuses", "--budget 430 --max-risk 10", 0),
+    ("fractions", "--exact", 0),
+    ("risk_at_limit", "--budget 110 --max-risk 25", 0),
+    ("offer_in_hand", "--budget 100 --max-risk 0", 0),
+    ("over_budget", "--budget 109.99", 1),
+  )
+
+  with_tool(() => {
+    write_file("in.csv", golden_text("{name}.csv"))
+    expect run_command("in.csv {options}")
+      == CommandResult { exit_code, stdout: golden_text("{name}.txt") }
+  })
+}
+
+test "impossible results and unknown statuses are mistakes in the file" with scenarios {
+  (colleges, words) = each(
+    (
+      """
+        college,rank,fee,required,status,admit good,admit bad,aid good,aid bad
+        Elm,2,50,,denied,100,50,100,100
+        Oak,1,60,,admitted,60,0,100,100
+        Ash,3,40,,denied,70,25,100,100
+        """,
+      `line 6: the result at "Elm" is impossible`,
+    ),
+    (
+      """
+        college,rank,fee,required,status,admit good,admit bad,aid good,aid bad
+        Oak,1,60,,deferred,60,20,100,100
+        """,
+      `line 6: "status" is "deferred"`,
+    ),
+  )
+
+  with_tool(() => {
+    write_file("in.csv", "scenario,chance\ngood,50\nbad,50\n\n{colleges}\n")
+    result = run_command("in.csv")
+    expect result.exit_code == 2 and result.stdout.is_empty() and result.stderr.contains(words)
+  })
+}
+
 test "limits that make no sense are refused" with scenarios {
   (arguments, message) = each(
     ("--budget lots", "--budget has to be an amount"),
