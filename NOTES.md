@@ -29,7 +29,8 @@ None.
   status.
 - Among colleges of equal worth, the ranking decides which offer is taken, but not which list is
   best. So an optional college is left out if another of the same worth on the list is certain. Of
-  colleges with the same worth, chances and fee, the higher-ranked are picked first.
+  colleges with the same worth, chances and fee, the higher-ranked are picked first. Chances in a
+  scenario that the results rule out don't count in that.
 - The search is exact, with no limit on colleges or time, and prints nothing until it ends.
 - With no limit on risk and nothing that fits the budget, the suggested list is empty.
 - When the risk is too high, the reason says "and with every required college" only if some college

@@ -4,6 +4,7 @@
 part proofs/lineup
 
 import ./meaning
+import ./results
 import ./worksheet { Worksheet }
 
 // Each entry of `swaps` is a position whose college changed places with the next, in the order that
@@ -14,10 +15,11 @@ pub data Lineup { sheet: Worksheet, swaps: List<Size> }
 pub fn Lineup.of(sheet: Worksheet) -> Lineup {
   claim result.stands_for(sheet)
 
+  open = results.open_scenarios(sheet)
   var lineup = Lineup { sheet, swaps: [] }
   for end in 1..sheet.colleges.size {
     for at in reverse 0..end {
-      if lineup.sheet.gap(at) > 0 or lineup.key(at) <= lineup.key(at + 1) { break }
+      if lineup.sheet.gap(at) > 0 or lineup.key(at, open) <= lineup.key(at + 1, open) { break }
 
       spec before = lineup
       lineup.sheet.colleges.swap(at, at + 1)
@@ -31,9 +33,9 @@ pub fn Lineup.of(sheet: Worksheet) -> Lineup {
 
 // The committed colleges come first, and then those that are surest in some scenario. Colleges with
 // the same chances end up side by side, with the cheapest first.
-fn Lineup.key(self, at: Size) -> (Bool, List<Int>, List<Int>, Int) {
+fn Lineup.key(self, at: Size, scenarios: [Size]) -> (Bool, List<Int>, List<Int>, Int) {
   college = @sheet.colleges[at]
-  misses: List<Int> = List.filled_by(@sheet.scenarios.size, s => @sheet.miss(s, at, true))
+  misses: List<Int> = scenarios.map(s => @sheet.miss(s, at, true))
   (not college.is_committed(), misses.sorted(), misses, college.fee.units)
 }
 

@@ -328,7 +328,7 @@ pub proof fn same_start(sheet: Worksheet, start: [Bool], picks: [Bool], s: Int, 
 }
 
 // The two lists differ only in the order of the chances at `at` and the next college, which are
-// worth the same.
+// worth the same, and in scenarios that have no chance.
 pub spec fn trade_places(
   sheet: Worksheet,
   a: [Bool],
@@ -343,7 +343,7 @@ pub spec fn trade_places(
     and other.colleges.size == sheet.colleges.size
     and (every i in 0..sheet.colleges.size { gap(sheet, i) == gap(other, i) })
     and every s in 0..sheet.scenarios.size {
-      every i in 0..sheet.colleges.size {
+      weight(sheet, s) == 0 or every i in 0..sheet.colleges.size {
         hit(sheet, a, s, i)
           == hit(other, b, s, if i == at { at + 1 } else if i == at + 1 { at } else { i })
       }
@@ -361,7 +361,7 @@ pub proof fn same_chances(sheet: Worksheet, a: [Bool], other: Worksheet, b: [Boo
       and weight(sheet, s) * passed(sheet, a, s, 0, end)
         == weight(other, s) * passed(other, b, s, 0, end)
   } by {
-    same_chances_in(sheet, a, other, b, at, s, end)
+    if weight(sheet, s) > 0 { same_chances_in(sheet, a, other, b, at, s, end) }
   }
 }
 

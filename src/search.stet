@@ -96,6 +96,7 @@ pub fn advise(sheet: Worksheet, limits: Limits) -> Advice {
   lined_up = Lineup.of(sheet)
   search = Search {
     sheet: lined_up.sheet,
+    open_scenarios: results.open_scenarios(lined_up.sheet),
     spare,
     max_risk: nat(limits.max_risk.units).mul(whole),
     bounds: Bounds.new(lined_up.sheet, spare),
@@ -144,8 +145,17 @@ data Draft { picks: List<Bool>, stretches: List<Stretch>, score: Score }
 
 // `sheet` is in the lineup's order. `spare` is the budget less the committed colleges' fees.
 // `max_risk` is out of the same whole as a score's risk, times `certain`.
-type Search { sheet: Worksheet, spare: Dollars, max_risk: Nat, bounds: Bounds }
+type Search {
+  sheet: Worksheet,
+  open_scenarios: List<Size>,
+  spare: Dollars,
+  max_risk: Nat,
+  bounds: Bounds,
+}
   claim @bounds.are_for(@sheet)
+  claim every s in 0..@sheet.scenarios.size {
+    @open_scenarios.has(s) or meaning.weight(@sheet, s) == 0
+  }
 
 // Makes `best` the best of itself and every list that starts with the draft.
 fn Search.explore(self, draft: Draft, edit best: Draft?) {
@@ -210,9 +220,7 @@ fn Search.has_twin_next(self, at: Size) -> Bool {
   @sheet.gap(at) == 0
     and not next.is_committed()
     and next.fee >= @sheet.colleges[at].fee
-    and every s in 0..@sheet.scenarios.size {
-      @sheet.miss(s, at, true) == @sheet.miss(s, at + 1, true)
-    }
+    and @open_scenarios.all(s => @sheet.miss(s, at, true) == @sheet.miss(s, at + 1, true))
 }
 
 fn Search.first_draft(self) -> Draft {

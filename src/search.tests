@@ -201,6 +201,22 @@ test "of colleges that are just alike, the cheapest and then the highest-ranked 
     == :apply_to(List.filled(15, true) + List.filled(24, false) + [true])
 }
 
+test "colleges that only differ in a scenario that's ruled out don't slow the search" {
+  // The denial leaves the last two scenarios, and each kind of college favors a different one.
+  denied = College { ..college(50, [100, 50, 50]), status: :denied }
+  others = List.filled_by(40, at => {
+    college(50, [Percent.units(100 * at)] + if at % 2 == 0 { [30, 10] } else { [10, 30] })
+  })
+
+  sheet = Worksheet {
+    scenarios: model.scenarios_of([50, 25, 25]),
+    colleges: ([denied] + others).map(entry => worth(50, entry)),
+  }
+
+  expect advise(sheet, Limits { budget: 850, max_risk: 100 })
+    == :apply_to(List.filled(17, true) + List.filled(24, false))
+}
+
 // Checks the advice against every list that there is.
 fn check_advice(sheet: Worksheet, limits: Limits, chances_of: fn([Bool]) -> List<Nat>) {
   lists = model.lists_within(sheet, limits.budget)

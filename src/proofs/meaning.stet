@@ -133,7 +133,7 @@ proof fn same_chances_in(
   to: Int,
 ) {
   require trade_places(sheet, a, other, b, at)
-  require 0 <= s < sheet.scenarios.size, 0 <= to <= sheet.colleges.size
+  require 0 <= s < sheet.scenarios.size, weight(sheet, s) > 0, 0 <= to <= sheet.colleges.size
   decreases to
   claim to == at + 1 or all_miss(sheet, a, s, 0, to) == all_miss(other, b, s, 0, to)
   claim passed(sheet, a, s, 0, to) == passed(other, b, s, 0, to)

@@ -164,7 +164,8 @@ spec fn are_twins(sheet: Worksheet, at: Int) -> Bool {
     and not sheet.colleges[at + 1].is_committed()
     and meaning.optional_fee(sheet, at) <= meaning.optional_fee(sheet, at + 1)
     and every s in 0..sheet.scenarios.size {
-      meaning.offer(sheet, s, at) == meaning.offer(sheet, s, at + 1)
+      meaning.weight(sheet, s) == 0
+        or meaning.offer(sheet, s, at) == meaning.offer(sheet, s, at + 1)
     }
 }
 
