@@ -76,6 +76,15 @@ pub spec fn are_possible(sheet: Worksheet, to: Int) -> Bool {
   any s in 0..sheet.scenarios.size { weight_after(sheet, s, to) > 0 }
 }
 
+// More results never make impossible ones possible.
+pub proof fn stay_impossible(sheet: Worksheet, from: Int, to: Int) {
+  require 0 <= from <= to, not are_possible(sheet, from)
+  decreases to
+  claim not are_possible(sheet, to)
+
+  if from < to { stay_impossible(sheet, from, to - 1) }
+}
+
 // A scenario's chance now, out of total_weight.
 pub spec fn weight(sheet: Worksheet, s: Int) -> Int {
   claim result >= 0

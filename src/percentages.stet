@@ -174,7 +174,15 @@ fn exact_text(part: Nat, whole: Nat) -> Text {
   division = percent.mul(nat(10).pow(places)).div_rem(whole) else panic("the whole isn't zero")
   if division.remainder.is_zero() { return decimal_text(division.quotient, places) }
 
-  fraction_text(percent, whole)
+  prove every k: Int { percent.value() * power(10, k) % whole.value() != 0 } by {
+    if percent.value() * power(10, k) % whole.value() == 0 {
+      ends_within_bits(percent.value(), whole.value(), k, places)
+    }
+  }
+
+  text = fraction_text(percent, whole)
+  proof worth_of_fraction(text, part.value(), whole.value())
+  text
 }
 
 // The percentage that's `number` over 10^places, without zeros at its end.

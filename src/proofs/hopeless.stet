@@ -24,6 +24,7 @@ proof fn same_without(sheet: Worksheet, a: [Bool], longer: Worksheet, b: [Bool],
     == fees(sheet, a, a.size) + if b[extra] { longer.colleges[extra].fee.units } else { 0 }
   claim meaning.keeps_committed(longer, b) == meaning.keeps_committed(sheet, a)
 
+  same_weights(sheet, longer, extra)
   same_fees(sheet, a, longer, b, extra, b.size)
   same_worth(sheet, a, longer, b, extra, b.size)
   prove every s in all_scenarios(sheet) {
@@ -39,6 +40,31 @@ proof fn same_without(sheet: Worksheet, a: [Bool], longer: Worksheet, b: [Bool],
     s => weight(sheet, s) * all_miss(sheet, a, s, 0, sheet.colleges.size),
     s => weight(longer, s) * all_miss(longer, b, s, 0, longer.colleges.size),
   )
+}
+
+// A college with no status tells nothing about the scenarios.
+proof fn same_weights(sheet: Worksheet, longer: Worksheet, extra: Int) {
+  require is_added(sheet, longer, extra)
+  claim every s: Int { weight(longer, s) == weight(sheet, s) }
+  claim meaning.total_weight(longer) == meaning.total_weight(sheet)
+
+  prove every s: Int { weight(longer, s) == weight(sheet, s) } by {
+    same_weight_after(sheet, longer, extra, s, longer.colleges.size)
+  }
+
+  sum_same(all_scenarios(sheet), s => weight(longer, s), s => weight(sheet, s))
+}
+
+proof fn same_weight_after(sheet: Worksheet, longer: Worksheet, extra: Int, s: Int, to: Int) {
+  require is_added(sheet, longer, extra), 0 <= to <= longer.colleges.size
+  decreases to
+  claim meaning.weight_after(longer, s, to) == meaning.weight_after(sheet, s, kept(to, extra))
+
+  if to > 0 {
+    same_weight_after(sheet, longer, extra, s, to - 1)
+    prove meaning.likelihood(longer, s, to - 1)
+      == if to - 1 == extra { 1 } else { meaning.likelihood(sheet, s, kept(to - 1, extra)) }
+  }
 }
 
 proof fn same_fees(sheet: Worksheet, a: [Bool], longer: Worksheet, b: [Bool], extra: Int, to: Int) {
@@ -66,6 +92,7 @@ proof fn same_misses(
     or all_miss(longer, b, s, 0, to)
       == all_miss(sheet, a, s, 0, kept(to, extra)) * if to > extra { per_college } else { 1 }
 
+  same_weights(sheet, longer, extra)
   if to > 0 { same_misses(sheet, a, longer, b, extra, s, to - 1) }
 }
 
@@ -74,6 +101,7 @@ proof fn same_end(sheet: Worksheet, a: [Bool], longer: Worksheet, b: [Bool], ext
   claim ends_at(longer, b, at)
     == if at == extra { 0 } else { per_college * ends_at(sheet, a, kept(at, extra)) }
 
+  same_weights(sheet, longer, extra)
   factor = if at == extra { 0 } else { per_college }
   prove every s in all_scenarios(sheet) {
     weight(longer, s) * best_is(longer, b, s, at, b.size)

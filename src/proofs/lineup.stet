@@ -29,10 +29,31 @@ proof fn swapped_list_is_alike(sheet: Worksheet, picks: [Bool], other: Worksheet
   swapped = picks.swapped(at, at + 1)
   prove every i in 0..picks.size { meaning.worth(sheet, i) == meaning.worth(other, i) }
   prove meaning.has_worths(sheet) and meaning.has_worths(other)
+  prove every s in 0..sheet.scenarios.size {
+    meaning.weight(sheet, s) == meaning.weight(other, s)
+  } by {
+    swap_keeps_weight(sheet, other, at, s, picks.size)
+  }
+
   meaning.same_chances(sheet, picks, other, swapped, at)
 
   meaning.split_fees(sheet, picks, 0, at + 2, picks.size)
   meaning.split_fees(other, swapped, 0, at + 2, picks.size)
   meaning.same_fees(sheet, picks, other, swapped, 0, at)
   meaning.same_fees(sheet, picks, other, swapped, at + 2, picks.size)
+}
+
+proof fn swap_keeps_weight(sheet: Worksheet, other: Worksheet, at: Int, s: Int, to: Int) {
+  require is_swap(sheet, other, at), 0 <= to <= sheet.colleges.size, to != at + 1
+  decreases to
+  claim meaning.weight_after(sheet, s, to) == meaning.weight_after(other, s, to)
+
+  if to == at + 2 {
+    swap_keeps_weight(sheet, other, at, s, at)
+    prove meaning.likelihood(sheet, s, at) == meaning.likelihood(other, s, at + 1)
+    prove meaning.likelihood(sheet, s, at + 1) == meaning.likelihood(other, s, at)
+  } else if to > 0 {
+    swap_keeps_weight(sheet, other, at, s, to - 1)
+    prove meaning.likelihood(sheet, s, to - 1) == meaning.likelihood(other, s, to - 1)
+  }
 }

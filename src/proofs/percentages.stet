@@ -26,3 +26,75 @@ proof fn worth_of_all(texts: [Text], amounts: [Int], factor: Int, whole: Int, co
 
   if count > 0 { worth_of_all(texts, amounts, factor, whole, count - 1) }
 }
+
+proof fn worth_of_fraction(text: [u8], part: Int, whole: Int) {
+  require figures.is_fraction(text), not figures.is_percentage(text)
+  require text != "<0.01%", text != ">99.99%"
+  require part >= 0, figures.dividend(text) * whole == 100 * part * figures.divisor(text)
+  claim figures.worth(text, whole) == certain * part
+
+  division_is_unique(
+    figures.dividend(text) * certain * whole,
+    100 * figures.divisor(text),
+    certain * part,
+    0,
+  )
+}
+
+// If the digits of `number` over `whole` end after some number of places, they end within as many
+// as the whole has bits. Each place takes care of a 2 or a 5, which at least halves the whole.
+proof fn ends_within_bits(number: Int, whole: Int, places: Int, bits: Int) {
+  require number >= 0, 0 < whole < power(2, bits), number * power(10, places) % whole == 0
+  decreases bits
+  claim number * power(10, bits) % whole == 0
+
+  if whole % 2 == 0 or whole % 5 == 0 {
+    factor = if whole % 2 == 0 { 2 } else { 5 }
+    smaller = whole / factor
+    long = number * power(10, places)
+    division_is_unique(long, smaller, long / whole * factor, 0)
+    ends_within_bits(number, smaller, places, bits - 1)
+    short = number * power(10, bits - 1)
+    prove short == short / smaller * smaller
+    prove number * power(10, bits) == 10 * short
+    division_is_unique(10 * short, whole, short / smaller * (10 / factor), 0)
+  } else {
+    needs_no_places(number, whole, places)
+    division_is_unique(number * power(10, bits), whole, number / whole * power(10, bits), 0)
+  }
+}
+
+proof fn needs_no_places(number: Int, whole: Int, places: Int) {
+  require number >= 0, whole > 0, whole % 2 != 0, whole % 5 != 0
+  require number * power(10, places) % whole == 0
+  decreases places
+  claim number % whole == 0
+
+  if places > 0 {
+    short = number * power(10, places - 1)
+    prove number * power(10, places) == 10 * short
+    cancel_ten(short, whole)
+    needs_no_places(number, whole, places - 1)
+  }
+}
+
+// A whole that ends in 1, 3, 7 or 9 has a multiple that ends in 9.
+proof fn cancel_ten(number: Int, whole: Int) {
+  require number >= 0, whole > 0, whole % 2 != 0, whole % 5 != 0, 10 * number % whole == 0
+  claim number % whole == 0
+
+  times = match whole % 10 {
+    1 => 9
+    3 => 3
+    7 => 7
+    else => 1
+  }
+
+  tens = (times * whole + 1) / 10
+  prove 10 * tens == times * whole + 1
+  quotient = 10 * number / whole
+  prove 10 * number == quotient * whole
+  prove 10 * tens * number == quotient * tens * whole
+  prove number == (quotient * tens - times * number) * whole
+  division_is_unique(number, whole, quotient * tens - times * number, 0)
+}
