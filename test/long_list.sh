@@ -1,7 +1,7 @@
 #!/bin/sh
 # Runs the built program, $PROGRAM, on 40 colleges under 5 scenarios. That makes about a trillion
 # lists, so it only finishes in time if the search skips nearly all of them. It does so without
-# worths, with different ones and with equal ones.
+# worths, with different ones and with equal ones, and then with statuses for a few, half or all.
 set -eu
 
 awk 'BEGIN {
@@ -46,8 +46,40 @@ check() {
   grep -q 'No list can meet the limits' out
 }
 
+# Gives $2 colleges of the file $1 a status, from the list $3 in turn, and sets a budget that
+# leaves $400 after their fees.
+check_statuses() {
+  awk -F, -v count="$2" -v list="$3" '
+    BEGIN { kinds = split(list, statuses, " ") }
+    /^college/ { $0 = $0 ",status" }
+    /^C[0-9]/ && $2 * 7 % 40 < count { fees += $3; $0 = $0 "," statuses[1 + sent++ % kinds] }
+    { print }
+    END { print int(fees) + 400 > "budget" }' "$1" > statuses.csv
+  budget=$(cat budget)
+
+  timeout 60 "$PROGRAM" statuses.csv --budget "$budget" --exact > out
+  timeout 60 "$PROGRAM" statuses.csv --budget "$budget" > out
+  sed -n '/^Suggested list/,/^Number/p' out | tr -d '.%$>' | sed 's/<001/0/' |
+    awk -v count="$2" -v budget="$budget" '
+      $2 ~ /^C[0-9]+$/ { fees += $(NF - 1); total += $NF }
+      /No affordable offer/ { total += $NF }
+      /\((applied|denied|admitted|affordable|unaffordable)\)/ { sent++ }
+      END {
+        print "fees", fees, "sent", sent, "total", total
+        exit !(sent == count && fees <= 100 * budget && total == 10000)
+      }'
+}
+
 check ranked.csv
 for run in 1 10 40; do
   with_worths "$run" > worths.csv
   check worths.csv
+done
+
+with_worths 10 > worths.csv
+for file in ranked.csv worths.csv; do
+  for count in 3 20 40; do
+    check_statuses "$file" "$count" denied
+    check_statuses "$file" "$count" 'denied admitted applied unaffordable affordable'
+  done
 done
