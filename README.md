@@ -32,7 +32,8 @@ The first run prints the chances for the whole list. The second goes on to sugge
 - `--budget DOLLARS` is the most that the fees may total.
 - `--max-risk PERCENT` is the highest chance of no affordable offer to accept. It's 100 if left out.
 - `--exact` prints every digit. Otherwise chances are rounded so that each column totals 100%, with
-  the chance of no offer always rounded up.
+  the chance of no offer always rounded up. If an exact chance's digits never end, it's printed as
+  a fraction in lowest terms, such as `100/3%`.
 
 If the file says what each college is worth, the best list is the one with the highest expected
 worth. If not, it's the one with the best expected place in the student's ranking, where no
@@ -40,9 +41,9 @@ affordable offer counts as one place below the last college. Ties go to the lowe
 lower fees, and then to fewer applications.
 
 If no list will do, the command says why, and exits with 1. When the risk is the reason, it names
-the safest list that's within the budget and has the required colleges. It exits with 2 for a
-mistake in the file or the options, and with 3 if its output couldn't be written. If the program
-that's reading its output has gone, it ends quietly with 141.
+the safest list that's within the budget and has the colleges that are required or already applied
+to. It exits with 2 for a mistake in the file or the options, and with 3 if its output couldn't be
+written. If the program that's reading its output has gone, it ends quietly with 141.
 
 ## The file
 
@@ -86,6 +87,67 @@ To say how much each college matters, add a `worth` column:
   affordable offer. Here Oak alone gives 51 and Elm alone gives 90, so `--budget 60` suggests Elm.
 - The ranking still decides which offer the student takes, so worths don't change a list's chances.
 
+### Statuses
+
+Once applications are out, add a `status` column. A blank means not sent, and capitals don't matter.
+
+| Status | Use it when |
+|-|-|
+| `applied` | There's no decision yet. Use this for a deferral or a wait list too. |
+| `denied` | The college said no. |
+| `admitted` | It said yes, and the aid isn't known yet. |
+| `affordable` | It said yes, and the aid is enough. |
+| `unaffordable` | It said yes, and the aid isn't enough. |
+
+- Leave the estimates as they were, even for a college that has decided. They're what tells how
+  much its result says about the scenarios.
+- Each scenario's chance is multiplied by the chance of every result in it, and these are scaled to
+  total 100%, with no rounding. `applied` tells nothing. Every figure and the advice use the new
+  chances.
+- What's known is certain, and offers in hand count among the offers. An `admitted` college keeps
+  each scenario's chance of aid.
+- A college with a status is on every list. The budget is for the whole season, so its fee counts.
+- Results that have no chance together are a mistake, such as a denial where `admit` is always 100.
+  The complaint names the first college, down the ranking, at which they become impossible.
+
+## An early round
+
+Say that the sample's student applies early to Dogwood and Elm, and both say no. In a copy of
+sample.csv called early.csv, add `,status` to the colleges' headings, and `,denied` to those two
+rows. Then run:
+
+    tmp/college-list early.csv --budget 300 --max-risk 5
+
+The page now begins with what the denials say about how the application is being received:
+
+    Scenario  Before     Now
+    strong    25.00%   1.86%
+    typical   50.00%  33.54%
+    weak      25.00%  64.60%
+
+The two fees have taken $130 of the $300, and what's left can't buy a safe enough list:
+
+    No list can meet the limits.
+    Within $300.00, and with every required college, the chance of no affordable offer can't get down to 5.00%.
+    The lowest that it gets is 6.77%, with Dogwood College; Elm University; Fir State; Ginkgo College; Hazel State.
+
+With `--max-risk 7`, that list is suggested, and its second line says what's left to do:
+
+    Suggested list: 5 colleges, $230.00 in fees
+    Still to send: 3 colleges, $100.00 in fees
+    Chance of at least one affordable offer: 93.23%
+    If decisions were unrelated, it would be: 94.57%
+
+    Choice  Best affordable offer        Fee  Chance
+         4  Dogwood College (denied)  $60.00   0.00%
+         5  Elm University (denied)   $70.00   0.00%
+         6  Fir State (required)      $55.00  50.24%
+         7  Ginkgo College             $0.00   9.60%
+         8  Hazel State               $45.00  33.39%
+            No affordable offer                6.77%
+
+As more applications go out and more decisions come in, fill in their statuses and run it again.
+
 ## How long it takes
 
 The search is exact, so its time can grow exponentially. Where the colleges all favor the same
@@ -93,38 +155,47 @@ scenarios, most lists of up to 40 took under a second in trials, though 60 can b
 slower where they favor different scenarios, above all when no list can meet the limit on risk. Then
 20 colleges took about 2 seconds at worst. Thirty took half a minute with only three scenarios, and
 another search of 30 was still running after 100 seconds. Lists with worths were about as quick,
-even when all the worths were equal.
+even when all the worths were equal, and so were lists of 40 with any number of statuses.
 
 ## What's proved and what's tested
 
-Proved, for every worksheet and all limits, whenever the calculation returns. The formulas that
-define each chance are in src/meaning.stet, and src/figures.stet says how a percentage is read.
+Proved, for every worksheet, with or without statuses, and all limits, whenever the calculation
+returns. The formulas that define each chance are in src/meaning.stet, and src/figures.stet says how
+a percentage is read.
 
 The advice:
-- The suggested list is within the budget, has every required college and meets the limit on risk.
+- The suggested list has every college that's required or has a status, is within the budget with
+  their fees counted, and meets the limit on risk by its exact chance, given the results.
 - If any list does all that, one is suggested, and no such list is better. The expected worth that
   decides this is the sum of each college's worth times the chance of ending up there. Without
   worths, it's the expected place: the sum of each place times that chance.
-- With worths, adding a college that isn't required and can't make an affordable offer changes
-  neither whether a list is suggested, nor that list's expected worth, risk or fees.
+- With worths, adding a college that isn't required, has no status and can't make an affordable
+  offer changes neither whether a list is suggested, nor that list's expected worth, risk or fees.
 - The list that's named as the safest is the safest of those within the budget that have the
-  required colleges.
-- The required colleges are blamed just when their fees are over the budget, and the amount that's
-  given is their total.
+  colleges that are required or have a status.
+- Those colleges are blamed just when their fees are over the budget, and the amount that's given is
+  their total.
 
 The chances:
 - Those of each final destination, of none, and of each number of offers, affordable or not, are
   exactly what the formulas give. Each set totals exactly one.
+- Each of those, and each scenario's new chance, is exactly what the estimates give for it and the
+  results together, divided by the chance of the results (src/joint.stet).
+- Results are found to be impossible just when they have no chance together, and at the first
+  college in the ranking where that's so.
 - Zero affordable offers is the same chance as "No affordable offer", and zero offers is no
   likelier. There's no chance of more offers than applications.
-- The figure for unrelated decisions is what multiplying the colleges' overall chances gives. With
-  only one scenario, it's the same as the real chance.
+- The figure for unrelated decisions is what multiplying the colleges' overall chances gives, as
+  they now stand. With only one scenario, it's the same as the real chance.
 
 The rows and percentages that go on the page:
 - Each college on a list has one row, in the student's order, with its own fee and chance, and no
-  other college has one. The list's fees are the total of its rows.
-- With `--exact`, a percentage's digits are exactly its chance. Rounded, it's off by less than 0.01
-  of a percentage point, and reads 0.00% or 100.00% only if it's impossible or certain.
+  other college has one. The list's fees are the total of its rows. What's still to send is the
+  number and the fees of its rows that have no status.
+- Each scenario has a figure for its chance before, and one for its chance now.
+- With `--exact`, a percentage is exactly its chance, and is a fraction only if its digits never
+  end. Rounded, it's off by less than 0.01 of a percentage point, and reads 0.00% or 100.00% only if
+  it's impossible or certain.
 - Each column totals exactly 100%, in both forms, without the rows that are left out. `<0.01%`
   counts as 0, and `>99.99%` as 100.
 - The chance of no offer is never rounded down. "No affordable offer" and 0 affordable offers read
@@ -135,17 +206,21 @@ The rows and percentages that go on the page:
 The proofs start at a worksheet and limits that have been read. They stop at those rows and
 percentages, before src/report.stet puts them in tables and sentences. So these are only tested:
 - Reading the file: generated worksheets of up to 40 colleges and 7 scenarios, with and without
-  worths, are typed out in many ways, and have to read back the same. A stray comma in a college's
-  full row mustn't change what's read, and ditto marks in any cells have to be refused. Other
-  mistakes, and the options, are tested by example.
-- The page as a whole, including which figure goes where, names, dollar amounts and exit codes, and
-  which rows get the hundredths that rounding leaves over. Generated files of up to 5 colleges have
-  to print what a model does, digit for digit, rounded and with `--exact`. The pages for one file of
-  12 colleges are checked too, with their alignment. Generated names have to read the same in the
+  worths and statuses, are typed out in many ways, and have to read back the same. A stray comma in
+  a college's full row mustn't change what's read, and ditto marks in any cells have to be refused.
+  Impossible results have to be blamed on the college that a model names. Other mistakes, and the
+  options, are tested by example.
+- The page as a whole, including which figure goes where, which lines need a status, names, dollar
+  amounts and exit codes, which rows get the hundredths that rounding leaves over, and that a
+  fraction is in lowest terms. Generated files of up to 5 colleges have to print what a model does,
+  digit for digit, rounded and with `--exact`. The pages for one file of 12 colleges and for six
+  early rounds are checked too, with their alignment. Generated names have to read the same in the
   tables, the safest list's sentence and the complaint about a name that's listed twice.
-- That the formulas are the right ones: that model lists every way the decisions can fall.
-- That the program finishes, and doesn't crash, and that neither equal worths nor colleges that
-  can't change the outcome hold up the search.
+- That the formulas are the right ones: that model lists every way the decisions can fall, and keeps
+  those that agree with the results.
+- That the program finishes, and doesn't crash, and that the search isn't held up by equal worths,
+  colleges that can't change the outcome, an offer in hand or a scenario that's ruled out.
 
 Checked at run time: every number's range, that the scenarios' chances total 100, that worths never
-rise down the ranking, and that an exact percentage's digits come to an end.
+rise down the ranking, that the results are possible, and that reducing a fraction leaves no
+remainder.
