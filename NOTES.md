@@ -18,7 +18,8 @@ None.
    offer never changes the suggested list's expected worth, risk or fees.
 10. Every chance of an outcome is exactly what my estimates give for that outcome and my results
     together, divided by the chance of my results.
-11. A college that's been applied to is on every suggested list, and its fee counts toward my budget.
+11. A college that's been applied to is on every suggested list, and its fee counts toward my
+    budget.
 12. The limit on risk and the choice of the best list go by the exact new chances, never by rounded
     ones.
 

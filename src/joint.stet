@@ -154,14 +154,6 @@ pub proof fn destination_is_given_results(sheet: Worksheet, picks: [Bool], at: I
 
   results_scale(sheet)
   ends_at_scales(sheet, picks, at)
-  same_ratio(
-    part,
-    meaning.whole(sheet),
-    ends_at(sheet, picks, at),
-    results(sheet),
-    1,
-    scale(sheet, sheet.colleges.size),
-  )
 }
 
 pub proof fn count_is_given_results(sheet: Worksheet, picks: [Bool], offers: Offers, count: Int) {
@@ -170,12 +162,4 @@ pub proof fn count_is_given_results(sheet: Worksheet, picks: [Bool], offers: Off
 
   results_scale(sheet)
   gets_scales(sheet, picks, offers, count)
-  same_ratio(
-    part,
-    meaning.whole(sheet),
-    gets(sheet, picks, offers, count),
-    results(sheet),
-    1,
-    scale(sheet, sheet.colleges.size),
-  )
 }

@@ -112,13 +112,10 @@ fn rounded(chances: Distribution, is_risk_first: Bool) -> List<Int> {
 
     at = if is_risk_first and not losses[0].is_zero() { 0 } else { find_largest(losses) }
     prove total(losses) > 0
-    prove losses[at].value() > 0
     shares[at] += 1
     losses[at] = Nat.zero()
   }
 
-  prove losses[0].value() <= total(losses)
-  prove if is_risk_first { losses[0].value() == 0 }
   shares
 }
 
@@ -203,6 +200,8 @@ fn decimal_text(number: Nat, places: Size) -> Text {
   }
 
   text = if end == point { "{digits[..point]}%" } else { "{digits[..point]}.{digits[point..end]}%" }
+
+  // A reader finds the same digits on each side of the point.
   proof figures.reads_back(digits.bytes[..point], digits.bytes[point..end])
   text
 }

@@ -93,6 +93,16 @@ fn suggested(sheet: Worksheet, limits: Limits, picks: [Bool], precision: Precisi
     not picks[at] or list.destinations.map(row => row.choice - 1).has(at)
   }
 
+  // Without these two steps, the proof needs the longer search.
+  prove every at in 0..picks.size {
+    not picks[at] or any row in list.destinations { row.choice == at + 1 }
+  }
+
+  prove every at, college in sheet.colleges {
+    not picks[at]
+      or any row in list.destinations { row.choice == at + 1 and row.college == college }
+  }
+
   list
 }
 

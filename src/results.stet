@@ -37,7 +37,6 @@ pub fn first_impossible(sheet: Worksheet) -> Size? {
     invariant is_open.size == sheet.scenarios.size and is_open.has(true)
     invariant every s in 0..is_open.size { is_open[s] == (meaning.weight_after(sheet, s, at) > 0) }
 
-    prove meaning.are_possible(sheet, at)
     is_open = List.filled_by(is_open.size, s => is_open[s] and likelihood(college, s) > 0)
     if not is_open.has(true) {
       proof meaning.stay_impossible(sheet, at + 1, sheet.colleges.size)

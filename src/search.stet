@@ -208,7 +208,6 @@ fn Search.without_twins(self, take draft: Draft) -> Draft {
   if not @has_twin_next(draft.picks.size - 1) { return draft }
 
   proof twin_never_wins(self, start)
-  proof next_college_is_decided(self, draft.picks, draft.score.spare.units)
   @without_twins(@decided(draft, false))
 }
 

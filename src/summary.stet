@@ -24,7 +24,6 @@ pub fn ScenarioColumns.of(sheet: Worksheet, precision: Precision) -> ScenarioCol
 
   entered = Distribution.of(sheet.scenarios.map(scenario => nat(scenario.chance.units)))
   prove entered.whole.value() == certain
-  prove every s, part in entered.parts { part.value() == meaning.prior(sheet, s) }
   ScenarioColumns {
     before: percentages.texts(entered, precision, is_risk_first: false),
     now: percentages.texts(results.scenario_chances(sheet), precision, is_risk_first: false),

@@ -51,8 +51,6 @@ proof fn same_weights(sheet: Worksheet, longer: Worksheet, extra: Int) {
   prove every s: Int { weight(longer, s) == weight(sheet, s) } by {
     same_weight_after(sheet, longer, extra, s, longer.colleges.size)
   }
-
-  sum_same(all_scenarios(sheet), s => weight(longer, s), s => weight(sheet, s))
 }
 
 proof fn same_weight_after(sheet: Worksheet, longer: Worksheet, extra: Int, s: Int, to: Int) {
@@ -60,11 +58,7 @@ proof fn same_weight_after(sheet: Worksheet, longer: Worksheet, extra: Int, s: I
   decreases to
   claim meaning.weight_after(longer, s, to) == meaning.weight_after(sheet, s, kept(to, extra))
 
-  if to > 0 {
-    same_weight_after(sheet, longer, extra, s, to - 1)
-    prove meaning.likelihood(longer, s, to - 1)
-      == if to - 1 == extra { 1 } else { meaning.likelihood(sheet, s, kept(to - 1, extra)) }
-  }
+  if to > 0 { same_weight_after(sheet, longer, extra, s, to - 1) }
 }
 
 proof fn same_fees(sheet: Worksheet, a: [Bool], longer: Worksheet, b: [Bool], extra: Int, to: Int) {

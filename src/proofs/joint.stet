@@ -25,8 +25,6 @@ proof fn same_ratio(
   require times > 0, other_times > 0
   require part * times == other * other_times, whole * times == other_whole * other_times
   claim part * other_whole == other * whole and (whole > 0) == (other_whole > 0)
-
-  prove part * other_whole * times == other * whole * times
 }
 
 proof fn college_scales(sheet: Worksheet, picks: [Bool], offers: Offers, s: Int, at: Int) {
@@ -85,12 +83,6 @@ proof fn results_scale(sheet: Worksheet) {
     s => scenario(sheet, s),
     s => power(per_college, end) * meaning.weight(sheet, s),
   )
-  sum_scaled(
-    all_scenarios(sheet),
-    power(per_college, end),
-    s => meaning.weight(sheet, s),
-    s => power(per_college, end) * meaning.weight(sheet, s),
-  )
 }
 
 // The chance, in one scenario now, that the first `to` colleges decide as ending up at `at` needs.
@@ -110,7 +102,6 @@ proof fn ends_in_scales(sheet: Worksheet, picks: [Bool], s: Int, at: Int, to: In
 
   if to > 0 {
     ends_in_scales(sheet, picks, s, at, to - 1)
-    college_scales(sheet, picks, :affordable, s, to - 1)
     last = to - 1
     hit = meaning.hit(sheet, picks, s, last)
     now = if last < at { per_college - hit } else if last == at { hit } else { per_college }

@@ -54,6 +54,5 @@ proof fn swap_keeps_weight(sheet: Worksheet, other: Worksheet, at: Int, s: Int, 
     prove meaning.likelihood(sheet, s, at + 1) == meaning.likelihood(other, s, at)
   } else if to > 0 {
     swap_keeps_weight(sheet, other, at, s, to - 1)
-    prove meaning.likelihood(sheet, s, to - 1) == meaning.likelihood(other, s, to - 1)
   }
 }

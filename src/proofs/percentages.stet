@@ -32,13 +32,6 @@ proof fn worth_of_fraction(text: [u8], part: Int, whole: Int) {
   require text != "<0.01%", text != ">99.99%"
   require part >= 0, figures.dividend(text) * whole == 100 * part * figures.divisor(text)
   claim figures.worth(text, whole) == certain * part
-
-  division_is_unique(
-    figures.dividend(text) * certain * whole,
-    100 * figures.divisor(text),
-    certain * part,
-    0,
-  )
 }
 
 // If the digits of `number` over `whole` end after some number of places, they end within as many
@@ -51,16 +44,9 @@ proof fn ends_within_bits(number: Int, whole: Int, places: Int, bits: Int) {
   if whole % 2 == 0 or whole % 5 == 0 {
     factor = if whole % 2 == 0 { 2 } else { 5 }
     smaller = whole / factor
-    long = number * power(10, places)
-    division_is_unique(long, smaller, long / whole * factor, 0)
     ends_within_bits(number, smaller, places, bits - 1)
-    short = number * power(10, bits - 1)
-    prove short == short / smaller * smaller
-    prove number * power(10, bits) == 10 * short
-    division_is_unique(10 * short, whole, short / smaller * (10 / factor), 0)
   } else {
     needs_no_places(number, whole, places)
-    division_is_unique(number * power(10, bits), whole, number / whole * power(10, bits), 0)
   }
 }
 
@@ -72,7 +58,6 @@ proof fn needs_no_places(number: Int, whole: Int, places: Int) {
 
   if places > 0 {
     short = number * power(10, places - 1)
-    prove number * power(10, places) == 10 * short
     cancel_ten(short, whole)
     needs_no_places(number, whole, places - 1)
   }
@@ -92,9 +77,7 @@ proof fn cancel_ten(number: Int, whole: Int) {
 
   tens = (times * whole + 1) / 10
   prove 10 * tens == times * whole + 1
-  quotient = 10 * number / whole
-  prove 10 * number == quotient * whole
-  prove 10 * tens * number == quotient * tens * whole
-  prove number == (quotient * tens - times * number) * whole
-  division_is_unique(number, whole, quotient * tens - times * number, 0)
+
+  // Multiplying that by the number makes it a difference of two multiples of the whole.
+  prove number == (10 * number / whole * tens - times * number) * whole
 }
