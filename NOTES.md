@@ -1,7 +1,11 @@
 # Notes
 
 ## Open questions about the spec
-None.
+- What should be said when more colleges are required or already applied to than `--max-colleges`
+  allows? The ticket gives no words for it. Rules 2, 11 and 13 leave no list, so for now the command
+  exits with 1, after "No list can meet the limits." and a line such as "The required colleges alone
+  number 3, and the cap is 2 colleges." If their fees are over the budget too, it gives only that
+  reason, as it does without a cap.
 
 ## Rules that must always hold
 1. The fees of the suggested list are never more than my budget.
@@ -22,6 +26,11 @@ None.
     budget.
 12. The limit on risk and the choice of the best list go by the exact new chances, never by rounded
     ones.
+13. A suggested list never has more colleges than my cap. Every college on it counts, even one
+    that's free, required or has a status.
+14. No list within my cap and my other limits is better than the one that I'm given.
+15. Without a cap, the answers and the speed are as if there were no such option. A cap that's at
+    least the number of colleges in the file changes no suggested list.
 
 ## Other rules that a user would notice
 - A list that's exactly at the budget, or exactly at the limit on risk, is allowed.
@@ -38,6 +47,8 @@ None.
   is marked as required. The safest list that it names has every college with a status, even one
   that has denied the student.
 - A college that has denied the student, or is unaffordable, keeps its place in the ranking.
+- The cap has no upper limit, and `4.0` or `1,000` is refused. When the risk is too high, the reason
+  gives the cap even if it's more than the file has colleges.
 - `--max-risk` without `--budget` is refused. A repeated option takes its last value.
 - Two colleges can't share a rank. Only the order of ranks counts, so ranks 1, 5 and 9 are printed
   as choices 1, 2 and 3. The order of the rows makes no difference.
