@@ -328,7 +328,7 @@ test "a refusal that doesn't mention the required colleges holds without them" (
     colleges: sheet.colleges.map(college => College { ..college, is_required: false }),
   }
 
-  some_list_would_do = model.lists_within(all_optional, limits.budget)
+  some_list_would_do = model.lists_within(all_optional, limits.budget, none)
     .any(picks => model.is_within_limit(model.destinations(sheet, picks), limits.max_risk))
 
   with_tool(() => {

@@ -265,6 +265,10 @@ pub spec fn committed_fees(sheet: Worksheet) -> Int {
   sheet.colleges.sum(college => if is_committed(college) { college.fee.units } else { 0 })
 }
 
+pub spec fn committed_count(sheet: Worksheet) -> Int {
+  sheet.colleges.count(college => is_committed(college))
+}
+
 // Every committed college is picked, as far as the picks go.
 pub spec fn keeps_committed(sheet: Worksheet, picks: [Bool]) -> Bool {
   picks.size <= sheet.colleges.size

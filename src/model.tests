@@ -183,8 +183,9 @@ pub fn is_within_limit(chances: [Nat], max_risk: Percent) -> Bool {
   times(chances[0], 10_000).compare(times(total(chances), max_risk.units)) <= 0
 }
 
-// Every list that has the required colleges and those with a status, and fits the budget.
-pub fn lists_within(sheet: Worksheet, budget: Dollars) -> List<List<Bool>> {
+// Every list that has the required colleges and those with a status, and fits the budget and the
+// cap.
+pub fn lists_within(sheet: Worksheet, budget: Dollars, cap: Nat?) -> List<List<Bool>> {
   var lists = List<List<Bool>>()
   for bits in 0..(1 << sheet.colleges.size) {
     picks = picks_of(bits, sheet.colleges.size)
@@ -194,7 +195,9 @@ pub fn lists_within(sheet: Worksheet, budget: Dollars) -> List<List<Bool>> {
       if picks[at] { cents += entry.fee.units } else if is_needed { lacks_one = true }
     }
 
-    if cents <= budget.units and not lacks_one { lists.push(picks) }
+    length = Nat.from_u64(u64(picks.count(is_picked => is_picked)))
+    is_too_long = cap is some(most) and length.compare(most) > 0
+    if cents <= budget.units and not lacks_one and not is_too_long { lists.push(picks) }
   }
 
   lists

@@ -91,7 +91,8 @@ pub fn advice(
 ) -> (Int, List<List<Text>>) {
   refusal = "No list can meet the limits."
   money = "${two_places(budget.units)}"
-  lists = model.lists_within(sheet, budget).map(picks => (picks, model.destinations(sheet, picks)))
+  lists =
+    model.lists_within(sheet, budget, none).map(picks => (picks, model.destinations(sheet, picks)))
   if lists.is_empty() {
     cents = sheet.colleges
       .filter(college => college.is_required or college.status is not none)

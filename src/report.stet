@@ -1,4 +1,5 @@
 // The text that the command prints.
+import big { Nat }
 import unicode
 import ./figures
 import ./meaning
@@ -32,6 +33,8 @@ pub fn suggestion(sheet: Worksheet, limits: Limits, advice: Advice, precision: P
       search.fits(sheet, limits, picks) and search.is_safe_enough(sheet, limits, picks)
     :committed_cost_too_much(fees) =>
       fees.units == meaning.committed_fees(sheet) and fees > limits.budget
+    :too_many_committed(count) =>
+      count == meaning.committed_count(sheet) and not search.is_within_cap(limits, count)
     :too_risky(safest) =>
       search.fits(sheet, limits, safest) and not search.is_safe_enough(sheet, limits, safest)
   }
@@ -45,30 +48,45 @@ pub fn suggestion(sheet: Worksheet, limits: Limits, advice: Advice, precision: P
       list_section("Suggested list", list, sheet.has_statuses(), precision)
     }
     :committed_cost_too_much(fees) => {
-      colleges = if sheet.has_statuses() {
-        "colleges that are required or already applied to"
-      } else {
-        "required colleges alone"
-      }
-
       """
         No list can meet the limits.
-        The {colleges} cost ${fees}, and the budget is ${limits.budget}.
+        The {committed_colleges(sheet)} cost ${fees}, and the budget is ${limits.budget}.
+
+        """
+    }
+    :too_many_committed(count) => {
+      cap = limits.max_colleges else panic("only a cap makes them too many")
+      """
+        No list can meet the limits.
+        The {committed_colleges(sheet)} number {count}, and the cap is {cap_text(cap)}.
 
         """
     }
     :too_risky(safest) => {
       risk = lowest_risk(sheet, limits, safest, precision)
+      and_cap = if limits.max_colleges is some(cap) { " and {cap_text(cap)}" } else { "" }
       has_required = sheet.colleges.any(college => college.is_required)
       condition = if has_required { ", and with every required college" } else { "" }
       """
         No list can meet the limits.
-        Within ${limits.budget}{condition}, the chance of no affordable offer can't get down to {limits.max_risk}%.
+        Within ${limits.budget}{and_cap}{condition}, the chance of no affordable offer can't get down to {limits.max_risk}%.
         The lowest that it gets is {risk}, with {names(sheet, safest)}.
 
         """
     }
   }
+}
+
+fn committed_colleges(sheet: Worksheet) -> Text {
+  if sheet.has_statuses() {
+    "colleges that are required or already applied to"
+  } else {
+    "required colleges alone"
+  }
+}
+
+fn cap_text(cap: Nat) -> Text {
+  if cap.to_u64() == 1 { "1 college" } else { "{cap} colleges" }
 }
 
 // What the student would check: the fees add up to no more than the budget, each college that's

@@ -11,19 +11,33 @@ import ./results
 import ./stretch { Stretch, describe }
 import ./worksheet { Dollars, Percent, Worksheet, certain, per_college }
 
-// `max_risk` is the most that the chance of no affordable offer may be.
-pub data Limits { budget: Dollars, max_risk: Percent }
+// `max_risk` is the most that the chance of no affordable offer may be. `max_colleges` is the cap
+// on the length of the list.
+pub data Limits { budget: Dollars, max_risk: Percent, max_colleges: Nat? = none }
+
+// The most colleges that a list may have, of so many.
+fn Limits.most_of(self, count: Size) -> Size {
+  cap = @max_colleges else return count
+  if cap.to_u64() is some(most) and most < u64(count) { Size(most) } else { count }
+}
 
 pub type Advice =
   | apply_to(List<Bool>)
   | committed_cost_too_much(Dollars)
+  | too_many_committed(Size)
   | too_risky(safest: List<Bool>)  // No list meets the limit, and this one comes closest.
 
-// The list has every college that's required or has been applied to, and is within the budget.
+// The list has every college that's required or has been applied to, and is within the budget and
+// the cap.
 pub spec fn fits(sheet: Worksheet, limits: Limits, picks: [Bool]) -> Bool {
   picks.size == sheet.colleges.size
     and meaning.keeps_committed(sheet, picks)
     and meaning.fees(sheet, picks, picks.size) <= limits.budget.units
+    and is_within_cap(limits, picks.count_of(true))
+}
+
+pub spec fn is_within_cap(limits: Limits, count: Int) -> Bool {
+  if limits.max_colleges is some(cap) { count <= cap.value() } else { true }
 }
 
 pub spec fn is_safe_enough(sheet: Worksheet, limits: Limits, picks: [Bool]) -> Bool {
@@ -50,7 +64,8 @@ pub spec fn is_better(sheet: Worksheet, a: [Bool], b: [Bool]) -> Bool {
 }
 
 pub fn advise(sheet: Worksheet, limits: Limits) -> Advice {
-  // A suggested list is within the budget, has every committed college and meets the limit on risk.
+  // A suggested list is within the budget and the cap, has every committed college and meets the
+  // limit on risk.
   claim if result is :apply_to(picks) {
     fits(sheet, limits, picks) and is_safe_enough(sheet, limits, picks)
   }
@@ -67,7 +82,7 @@ pub fn advise(sheet: Worksheet, limits: Limits) -> Advice {
     if fits(sheet, limits, rival) {
       match result {
         :apply_to(_) => true
-        :committed_cost_too_much(_) => false
+        :committed_cost_too_much(_) | :too_many_committed(_) => false
         :too_risky(safest) => meaning.risk(sheet, safest) <= meaning.risk(sheet, rival)
       }
     }
@@ -80,6 +95,12 @@ pub fn advise(sheet: Worksheet, limits: Limits) -> Advice {
     == (meaning.committed_fees(sheet) > limits.budget.units)
   claim if result is :committed_cost_too_much(fees) { fees.units == meaning.committed_fees(sheet) }
 
+  // Otherwise they're blamed just when they're over the cap, and for their real number.
+  claim (result is :too_many_committed(_))
+    == (meaning.committed_fees(sheet) <= limits.budget.units
+      and not is_within_cap(limits, meaning.committed_count(sheet)))
+  claim if result is :too_many_committed(count) { count == meaning.committed_count(sheet) }
+
   committed = sheet.colleges.map(college => college.is_committed())
   committed_fees = sheet.fees(committed)
   prove every rival: List<Bool> {
@@ -91,13 +112,19 @@ pub fn advise(sheet: Worksheet, limits: Limits) -> Advice {
 
   if committed_fees > limits.budget { return :committed_cost_too_much(committed_fees) }
 
+  committed_count = sheet.colleges.count(college => college.is_committed())
+  most = limits.most_of(sheet.colleges.size)
+  if committed_count > most { return :too_many_committed(committed_count) }
+
   spare = limits.budget - committed_fees
+  slots = most - committed_count
   whole = results.scenario_chances(sheet).whole.mul(nat(per_college).pow(sheet.colleges.size))
   lined_up = Lineup.of(sheet)
   search = Search {
     sheet: lined_up.sheet,
     open_scenarios: results.open_scenarios(lined_up.sheet),
     spare,
+    slots,
     max_risk: nat(limits.max_risk.units).mul(whole),
     bounds: Bounds.new(lined_up.sheet, spare),
   }
@@ -140,15 +167,18 @@ fn Score.beats(self, other: Score) -> Bool {
 
 // A list on which only the first colleges have been decided. It has a stretch of those for each
 // scenario, weighted by its chance. The money that's spare is what's left of the budget after the
-// picks so far and all the committed colleges. No way of finishing it beats its score.
-data Draft { picks: List<Bool>, stretches: List<Stretch>, score: Score }
+// picks so far and all the committed colleges, and `slots` is what's left of the cap after them. No
+// way of finishing it beats its score.
+data Draft { picks: List<Bool>, stretches: List<Stretch>, slots: Size, score: Score }
 
-// `sheet` is in the lineup's order. `spare` is the budget less the committed colleges' fees.
-// `max_risk` is out of the same whole as a score's risk, times `certain`.
+// `sheet` is in the lineup's order. `spare` is the budget less the committed colleges' fees, and
+// `slots` is how many others may be picked. `max_risk` is out of the same whole as a score's risk,
+// times `certain`.
 type Search {
   sheet: Worksheet,
   open_scenarios: List<Size>,
   spare: Dollars,
+  slots: Size,
   max_risk: Nat,
   bounds: Bounds,
 }
@@ -174,7 +204,9 @@ fn Search.explore(self, draft: Draft, edit best: Draft?) {
 
   proof next_college_is_decided(self, draft.picks, draft.score.spare.units)
   if college.is_committed() { return @explore(@decided(draft, true), edit best) }
-  if college.fee > draft.score.spare { return @explore(@decided(draft, false), edit best) }
+  if college.fee > draft.score.spare or draft.slots == 0 {
+    return @explore(@decided(draft, false), edit best)
+  }
 
   var first = @decided(draft, true), second = @decided(draft, false)
 
@@ -225,7 +257,8 @@ fn Search.has_twin_next(self, at: Size) -> Bool {
 fn Search.first_draft(self) -> Draft {
   claim @is_sound(result) and result.picks.is_empty()
 
-  @draft([], results.scenario_chances(@sheet).parts.map(weight => Stretch.start(weight)), @spare)
+  stretches = results.scenario_chances(@sheet).parts.map(weight => Stretch.start(weight))
+  @draft([], stretches, @spare, @slots)
 }
 
 // The draft with its next college picked or left out.
@@ -252,7 +285,8 @@ fn Search.decided(self, draft: Draft, is_picked: Bool) -> Draft {
   }
 
   fee: Dollars = if is_picked { @sheet.colleges[at].extra_fee() } else { 0 }
-  @draft(picks, stretches, draft.score.spare - fee)
+  slots = if is_picked { @sheet.colleges[at].extra_slots() } else { 0 }
+  @draft(picks, stretches, draft.score.spare - fee, draft.slots - slots)
 }
 
 fn Search.draft(
@@ -260,6 +294,7 @@ fn Search.draft(
   take picks: List<Bool>,
   take stretches: List<Stretch>,
   spare: Dollars,
+  slots: Size,
 ) -> Draft {
   proved require @can_start(picks, spare.units) and describe(stretches, @sheet, picks)
   claim @is_sound(result) and result.picks == old picks
@@ -273,5 +308,5 @@ fn Search.draft(
     if @allows(rival) and picks.is_prefix_of(rival) { not @standing(rival).beats(score.standing()) }
   }
 
-  Draft { picks, stretches, score }
+  Draft { picks, stretches, slots, score }
 }

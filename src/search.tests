@@ -124,6 +124,7 @@ test "colleges that can't change the outcome change neither the advice nor the w
     :apply_to(picks) => :apply_to([true] + left_out + picks[1..])
     :too_risky(picks) => :too_risky([true] + left_out + picks[1..])
     :committed_cost_too_much(_) => panic("the required college is free")
+    :too_many_committed(_) => panic("there's no cap")
   }
 
   expect advise(Worksheet { scenarios, colleges: [sure] + useless + useful }, limits) == expected
@@ -217,11 +218,41 @@ test "colleges that only differ in a scenario that's ruled out don't slow the se
     == :apply_to(List.filled(17, true) + List.filled(24, false))
 }
 
+fn capped(cap: Size, budget: Dollars, max_risk: Percent = 100) -> Limits {
+  Limits { budget, max_risk, max_colleges: nat(cap) }
+}
+
+test "free colleges count toward the cap, which the safest list keeps to as well" {
+  sheet = one_scenario([college(0, [60]), college(0, [60]), college(0, [90])])
+
+  expect advise(sheet, capped(3, 0)) == :apply_to([true, true, true])
+  expect advise(sheet, capped(2, 0, max_risk: 16)) == :apply_to([true, true, false])
+  expect advise(sheet, capped(2, 0, max_risk: 15.99)) == :apply_to([true, false, true])
+  expect advise(sheet, capped(2, 0, max_risk: 3.99)) == :too_risky([true, false, true])
+}
+
+test "a college that's required or has a status counts once toward the cap" {
+  sent = College {
+    name: "Sent",
+    fee: 60,
+    is_required: each(false, true),
+    status: each(Status.all),
+    prospects: [Prospect { admit: 50, aid: 50 }],
+  }
+
+  sheet = one_scenario([college(0, [100]), sent, required(college(0, [10]))])
+
+  expect advise(sheet, capped(3, 60)) == :apply_to([true, true, true])
+  expect advise(sheet, capped(2, 60)) == :apply_to([false, true, true])
+  expect advise(sheet, capped(1, 60)) == :too_many_committed(2)
+  expect advise(sheet, capped(1, 59.99)) == :committed_cost_too_much(60)
+}
+
 // Checks the advice against every list that there is.
 fn check_advice(sheet: Worksheet, limits: Limits, chances_of: fn([Bool]) -> List<Nat>) {
-  lists = model.lists_within(sheet, limits.budget)
+  lists = model.lists_within(sheet, limits.budget, limits.max_colleges)
   match advise(sheet, limits) {
-    :committed_cost_too_much(_) => { expect lists.is_empty() }
+    :committed_cost_too_much(_) | :too_many_committed(_) => { expect lists.is_empty() }
     :too_risky(safest) => {
       expect lists.has(safest)
       least_risk = chances_of(safest)[0]
@@ -284,6 +315,37 @@ test "with statuses, the advice matches the model" (
   if has_worths { sheet = sample_files.with_worths(edit rng, sheet) }
   limits = Limits { budget: Dollars.units(steps * 2_500), max_risk: risk.percent() }
   check_advice(sheet, limits, picks => model.destinations(sheet, picks))
+}
+
+type Cap = Int where 1 <= it <= 6
+
+test "with a cap, the advice matches the model" (
+  seed: u64,
+  cuts: [Estimate; 2],
+  sketches: List<Sketch>,
+  cap: Cap,
+  steps: Steps,
+  risk: Estimate,
+) {
+  var rng = random.new(seed), sheet = model.sketched(cuts, sketches.first_items(5))
+  if rng.below(2) == 0 { sheet = sample_files.with_worths(edit rng, sheet) }
+  if rng.below(3) == 0 { sheet = sample_files.with_statuses(edit rng, sheet) }
+  limits = capped(cap, Dollars.units(steps * 2_500), risk.percent())
+  check_advice(sheet, limits, picks => model.destinations(sheet, picks))
+}
+
+test "a cap of at least the number of colleges changes no advice" (
+  seed: u64,
+  cuts: [Estimate; 2],
+  sketches: List<Sketch>,
+  steps: Steps,
+  risk: Estimate,
+) {
+  var rng = random.new(seed), sheet = model.sketched(cuts, sketches.first_items(8))
+  if rng.below(2) == 0 { sheet = sample_files.with_worths(edit rng, sheet) }
+  if rng.below(3) == 0 { sheet = sample_files.with_statuses(edit rng, sheet) }
+  limits = capped(sheet.colleges.size + rng.below(3), Dollars.units(steps * 2_500), risk.percent())
+  expect advise(sheet, limits) == advise(sheet, Limits { ..limits, max_colleges: none })
 }
 
 test "with worths, a college that can't make an affordable offer changes no suggestion" (
@@ -361,6 +423,7 @@ test "lining up equal worths and skipping twins loses no better list" (
   cuts: [Estimate; 2],
   kinds: [Sketch; 3],
   has_statuses: Bool,
+  cap: Cap,
   steps: Steps,
   risk: Estimate,
 ) {
@@ -374,5 +437,7 @@ test "lining up equal worths and skipping twins loses no better list" (
   var sheet = sample_files.with_worths(edit rng, model.sketched(cuts, sketches))
   if has_statuses { sheet = sample_files.with_statuses(edit rng, sheet) }
   limits = Limits { budget: Dollars.units(steps * 2_500), max_risk: risk.percent() }
-  check_advice(sheet, limits, picks => odds.destinations(sheet, picks).parts)
+  for tried in [limits, Limits { ..limits, max_colleges: nat(cap) }] {
+    check_advice(sheet, tried, picks => odds.destinations(sheet, picks).parts)
+  }
 }

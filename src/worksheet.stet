@@ -72,6 +72,11 @@ pub fn College.extra_fee(self) -> Dollars {
   if @is_committed() { 0 } else { @fee }
 }
 
+// The same for the number of colleges on the list.
+pub fn College.extra_slots(self) -> Size {
+  if @is_committed() { 0 } else { 1 }
+}
+
 // The colleges are in the student's order, with the first choice first. A list of applications is
 // written as `picks`, which has a Bool for each of them.
 pub data Worksheet { scenarios: List<Scenario>, colleges: List<College> }
