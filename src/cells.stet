@@ -1,10 +1,12 @@
 // Reads single values as people type them, in a cell or on the command line.
+import big { Nat }
 import decimal
 import unicode
 import ./worksheet { Dollars, Money, Percent, Percentage, Status, Worth }
 
 pub const percent_rule = "a percentage from 0 to 100, with at most two decimal places"
 pub const dollars_rule = "an amount such as 75 or 62.50"
+pub const cap_rule = "a whole number, 1 or more"
 pub const status_rule = "applied, denied, admitted, affordable, unaffordable or blank"
 
 pub fn percent(text: Str) -> Percent? {
@@ -26,6 +28,12 @@ pub fn rank(text: Str) -> Int? {
   if number >= 1 { number } else { none }
 }
 
+// No number is too large. As with a rank, it may start with a plus sign.
+pub fn cap(text: Str) -> Nat? {
+  number = try Nat.parse_decimal(text.trim_prefix("+"), max_digits: text.size)
+  if number.is_zero() { none } else { number }
+}
+
 pub fn worth(text: Str) -> Worth? { Worth.of(try text.to_int()) }
 
 pub fn status(text: Str) -> Status? { Status.from_name(text.lower_ascii()) }
@@ -45,6 +53,13 @@ expect ["-5", "1.005", "1,000", "", "1e30"].all(text => dollars(text) is none)
 expect dollars("1.500") is none and percent("50.000") is none
 expect shown_name("Oak\u{200e}\tNorth \u{200f}") == "Oak\u{fffd}North "
 expect rank("3") == 3 and ["0", "1.5", ""].all(text => rank(text) is none)
+expect cap("1") == Nat.from_u64(1) and cap("+08") == Nat.from_u64(8)
+expect cap("100000000000000000000") == Nat.from_u64(10).pow(20)
+
+expect ["0", "00", "-1", "2.5", "4.0", "1,000", "1_0", "1e3", "++1", "+", "four", ""].all(
+  text => cap(text) is none
+)
+
 expect worth("1") == 1 and worth("100") == 100
 expect ["0", "101", "-5", "7.5", "80.0", "80%", "high", ""].all(text => worth(text) is none)
 expect status("denied") == :denied and status("UnAffordable") == :unaffordable

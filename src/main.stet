@@ -13,11 +13,16 @@ data Options {
   file: cli.File,   // a CSV file of scenarios and colleges
   budget: Text?,    // suggest a list whose fees total at most this
   max_risk: Text?,  // the highest chance of no affordable offer that the suggested list may have
-  exact: Bool,      // print every digit of each chance
+  // the most colleges on the suggested list, counting free, required and sent ones
+  max_colleges: Text?,
+  exact: Bool,  // print every digit of each chance
 }
 
 Options is cli.Cli {
-  file as "FILE", budget as "--budget DOLLARS", max_risk as "--max-risk PERCENT"
+  file as "FILE",
+  budget as "--budget DOLLARS",
+  max_risk as "--max-risk PERCENT",
+  max_colleges as "--max-colleges NUMBER"
 }
 
 const program = "college-list"
@@ -32,6 +37,7 @@ fn bad_option(message: Str) -> cli.Error { cli.invalid(program, system.unquoted_
 fn Options.limits(self) -> Limits? {
   typed_budget = @budget else {
     if @max_risk is not none { fail bad_option("--max-risk needs a --budget") }
+    if @max_colleges is not none { fail bad_option("--max-colleges needs a --budget") }
     return none
   }
 
@@ -39,7 +45,10 @@ fn Options.limits(self) -> Limits? {
     cells.dollars(typed_budget) else fail bad_option("--budget has to be {cells.dollars_rule}")
   max_risk = cells.percent(@max_risk else "100")
     else fail bad_option("--max-risk has to be {cells.percent_rule}")
-  Limits { budget, max_risk }
+  typed_cap = @max_colleges else return Limits { budget, max_risk }
+  max_colleges =
+    cells.cap(typed_cap) else fail bad_option("--max-colleges has to be {cells.cap_rule}")
+  Limits { budget, max_risk, max_colleges }
 }
 
 // Prints the message on standard error, with any control characters escaped, and returns the code.

@@ -3,6 +3,7 @@ import random { Rng }
 import server/scenarios { CommandResult, run_command, start_command, write_file }
 import ./model
 import ./model_page
+import ./odds { nat }
 import ./sample_files { ScenarioCount }
 import ./worksheet { College, Dollars, Percent, Status, Worksheet }
 
@@ -216,10 +217,12 @@ fn check_page(edit rng: Rng, sheet: Worksheet, limits: Limits, is_exact: Bool) -
   budget = sample_files.number(edit rng, limits.budget.units)
   max_risk = sample_files.number(edit rng, limits.max_risk.units)
   exact = if is_exact { " --exact" } else { "" }
-  result = run_command("in.csv --budget {budget} --max-risk {max_risk}{exact}")
+  cap = if limits.max_colleges is some(most) { " --max-colleges {most}" } else { "" }
+  result = run_command("in.csv --budget {budget} --max-risk {max_risk}{cap}{exact}")
 
   all = model_page.section("Whole list", sheet, List.filled(sheet.colleges.size, true), is_exact)
-  (exit_code, endings) = model_page.advice(sheet, limits.budget, limits.max_risk, is_exact)
+  (exit_code, endings) =
+    model_page.advice(sheet, limits.budget, limits.max_risk, limits.max_colleges, is_exact)
   printed = model_page.unaligned(result.stdout)
   ending = endings.first_where(lines => printed.last_items(lines.size) == lines) else endings[0]
   expect printed == model_page.opening(sheet, is_exact) + all + [""] + ending
@@ -273,6 +276,28 @@ test "with statuses, a file's text gives the model's page, digit for digit" (
   })
 }
 
+fn any_capped_limits(edit rng: Rng, sheet: Worksheet) -> Limits {
+  cap = 1 + rng.below(sheet.colleges.size + 1)
+  Limits { ..any_limits(edit rng, sheet), max_colleges: nat(cap) }
+}
+
+test "with a cap, a file's text gives the model's page, digit for digit" (
+  seed: u64,
+  college_count: CollegeCount,
+  scenario_count: ScenarioCount,
+  has_worths: Bool,
+  has_statuses: Bool,
+  is_exact: Bool,
+) with scenarios {
+  var rng = random.new(seed)
+  var sheet = sample_files.any_sheet(edit rng, college_count, scenario_count)
+  if has_worths { sheet = sample_files.with_worths(edit rng, sheet) }
+  if has_statuses { sheet = sample_files.with_statuses(edit rng, sheet) }
+  limits = any_capped_limits(edit rng, sheet)
+
+  with_tool(() => { _ = check_page(edit rng, sheet, limits, is_exact) })
+}
+
 // The tests above would pass even if their inputs only ever led to one kind of page.
 test "made-up files give every kind of page" with scenarios {
   with_tool(() => {
@@ -308,6 +333,28 @@ test "made-up files with statuses give every kind of page" with scenarios {
       "Suggested",
       "Still to send: 0 colleges",
       "/",
+    ] {
+      expect pages.contains(words)
+    }
+  })
+}
+
+test "made-up files with a cap give every kind of page" with scenarios {
+  with_tool(() => {
+    var rng = random.new(1), pages = ""
+    for round in 0..300 {
+      var sheet = sample_files.any_sheet(edit rng, 4, 2)
+      if round % 3 == 0 { sheet = sample_files.with_statuses(edit rng, sheet) }
+      pages += check_page(edit rng, sheet, any_capped_limits(edit rng, sheet), false)
+    }
+
+    for words in [
+      "Suggested list: 3 colleges",
+      "alone cost",
+      "alone number",
+      "already applied to number",
+      "and 1 college, the chance",
+      "and 2 colleges, and with every required college",
     ] {
       expect pages.contains(words)
     }
@@ -385,6 +432,48 @@ test "the owner's early rounds" with scenarios {
   })
 }
 
+test "the owner's capped lists" with scenarios {
+  (name, cap, options, exit_code) = each(
+    ("eight", 4, "--budget 475 --max-risk 5", 0),
+    ("eight", 2, "--budget 475 --max-risk 3", 1),
+    ("free", 2, "--budget 0 --exact", 0),
+    ("free", 1, "--budget 0 --max-risk 30", 1),
+    ("one_denial", 3, "--budget 130 --max-risk 10", 0),
+    ("certain", 20, "--budget 200", 0),
+  )
+
+  with_tool(() => {
+    write_file("in.csv", golden_text("{name}.csv"))
+    expect run_command("in.csv {options} --max-colleges {cap}")
+      == CommandResult { exit_code, stdout: golden_text("{name}_cap_{cap}.txt") }
+  })
+}
+
+test "when too many colleges are required or applied to, it says so" with scenarios {
+  reason = """
+    No list can meet the limits.
+    The colleges that are required or already applied to number 3, and the cap is 2 colleges.
+
+    """
+
+  with_tool(() => {
+    write_file("in.csv", golden_text("two_denials.csv"))
+    result = run_command("in.csv --budget 300 --max-colleges 2")
+    expect result.exit_code == 1 and result.stdout.ends_with(reason)
+  })
+}
+
+test "no cap is too large" with scenarios {
+  cap = each("1000", "18446744073709551615", "18446744073709551617")
+
+  with_tool(() => {
+    command = "in.csv --budget 200"
+    expect run_command("{command} --max-colleges {cap}") == run_command(command)
+    expect run_command("{command} --max-risk 0 --max-colleges {cap}").stdout
+      .contains("Within $200.00 and {cap} colleges, the chance")
+  })
+}
+
 test "impossible results and unknown statuses are mistakes in the file" with scenarios {
   (colleges, words) = each(
     (
@@ -418,6 +507,11 @@ test "limits that make no sense are refused" with scenarios {
     ("--budget=-1", "--budget has to be an amount"),
     ("--budget 100 --max-risk 101", "--max-risk has to be a percentage"),
     ("--max-risk 5", "--max-risk needs a --budget"),
+    ("--budget 100 --max-colleges 0", "--max-colleges has to be a whole number"),
+    ("--budget 100 --max-colleges -1", "--max-colleges has to be a whole number"),
+    ("--budget 100 --max-colleges 2.5", "--max-colleges has to be a whole number"),
+    ("--budget 100 --max-colleges=", "--max-colleges has to be a whole number"),
+    ("--max-colleges 2", "--max-colleges needs a --budget"),
     ("--budget 1.500", "--budget has to be an amount"),
     ("--budget 100 --max-rsk 5", "--max-rsk"),
   )

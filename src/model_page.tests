@@ -87,23 +87,29 @@ pub fn advice(
   sheet: Worksheet,
   budget: Dollars,
   max_risk: Percent,
+  cap: Nat?,
   is_exact: Bool,
 ) -> (Int, List<List<Text>>) {
   refusal = "No list can meet the limits."
   money = "${two_places(budget.units)}"
+  most = cap.map(number => "{number} college{if "{number}" == "1" { "" } else { "s" }}")
   lists =
-    model.lists_within(sheet, budget, none).map(picks => (picks, model.destinations(sheet, picks)))
+    model.lists_within(sheet, budget, cap).map(picks => (picks, model.destinations(sheet, picks)))
   if lists.is_empty() {
-    cents = sheet.colleges
-      .filter(college => college.is_required or college.status is not none)
-      .sum(college => college.fee.units)
+    needed = sheet.colleges.filter(college => college.is_required or college.status is not none)
+    cents = needed.sum(college => college.fee.units)
     subject = if has_statuses(sheet) {
       "The colleges that are required or already applied to"
     } else {
       "The required colleges alone"
     }
 
-    reason = "{subject} cost ${two_places(cents)}, and the budget is {money}."
+    reason = if cents <= budget.units and most is some(words) {
+      "{subject} number {needed.size}, and the cap is {words}."
+    } else {
+      "{subject} cost ${two_places(cents)}, and the budget is {money}."
+    }
+
     return (1, [[refusal, reason]])
   }
 
@@ -117,7 +123,9 @@ pub fn advice(
 
   safest = lists.filter(((_, own)) => lists.all(((_, rival)) => own[0].compare(rival[0]) <= 0))
   is_free_to_choose = sheet.colleges.all(college => not college.is_required)
-  terms: Text = if is_free_to_choose { money } else { "{money}, and with every required college" }
+  var terms = copy money
+  if most is some(words) { terms += " and {words}" }
+  if not is_free_to_choose { terms += ", and with every required college" }
   limit = "{two_places(max_risk.units)}%"
   (
     1,
