@@ -296,6 +296,21 @@ pub spec fn optional_fees(sheet: Worksheet, picks: [Bool], from: Int, to: Int) -
     + if picks.get(to - 1) == true { optional_fee(sheet, to - 1) } else { 0 }
 }
 
+// 1 for a college, or 0 if it's committed.
+pub spec fn optional_slot(sheet: Worksheet, at: Int) -> Int {
+  if sheet.colleges.get(at) is some(college) and not is_committed(college) { 1 } else { 0 }
+}
+
+// The number of picks in a range that aren't committed.
+pub spec fn optional_slots(sheet: Worksheet, picks: [Bool], from: Int, to: Int) -> Int {
+  decreases to - from
+  claim result >= 0
+
+  if to <= from { return 0 }
+  optional_slots(sheet, picks, from, to - 1)
+    + if picks.get(to - 1) == true { optional_slot(sheet, to - 1) } else { 0 }
+}
+
 // A range's numbers follow from those of its two parts.
 pub proof fn split(sheet: Worksheet, picks: [Bool], s: Int, from: Int, middle: Int, to: Int) {
   require from <= middle <= to

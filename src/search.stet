@@ -126,7 +126,12 @@ pub fn advise(sheet: Worksheet, limits: Limits) -> Advice {
     spare,
     slots,
     max_risk: nat(limits.max_risk.units).mul(whole),
-    bounds: Bounds.new(lined_up.sheet, spare),
+    budget_bounds: Bounds.new(lined_up.sheet, :cents, spare.units),
+    cap_bounds: if most < sheet.colleges.size {
+      Bounds.new(lined_up.sheet, :slots, slots)
+    } else {
+      none
+    },
   }
 
   var best: Draft? = none
@@ -173,16 +178,20 @@ data Draft { picks: List<Bool>, stretches: List<Stretch>, slots: Size, score: Sc
 
 // `sheet` is in the lineup's order. `spare` is the budget less the committed colleges' fees, and
 // `slots` is how many others may be picked. `max_risk` is out of the same whole as a score's risk,
-// times `certain`.
+// times `certain`. There are no `cap_bounds` unless the cap rules out some list.
 type Search {
   sheet: Worksheet,
   open_scenarios: List<Size>,
   spare: Dollars,
   slots: Size,
   max_risk: Nat,
-  bounds: Bounds,
+  budget_bounds: Bounds,
+  cap_bounds: Bounds?,
 }
-  claim @bounds.are_for(@sheet)
+  claim @budget_bounds.are_for(@sheet) and @budget_bounds.scale.resource == :cents
+  claim if @cap_bounds is some(by_cap) {
+    by_cap.are_for(@sheet) and by_cap.scale.resource == :slots
+  }
   claim every s in 0..@sheet.scenarios.size {
     @open_scenarios.has(s) or meaning.weight(@sheet, s) == 0
   }
@@ -299,7 +308,12 @@ fn Search.draft(
   proved require @can_start(picks, spare.units) and describe(stretches, @sheet, picks)
   claim @is_sound(result) and result.picks == old picks
 
-  Stretch { risk, drop } = @bounds.at_best(@sheet, picks, stretches, spare)
+  var at_best = @budget_bounds.at_best(@sheet, picks, stretches, spare.units)
+  if @cap_bounds is some(by_cap) {
+    at_best = bounds.tighter(at_best, by_cap.at_best(@sheet, picks, stretches, slots))
+  }
+
+  Stretch { risk, drop } = take at_best
   excess_risk = risk.mul(nat(certain)).checked_sub(@max_risk) else Nat.zero()
   applications = picks.count(is_picked => is_picked)
   score = Score { excess_risk, drop, risk, spare, applications }

@@ -418,6 +418,19 @@ test "skipping drafts loses no better list" {
   check_advice(sheet, limits, picks => odds.destinations(sheet, picks).parts)
 }
 
+// Sometimes the budget is what runs out, sometimes the cap, and sometimes both.
+test "with a cap, skipping drafts loses no better list" {
+  var rng = random.new(each(0..24)), sheet = realistic(edit rng, 10, each(1, 500))
+  limits = capped(
+    2 + rng.below(6),
+    Dollars.units(10_000 + rng.below(30_000)),
+    Percent.units(1_000 + rng.below(3_000)),
+  )
+
+  if each(false, true) { sheet = sample_files.with_worths(edit rng, sheet) }
+  check_advice(sheet, limits, picks => odds.destinations(sheet, picks).parts)
+}
+
 test "lining up equal worths and skipping twins loses no better list" (
   seed: u64,
   cuts: [Estimate; 2],

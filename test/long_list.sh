@@ -2,6 +2,7 @@
 # Runs the built program, $PROGRAM, on 40 colleges under 5 scenarios. That makes about a trillion
 # lists, so it only finishes in time if the search skips nearly all of them. It does so without
 # worths, with different ones and with equal ones, and then with statuses for a few, half or all.
+# Last, it chooses 8 or 12 of them, with and without money to spare.
 set -eu
 
 awk 'BEGIN {
@@ -70,6 +71,19 @@ check_statuses() {
       }'
 }
 
+# Chooses at most $2 colleges from the file $1, for at most $3 dollars and a risk of $4 percent.
+check_cap() {
+  timeout 60 "$PROGRAM" "$1" --max-colleges "$2" --budget "$3" --max-risk "$4" > out
+  sed -n '/^Suggested list/,/^Number/p' out | tr -d '.%$>' |
+    awk -v cap="$2" -v budget="$3" -v limit="$4" '
+      $2 ~ /^C[0-9]+$/ { count++; fees += $(NF - 1) }
+      /No affordable offer/ { risk = $NF + 0 }
+      END {
+        print "colleges", count, "fees", fees, "risk", risk
+        exit !(1 <= count && count <= cap && fees <= 100 * budget && risk <= 100 * limit)
+      }'
+}
+
 check ranked.csv
 for run in 1 10 40; do
   with_worths "$run" > worths.csv
@@ -81,5 +95,21 @@ for file in ranked.csv worths.csv; do
   for count in 3 20 40; do
     check_statuses "$file" "$count" denied
     check_statuses "$file" "$count" 'denied admitted applied unaffordable affordable'
+  done
+done
+
+with_worths 40 > equal.csv
+for file in ranked.csv worths.csv equal.csv; do
+  for cap in 8 12; do
+    for budget in 450 100000; do
+      check_cap "$file" "$cap" "$budget" 100
+      check_cap "$file" "$cap" "$budget" 10
+
+      code=0
+      timeout 60 "$PROGRAM" "$file" --max-colleges "$cap" --budget "$budget" --max-risk 0.1 > out ||
+        code=$?
+      [ "$code" = 1 ]
+      grep -q "and $cap colleges, and with every required college" out
+    done
   done
 done
