@@ -126,6 +126,7 @@ pub fn advise(sheet: Worksheet, limits: Limits) -> Advice {
     spare,
     slots,
     max_risk: nat(limits.max_risk.units).mul(whole),
+    highest_fee: sheet.colleges.map(college => college.extra_fee()).max() else 0,
     budget_bounds: Bounds.new(lined_up.sheet, :cents, spare.units),
     cap_bounds: if most < sheet.colleges.size {
       Bounds.new(lined_up.sheet, :slots, slots)
@@ -185,6 +186,7 @@ type Search {
   spare: Dollars,
   slots: Size,
   max_risk: Nat,
+  highest_fee: Dollars,
   budget_bounds: Bounds,
   cap_bounds: Bounds?,
 }
@@ -308,12 +310,7 @@ fn Search.draft(
   proved require @can_start(picks, spare.units) and describe(stretches, @sheet, picks)
   claim @is_sound(result) and result.picks == old picks
 
-  var at_best = @budget_bounds.at_best(@sheet, picks, stretches, spare.units)
-  if @cap_bounds is some(by_cap) {
-    at_best = bounds.tighter(at_best, by_cap.at_best(@sheet, picks, stretches, slots))
-  }
-
-  Stretch { risk, drop } = take at_best
+  Stretch { risk, drop } = @at_best(picks, stretches, spare, slots)
   excess_risk = risk.mul(nat(certain)).checked_sub(@max_risk) else Nat.zero()
   applications = picks.count(is_picked => is_picked)
   score = Score { excess_risk, drop, risk, spare, applications }
@@ -323,4 +320,21 @@ fn Search.draft(
   }
 
   Draft { picks, stretches, slots, score }
+}
+
+// The least risk and the least drop that the money and the slots that are left could bring.
+fn Search.at_best(
+  self,
+  start: [Bool],
+  stretches: [Stretch],
+  spare: Dollars,
+  slots: Size,
+) -> Stretch {
+  cap_bounds = @cap_bounds else return @budget_bounds.at_best(@sheet, start, stretches, spare.units)
+  by_cap = cap_bounds.at_best(@sheet, start, stretches, slots)
+
+  // If the money can't run out first, its bounds add nothing, and would double the work.
+  if slots == 0 or spare.units / slots >= @highest_fee.units { return by_cap }
+
+  bounds.tighter(by_cap, @budget_bounds.at_best(@sheet, start, stretches, spare.units))
 }
