@@ -57,9 +57,11 @@ pub fn Lineup.in_ranking(self, picks: [Bool]) -> List<Bool> {
 
 // Every list is just as good in the lineup as it is on the worksheet.
 pub spec fn Lineup.stands_for(self, sheet: Worksheet) -> Bool {
-  @sheet.colleges.size == sheet.colleges.size and every picks: List<Bool> {
-    if picks.size == sheet.colleges.size { are_alike(sheet, picks, @sheet, moved(picks, @swaps)) }
-  }
+  @sheet.colleges.size == sheet.colleges.size
+    and meaning.committed_count(@sheet) == meaning.committed_count(sheet)
+    and every picks: List<Bool> {
+      if picks.size == sheet.colleges.size { are_alike(sheet, picks, @sheet, moved(picks, @swaps)) }
+    }
 }
 
 // The picks in the order that the swaps leave them.

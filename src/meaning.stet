@@ -333,6 +333,28 @@ pub proof fn split_fees(sheet: Worksheet, picks: [Bool], from: Int, middle: Int,
   if middle < to { split_fees(sheet, picks, from, middle, to - 1) }
 }
 
+pub proof fn split_slots(sheet: Worksheet, picks: [Bool], from: Int, middle: Int, to: Int) {
+  require from <= middle <= to
+  decreases to - middle
+  claim optional_slots(sheet, picks, from, to)
+    == optional_slots(sheet, picks, from, middle) + optional_slots(sheet, picks, middle, to)
+
+  if middle < to { split_slots(sheet, picks, from, middle, to - 1) }
+}
+
+// A list is made of the committed colleges and those that take a slot.
+pub spec fn length_adds_up(sheet: Worksheet, picks: [Bool]) -> Bool {
+  picks.size != sheet.colleges.size
+    or not keeps_committed(sheet, picks)
+    or picks.count_of(true) == committed_count(sheet) + optional_slots(sheet, picks, 0, picks.size)
+}
+
+pub proof fn count_picks(sheet: Worksheet, picks: [Bool]) {
+  claim length_adds_up(sheet, picks)
+
+  if keeps_committed(sheet, picks) { count_first_picks(sheet, picks, picks.size) }
+}
+
 // The numbers for a range don't depend on what's picked outside it.
 pub proof fn same_range(sheet: Worksheet, a: [Bool], b: [Bool], s: Int, from: Int, to: Int) {
   require every at in from..to { a.get(at) == b.get(at) }
@@ -351,6 +373,7 @@ pub proof fn same_start(sheet: Worksheet, start: [Bool], picks: [Bool], s: Int, 
   claim all_miss(sheet, start, s, 0, to) == all_miss(sheet, picks, s, 0, to)
   claim passed(sheet, start, s, 0, to) == passed(sheet, picks, s, 0, to)
   claim optional_fees(sheet, start, 0, to) == optional_fees(sheet, picks, 0, to)
+  claim optional_slots(sheet, start, 0, to) == optional_slots(sheet, picks, 0, to)
 
   if to > 0 { same_start(sheet, start, picks, s, to - 1) }
 }

@@ -89,12 +89,13 @@ fn cap_text(cap: Nat) -> Text {
   if cap.to_u64() == 1 { "1 college" } else { "{cap} colleges" }
 }
 
-// What the student would check: the fees add up to no more than the budget, each college that's
-// required or has been applied to has a row, and the figure for no affordable offer isn't above the
-// limit.
+// What the student would check: the fees add up to no more than the budget, there are no more rows
+// than the cap, each college that's required or has been applied to has a row, and the figure for
+// no affordable offer isn't above the limit.
 spec fn keeps_limits(list: Summary, sheet: Worksheet, limits: Limits) -> Bool {
   whole = meaning.whole(sheet)
   list.destinations.sum(row => row.college.fee.units) <= limits.budget.units
+    and not (limits.max_colleges is some(cap) and list.destinations.size > cap.value())
     and (every at, college in sheet.colleges {
       (not college.is_required and college.status is none)
         or any row in list.destinations { row.choice == at + 1 and row.college == college }
@@ -107,6 +108,8 @@ fn suggested(sheet: Worksheet, limits: Limits, picks: [Bool], precision: Precisi
   claim keeps_limits(result, sheet, limits)
 
   list = Summary.of(sheet, picks, precision)
+  spec whole = meaning.whole(sheet)
+  prove figures.worth(list.no_offer, whole) <= limits.max_risk.units * whole
   prove every at in 0..picks.size {
     not picks[at] or list.destinations.map(row => row.choice - 1).has(at)
   }

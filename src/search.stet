@@ -17,6 +17,8 @@ pub data Limits { budget: Dollars, max_risk: Percent, max_colleges: Nat? = none 
 
 // The most colleges that a list may have, of so many.
 fn Limits.most_of(self, count: Size) -> Size {
+  claim result == if @max_colleges is some(given) { min(given.value(), count) } else { count }
+
   cap = @max_colleges else return count
   if cap.to_u64() is some(most) and most < u64(count) { Size(most) } else { count }
 }
@@ -112,6 +114,10 @@ pub fn advise(sheet: Worksheet, limits: Limits) -> Advice {
 
   if committed_fees > limits.budget { return :committed_cost_too_much(committed_fees) }
 
+  prove every rival: List<Bool> { meaning.length_adds_up(sheet, rival) } by {
+    meaning.count_picks(sheet, rival)
+  }
+
   committed_count = sheet.colleges.count(college => college.is_committed())
   most = limits.most_of(sheet.colleges.size)
   if committed_count > most { return :too_many_committed(committed_count) }
@@ -139,6 +145,10 @@ pub fn advise(sheet: Worksheet, limits: Limits) -> Advice {
   search.explore(search.first_draft(), edit best)
   found = best else panic("the committed colleges alone make a list")
   picks = lined_up.in_ranking(found.picks)
+  prove every rival: List<Bool> { meaning.length_adds_up(search.sheet, rival) } by {
+    meaning.count_picks(search.sheet, rival)
+  }
+
   prove every rival: List<Bool> {
     fits(sheet, limits, rival) == search.allows(moved(rival, lined_up.swaps))
   }
@@ -155,6 +165,14 @@ pub fn advise(sheet: Worksheet, limits: Limits) -> Advice {
   }
 
   if found.score.excess_risk.is_zero() { :apply_to(picks) } else { :too_risky(picks) }
+}
+
+// A cap that's at least the number of colleges changes no advice, even where lists tie.
+pub proof fn ample_cap_changes_nothing(sheet: Worksheet, limits: Limits) {
+  require is_within_cap(limits, sheet.colleges.size)
+
+  spec uncapped = Limits { ..limits, max_colleges: none }
+  claim if advise(sheet, limits) returns a and advise(sheet, uncapped) returns b { a == b }
 }
 
 // Lists are compared by each field in turn. Since the risk beyond the limit comes first, the winner
@@ -213,7 +231,7 @@ fn Search.explore(self, draft: Draft, edit best: Draft?) {
     return
   }
 
-  proof next_college_is_decided(self, draft.picks, draft.score.spare.units)
+  proof next_college_is_decided(self, draft.picks, draft.score.spare.units, draft.slots)
   if college.is_committed() { return @explore(@decided(draft, true), edit best) }
   if college.fee > draft.score.spare or draft.slots == 0 {
     return @explore(@decided(draft, false), edit best)
@@ -307,7 +325,7 @@ fn Search.draft(
   spare: Dollars,
   slots: Size,
 ) -> Draft {
-  proved require @can_start(picks, spare.units) and describe(stretches, @sheet, picks)
+  proved require @can_start(picks, spare.units, slots) and describe(stretches, @sheet, picks)
   claim @is_sound(result) and result.picks == old picks
 
   Stretch { risk, drop } = @at_best(picks, stretches, spare, slots)
@@ -330,6 +348,20 @@ fn Search.at_best(
   spare: Dollars,
   slots: Size,
 ) -> Stretch {
+  proved require @can_start(start, spare.units, slots) and describe(stretches, @sheet, start)
+  claim every rival: List<Bool> {
+    if @allows(rival) and start.is_prefix_of(rival) {
+      result.risk.value() <= meaning.risk(@sheet, rival)
+        and result.drop.value() <= meaning.drop(@sheet, rival)
+    }
+  }
+
+  claim if start.size == @sheet.colleges.size {
+    result.risk.value() == meaning.risk(@sheet, start)
+      and result.drop.value() == meaning.drop(@sheet, start)
+  }
+
+  proof rest_fits(self, start)
   cap_bounds = @cap_bounds else return @budget_bounds.at_best(@sheet, start, stretches, spare.units)
   by_cap = cap_bounds.at_best(@sheet, start, stretches, slots)
 

@@ -55,6 +55,7 @@ pub fn Summary.of(sheet: Worksheet, picks: [Bool], precision: Precision) -> Summ
 
   // The picks each have a row, and the fee at the top is the total of those in the rows.
   claim lists_picks(result.destinations, sheet, picks, precision)
+  claim result.destinations.size == picks.count_of(true)
   claim result.fees.units == meaning.fees(sheet, picks, picks.size)
   claim result.fees.units == result.destinations.sum(row => row.college.fee.units)
 
@@ -156,12 +157,14 @@ fn picked_rows(sheet: Worksheet, picks: [Bool], chances: [Text]) -> List<Destina
     sheet.colleges.get(row.choice - 1) == row.college and chances.get(row.choice) == row.chance
   }
 
+  claim result.size == picks.count_of(true)
   claim result.sum(row => row.college.fee.units) == meaning.fees(sheet, picks, picks.size)
   claim result.sum(row => worth(row.chance, whole)) + worth(chances[0], whole)
     == chances.sum(text => worth(text, whole))
 
   var rows = List<Destination>()
   for at, college in sheet.colleges {
+    invariant rows.size == picks[..at].count_of(true)
     invariant rows.sum(row => row.college.fee.units) == meaning.fees(sheet, picks, at)
     invariant rows.sum(row => worth(row.chance, whole)) + worth(chances[0], whole)
       == chances[..at + 1].sum(text => worth(text, whole))

@@ -92,6 +92,7 @@ proof fn no_tail_does_better(
   if from < end {
     meaning.split(sheet, picks, s, from, from + 1, end)
     meaning.split_fees(sheet, picks, from, from + 1, end)
+    meaning.split_slots(sheet, picks, from, from + 1, end)
     price = if picks.get(from) == true { cost(sheet, scale.resource, from) / scale.step } else { 0 }
     no_tail_does_better(sheet, picks, scale, s, from + 1, steps - price)
 

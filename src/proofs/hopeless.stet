@@ -23,6 +23,7 @@ proof fn same_without(sheet: Worksheet, a: [Bool], longer: Worksheet, b: [Bool],
   claim fees(longer, b, b.size)
     == fees(sheet, a, a.size) + if b[extra] { longer.colleges[extra].fee.units } else { 0 }
   claim meaning.keeps_committed(longer, b) == meaning.keeps_committed(sheet, a)
+  claim b.count_of(true) == a.count_of(true) + if b[extra] { 1 } else { 0 }
 
   same_weights(sheet, longer, extra)
   same_fees(sheet, a, longer, b, extra, b.size)

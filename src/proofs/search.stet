@@ -37,14 +37,21 @@ spec fn Search.left_after(self, picks: [Bool]) -> Int {
   @spare.units - meaning.optional_fees(@sheet, picks, 0, picks.size)
 }
 
+spec fn Search.slots_after(self, picks: [Bool]) -> Int {
+  @slots - meaning.optional_slots(@sheet, picks, 0, picks.size)
+}
+
 spec fn Search.allows(self, picks: [Bool]) -> Bool {
   picks.size == @sheet.colleges.size
     and meaning.keeps_committed(@sheet, picks)
     and @left_after(picks) >= 0
+    and @slots_after(picks) >= 0
 }
 
-spec fn Search.can_start(self, start: [Bool], left: Int) -> Bool {
-  meaning.keeps_committed(@sheet, start) and left == @left_after(start)
+spec fn Search.can_start(self, start: [Bool], left: Int, slots: Int) -> Bool {
+  meaning.keeps_committed(@sheet, start)
+    and left == @left_after(start)
+    and slots == @slots_after(start)
 }
 
 // No list that starts with these picks beats the score.
@@ -55,7 +62,7 @@ spec fn Search.none_beats(self, start: [Bool], score: Score) -> Bool {
 }
 
 spec fn Search.is_sound(self, draft: Draft) -> Bool {
-  @can_start(draft.picks, draft.score.spare.units)
+  @can_start(draft.picks, draft.score.spare.units, draft.slots)
     and describe(draft.stretches, @sheet, draft.picks)
     and @none_beats(draft.picks, draft.score)
     and (draft.picks.size < @sheet.colleges.size or @is_finished(draft))
@@ -65,17 +72,36 @@ spec fn Search.is_finished(self, draft: Draft) -> Bool {
   @allows(draft.picks) and draft.score.standing() == @standing(draft.picks)
 }
 
+// The rest of a list uses no more than its start leaves.
+proof fn rest_fits(search: Search, start: [Bool]) {
+  claim every rival: List<Bool> {
+    if search.allows(rival) and start.is_prefix_of(rival) {
+      bounds.spent(search.sheet, :cents, rival, start.size) <= search.left_after(start)
+        and bounds.spent(search.sheet, :slots, rival, start.size) <= search.slots_after(start)
+    }
+  } by {
+    meaning.same_start(search.sheet, start, rival, 0, start.size)
+    meaning.split_fees(search.sheet, rival, 0, start.size, rival.size)
+    meaning.split_slots(search.sheet, rival, 0, start.size, rival.size)
+  }
+}
+
 // A list that starts with these picks either leaves out the next college, which then isn't
-// committed, or has it and can pay for it.
-proof fn next_college_is_decided(search: Search, start: [Bool], left: Int) {
-  require search.can_start(start, left), start.size < search.sheet.colleges.size
+// committed, or has it, with the money and a slot for it.
+proof fn next_college_is_decided(search: Search, start: [Bool], left: Int, slots: Int) {
+  require search.can_start(start, left, slots), start.size < search.sheet.colleges.size
   claim every rival: List<Bool> {
     if search.allows(rival) and start.is_prefix_of(rival) {
       ((start + [false]).is_prefix_of(rival)
           and not search.sheet.colleges[start.size].is_committed())
         or ((start + [true]).is_prefix_of(rival)
-          and meaning.optional_fee(search.sheet, start.size) <= left)
+          and meaning.optional_fee(search.sheet, start.size) <= left
+          and meaning.optional_slot(search.sheet, start.size) <= slots)
     }
+  } by {
+    meaning.same_start(search.sheet, start, rival, 0, start.size)
+    meaning.split_fees(search.sheet, rival, 0, start.size + 1, rival.size)
+    meaning.split_slots(search.sheet, rival, 0, start.size + 1, rival.size)
   }
 }
 
@@ -127,6 +153,8 @@ proof fn no_worse_without(
   }
 
   prove shorter.count_of(true) <= rival.count_of(true)
+  meaning.count_picks(sheet, rival)
+  meaning.count_picks(sheet, shorter)
   prove every s in meaning.all_scenarios(sheet) {
     meaning.weight(sheet, s) * meaning.all_miss(sheet, rival, s, 0, end)
         == meaning.weight(sheet, s) * meaning.all_miss(sheet, shorter, s, 0, end)
@@ -178,6 +206,8 @@ proof fn no_worse_traded(search: Search, rival: [Bool], traded: [Bool], at: Int)
   meaning.same_chances(sheet, rival, sheet, traded, at)
   meaning.split_fees(sheet, rival, 0, at + 2, end)
   meaning.split_fees(sheet, traded, 0, at + 2, end)
+  meaning.count_picks(sheet, rival)
+  meaning.count_picks(sheet, traded)
 }
 
 // A list's share of the risk and the drop depends on its start only through that start's stretch.
