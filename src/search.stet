@@ -302,9 +302,6 @@ fn Search.decided(self, draft: Draft, is_picked: Bool) -> Draft {
   gap = @sheet.gap(at)
   var stretches = List<Stretch>()
   for scenario, stretch in draft.stretches {
-    invariant stretches.size == scenario
-      and every s, done in stretches { done.describes(@sheet, picks, s) }
-
     longer = stretch.then(Stretch.of_college(@sheet.miss(scenario, at, is_picked), gap), whole)
     prove longer.describes(@sheet, picks, scenario) by {
       meaning.same_start(@sheet, draft.picks, picks, scenario, at)

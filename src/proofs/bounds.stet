@@ -92,17 +92,11 @@ proof fn no_tail_does_better(
   if from < end {
     meaning.split(sheet, picks, s, from, from + 1, end)
     meaning.split_fees(sheet, picks, from, from + 1, end)
-    meaning.split_slots(sheet, picks, from, from + 1, end)
     price = if picks.get(from) == true { cost(sheet, scale.resource, from) / scale.step } else { 0 }
     no_tail_does_better(sheet, picks, scale, s, from + 1, steps - price)
 
     miss = per_college - meaning.hit(sheet, picks, s, from)
     gap = meaning.gap(sheet, from) * power(per_college, end - from - 1)
-    scale_order(
-      miss,
-      least_risk(sheet, scale, s, from + 1, steps - price),
-      meaning.all_miss(sheet, picks, s, from + 1, end),
-    )
     scale_order(
       miss,
       gap + least_drop(sheet, scale, s, from + 1, steps - price),

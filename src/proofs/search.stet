@@ -80,8 +80,6 @@ proof fn rest_fits(search: Search, start: [Bool]) {
         and bounds.spent(search.sheet, :slots, rival, start.size) <= search.slots_after(start)
     }
   } by {
-    meaning.same_start(search.sheet, start, rival, 0, start.size)
-    meaning.split_fees(search.sheet, rival, 0, start.size, rival.size)
     meaning.split_slots(search.sheet, rival, 0, start.size, rival.size)
   }
 }
@@ -98,10 +96,6 @@ proof fn next_college_is_decided(search: Search, start: [Bool], left: Int, slots
           and meaning.optional_fee(search.sheet, start.size) <= left
           and meaning.optional_slot(search.sheet, start.size) <= slots)
     }
-  } by {
-    meaning.same_start(search.sheet, start, rival, 0, start.size)
-    meaning.split_fees(search.sheet, rival, 0, start.size + 1, rival.size)
-    meaning.split_slots(search.sheet, rival, 0, start.size + 1, rival.size)
   }
 }
 
@@ -147,14 +141,9 @@ proof fn no_worse_without(
       <= meaning.optional_fees(sheet, rival, 0, end) by {
     // The two lists pay the same before this college, and after it.
     meaning.split_fees(sheet, rival, 0, at + 1, end)
-    meaning.split_fees(sheet, shorter, 0, at + 1, end)
-    meaning.same_range(sheet, rival, shorter, 0, 0, at)
-    meaning.same_range(sheet, rival, shorter, 0, at + 1, end)
   }
 
   prove shorter.count_of(true) <= rival.count_of(true)
-  meaning.count_picks(sheet, rival)
-  meaning.count_picks(sheet, shorter)
   prove every s in meaning.all_scenarios(sheet) {
     meaning.weight(sheet, s) * meaning.all_miss(sheet, rival, s, 0, end)
         == meaning.weight(sheet, s) * meaning.all_miss(sheet, shorter, s, 0, end)
@@ -168,7 +157,7 @@ proof fn no_worse_without(
 
   // So the two tie on both counts, and only their fees and applications can differ.
   prove meaning.risk(sheet, rival) == meaning.risk(sheet, shorter)
-  prove meaning.drop(sheet, rival) == meaning.drop(sheet, shorter)
+    and meaning.drop(sheet, rival) == meaning.drop(sheet, shorter)
 }
 
 // A list that has a college's twin in its place is no better than the one that has the college.
