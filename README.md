@@ -31,6 +31,11 @@ The first run prints the chances for the whole list. The second goes on to sugge
 
 - `--budget DOLLARS` is the most that the fees may total.
 - `--max-risk PERCENT` is the highest chance of no affordable offer to accept. It's 100 if left out.
+- `--max-colleges NUMBER` is the most colleges that the list may have: a whole number, 1 or more.
+  Like the budget, it's for the whole season, so it counts every college on the "Suggested list"
+  line, even one that's free, required or already applied to. Like `--max-risk`, it needs a
+  `--budget`. With `--budget 475 --max-risk 5`, the sample's student is told to apply to all eight.
+  Adding `--max-colleges 4` gives Birch, Dogwood, Fir and Hazel, with a risk of 3.06%.
 - `--exact` prints every digit. Otherwise chances are rounded so that each column totals 100%, with
   the chance of no offer always rounded up. If an exact chance's digits never end, it's printed as
   a fraction in lowest terms, such as `100/3%`.
@@ -41,9 +46,10 @@ affordable offer counts as one place below the last college. Ties go to the lowe
 lower fees, and then to fewer applications.
 
 If no list will do, the command says why, and exits with 1. When the risk is the reason, it names
-the safest list that's within the budget and has the colleges that are required or already applied
-to. It exits with 2 for a mistake in the file or the options, and with 3 if its output couldn't be
-written. If the program that's reading its output has gone, it ends quietly with 141.
+the safest list that's within the budget and the cap, and has the colleges that are required or
+already applied to. The other reasons are that those colleges alone are over the budget, or else
+over the cap. It exits with 2 for a mistake in the file or the options, and with 3 if its output
+couldn't be written. If the program that's reading its output has gone, it ends quietly with 141.
 
 ## The file
 
@@ -107,6 +113,7 @@ Once applications are out, add a `status` column. A blank means not sent, and ca
 - What's known is certain, and offers in hand count among the offers. An `admitted` college keeps
   each scenario's chance of aid.
 - A college with a status is on every list. The budget is for the whole season, so its fee counts.
+  It counts toward `--max-colleges` too, even after a denial.
 - Results that have no chance together are a mistake, such as a denial where `admit` is always 100.
   The complaint names the first college, down the ranking, at which they become impossible.
 
@@ -157,6 +164,11 @@ slower where they favor different scenarios, above all when no list can meet the
 another search of 30 was still running after 100 seconds. Lists with worths were about as quick,
 even when all the worths were equal, and so were lists of 40 with any number of statuses.
 
+Choosing 8 or 12 of 40 took under a second in each of 1,200 trials, with or without money to spare,
+and 99 in 100 took a tenth of a second or less. It's slowest when the limit on risk is a little
+above the lowest that the cap allows. Of about 3,000 trials aimed there, 9 took over a second, and
+the longest took 3. Choosing 20 of 60 took up to 17 seconds, and 12 of 100 can take longer.
+
 ## What's proved and what's tested
 
 Proved, for every worksheet, with or without statuses, and all limits, whenever the calculation
@@ -165,16 +177,19 @@ a percentage is read.
 
 The advice:
 - The suggested list has every college that's required or has a status, is within the budget with
-  their fees counted, and meets the limit on risk by its exact chance, given the results.
+  their fees counted, has no more colleges than the cap, and meets the limit on risk by its exact
+  chance, given the results.
 - If any list does all that, one is suggested, and no such list is better. The expected worth that
   decides this is the sum of each college's worth times the chance of ending up there. Without
   worths, it's the expected place: the sum of each place times that chance.
 - With worths, adding a college that isn't required, has no status and can't make an affordable
   offer changes neither whether a list is suggested, nor that list's expected worth, risk or fees.
-- The list that's named as the safest is the safest of those within the budget that have the
-  colleges that are required or have a status.
+- A cap that's at least the number of colleges changes no advice, even where lists tie.
+- The list that's named as the safest is the safest of those within the budget and the cap that have
+  the colleges that are required or have a status.
 - Those colleges are blamed just when their fees are over the budget, and the amount that's given is
-  their total.
+  their total. Otherwise they're blamed just when there are more of them than the cap, and the
+  number that's given is theirs.
 
 The chances:
 - Those of each final destination, of none, and of each number of offers, affordable or not, are
@@ -213,13 +228,15 @@ percentages, before src/report.stet puts them in tables and sentences. So these 
 - The page as a whole, including which figure goes where, which lines need a status, names, dollar
   amounts and exit codes, which rows get the hundredths that rounding leaves over, and that a
   fraction is in lowest terms. Generated files of up to 5 colleges have to print what a model does,
-  digit for digit, rounded and with `--exact`. The pages for one file of 12 colleges and for six
-  early rounds are checked too, with their alignment. Generated names have to read the same in the
-  tables, the safest list's sentence and the complaint about a name that's listed twice.
+  digit for digit, rounded and with `--exact`, with and without a cap. The pages for one file of 12
+  colleges, for six early rounds and for six caps are checked too, with their alignment. Generated
+  names have to read the same in the tables, the safest list's sentence and the complaint about a
+  name that's listed twice.
 - That the formulas are the right ones: that model lists every way the decisions can fall, and keeps
   those that agree with the results.
 - That the program finishes, and doesn't crash, and that the search isn't held up by equal worths,
-  colleges that can't change the outcome, an offer in hand or a scenario that's ruled out.
+  colleges that can't change the outcome, an offer in hand, a scenario that's ruled out or a cap
+  with money to spare.
 
 Checked at run time: every number's range, that the scenarios' chances total 100, that worths never
 rise down the ranking, that the results are possible, and that reducing a fraction leaves no
