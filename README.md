@@ -171,72 +171,73 @@ the longest took 3. Choosing 20 of 60 took up to 17 seconds, and 12 of 100 can t
 
 ## What's proved and what's tested
 
-Proved, for every worksheet, with or without statuses, and all limits, whenever the calculation
-returns. The formulas that define each chance are in src/meaning.stet, and src/figures.stet says how
-a percentage is read.
+These rules are proved for any worksheet and any limits, with or without statuses. The proofs say
+that an answer is right, and not that it comes, or how soon. They begin once the file and the options
+have been read, and end before the page is put together. The formulas for the chances are in
+src/meaning.stet and src/joint.stet, and src/figures.stet says how a percentage is read.
 
 The advice:
-- The suggested list has every college that's required or has a status, is within the budget with
-  their fees counted, has no more colleges than the cap, and meets the limit on risk by its exact
-  chance, given the results.
-- If any list does all that, one is suggested, and no such list is better. The expected worth that
-  decides this is the sum of each college's worth times the chance of ending up there. Without
-  worths, it's the expected place: the sum of each place times that chance.
+- The suggested list has every college that's required or has a status. Counting those, it's within
+  the budget and the cap. Its exact risk, given the results, is within the limit.
+- If any list does all that, one is suggested, and no such list is better. "Better" goes by expected
+  worth, or without worths by expected place, and ties go as described above.
 - With worths, adding a college that isn't required, has no status and can't make an affordable
   offer changes neither whether a list is suggested, nor that list's expected worth, risk or fees.
 - A cap that's at least the number of colleges changes no advice, even where lists tie.
-- The list that's named as the safest is the safest of those within the budget and the cap that have
-  the colleges that are required or have a status.
-- Those colleges are blamed just when their fees are over the budget, and the amount that's given is
-  their total. Otherwise they're blamed just when there are more of them than the cap, and the
-  number that's given is theirs.
+- When the risk can't be met, the list that's picked as the safest meets all the other limits, and
+  no list that meets them is safer.
+- The colleges that are required or have a status are given as the reason for having no list exactly
+  when their fees are over the budget or, failing that, their number is over the cap. The total or
+  the number that's found for them is right.
 
 The chances:
-- Those of each final destination, of none, and of each number of offers, affordable or not, are
-  exactly what the formulas give. Each set totals exactly one.
-- Each of those, and each scenario's new chance, is exactly what the estimates give for it and the
-  results together, divided by the chance of the results (src/joint.stet).
-- Results are found to be impossible just when they have no chance together, and at the first
+- The chance of each final destination, including none, and of each number of offers, affordable or
+  not, is exactly what the formulas give. Each set of chances totals exactly one.
+- With results, each of those chances, and each scenario's new chance, is exactly the chance of that
+  outcome and the results together, divided by the chance of the results.
+- Results are found to be impossible exactly when they have no chance together, and at the first
   college in the ranking where that's so.
-- Zero affordable offers is the same chance as "No affordable offer", and zero offers is no
+- Zero affordable offers has the same chance as "No affordable offer", and zero offers is no
   likelier. There's no chance of more offers than applications.
-- The figure for unrelated decisions is what multiplying the colleges' overall chances gives, as
-  they now stand. With only one scenario, it's the same as the real chance.
+- The figure for unrelated decisions comes from multiplying each college's overall chance of making
+  no affordable offer, given the results. With only one scenario, it's the same as the real chance.
 
-The rows and percentages that go on the page:
+The rows and percentages that are prepared for the page:
 - Each college on a list has one row, in the student's order, with its own fee and chance, and no
   other college has one. The list's fees are the total of its rows. What's still to send is the
   number and the fees of its rows that have no status.
-- Each scenario has a figure for its chance before, and one for its chance now.
+- Each scenario's `Before` and `Now` are its own chances, as entered and given the results.
 - With `--exact`, a percentage is exactly its chance, and is a fraction only if its digits never
   end. Rounded, it's off by less than 0.01 of a percentage point, and reads 0.00% or 100.00% only if
   it's impossible or certain.
-- Each column totals exactly 100%, in both forms, without the rows that are left out. `<0.01%`
-  counts as 0, and `>99.99%` as 100.
+- Each column of chances totals exactly 100%, rounded or not. `<0.01%` counts as 0, and `>99.99%` as
+  100.
 - The chance of no offer is never rounded down. "No affordable offer" and 0 affordable offers read
   as the same number, which totals 100% with the chance of at least one.
-- A suggested list's rows and figures keep to the limits too. When the risk is too high, the lowest
-  risk that's given reads as above the limit, even after rounding.
+- Rounding never puts a risk on the wrong side of the limit. A suggested list's risk reads as within
+  it, and when no list is safe enough, the lowest risk reads as above it. A suggested list's rows
+  keep to the other limits too.
 
-The proofs start at a worksheet and limits that have been read. They stop at those rows and
-percentages, before src/report.stet puts them in tables and sentences. So these are only tested:
+These are only tested:
 - Reading the file: generated worksheets of up to 40 colleges and 7 scenarios, with and without
   worths and statuses, are typed out in many ways, and have to read back the same. A stray comma in
   a college's full row mustn't change what's read, and ditto marks in any cells have to be refused.
-  Impossible results have to be blamed on the college that a model names. Other mistakes, and the
-  options, are tested by example.
-- The page as a whole, including which figure goes where, which lines need a status, names, dollar
-  amounts and exit codes, which rows get the hundredths that rounding leaves over, and that a
-  fraction is in lowest terms. Generated files of up to 5 colleges have to print what a model does,
-  digit for digit, rounded and with `--exact`, with and without a cap. The pages for one file of 12
-  colleges, for six early rounds and for six caps are checked too, with their alignment. Generated
-  names have to read the same in the tables, the safest list's sentence and the complaint about a
-  name that's listed twice.
+  Impossible results have to be blamed on the college that a model names. Other mistakes, such as a
+  college that's listed twice, and the options, are tested by example. The proofs take each row to
+  be a different college, and can't tell if a row was lost or misread.
+- Putting the page together: that it shows the list that was picked, which figure goes where, which
+  lines need a status, names, dollar amounts, exit codes, which rows get the hundredths that
+  rounding leaves over, and that a fraction is in lowest terms. Generated files of up to 5
+  colleges have to print what a simple model of the command does, digit for digit, rounded and with
+  `--exact`, with and without a cap. The pages for one file of 12 colleges, for six early rounds and
+  for six caps are checked too, with their alignment. Generated names have to read the same in the
+  tables, the safest list's sentence and the complaint about a name that's listed twice.
 - That the formulas are the right ones: that model lists every way the decisions can fall, and keeps
   those that agree with the results.
 - That the program finishes, and doesn't crash, and that the search isn't held up by equal worths,
   colleges that can't change the outcome, an offer in hand, a scenario that's ruled out or a cap
-  with money to spare.
+  with money to spare. A cap with a small budget and mostly waived fees can hold it up for minutes
+  (REVIEWS.md).
 
 Checked at run time: every number's range, that the scenarios' chances total 100, that worths never
 rise down the ranking, that the results are possible, and that reducing a fraction leaves no
