@@ -73,3 +73,51 @@ README.md or NOTES.md names each of these. I tried them, and each could hurt a u
   truth no list gets below 6.77%. The heading `statuses`, or a blank one, is ignored too.
 - **Colleges that favor different scenarios are slow, with nothing printed meanwhile.** Thirty under
   three scenarios, with a limit on risk that can't be met, took 51 s.
+
+## 2027-01-07, at 7c4ccd5
+
+One more bug: a search that takes minutes with ordinary fees, with or without a cap. I found no
+wrong calculation and no panic. The code hasn't changed since the review above, so its bugs and gaps
+stand.
+
+What I tried, with the built program:
+- 1,500 random files of up to 30 colleges and 6 scenarios, with statuses, against a separate model
+  in fractions. Every rounded percentage for the scenarios and the whole list agreed, and the 197
+  files with impossible results were refused.
+- Timed searches, mostly without a cap, on 11,000 lists of 25 to 40 colleges that all favor the same
+  scenario. They had statuses, worths, certain colleges, odd fees, and limits on risk at and just
+  above the lowest that the program names. Of the 9,000 with varied estimates, none took over 2 s.
+  Of the 2,000 made of three tiers, 12 did, and I stopped 8 of those at 5 s (bug 3).
+- Large files. With a budget, 300 colleges took 0.4 s, 50 scenarios took 0.4 s, and 1,000 colleges
+  took 7 s and 1.3 GB.
+- Odd numbers (`.5`, `1e1`, `-0`, `"62,50"`), ditto marks beside odd spaces and line breaks, mixed
+  line endings, names that look like headings, a row of totals, and odd or repeated options.
+
+### Bug 3: a list of 40 with many similar matches takes minutes under a tight limit on risk
+
+Nine reaches, 28 matches and three safeties cost $60 each. The safeties nearly always admit, but
+their aid is doubtful. All favor the same scenario.
+
+    awk 'BEGIN {
+      print "scenario,chance\nstrong,25\ntypical,50\nweak,25\n"
+      print "college,rank,fee,required,admit strong,admit typical,admit weak,aid strong,aid typical,aid weak"
+      for (i = 1; i <= 40; i++)
+        print "C" i "," i ",60,," (i <= 9 ? "30,15,5,80,60,35" : i <= 37 ? "70,50,25,100,100,100" : "99,95,85,40,40,40")
+    }' > tiers.csv
+    tmp/main tiers.csv --budget 1000 --max-risk 0.1
+    tmp/main tiers.csv --budget 750 --max-risk 1
+    tmp/main tiers.csv --budget 100000 --max-colleges 12 --max-risk 1
+
+**Right:** an answer within seconds. In the first run no list will do, and the lowest risk is 0.18%,
+with 13 matches and the three safeties. The others suggest C1, C10 to C19 and C38, with a risk of
+0.95%. The ticket on statuses says that ordinary lists of 40 should stay quick, and the cap's says
+that choosing 12 of 40 should be, "even when money is no object". README.md warns of such times for
+40 only where colleges favor different scenarios, or for bug 1.
+
+**Seen:** those answers, after 177 s, 76 s and 63 s, with nothing printed meanwhile. The second and
+third take 0.1 s with `--max-risk 1.5`. Unlike bug 1, this needs no cap, waived fee or small budget.
+
+With a different worth for each college (101 less its rank), the second run takes 59 s. This gives
+each college its own estimates, and the second and third runs then take 40 s and 34 s:
+
+    awk -F, -v OFS=, '/^C[0-9]/ { d = $2 * 7 % 40 / 10; $5 -= d; $6 -= d / 2; $7 -= d / 5 } { print }' tiers.csv
