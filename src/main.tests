@@ -432,6 +432,43 @@ test "the owner's early rounds" with scenarios {
   })
 }
 
+// README.md's early round, with these headings after the chances'.
+fn early_round(headings: Str) -> Text {
+  golden_text("eight.csv")
+    .replace("aid weak", "aid weak,{headings}")
+    .replace("80,60,35", "80,60,35,denied")
+    .replace("70,50,30", "70,50,30,denied")
+}
+
+test "denials under a pasted heading are read" with scenarios {
+  file = early_round("status\u{200e},notes").replace("100,100,95", "100,100,95,,affordable")
+
+  with_tool(() => {
+    write_file("in.csv", file)
+    expect run_command("in.csv --budget 300 --max-risk 5")
+      == CommandResult { exit_code: 1, stdout: golden_text("two_denials.txt") }
+  })
+}
+
+test "a college can't be counted twice by pasting its name" with scenarios {
+  pasted = each("Oak College\u{200e}", "Oak\u{200b}\u{a0}College \u{200e}")
+  file = """
+    scenario,chance
+    all,100
+
+    college,rank,fee,required,admit all,aid all
+    Oak College,1,60,,50,100
+    {pasted},2,60,,50,100
+    """
+
+  with_tool(() => {
+    write_file("in.csv", file)
+    result = run_command("in.csv --budget 120 --max-risk 30")
+    expect result.exit_code == 2 and result.stdout.is_empty()
+    expect result.stderr.contains("line 6: ") and result.stderr.ends_with("is listed twice\n")
+  })
+}
+
 test "the owner's capped lists" with scenarios {
   (name, cap, options, exit_code) = each(
     ("eight", 4, "--budget 475 --max-risk 5", 0),
