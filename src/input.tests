@@ -62,6 +62,63 @@ test "any worksheet is read back, however it's typed" (
   expect parse(sample_files.typed(edit rng, sheet)) == sheet
 }
 
+test "no spelling of a college's or a scenario's name lets it be listed twice" (
+  seed: u64,
+  is_college: Bool,
+) {
+  var rng = random.new(seed)
+  sheet = sample_files.any_sheet(edit rng, 3, 3)
+  var lines = sample_files.cells_of(edit rng, sheet)
+  last = if is_college { lines.size - 1 } else { 3 }
+  earlier = last - 1 - rng.below(2)
+  name = lines[earlier][0]
+  for row in [earlier, last] { lines[row][0] = sample_files.respelled(edit rng, name) }
+
+  expect mistake_in(sample_files.as_csv(edit rng, lines)) is some(found)
+    and found.line == line_of(lines, last)
+    and found.message.ends_with("is listed twice")
+}
+
+// The line of the file on which a row begins.
+fn line_of(rows: [List<Text>], at: Size) -> Size {
+  1 + rows[..at].sum(row => 1 + row.sum(cell => cell.count("\n")))
+}
+
+test "a scenario finds its columns, however its name is spelled" (seed: u64) {
+  var rng = random.new(seed)
+  sheet = sample_files.any_sheet(edit rng, 2, 3)
+  var lines = sample_files.cells_of(edit rng, sheet)
+  for row in 1..=3 {
+    lines[row][0] = sample_files.respelled(edit rng, lines[row][0])
+  }
+
+  expect parse(sample_files.as_csv(edit rng, lines)).colleges == sheet.colleges
+}
+
+test "a name or a heading with nothing to see is blank" (seed: u64) {
+  var rng = random.new(seed)
+  blank = sample_files.respelled(edit rng, "")
+
+  expect complaint("good,40", "{blank},40") == "2: the name is blank"
+  expect complaint("State", blank) == "6: the name is blank"
+  expect parse(sample.replace("\n", "\n{blank}\n")) == parse(sample)
+  expect parse(sample.replace("chance", "chance,{blank}")) == parse(sample)
+  expect mistake_in(sample.replace("aid bad", "aid bad,{blank}") + ",visit")
+    == Mistake { line: 7, message: "there are more cells than headings" }
+}
+
+test "names that differ in any other way are different colleges" {
+  other = each("Oak,North", "O ak, North", "Oak North", "Öak, North", "Oak\u{200d}, North")
+
+  expect parse(sample.replace("State", "\"{other}\"")).colleges.size == 2
+}
+
+test "a name keeps its own capitals and spaces" {
+  name = "STATE\u{200b}\u{a0} u"
+
+  expect parse(sample.replace("State", name)).colleges[1].name == name
+}
+
 test "a stray comma anywhere in a college's row never changes the worksheet unnoticed" (
   seed: u64,
   scenarios: ScenarioCount,
@@ -114,7 +171,7 @@ test "ditto marks in any cells are refused, at the first row that has one" (
   mark = ["\"", " \" ", "\"   ", "\"\t", "\"\u{a0}"][rng.below(5)]
   text =
     sample_files.as_csv(edit rng, lines + [[]]).replace(`"DITTO"`, "DITTO").replace("DITTO", mark)
-  line = 1 + lines[..first_row].sum(row => 1 + row.sum(cell => cell.count("\n")))
+  line = line_of(lines, first_row)
 
   mistake: Mistake? = {
     _ = parse(text)

@@ -1,5 +1,6 @@
 // Makes up worksheets, and types them into CSV in the many ways that the reader has to accept.
 import random { Rng }
+import unicode
 import ./model
 import ./worksheet { College, Dollars, Percent, Prospect, Scenario, Status, Worksheet, Worth }
 
@@ -105,13 +106,13 @@ pub fn cells_of(edit rng: Rng, sheet: Worksheet) -> List<List<Text>> {
   rng.shuffle(edit order[1..])
   rng.shuffle(edit rows)
 
-  var lines: List<List<Text>> = [[any_case(edit rng, "scenario"), any_case(edit rng, "chance")]]
+  var lines: List<List<Text>> = [[respelled(edit rng, "scenario"), respelled(edit rng, "chance")]]
   for scenario in sheet.scenarios {
     lines.push([scenario.name, percent(edit rng, scenario.chance)])
   }
 
   lines.grow_by(rng.below(3), [])
-  lines.push(order.map(at => any_case(edit rng, headings[at])))
+  lines.push(order.map(at => respelled(edit rng, headings[at])))
   for row in rows { lines.push(order.map(at => row[at])) }
 
   lines
@@ -158,6 +159,32 @@ pub fn number(edit rng: Rng, hundredths: Int) -> Text {
 
 fn any_case(edit rng: Rng, word: Str) -> Text {
   if rng.below(3) == 0 { word.upper_ascii() } else { word }
+}
+
+const invisible = "\u{200e}\u{200f}\u{61c}\u{200b}\u{2060}\u{feff}"
+const spaces = " \t\u{a0}"
+
+// The same name or heading, as it might be typed or pasted.
+pub fn respelled(edit rng: Rng, name: Str) -> Text {
+  if rng.below(2) == 0 { return any_case(edit rng, name) }
+
+  var text = some_of(edit rng, invisible + spaces)
+  for char in name.chars {
+    if char == ' ' {
+      text.push_char(one_of(edit rng, spaces.char_list()))
+      text += some_of(edit rng, invisible + spaces)
+    } else {
+      text.push_char(one_of(edit rng, [unicode.lower_char(char), unicode.upper_char(char)]))
+      text += some_of(edit rng, invisible)
+    }
+  }
+
+  text + some_of(edit rng, invisible + spaces)
+}
+
+fn some_of(edit rng: Rng, chars: Str) -> Text {
+  count = one_of(edit rng, [0, 0, 0, 1, 3])
+  List.filled_by(count, _ => "{one_of(edit rng, chars.char_list())}").join("")
 }
 
 fn quoted(edit rng: Rng, cell: Str) -> Text {
