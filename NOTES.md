@@ -31,6 +31,7 @@
 14. No list within my cap and my other limits is better than the one that I'm given.
 15. Without a cap, the answers and the speed are as if there were no such option. A cap that's at
     least the number of colleges in the file changes no suggested list.
+16. Names or headings that match by README.md's rule are always treated as the same.
 
 ## Other rules that a user would notice
 - A list that's exactly at the budget, or exactly at the limit on risk, is allowed.
@@ -52,7 +53,7 @@
 - `--max-risk` without `--budget` is refused. A repeated option takes its last value.
 - Two colleges can't share a rank. Only the order of ranks counts, so ranks 1, 5 and 9 are printed
   as choices 1, 2 and 3. The order of the rows makes no difference.
-- Two colleges, or two scenarios, can't share a name. Names and headings ignore case.
+- A row with nothing but a blank name is skipped, even if that name has invisible characters.
 - A college's name reads the same in tables, sentences and complaints. The direction marks U+200E,
   U+200F and U+061C are left out, and any other control character is shown as U+FFFD. The table of
   scenarios shows their names in the same way.

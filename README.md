@@ -77,6 +77,21 @@ It's CSV in UTF-8, as a spreadsheet saves it, with two tables:
   spreadsheet saves it (`""""`). The rule's limit is a mark with more typed after it, as in `" too`.
   That looks just like the start of a long note, and can still hide the rows below it.
 
+### Names and headings
+
+Colleges' names, scenarios' names and headings are all compared by one rule, so that what's pasted
+matches what's typed:
+
+- Case doesn't count, nor whether an accented letter is stored as one character or two.
+- The invisible characters U+200E, U+200F, U+061C, U+200B, U+2060 and U+FEFF don't count.
+- After that, any run of spaces, tabs and no-break spaces (U+00A0) counts as one space. White space
+  at either end counts as nothing, and a name with nothing left is blank.
+
+A blank name is a mistake, and so is one that's listed twice in its table. The rule is only for
+comparing, and doesn't change how a name is printed. Its limit is that every other difference counts,
+even an accent, a full stop, another kind of space or another invisible character. So "St. Mary's"
+and "St Mary's" are counted as two colleges, with no warning.
+
 ### Worths
 
 A ranking alone makes every step down count the same, so a 51% first choice beats a certain second.

@@ -23,6 +23,16 @@ fn hundredths(text: Str) -> Int? { decimal.read_entered(text, 2) }
 // A name as a table shows it: without direction marks, and with U+FFFD for a control character.
 pub fn shown_name(text: Str) -> Text { unicode.format_table([[text]], []).trim_suffix("\n") }
 
+// Direction marks and characters of no width, which come along unseen when text is pasted.
+const invisible = ['\u{200e}', '\u{200f}', '\u{61c}', '\u{200b}', '\u{2060}', '\u{feff}']
+
+// Two names, or two headings, are the same if their keys are. A blank one's key is empty.
+pub fn name_key(text: Str) -> Text {
+  visible = unicode.split_where(text, char => invisible.has(char)).join("")
+  words = unicode.split_where(visible, char => char is ' ' | '\t' | '\u{a0}')
+  unicode.name_key(words.filter(word => not word.is_empty()).join(" "))
+}
+
 pub fn rank(text: Str) -> Int? {
   number = try text.to_int()
   if number >= 1 { number } else { none }
@@ -52,6 +62,7 @@ expect dollars("$62.50") == 62.5 and dollars("0") == 0
 expect ["-5", "1.005", "1,000", "", "1e30"].all(text => dollars(text) is none)
 expect dollars("1.500") is none and percent("50.000") is none
 expect shown_name("Oak\u{200e}\tNorth \u{200f}") == "Oak\u{fffd}North "
+expect name_key("\u{200e} OAK \u{200b}\tE\u{2060}\u{301}cole\u{a0}") == name_key("Oak École")
 expect rank("3") == 3 and ["0", "1.5", ""].all(text => rank(text) is none)
 expect cap("1") == Nat.from_u64(1) and cap("+08") == Nat.from_u64(8)
 expect cap("100000000000000000000") == Nat.from_u64(10).pow(20)

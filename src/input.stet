@@ -20,10 +20,20 @@ fn Row.cell(self, column: Size) -> Str {
   if column < @cells.size { @cells[column] } else { "" }
 }
 
+// The row with each cell replaced by its key, which is how headings are compared.
+fn Row.as_headings(self) -> Row {
+  Row { ..self, cells: without_padding(@cells.map(cell => cells.name_key(cell))) }
+}
+
+fn without_padding(texts: [Text]) -> List<Text> {
+  last = texts.find_last_where(text => not text.is_empty()) else return []
+  texts[..last + 1]
+}
+
 // A row such as "college,50" is a scenario with that name, and not the second table's headings.
 fn Row.starts_colleges(self) -> Bool {
   is_scenario = @cells.size == 2 and cells.percent(@cell(1)) is not none
-  unicode.name_key(@cell(0)) == "college" and not is_scenario
+  cells.name_key(@cell(0)) == "college" and not is_scenario
 }
 
 pub fn parse(text: Str) -> Worksheet {
@@ -34,7 +44,7 @@ pub fn parse(text: Str) -> Worksheet {
   }
 
   scenarios = parse_scenarios(rows[..split])
-  ranked = parse_colleges(rows[split], rows[split + 1..], scenarios)
+  ranked = parse_colleges(rows[split].as_headings(), rows[split + 1..], scenarios)
   sheet = Worksheet { scenarios, colleges: ranked.map(entry => entry.college) }
   if results.first_impossible(sheet) is some(at) { fail impossible_result(ranked[at]) }
 
@@ -48,9 +58,12 @@ fn read_rows(text: Str) -> List<Row> {
 
   var reader = csv.reader(repaired, ','), rows = List<Row>()
   while reader.next() catch e { fail Mistake { line: e.line, message: "{e.kind.message()}" } } {
-    trimmed: List<Text> = reader.row.map(cell => "{unicode.trim(cell)}")
-    last = trimmed.find_last_where(cell => not cell.is_empty()) else continue
-    rows.push(Row { line: reader.line, cells: trimmed[..last + 1], width: trimmed.size })
+    var trimmed: List<Text> = reader.row.map(cell => "{unicode.trim(cell)}")
+
+    // Every row begins with a name or a heading, which may be blank without being empty.
+    if cells.name_key(trimmed[0]).is_empty() { trimmed[0] = "" }
+    row = Row { line: reader.line, cells: without_padding(trimmed), width: trimmed.size }
+    if not row.cells.is_empty() { rows.push(row) }
   }
 
   rows
@@ -87,8 +100,7 @@ fn begins_with_cell_end(text: Str) -> Bool {
 }
 
 fn parse_scenarios(rows: [Row]) -> List<Scenario> {
-  if rows.is_empty()
-      or rows[0].cells.map(cell => unicode.name_key(cell)).join(",") != "scenario,chance" {
+  if rows.is_empty() or rows[0].as_headings().cells.join(",") != "scenario,chance" {
     fail Mistake { line: none, message: "the file has to begin with the headings scenario,chance" }
   }
 
@@ -111,7 +123,7 @@ fn parse_scenarios(rows: [Row]) -> List<Scenario> {
 fn new_name(row: Row, edit taken: Set<Text>) -> Text {
   name = row.cell(0)
   if name.is_empty() { fail row.mistake("the name is blank") }
-  if not taken.add(unicode.name_key(name)) {
+  if not taken.add(cells.name_key(name)) {
     fail row.mistake("\"{cells.shown_name(name)}\" is listed twice")
   }
 
@@ -155,10 +167,12 @@ fn find_column(headings: Row, heading: Str) -> Column {
 }
 
 fn find_optional_column(headings: Row, heading: Str) -> Column? {
-  keys = headings.cells.map(cell => unicode.name_key(cell))
-  key = unicode.name_key(heading)
-  at = try keys.find(key)
-  if keys[at + 1..].has(key) { fail headings.mistake("there are two columns \"{heading}\"") }
+  key = cells.name_key(heading)
+  at = try headings.cells.find(key)
+  if headings.cells[at + 1..].has(key) {
+    fail headings.mistake("there are two columns \"{heading}\"")
+  }
+
   Column { at, heading }
 }
 
