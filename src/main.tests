@@ -450,6 +450,16 @@ test "denials under a pasted heading are read" with scenarios {
   })
 }
 
+test "denials under another heading are refused" with scenarios {
+  with_tool(() => {
+    write_file("in.csv", early_round(each("decision", "")))
+    result = run_command("in.csv --budget 300 --max-risk 5")
+    expect result.exit_code == 2 and result.stdout.is_empty()
+    expect result.stderr.contains("line 10: ")
+      and result.stderr.contains(`should be headed "status"`)
+  })
+}
+
 test "a college can't be counted twice by pasting its name" with scenarios {
   pasted = each("Oak College\u{200e}", "Oak\u{200b}\u{a0}College \u{200e}")
   file = """
