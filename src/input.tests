@@ -304,6 +304,54 @@ test "an unknown status is refused, and so is a second column of them" {
   }
 }
 
+// Besides unknown and blank ones, these have known words that don't make a column count.
+const ignored_headings: List<Text> = ["decision", "statuses", "", "college", "admit nowhere"]
+
+test "with no column of statuses, one in any ignored cell is refused, at the first such row" (
+  seed: u64,
+  colleges: CollegeCount,
+  has_worths: Bool,
+  has_statuses: Bool,
+) {
+  var rng = random.new(seed), sheet = sample_files.any_sheet(edit rng, colleges, 2)
+  if has_worths { sheet = sample_files.with_worths(edit rng, sheet) }
+  if has_statuses { sheet = sample_files.with_statuses(edit rng, sheet) }
+  var lines = sample_files.cells_of(edit rng, sheet), first_row = lines.size
+  headings = lines.size - colleges - 1
+  has_column = lines[headings].any(heading => cells.name_key(heading) == "status")
+  for _ in 0..=rng.below(3) {
+    column = 1 + rng.below(lines[headings].size)
+    for edit line in lines[headings..] { line.insert(column, "") }
+    heading = ignored_headings[rng.below(ignored_headings.size)]
+    lines[headings][column] = sample_files.respelled(edit rng, heading)
+
+    row = headings + 1 + rng.below(colleges)
+    status = Status.all[rng.below(Status.all.size)]
+    lines[row][column] = sample_files.any_case(edit rng, status.name)
+    first_row = min(first_row, row)
+  }
+
+  text = sample_files.as_csv(edit rng, lines)
+  if has_column {
+    expect parse(text) == sheet
+  } else {
+    expect mistake_in(text) is some(found)
+      and found.line == line_of(lines, first_row)
+      and found.message.ends_with(`should be headed "status"`)
+  }
+}
+
+test "a name may be a status, and a note may mention one" {
+  text = sample.replace("State", "Denied").replace("aid bad", "aid bad,applied") + ",denied in 2026"
+
+  expect parse(text).colleges.map(college => college.name) == ["Oak, North", "Denied"]
+}
+
+test "a status in a column that's read is a mistake in that column" {
+  expect complaint("yes", "applied") == `6: "required" is "applied", and has to be yes, no or blank`
+  expect complaint(",70,60", ",70,denied").starts_with(`7: "aid bad" is "denied"`)
+}
+
 fn impossible(line: Size, name: Str) -> Mistake {
   rest = "given the chances and any results at the colleges ranked above it"
   Mistake { line, message: "the result at \"{name}\" is impossible, {rest}" }

@@ -157,7 +157,7 @@ pub fn number(edit rng: Rng, hundredths: Int) -> Text {
   if fraction == 0 { "{units}" } else { "{units}.{fraction / 10}" }
 }
 
-fn any_case(edit rng: Rng, word: Str) -> Text {
+pub fn any_case(edit rng: Rng, word: Str) -> Text {
   if rng.below(3) == 0 { word.upper_ascii() } else { word }
 }
 
