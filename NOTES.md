@@ -32,6 +32,7 @@
 15. Without a cap, the answers and the speed are as if there were no such option. A cap that's at
     least the number of colleges in the file changes no suggested list.
 16. Names or headings that match by README.md's rule are always treated as the same.
+17. A file with no `status` column is refused if an ignored column holds a status.
 
 ## Other rules that a user would notice
 - A list that's exactly at the budget, or exactly at the limit on risk, is allowed.
@@ -58,13 +59,14 @@
   U+200F and U+061C are left out, and any other control character is shown as U+FFFD. The table of
   scenarios shows their names in the same way.
 - `college` is the first column of its table. The others may come in any order, and columns that
-  the command doesn't know are ignored. A blank chance or fee is a mistake, and never a zero.
+  the command doesn't know are ignored, but for rule 17. So is a second `college` column. A blank
+  chance or fee is a mistake, and never a zero.
 - Worths are checked even without `--budget`. If several colleges are worth more than the one ranked
   just above, the complaint is about the highest-ranked of them. Two `worth` columns are refused.
 - Results are impossible if they only fit scenarios whose chance is 0. That's checked after every
   other mistake, and even without `--budget`. A scenario that the results rule out keeps its row.
 - A college's row may leave off blank cells at its end, but can't have more cells than the row of
-  headings, even blank ones.
+  headings, even blank ones. A status past the end of the headings gets that complaint too.
 - In the rule on ditto marks, a tab or a no-break space counts as a space.
 - A fee may start with `$`, and a chance may end with `%`. More than two decimal places are refused,
   even if they're zeros, and are never rounded. So thirds are entered as 33.33, 33.33 and 33.34.

@@ -131,6 +131,10 @@ Once applications are out, add a `status` column. A blank means not sent, and ca
   It counts toward `--max-colleges` too, even after a denial.
 - Results that have no chance together are a mistake, such as a denial where `admit` is always 100.
   The complaint names the first college, down the ranking, at which they become impossible.
+- With no `status` column, a status under an unknown or blank heading is a mistake, and the
+  complaint gives the first such row's line. The rule's limits are that the whole cell has to be one
+  of the five words, so `rejected`, `denied in May` or `denied` with an invisible mark goes
+  unnoticed, and that once there's a `status` column, even an empty one, no other is checked.
 
 ## An early round
 

@@ -142,6 +142,15 @@ data Columns {
   prospects: List<ProspectColumns>,
 }
 
+// The first column, which has the names, is always read.
+fn Columns.ignores(self, at: Size) -> Bool {
+  at != 0
+    and not [@rank.at, @fee.at, @required.at].has(at)
+    and @worth?.at != at
+    and @status?.at != at
+    and @prospects.all(pair => pair.admit.at != at and pair.aid.at != at)
+}
+
 fn find_columns(headings: Row, scenarios: [Scenario]) -> Columns {
   var prospects = List<ProspectColumns>()
   for scenario in scenarios {
@@ -188,6 +197,8 @@ fn parse_colleges(headings: Row, rows: [Row], scenarios: [Scenario]) -> List<Ent
   var ranked = List<Entry>(), names = Set<Text>(), ranks = Set<Int>()
   var all_fees: Dollars = 0
   for row in rows {
+    if columns.status is none { refuse_ignored_statuses(row, headings, columns) }
+
     // Even a blank cell too many may be the only sign that a comma has split a number.
     if row.cells.size > headings.cells.size or row.width > headings.width {
       fail row.mistake("there are more cells than headings")
@@ -207,6 +218,14 @@ fn parse_colleges(headings: Row, rows: [Row], scenarios: [Scenario]) -> List<Ent
   ranked.sort_by(entry => entry.rank)
   check_worths(ranked)
   ranked
+}
+
+fn refuse_ignored_statuses(row: Row, headings: Row, columns: Columns) {
+  for at, cell in row.cells.first_items(headings.width) {
+    if cells.status(cell) is not none and columns.ignores(at) {
+      fail row.mistake("\"{cell}\" is a status, so its column should be headed \"status\"")
+    }
+  }
 }
 
 fn check_worths(ranked: [Entry]) {

@@ -332,12 +332,14 @@ test "with no column of statuses, one in any ignored cell is refused, at the fir
   }
 
   text = sample_files.as_csv(edit rng, lines)
-  if has_column {
-    expect parse(text) == sheet
-  } else {
+  if not has_column {
     expect mistake_in(text) is some(found)
       and found.line == line_of(lines, first_row)
       and found.message.ends_with(`should be headed "status"`)
+  } else if lines[headings].last() is some(last) and cells.name_key(last).is_empty() {
+    expect mistake_in(text)?.message == "there are more cells than headings"
+  } else {
+    expect parse(text) == sheet
   }
 }
 
