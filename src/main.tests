@@ -612,6 +612,25 @@ test "a file that can't be used is refused" with scenarios {
   })
 }
 
+test "a note's second line is counted where lines end in a lone carriage return" with scenarios {
+  file = """
+    scenario,chance
+    all,100
+
+    college,rank,fee,required,admit all,aid all,notes
+    Oak,1,60,,50,100,"visit in May,
+    ask about aid"
+    Elm,2,sixty,,50,100
+
+    """
+
+  with_tool(() => {
+    write_file("in.csv", file.replace("\n", "\r"))
+    expect run_command("in.csv")
+      == refusal("in.csv, line 7: \"fee\" is \"sixty\", and has to be {cells.dollars_rule}")
+  })
+}
+
 test "ditto marks are refused, with the notes in the middle or last" with scenarios {
   (colleges, line) = each(
     (
