@@ -183,6 +183,20 @@ test "ditto marks in any cells are refused, at the first row that has one" (
   expect mistake is some(found) and found.line == line and found.message.contains("quotation mark")
 }
 
+test "any mistake is blamed on the same line, however the lines end" (seed: u64) {
+  var rng = random.new(seed)
+  sheet = sample_files.any_sheet(edit rng, 8, 2)
+  text = sample_files.typed(edit rng, sheet).replace("\r\n", "\n").replace("\r", "\n")
+  chars = text.char_list()
+  for slip in ["x", ",", "\n", `"`, `,"`, `,",`] {
+    at = chars[..rng.below(chars.size + 1)].sum(char => char.utf8_size())
+    mistyped = "{text[..at]}{slip}{text[at..]}"
+    for ending in ["\r", "\r\n"] {
+      expect mistake_in(mistyped.replace("\n", ending))?.line == mistake_in(mistyped)?.line
+    }
+  }
+}
+
 test "a ditto mark's line is the one where its row begins" {
   expect complaint("State,7,40,yes", "\"State\nCollege\",7,40,\"") == "6: {ditto_message}"
   expect complaint("scenario,", "\u{feff}\",") == "1: {ditto_message}"

@@ -190,7 +190,8 @@ fn some_of(edit rng: Rng, chars: Str) -> Text {
 fn quoted(edit rng: Rng, cell: Str) -> Text {
   needs_quotes = cell.has(',') or cell.has('"') or cell.has('\n')
   text: Text = if needs_quotes or rng.below(8) == 0 {
-    "\"{cell.replace(`"`, `""`)}\""
+    line_end = one_of(edit rng, ["\n", "\r\n", "\r"])
+    `"` + cell.replace(`"`, `""`).replace("\n", line_end) + `"`
   } else {
     cell
   }
