@@ -67,6 +67,9 @@
   other mistake, and even without `--budget`. A scenario that the results rule out keeps its row.
 - A college's row may leave off blank cells at its end, but can't have more cells than the row of
   headings, even blank ones. A status past the end of the headings gets that complaint too.
+- A complaint gives the line on which its row begins. A line ends with a line feed, a carriage
+  return or the pair, inside a quoted cell too. Outside quotes, a lone carriage return only ends a
+  line if the file's first line ends with one.
 - In the rule on ditto marks, a tab or a no-break space counts as a space.
 - A fee may start with `$`, and a chance may end with `%`. More than two decimal places are refused,
   even if they're zeros, and are never rounded. So thirds are entered as 33.33, 33.33 and 33.34.

@@ -53,7 +53,7 @@ pub fn parse(text: Str) -> Worksheet {
 
 // Drops the blank cells and rows that a spreadsheet pads its tables with.
 fn read_rows(text: Str) -> List<Row> {
-  repaired = csv.repair(text, ',', csv.Leniency { trim_around_quotes: true, allow_lone_cr: true })
+  repaired = repair(text)
   refuse_ditto_marks(repaired)
 
   var reader = csv.reader(repaired, ','), rows = List<Row>()
@@ -67,6 +67,13 @@ fn read_rows(text: Str) -> List<Row> {
   }
 
   rows
+}
+
+// Returns strict CSV with a line feed at the end of every line, since lines are counted by those.
+// csv.repair leaves a lone carriage return as it is if it's between quotes.
+fn repair(text: Str) -> Text {
+  strict = csv.repair(text, ',', csv.Leniency { trim_around_quotes: true, allow_lone_cr: true })
+  strict.split_text("\r\n").map(piece => piece.replace("\r", "\n")).join("\r\n")
 }
 
 // A lone `"` opens a quoted cell, which takes in the rows down to the next one. This goes by the
