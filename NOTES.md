@@ -1,11 +1,8 @@
 # Notes
 
 ## Open questions about the spec
-- What should be said when more colleges are required or already applied to than `--max-colleges`
-  allows? The ticket gives no words for it. Rules 2, 11 and 13 leave no list, so for now the command
-  exits with 1, after "No list can meet the limits." and a line such as "The required colleges alone
-  number 3, and the cap is 2 colleges." If their fees are over the budget too, it gives only that
-  reason, as it does without a cap.
+- In names and headings, does "no-break space" take in the narrow one (U+202F) and the figure space
+  (U+2007)? For now it's only U+00A0, so a name with one of those inside it is a different name.
 
 ## Rules that must always hold
 1. The fees of the suggested list are never more than my budget.
@@ -49,6 +46,9 @@
   is marked as required. The safest list that it names has every college with a status, even one
   that has denied the student.
 - A college that has denied the student, or is unaffordable, keeps its place in the ranking.
+- If more colleges are required or already applied to than the cap allows, the reason reads like
+  "The required colleges alone number 3, and the cap is 2 colleges." If their fees are over the
+  budget too, only that reason is given.
 - The cap has no upper limit, and `4.0` or `1,000` is refused. When the risk is too high, the reason
   gives the cap even if it's more than the file has colleges.
 - `--max-risk` without `--budget` is refused. A repeated option takes its last value.

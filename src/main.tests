@@ -487,6 +487,7 @@ test "the owner's capped lists" with scenarios {
     ("free", 1, "--budget 0 --max-risk 30", 1),
     ("one_denial", 3, "--budget 130 --max-risk 10", 0),
     ("certain", 20, "--budget 200", 0),
+    ("all_required", 2, "--budget 180", 1),
   )
 
   with_tool(() => {
