@@ -497,6 +497,20 @@ test "the owner's capped lists" with scenarios {
   })
 }
 
+test "the owner's lists of 40 similar colleges" with scenarios {
+  (name, budget, options, exit_code) = each(
+    ("matches", 750, "--max-risk 1", 0),
+    ("matches", 1000, "--max-risk 0.1", 1),
+    ("waived", 100, "--max-risk 2 --max-colleges 12", 1),
+  )
+
+  with_tool(() => {
+    write_file("in.csv", golden_text("{name}.csv"))
+    expect run_command("in.csv --budget {budget} {options}")
+      == CommandResult { exit_code, stdout: golden_text("{name}_{budget}.txt") }
+  })
+}
+
 test "when too many colleges are required or applied to, it says so" with scenarios {
   reason = """
     No list can meet the limits.
