@@ -52,6 +52,34 @@ pub fn any_sheet(edit rng: Rng, college_count: Size, scenario_count: ScenarioCou
   Worksheet { scenarios, colleges }
 }
 
+// Reaches, matches and safeties, which all favor the same scenarios. Within a tier, the estimates
+// are equal or differ a little. Some of the fees may be waived.
+pub fn tiers(edit rng: Rng, sizes: [Int; 3]) -> Worksheet {
+  lowest_admits = [[20, 10, 3], [60, 40, 15], [88, 80, 65]]
+  spread = one_of(edit rng, [1, 30, 200])
+  waived_quarters = one_of(edit rng, [0, 0, 3, 4, 4])
+  var order = [0, 1, 2], colleges = List<College>()
+  rng.shuffle(edit order)
+  for tier, size in sizes {
+    admits = order.map(s => 100 * (lowest_admits[tier][s] + rng.below(10)))
+    aid = Percent.units(4_000 + 1_000 * rng.below(7))
+    for _ in 0..size {
+      colleges.push(College {
+        name: "College",
+        fee: if tier < 2 and rng.below(4) < waived_quarters { 0 } else { 50 },
+        is_required: false,
+        prospects: admits.map(admit => Prospect {
+          admit: Percent.units(admit + rng.below(spread)),
+          aid,
+        }),
+      })
+    }
+  }
+
+  chances: [Percent; 3] = [25, 50, 25]
+  Worksheet { scenarios: model.scenarios_of(order.map(s => chances[s])), colleges }
+}
+
 // The same colleges with worths. Often they're all equal, or there are only a few different ones.
 pub fn with_worths(edit rng: Rng, sheet: Worksheet) -> Worksheet {
   levels = List.filled_by(one_of(edit rng, [1, 2, 3, 100]), _ => {

@@ -454,3 +454,31 @@ test "lining up equal worths and skipping twins loses no better list" (
     check_advice(sheet, tried, picks => odds.destinations(sheet, picks).parts)
   }
 }
+
+// The list's risk, rounded up to the nearest limit that can be set.
+fn limit_met_by(sheet: Worksheet, picks: [Bool]) -> Int {
+  chances = odds.destinations(sheet, picks).parts
+  List
+    .filled_by(certain, units => units)
+    .partition_point(units => not model.is_within_limit(chances, Percent.units(units)))
+}
+
+// The search is slowest where the limit on risk can't be met, or only just can.
+test "any 40 colleges in tiers are searched quickly, at limits around their lowest risk" {
+  var rng = random.new(each(0..20))
+  var sheet = sample_files.tiers(edit rng, each([9, 28, 3], [30, 5, 5], [6, 30, 4], [14, 13, 13]))
+  if rng.below(2) == 0 { sheet = sample_files.with_worths(edit rng, sheet) }
+  choices = [capped(12, 100, 0), capped(12, 100_000, 0), Limits { budget: 700, max_risk: 0 }]
+  limits = choices[rng.below(3)]
+
+  :too_risky(safest) = advise(sheet, limits) else panic("no college is certain")
+  lowest = limit_met_by(sheet, safest)
+  for units in [lowest - 1, lowest, lowest + 1 + rng.below(lowest)] {
+    advice = advise(sheet, Limits { ..limits, max_risk: Percent.units(min(units, certain)) })
+    if units < lowest {
+      expect advice == :too_risky(safest)
+    } else {
+      expect advice is :apply_to(picks) and limit_met_by(sheet, picks) <= units
+    }
+  }
+}
