@@ -1,6 +1,6 @@
 // Finds the best list by branch and bound. It decides on one college at a time, down the lineup,
 // and gives up on a draft as soon as it can't beat the best list so far.
-part proofs/search
+part precedents, proofs/search
 
 import big { Nat, power }
 import ./bounds { Bounds }
@@ -141,9 +141,7 @@ pub fn advise(sheet: Worksheet, limits: Limits) -> Advice {
     },
   }
 
-  var best: Draft? = none
-  search.explore(search.first_draft(), edit best)
-  found = best else panic("the committed colleges alone make a list")
+  found = search.best_list(max_precedents)
   picks = lined_up.in_ranking(found.picks)
   prove every rival: List<Bool> { meaning.length_adds_up(search.sheet, rival) } by {
     meaning.count_picks(search.sheet, rival)
@@ -216,42 +214,69 @@ type Search {
     @open_scenarios.has(s) or meaning.weight(@sheet, s) == 0
   }
 
-// Makes `best` the best of itself and every list that starts with the draft.
-fn Search.explore(self, draft: Draft, edit best: Draft?) {
+// `capacity` is that of the search's Memory.
+fn Search.best_list(self, capacity: Size) -> Draft {
+  claim @is_finished(result) and @none_beats([], result.score)
+
+  var best: Draft? = none, memory = Memory { capacity }
+  _ = @explore(@first_draft(), edit best, edit memory)
+  best else panic("the committed colleges alone make a list")
+}
+
+// Makes `best` the best of itself and every list that starts with the draft. Of lists that tie, the
+// first to be found stays. Returns a score that no list with that start beats.
+fn Search.explore(self, draft: Draft, edit best: Draft?, edit memory: Memory) -> Score {
   proved require @is_sound(draft) and if best is some(leader) { @is_finished(leader) }
   claim best is some(leader) and @is_finished(leader) and @none_beats(draft.picks, leader.score)
   claim if old best is some(before) and best is some(after) {
     not before.score.standing().beats(after.score.standing())
   }
 
-  if best is some(leader) and not draft.score.beats(leader.score) { return }
+  if best is some(leader) and not draft.score.beats(leader.score) { return draft.score }
 
-  college = @sheet.colleges.get(draft.picks.size) else {
+  if draft.picks.size == @sheet.colleges.size {
     best = draft
-    return
+    return draft.score
   }
 
+  footing = @footing(draft)
+  if best is some(leader) and memory.rule_out(footing, leader.score) is some(known) { return known }
+
+  (first, second) = @branches(draft)
+  var bound = @explore(first, edit best, edit memory)
+  if second is some(other) {
+    other_bound = @explore(other, edit best, edit memory)
+    if other_bound.beats(bound) { bound = other_bound }
+  }
+
+  memory.add(Precedent { footing, bound })
+  bound
+}
+
+// The one or two ways of deciding on the next college that are worth trying, in that order.
+fn Search.branches(self, draft: Draft) -> (Draft, Draft?) {
+  proved require @is_sound(draft) and draft.picks.size < @sheet.colleges.size
+
+  college = @sheet.colleges[draft.picks.size]
   proof next_college_is_decided(self, draft.picks, draft.score.spare.units, draft.slots)
-  if college.is_committed() { return @explore(@decided(draft, true), edit best) }
-  if college.fee > draft.score.spare or draft.slots == 0 {
-    return @explore(@decided(draft, false), edit best)
-  }
+  if college.is_committed() { return (@decided(draft, true), none) }
+  if college.fee > draft.score.spare or draft.slots == 0 { return (@decided(draft, false), none) }
 
-  var first = @decided(draft, true), second = @decided(draft, false)
+  picked = @decided(draft, true)
+  var left_out = @decided(draft, false)
 
   // A college that changes nothing is left out. The bounds can't tell the two drafts apart, so
   // trying both would double the work.
-  if first.stretches == second.stretches {
-    proof useless_pick_never_wins(self, draft.picks, second.stretches)
-    return @explore(second, edit best)
+  if picked.stretches == left_out.stretches {
+    proof useless_pick_never_wins(self, draft.picks, left_out.stretches)
+    return (left_out, none)
   }
 
-  second = @without_twins(second)
+  left_out = @without_twins(left_out)
 
-  // The sooner a good list is found, the more drafts it rules out.
-  if second.score.beats(first.score) { swap(edit first, edit second) }
-  @explore(first, edit best)
-  @explore(second, edit best)
+  // The sooner a good list is found, the more drafts it rules out. This order also settles which of
+  // two equally good lists is suggested.
+  if left_out.score.beats(picked.score) { (left_out, picked) } else { (picked, left_out) }
 }
 
 // Having left out a college, leaves out its twins too. A list that has one of them would do as well

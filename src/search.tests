@@ -482,3 +482,47 @@ test "any 40 colleges in tiers are searched quickly, at limits around their lowe
     }
   }
 }
+
+// The search for the worksheet as it's lined up, with this much to spend on optional colleges.
+fn search_of(sheet: Worksheet, spare: Dollars, slots: Size, max_risk: Percent) -> Search {
+  lined_up = Lineup.of(sheet).sheet
+  whole = odds.destinations(sheet, List.filled(sheet.colleges.size, false)).whole
+  Search {
+    sheet: lined_up,
+    open_scenarios: results.open_scenarios(lined_up),
+    spare,
+    slots,
+    max_risk: nat(max_risk.units).mul(whole),
+    highest_fee: sheet.colleges.map(entry => entry.fee).max() else 0,
+    budget_bounds: Bounds.new(lined_up, :cents, spare.units),
+    cap_bounds: Bounds.new(lined_up, :slots, slots),
+  }
+}
+
+// A few kinds of college make many ties, and tiers make many lists that nearly tie.
+test "precedents change no advice, even where lists tie" (
+  seed: u64,
+  cuts: [Estimate; 2],
+  kinds: [Sketch; 3],
+  slots: Cap,
+  steps: Steps,
+) {
+  var rng = random.new(seed)
+  var sheet = if rng.below(2) == 0 {
+    model.sketched(cuts, List.filled_by(10, _ => kinds[rng.below(3)]))
+  } else {
+    sample_files.tiers(edit rng, [4, 4, 2])
+  }
+
+  if rng.below(2) == 0 { sheet = sample_files.with_worths(edit rng, sheet) }
+  if rng.below(4) == 0 { sheet = sample_files.with_statuses(edit rng, sheet) }
+  spare = Dollars.units(steps * 5_000)
+  safest = search_of(sheet, spare, slots, 0)
+  lowest = limit_met_by(safest.sheet, safest.best_list(0).picks)
+
+  for units in [0, lowest, lowest + rng.below(lowest + 1)] {
+    search = search_of(sheet, spare, slots, Percent.units(min(units, certain)))
+    without_precedents = search.best_list(0)
+    for capacity in [1, max_precedents] { expect search.best_list(capacity) == without_precedents }
+  }
+}
