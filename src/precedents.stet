@@ -7,8 +7,8 @@ part of search
 // what's found.
 const max_precedents = 128
 
-// All that matters about a draft, when it comes to finishing it. `drop` is its total so far, out of
-// the same whole as a score's.
+// All that matters about a draft, when it comes to finishing it. `risks` has its running risks up
+// the ladder, and `drop` is its total so far, out of the same whole as a score's.
 data Footing { picks: List<Bool>, slots: Size, spare: Dollars, risks: List<Nat>, drop: Nat }
 
 // A draft that has been explored. No way of finishing it beats `bound`.
@@ -18,12 +18,17 @@ data Precedent { footing: Footing, bound: Score }
 type Memory { capacity: Size, latest: Map<(Size, Size), List<Precedent>> = Map() }
 
 fn Search.footing(self, draft: Draft) -> Footing {
+  remaining = @sheet.colleges.size - draft.picks.size
   var drop = Nat.zero()
   for stretch in draft.stretches { drop = drop.add(stretch.drop) }
-  drop = drop.mul(@budget_bounds.tails[@sheet.colleges.size - draft.picks.size].whole)
 
-  risks = draft.stretches.map(stretch => stretch.risk)
-  Footing { picks: draft.picks, slots: draft.slots, spare: draft.score.spare, risks, drop }
+  Footing {
+    picks: draft.picks,
+    slots: draft.slots,
+    spare: draft.score.spare,
+    risks: @ladder.running_risks(draft.stretches, remaining),
+    drop: drop.mul(@budget_bounds.tails[remaining].whole),
+  }
 }
 
 fn Footing.key(self) -> (Size, Size) { (@picks.size, @slots) }

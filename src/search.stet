@@ -4,6 +4,7 @@ part precedents, proofs/search
 
 import big { Nat, power }
 import ./bounds { Bounds }
+import ./ladder { Ladder }
 import ./lineup { Lineup, moved }
 import ./meaning
 import ./odds { nat }
@@ -139,6 +140,7 @@ pub fn advise(sheet: Worksheet, limits: Limits) -> Advice {
     } else {
       none
     },
+    ladder: Ladder.of(lined_up.sheet),
   }
 
   found = search.best_list(max_precedents)
@@ -205,6 +207,7 @@ type Search {
   highest_fee: Dollars,
   budget_bounds: Bounds,
   cap_bounds: Bounds?,
+  ladder: Ladder,
 }
   claim @budget_bounds.are_for(@sheet) and @budget_bounds.scale.resource == :cents
   claim if @cap_bounds is some(by_cap) {

@@ -496,6 +496,7 @@ fn search_of(sheet: Worksheet, spare: Dollars, slots: Size, max_risk: Percent) -
     highest_fee: sheet.colleges.map(entry => entry.fee).max() else 0,
     budget_bounds: Bounds.new(lined_up, :cents, spare.units),
     cap_bounds: Bounds.new(lined_up, :slots, slots),
+    ladder: Ladder.of(lined_up),
   }
 }
 
