@@ -2,11 +2,14 @@
 // for it to be as safe in every scenario, but among similar colleges that's rare. Where the later
 // colleges all do worse in one scenario than in another, less risk in the harder scenario also
 // makes up for more in the easier one.
-import big { Nat }
+part proofs/ladder
+
+import big { Nat, power }
+import ./meaning { all_miss, all_scenarios, passed, weight }
 import ./odds { nat }
 import ./results
 import ./stretch { Stretch }
-import ./worksheet { Worksheet, certain }
+import ./worksheet { Worksheet, certain, per_college }
 
 // Out of `certain`.
 type Share = Int where 0 <= it <= certain
@@ -14,12 +17,15 @@ type Share = Int where 0 <= it <= certain
 // `scenarios` has one on each rung, with the hardest first. Whatever is picked from the last k
 // colleges, the chance that they all miss on one rung is at least `shares[rung][k]` of that on the
 // next.
-pub data Ladder { scenarios: List<Size>, shares: List<List<Share>> }
+pub data Ladder { scenarios: List<Int>, shares: List<List<Share>> }
 
 pub fn Ladder.of(sheet: Worksheet) -> Ladder {
+  claim result.is_for(sheet)
+
   // A scenario with no chance goes last, so that it doesn't come between two that matter.
   weights = results.scenario_chances(sheet).parts
-  all: List<Size> = List.filled_by(sheet.scenarios.size, s => s)
+  all: List<Int> = List.filled_by(sheet.scenarios.size, s => s)
+  prove all == all_scenarios(sheet)
   scenarios = all.sorted_by(s => (weights[s].is_zero(), -total_miss(sheet, s)))
   shares = List.filled_by(scenarios.size - 1, rung => {
     shares_between(sheet, scenarios[rung], scenarios[rung + 1])
@@ -34,8 +40,12 @@ fn total_miss(sheet: Worksheet, scenario: Size) -> Int {
 
 // Each college that does better in the harder scenario cuts the share.
 fn shares_between(sheet: Worksheet, harder: Size, easier: Size) -> List<Share> {
+  claim are_shares(result, sheet, harder, easier)
+
   var shares: List<Share> = [certain]
   for count in 0..sheet.colleges.size {
+    invariant shares.size == count + 1 and are_shares(shares, sheet, harder, easier)
+
     at = sheet.colleges.size - count - 1
     (if_harder, if_easier) = (sheet.miss(harder, at, true), sheet.miss(easier, at, true))
     shares.push(
@@ -47,15 +57,36 @@ fn shares_between(sheet: Worksheet, harder: Size, easier: Size) -> List<Share> {
 }
 
 // For each rung, the risk so far in its scenario, plus its share of the last rung's total. Of two
-// starts with `remaining` colleges to go, one is as safe as the other if none of these is higher.
-pub fn Ladder.running_risks(self, stretches: [Stretch], remaining: Size) -> List<Nat> {
+// starts of the same length, one is as safe as the other if none of these is higher.
+pub fn Ladder.running_risks(
+  self,
+  sheet: Worksheet,
+  start: [Bool],
+  stretches: [Stretch],
+) -> List<Nat> {
+  proved require @is_for(sheet)
+  proved require every s, stretch in stretches {
+    stretch.risk.value() == risk_so_far(sheet, start, s)
+  }
+
+  claim result.size == @scenarios.size
+  claim every rung, total in result { total.value() == @running_risk(sheet, start, rung) }
+
+  remaining = sheet.colleges.size - start.size
   var totals = List<Nat>(), scale = nat(1)
   for rung, scenario in @scenarios {
+    invariant totals.size == rung and scale.value() == power(certain, rung)
+    invariant every done, total in totals { total.value() == @running_risk(sheet, start, done) }
+
     var total = stretches[scenario].risk.mul(scale)
+    prove total.value() == risk_so_far(sheet, start, @on(rung)) * power(certain, rung)
     if rung > 0 {
-      total = total.add(totals[rung - 1].mul(nat(@shares[rung - 1][remaining])))
+      carried = @shares[rung - 1][remaining]
+      prove carried == share(sheet, @on(rung - 1), @on(rung), start.size)
+      total = total.add(totals[rung - 1].mul(nat(carried)))
     }
 
+    prove total.value() == @running_risk(sheet, start, rung)
     totals.push(total)
     scale = scale.mul(nat(certain))
   }

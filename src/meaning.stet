@@ -362,6 +362,7 @@ pub proof fn same_range(sheet: Worksheet, a: [Bool], b: [Bool], s: Int, from: In
   claim all_miss(sheet, a, s, from, to) == all_miss(sheet, b, s, from, to)
   claim passed(sheet, a, s, from, to) == passed(sheet, b, s, from, to)
   claim optional_fees(sheet, a, from, to) == optional_fees(sheet, b, from, to)
+  claim optional_slots(sheet, a, from, to) == optional_slots(sheet, b, from, to)
 
   if from < to { same_range(sheet, a, b, s, from, to - 1) }
 }

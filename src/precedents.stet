@@ -18,15 +18,24 @@ data Precedent { footing: Footing, bound: Score }
 type Memory { capacity: Size, latest: Map<(Size, Size), List<Precedent>> = Map() }
 
 fn Search.footing(self, draft: Draft) -> Footing {
+  proved require @is_sound(draft)
+  claim result.is_for(self) and result.picks == draft.picks
+
   remaining = @sheet.colleges.size - draft.picks.size
   var drop = Nat.zero()
-  for stretch in draft.stretches { drop = drop.add(stretch.drop) }
+  for scenario, stretch in draft.stretches {
+    invariant drop.value() == range_list(0, scenario).sum(
+      s => meaning.weight(@sheet, s) * meaning.passed(@sheet, draft.picks, s, 0, draft.picks.size)
+    )
+
+    drop = drop.add(stretch.drop)
+  }
 
   Footing {
     picks: draft.picks,
     slots: draft.slots,
     spare: draft.score.spare,
-    risks: @ladder.running_risks(draft.stretches, remaining),
+    risks: @ladder.running_risks(@sheet, draft.picks, draft.stretches),
     drop: drop.mul(@budget_bounds.tails[remaining].whole),
   }
 }
@@ -34,16 +43,25 @@ fn Search.footing(self, draft: Draft) -> Footing {
 fn Footing.key(self) -> (Size, Size) { (@picks.size, @slots) }
 
 fn Memory.add(edit self, take precedent: Precedent) {
+  claim every search: Search {
+    if (old self).is_for(search) and (old precedent).is_for(search) { @is_for(search) }
+  }
+
   edit alike = @latest.get_or_insert(precedent.footing.key(), [])
   alike.push(precedent)
   if alike.size > @capacity { _ = alike.remove(0) }
 }
 
 // Returns a bound for the draft that doesn't beat the leader, if some precedent gives one.
-fn Memory.rule_out(self, footing: Footing, leader: Score) -> Score? {
-  alike = try @latest.get(footing.key())
+fn Search.rule_out(self, footing: Footing, leader: Score, memory: Memory) -> Score? {
+  proved require footing.is_for(self) and memory.is_for(self)
+  claim if result is some(bound) {
+    @none_beats(footing.picks, bound) and not bound.standing().beats(leader.standing())
+  }
+
+  alike = try memory.latest.get(footing.key())
   for precedent in reverse alike {
-    if precedent.bound_for(footing) is some(bound) and not bound.beats(leader) { return bound }
+    if @bound_from(precedent, footing) is some(bound) and not bound.beats(leader) { return bound }
   }
 
   none
@@ -51,13 +69,30 @@ fn Memory.rule_out(self, footing: Footing, leader: Score) -> Score? {
 
 // Returns none if the other draft has more money left, or may be the safer one. Otherwise, with the
 // same picks to finish them, it ends up no safer, and adds no less to its drop.
-fn Precedent.bound_for(self, other: Footing) -> Score? {
-  if other.spare > @footing.spare { return none }
-  for at, risk in other.risks {
-    if risk.compare(@footing.risks[at]) < 0 { return none }
+fn Search.bound_from(self, precedent: Precedent, other: Footing) -> Score? {
+  proved require precedent.is_for(self) and other.is_for(self)
+  proved require precedent.footing.key() == other.key()
+  claim if result is some(bound) { @none_beats(other.picks, bound) }
+
+  known = precedent.footing
+  if other.spare > known.spare { return none }
+  for rung, risk in other.risks {
+    invariant every done in 0..rung { known.risks[done].value() <= other.risks[done].value() }
+
+    if risk.compare(known.risks[rung]) < 0 { return none }
   }
 
-  drop = @bound.drop.add(other.drop).checked_sub(@footing.drop)
+  prove @ladder.is_as_safe(@sheet, known.picks, other.picks)
+  drop = precedent.bound.drop.add(other.drop).checked_sub(known.drop)
     else panic("a bound includes the drop so far")
-  Score { ..@bound, drop }
+  bound = Score { ..precedent.bound, drop }
+  prove every rival: List<Bool> {
+    if @allows(rival) and other.picks.is_prefix_of(rival) {
+      not @standing(rival).beats(bound.standing())
+    }
+  } by {
+    bound_carries(self, precedent, other, bound, rival)
+  }
+
+  bound
 }

@@ -1,6 +1,6 @@
 // Finds the best list by branch and bound. It decides on one college at a time, down the lineup,
 // and gives up on a draft as soon as it can't beat the best list so far.
-part precedents, proofs/search
+part precedents, proofs/precedents, proofs/search
 
 import big { Nat, power }
 import ./bounds { Bounds }
@@ -213,6 +213,7 @@ type Search {
   claim if @cap_bounds is some(by_cap) {
     by_cap.are_for(@sheet) and by_cap.scale.resource == :slots
   }
+  claim @ladder.is_for(@sheet)
   claim every s in 0..@sheet.scenarios.size {
     @open_scenarios.has(s) or meaning.weight(@sheet, s) == 0
   }
@@ -230,6 +231,9 @@ fn Search.best_list(self, capacity: Size) -> Draft {
 // first to be found stays. Returns a score that no list with that start beats.
 fn Search.explore(self, draft: Draft, edit best: Draft?, edit memory: Memory) -> Score {
   proved require @is_sound(draft) and if best is some(leader) { @is_finished(leader) }
+  proved require memory.is_for(self)
+  claim memory.is_for(self) and @none_beats(draft.picks, result)
+  claim best is some(leader) and not result.standing().beats(leader.score.standing())
   claim best is some(leader) and @is_finished(leader) and @none_beats(draft.picks, leader.score)
   claim if old best is some(before) and best is some(after) {
     not before.score.standing().beats(after.score.standing())
@@ -243,7 +247,9 @@ fn Search.explore(self, draft: Draft, edit best: Draft?, edit memory: Memory) ->
   }
 
   footing = @footing(draft)
-  if best is some(leader) and memory.rule_out(footing, leader.score) is some(known) { return known }
+  if best is some(leader) and @rule_out(footing, leader.score, memory) is some(known) {
+    return known
+  }
 
   (first, second) = @branches(draft)
   var bound = @explore(first, edit best, edit memory)
@@ -259,6 +265,13 @@ fn Search.explore(self, draft: Draft, edit best: Draft?, edit memory: Memory) ->
 // The one or two ways of deciding on the next college that are worth trying, in that order.
 fn Search.branches(self, draft: Draft) -> (Draft, Draft?) {
   proved require @is_sound(draft) and draft.picks.size < @sheet.colleges.size
+  claim @is_sound(result.0) and if result.1 is some(other) { @is_sound(other) }
+  claim every score: Score {
+    if @none_beats(result.0.picks, score)
+        and (if result.1 is some(other) { @none_beats(other.picks, score) }) {
+      @none_beats(draft.picks, score)
+    }
+  }
 
   college = @sheet.colleges[draft.picks.size]
   proof next_college_is_decided(self, draft.picks, draft.score.spare.units, draft.slots)
