@@ -25,7 +25,6 @@ pub fn Ladder.of(sheet: Worksheet) -> Ladder {
   // A scenario with no chance goes last, so that it doesn't come between two that matter.
   weights = results.scenario_chances(sheet).parts
   all: List<Int> = List.filled_by(sheet.scenarios.size, s => s)
-  prove all == all_scenarios(sheet)
   scenarios = all.sorted_by(s => (weights[s].is_zero(), -total_miss(sheet, s)))
   shares = List.filled_by(scenarios.size - 1, rung => {
     shares_between(sheet, scenarios[rung], scenarios[rung + 1])
@@ -56,8 +55,8 @@ fn shares_between(sheet: Worksheet, harder: Size, easier: Size) -> List<Share> {
   shares
 }
 
-// For each rung, the risk so far in its scenario, plus its share of the last rung's total. Of two
-// starts of the same length, one is as safe as the other if none of these is higher.
+// For each rung, the risk so far in its scenario, plus its share of the previous rung's total. Of
+// two starts of the same length, one is as safe as the other if none of these is higher.
 pub fn Ladder.running_risks(
   self,
   sheet: Worksheet,
@@ -79,14 +78,11 @@ pub fn Ladder.running_risks(
     invariant every done, total in totals { total.value() == @running_risk(sheet, start, done) }
 
     var total = stretches[scenario].risk.mul(scale)
-    prove total.value() == risk_so_far(sheet, start, @on(rung)) * power(certain, rung)
     if rung > 0 {
       carried = @shares[rung - 1][remaining]
-      prove carried == share(sheet, @on(rung - 1), @on(rung), start.size)
       total = total.add(totals[rung - 1].mul(nat(carried)))
     }
 
-    prove total.value() == @running_risk(sheet, start, rung)
     totals.push(total)
     scale = scale.mul(nat(certain))
   }

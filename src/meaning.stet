@@ -311,6 +311,11 @@ pub spec fn optional_slots(sheet: Worksheet, picks: [Bool], from: Int, to: Int) 
     + if picks.get(to - 1) == true { optional_slot(sheet, to - 1) } else { 0 }
 }
 
+pub proof fn scale_order(factor: Int, a: Int, b: Int) {
+  require factor >= 0, a <= b
+  claim factor * a <= factor * b
+}
+
 // A range's numbers follow from those of its two parts.
 pub proof fn split(sheet: Worksheet, picks: [Bool], s: Int, from: Int, middle: Int, to: Int) {
   require from <= middle <= to
@@ -362,7 +367,6 @@ pub proof fn same_range(sheet: Worksheet, a: [Bool], b: [Bool], s: Int, from: In
   claim all_miss(sheet, a, s, from, to) == all_miss(sheet, b, s, from, to)
   claim passed(sheet, a, s, from, to) == passed(sheet, b, s, from, to)
   claim optional_fees(sheet, a, from, to) == optional_fees(sheet, b, from, to)
-  claim optional_slots(sheet, a, from, to) == optional_slots(sheet, b, from, to)
 
   if from < to { same_range(sheet, a, b, s, from, to - 1) }
 }

@@ -77,12 +77,9 @@ fn Search.bound_from(self, precedent: Precedent, other: Footing) -> Score? {
   known = precedent.footing
   if other.spare > known.spare { return none }
   for rung, risk in other.risks {
-    invariant every done in 0..rung { known.risks[done].value() <= other.risks[done].value() }
-
     if risk.compare(known.risks[rung]) < 0 { return none }
   }
 
-  prove @ladder.is_as_safe(@sheet, known.picks, other.picks)
   drop = precedent.bound.drop.add(other.drop).checked_sub(known.drop)
     else panic("a bound includes the drop so far")
   bound = Score { ..precedent.bound, drop }

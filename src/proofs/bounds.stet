@@ -65,11 +65,6 @@ spec fn Tail.starts_at(self, sheet: Worksheet, scale: Scale, from: Int) -> Bool 
     and every steps, row in @best { is_row(row, sheet, scale, from, steps) }
 }
 
-proof fn scale_order(factor: Int, a: Int, b: Int) {
-  require factor >= 0, a <= b
-  claim factor * a <= factor * b
-}
-
 // Whatever is picked from `from` on, if it fits in so many steps, it does no better than the
 // tables.
 proof fn no_tail_does_better(
@@ -97,7 +92,7 @@ proof fn no_tail_does_better(
 
     miss = per_college - meaning.hit(sheet, picks, s, from)
     gap = meaning.gap(sheet, from) * power(per_college, end - from - 1)
-    scale_order(
+    meaning.scale_order(
       miss,
       gap + least_drop(sheet, scale, s, from + 1, steps - price),
       gap + meaning.passed(sheet, picks, s, from + 1, end),

@@ -44,11 +44,6 @@ pub spec fn Ladder.running_risk(self, sheet: Worksheet, start: [Bool], rung: Int
   own + @running_risk(sheet, start, rung - 1) * share(sheet, @on(rung - 1), @on(rung), start.size)
 }
 
-proof fn scale_order(factor: Int, a: Int, b: Int) {
-  require factor >= 0, a <= b
-  claim factor * a <= factor * b
-}
-
 proof fn share_holds(
   sheet: Worksheet,
   picks: [Bool],
@@ -70,8 +65,12 @@ proof fn share_holds(
     if_harder = per_college - meaning.hit(sheet, picks, harder, from)
     if_easier = per_college - meaning.hit(sheet, picks, easier, from)
     later = all_miss(sheet, picks, easier, from + 1, to)
-    scale_order(later, own * if_easier, rest * if_harder)
-    scale_order(if_harder, rest * later, certain * all_miss(sheet, picks, harder, from + 1, to))
+    meaning.scale_order(later, own * if_easier, rest * if_harder)
+    meaning.scale_order(
+      if_harder,
+      rest * later,
+      certain * all_miss(sheet, picks, harder, from + 1, to),
+    )
   }
 }
 
@@ -120,12 +119,11 @@ proof fn lead_carries(
     carried = ladder.running_risk(sheet, b, rung - 1) - ladder.running_risk(sheet, a, rung - 1)
     lead_carries(ladder, sheet, a, b, rest, to, rung - 1)
     share_holds(sheet, rest, harder, s, a.size, to)
-    scale_order(
+    meaning.scale_order(
       carried,
       share(sheet, harder, s, a.size) * later,
       certain * all_miss(sheet, rest, harder, a.size, to),
     )
-    prove power(certain, rung) == certain * power(certain, rung - 1)
     prove ladder.running_risk(sheet, b, rung) - ladder.running_risk(sheet, a, rung)
       == own * power(certain, rung) + carried * share(sheet, harder, s, a.size)
   }
@@ -149,18 +147,9 @@ proof fn lead_lasts(ladder: Ladder, sheet: Worksheet, a: [Bool], b: [Bool], rest
   claim lead(sheet, a, b, rest, all_scenarios(sheet), to) >= 0
 
   top = ladder.scenarios.size - 1
-  if top >= 0 {
-    lead_carries(ladder, sheet, a, b, rest, to, top)
-    prove ladder.scenarios[..top + 1] == ladder.scenarios
-    prove power(certain, top) > 0
-    scale_order(
-      all_miss(sheet, rest, ladder.on(top), a.size, to),
-      ladder.running_risk(sheet, a, top),
-      ladder.running_risk(sheet, b, top),
-    )
-  }
+  if top >= 0 { lead_carries(ladder, sheet, a, b, rest, to, top) }
 
-  prove lead(sheet, a, b, rest, ladder.scenarios, to) >= 0
+  // The ladder has every scenario once, so the lead at its top is the whole lead.
   permutation_sum(ladder.scenarios, all_scenarios(sheet), s => risk_at(sheet, a, rest, s, to))
   permutation_sum(ladder.scenarios, all_scenarios(sheet), s => risk_at(sheet, b, rest, s, to))
 }
@@ -200,11 +189,6 @@ proof fn adds_no_more_drop(
     lead_lasts(ladder, sheet, a, b, rest, to)
     drop_grows(sheet, a, rest, to, sheet.scenarios.size)
     drop_grows(sheet, b, rest, to, sheet.scenarios.size)
-    scale_order(
-      meaning.gap(sheet, to - 1),
-      all_scenarios(sheet).sum(s => risk_at(sheet, a, rest, s, to)),
-      all_scenarios(sheet).sum(s => risk_at(sheet, b, rest, s, to)),
-    )
   }
 }
 

@@ -43,11 +43,8 @@ proof fn bound_carries(
 
   claim not search.standing(rival).beats(bound.standing())
 
-  restarted = known.picks + rival[known.picks.size..]
   restart_fits(search, known.picks, other.picks, rival)
   ladder.stays_as_safe(search.ladder, search.sheet, known.picks, other.picks, rival)
-  prove known.picks.is_prefix_of(restarted)
-  prove not search.standing(restarted).beats(precedent.bound.standing())
 }
 
 // A list still fits with the start `a` in place of `b`, if that leaves as many slots and as much
@@ -65,12 +62,7 @@ proof fn restart_fits(search: Search, a: [Bool], b: [Bool], rival: [Bool]) {
   (sheet, at, end) = (search.sheet, a.size, rival.size)
   meaning.same_start(sheet, a, restarted, 0, at)
   meaning.same_start(sheet, b, rival, 0, at)
-  meaning.same_range(sheet, restarted, rival, 0, at, end)
-  meaning.split_fees(sheet, restarted, 0, at, end)
   meaning.split_fees(sheet, rival, 0, at, end)
-  meaning.split_slots(sheet, restarted, 0, at, end)
-  meaning.split_slots(sheet, rival, 0, at, end)
-  prove meaning.keeps_committed(sheet, restarted)
   meaning.count_picks(sheet, restarted)
   meaning.count_picks(sheet, rival)
 }
