@@ -30,6 +30,8 @@
     least the number of colleges in the file changes no suggested list.
 16. Names or headings that match by README.md's rule are always treated as the same.
 17. A file with no `status` column is refused if an ignored column holds a status.
+18. A quicker search changes no advice, even where lists tie, and lists that are quick stay quick.
+    Forty colleges in tiers of similar ones take a few seconds at most, even with waived fees.
 
 ## Other rules that a user would notice
 - A list that's exactly at the budget, or exactly at the limit on risk, is allowed.

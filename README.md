@@ -176,17 +176,20 @@ As more applications go out and more decisions come in, fill in their statuses a
 
 ## How long it takes
 
-The search is exact, so its time can grow exponentially. Where the colleges all favor the same
-scenarios, most lists of up to 40 took under a second in trials, though 60 can be slow. It's much
-slower where they favor different scenarios, above all when no list can meet the limit on risk. Then
-20 colleges took about 2 seconds at worst. Thirty took half a minute with only three scenarios, and
-another search of 30 was still running after 100 seconds. Lists with worths were about as quick,
-even when all the worths were equal, and so were lists of 40 with any number of statuses.
+The search is exact, so its time can grow exponentially. It's slowest when the limit on risk can't
+be met, or only just can, and it slows down with more scenarios. These are times from trials on
+generated lists, with and without worths and caps:
 
-Choosing 8 or 12 of 40 took under a second in each of 1,200 trials, with or without money to spare,
-and 99 in 100 took a tenth of a second or less. It's slowest when the limit on risk is a little
-above the lowest that the cap allows. Of about 3,000 trials aimed there, 9 took over a second, and
-the longest took 3. Choosing 20 of 60 took up to 17 seconds, and 12 of 100 can take longer.
+| Lists | Trials | Over a second | Longest |
+|-|-:|-:|-|
+| 40 in tiers of similar reaches, matches and safeties, often with waived fees | 12,000 | 6 | 1 s with three scenarios, and 3 s with five |
+| 25 or 40 with widely varied estimates | 442 | 1 | 10 s, to choose 20 of 40 with seven scenarios |
+| 60 with widely varied estimates | 158 | 3 | 21 s |
+| 20 to 40 that favor different scenarios, of three or five | 180 | 4 | 3 s |
+
+Of the lists in tiers, 99 in 100 took less than a third of a second. Those in
+src/golden/matches.csv and src/golden/waived.csv take less than a tenth. These aren't limits, and a
+longer list, or one with many scenarios, can take much longer.
 
 ## What's proved and what's tested
 
@@ -241,8 +244,10 @@ These are only tested:
 - Reading the file: generated worksheets of up to 40 colleges and 7 scenarios, with and without
   worths and statuses, are typed out in many ways, and have to read back the same. A stray comma in
   a college's full row mustn't change what's read, and ditto marks in any cells have to be refused.
-  Impossible results have to be blamed on the college that a model names. Other mistakes, such as a
-  college that's listed twice, and the options, are tested by example. The proofs take each row to
+  Impossible results have to be blamed on the college that a model names. Headings have to be found,
+  and repeated names refused, in any spelling that their rule allows. With no `status` column, a
+  status in any ignored cell has to be refused. A mistake has to get the same line with each kind of
+  line ending. Other mistakes, and the options, are tested by example. The proofs take each row to
   be a different college, and can't tell if a row was lost or misread.
 - Putting the page together: that it shows the list that was picked, which figure goes where, which
   lines need a status, names, dollar amounts, exit codes, which rows get the hundredths that
@@ -254,9 +259,10 @@ These are only tested:
 - That the formulas are the right ones: that model lists every way the decisions can fall, and keeps
   those that agree with the results.
 - That the program finishes, and doesn't crash, and that the search isn't held up by equal worths,
-  colleges that can't change the outcome, an offer in hand, a scenario that's ruled out or a cap
-  with money to spare. A cap with a small budget and mostly waived fees can hold it up for minutes
-  (REVIEWS.md).
+  colleges that can't change the outcome, an offer in hand, a scenario that's ruled out, a cap with
+  money to spare, many similar colleges or mostly waived fees.
+- Which list is picked when several tie on every count. The search skips some lists by remembering
+  similar ones, and has to pick the same list as it does with nothing remembered.
 
 Checked at run time: every number's range, that the scenarios' chances total 100, that worths never
 rise down the ranking, that the results are possible, and that reducing a fraction leaves no

@@ -1,5 +1,8 @@
 # Reviews
 
+Bugs 1 to 3 below have since been fixed, and so has the gap about statuses under an unknown heading.
+The owner has settled the other three gaps as they stand.
+
 ## 2027-01-07, at 9f5cd8a
 
 Two bugs: a capped search that takes minutes, and a college that's counted twice. I found no wrong

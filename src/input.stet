@@ -158,6 +158,7 @@ fn Columns.ignores(self, at: Size) -> Bool {
     and @prospects.all(pair => pair.admit.at != at and pair.aid.at != at)
 }
 
+// The headings' cells have to be keys already.
 fn find_columns(headings: Row, scenarios: [Scenario]) -> Columns {
   var prospects = List<ProspectColumns>()
   for scenario in scenarios {
