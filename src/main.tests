@@ -1,6 +1,7 @@
 // These tests run the real main on a simulated machine.
 import random { Rng }
 import server/scenarios { CommandResult, run_command, start_command, write_file }
+import ./command/golden
 import ./model
 import ./model_page
 import ./odds { nat }
@@ -18,7 +19,7 @@ const two_colleges = """
   Oak,1,62.50,,80,20,50,50
   """
 
-fn with_tool(scene: fn()) {
+pub fn with_tool(scene: fn()) {
   scenarios.run(main, autostart: false, files: [("in.csv", two_colleges)], scene)
 }
 
@@ -387,54 +388,9 @@ test "a refusal that doesn't mention the required colleges holds without them" (
   })
 }
 
-// Twelve colleges are too many for the model. These pages were checked against a separate
-// calculation in fractions, so don't just save new ones over them when a figure changes.
-const twelve_colleges: [u8] = embed "golden/twelve.csv"
-const twelve_rounded: Str = embed "golden/twelve.txt"
-const twelve_exact: Str = embed "golden/twelve_exact.txt"
-
-test "twelve colleges, whose ranks, choices and counts run to two digits" with scenarios {
-  with_tool(() => {
-    write_file("in.csv", twelve_colleges)
-    command = "in.csv --budget 325 --max-risk 1"
-    expect run_command(command) == CommandResult { stdout: twelve_rounded }
-    expect run_command("{command} --exact") == CommandResult { stdout: twelve_exact }
-
-    safest = "Fir State; Hazel State; Juniper State; Katsura Institute; Larch College"
-    expect run_command("in.csv --budget 200 --max-risk 0.1").stdout
-      .ends_with("The lowest that it gets is 0.46%, with {safest}.\n")
-  })
-}
-
-// The owner supplied these pages, so don't save new ones over them either.
-const golden = embed "golden/"
-
-fn golden_text(name: Str) -> Text {
-  (_, contents) =
-    golden.first_where(((found, _)) => found == name) else panic("there's no such file")
-  contents.utf8_lossy()
-}
-
-test "the owner's early rounds" with scenarios {
-  (name, options, exit_code) = each(
-    ("two_denials", "--budget 300 --max-risk 5", 1),
-    ("mixed_statuses", "--budget 430 --max-risk 10", 0),
-    ("fractions", "--exact", 0),
-    ("risk_at_limit", "--budget 110 --max-risk 25", 0),
-    ("offer_in_hand", "--budget 100 --max-risk 0", 0),
-    ("over_budget", "--budget 109.99", 1),
-  )
-
-  with_tool(() => {
-    write_file("in.csv", golden_text("{name}.csv"))
-    expect run_command("in.csv {options}")
-      == CommandResult { exit_code, stdout: golden_text("{name}.txt") }
-  })
-}
-
 // README.md's early round, with these headings after the chances'.
 fn early_round(headings: Str) -> Text {
-  golden_text("eight.csv")
+  golden.worksheet("eight")
     .replace("aid weak", "aid weak,{headings}")
     .replace("80,60,35", "80,60,35,denied")
     .replace("70,50,30", "70,50,30,denied")
@@ -442,11 +398,12 @@ fn early_round(headings: Str) -> Text {
 
 test "denials under a pasted heading are read" with scenarios {
   file = early_round("status\u{200e},notes").replace("100,100,95", "100,100,95,,affordable")
+  options = "--budget 300 --max-risk 5"
 
   with_tool(() => {
     write_file("in.csv", file)
-    expect run_command("in.csv --budget 300 --max-risk 5")
-      == CommandResult { exit_code: 1, stdout: golden_text("two_denials.txt") }
+    expect run_command("in.csv {options}")
+      == CommandResult { exit_code: 1, stdout: golden.page("two_denials", options) }
   })
 }
 
@@ -479,38 +436,6 @@ test "a college can't be counted twice by pasting its name" with scenarios {
   })
 }
 
-test "the owner's capped lists" with scenarios {
-  (name, cap, options, exit_code) = each(
-    ("eight", 4, "--budget 475 --max-risk 5", 0),
-    ("eight", 2, "--budget 475 --max-risk 3", 1),
-    ("free", 2, "--budget 0 --exact", 0),
-    ("free", 1, "--budget 0 --max-risk 30", 1),
-    ("one_denial", 3, "--budget 130 --max-risk 10", 0),
-    ("certain", 20, "--budget 200", 0),
-    ("all_required", 2, "--budget 180", 1),
-  )
-
-  with_tool(() => {
-    write_file("in.csv", golden_text("{name}.csv"))
-    expect run_command("in.csv {options} --max-colleges {cap}")
-      == CommandResult { exit_code, stdout: golden_text("{name}_cap_{cap}.txt") }
-  })
-}
-
-test "the owner's lists of 40 similar colleges" with scenarios {
-  (name, budget, options, exit_code) = each(
-    ("matches", 750, "--max-risk 1", 0),
-    ("matches", 1000, "--max-risk 0.1", 1),
-    ("waived", 100, "--max-risk 2 --max-colleges 12", 1),
-  )
-
-  with_tool(() => {
-    write_file("in.csv", golden_text("{name}.csv"))
-    expect run_command("in.csv --budget {budget} {options}")
-      == CommandResult { exit_code, stdout: golden_text("{name}_{budget}.txt") }
-  })
-}
-
 test "when too many colleges are required or applied to, it says so" with scenarios {
   reason = """
     No list can meet the limits.
@@ -519,7 +444,7 @@ test "when too many colleges are required or applied to, it says so" with scenar
     """
 
   with_tool(() => {
-    write_file("in.csv", golden_text("two_denials.csv"))
+    write_file("in.csv", golden.worksheet("two_denials"))
     result = run_command("in.csv --budget 300 --max-colleges 2")
     expect result.exit_code == 1 and result.stdout.ends_with(reason)
   })
