@@ -552,6 +552,43 @@ test "a file that can't be used is refused" with scenarios {
   })
 }
 
+test "an invisible name is refused, and so is a status past the last heading" with scenarios {
+  (rows, message) = each(
+    ("Oak,1,60,,50,100\n\u{200b} \u{2060},2,50,,80,100", "line 6: the name is blank"),
+    ("Oak,1,60,,50,100,denied\nElm,2,50,,80,100", "line 5: there are more cells than headings"),
+  )
+
+  headings = "college,rank,fee,required,admit all,aid all"
+
+  with_tool(() => {
+    write_file("in.csv", "scenario,chance\nall,100\n\n{headings}\n{rows}\n")
+    expect run_command("in.csv") == refusal("in.csv, {message}")
+  })
+}
+
+test "a misplaced quote is blamed on its own line, and not on its row's first" with scenarios {
+  (slip, message) = each(
+    (" soon", "there's text after a cell's closing quote"),
+    (`,5"`, "an unquoted cell contains a quote"),
+    (`,"soon`, "a quote isn't closed"),
+  )
+
+  file = """
+    scenario,chance
+    all,100
+
+    college,rank,fee,required,admit all,aid all,notes
+    Oak,1,60,,50,100,"visit in May,
+    ask about aid"{slip}
+
+    """
+
+  with_tool(() => {
+    write_file("in.csv", file)
+    expect run_command("in.csv") == refusal("in.csv, line 6: {message}")
+  })
+}
+
 test "a note's second line is counted where lines end in a lone carriage return" with scenarios {
   file = """
     scenario,chance

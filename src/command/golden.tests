@@ -16,7 +16,8 @@ pub fn worksheet(name: Str) -> Text { text_of("{name}.csv") }
 
 // A page is named for its worksheet and its options, as in free_budget-0_max-colleges-2_exact.txt.
 pub fn page(name: Str, options: Str) -> Text {
-  text_of("{name} {options}.txt".replace(" --", "_").replace(" ", "-"))
+  without_symbols = options.replace("$", "").replace("%", "")
+  text_of("{name} {without_symbols}.txt".replace(" --", "_").replace(" ", "-"))
 }
 
 fn check_page(name: Str, options: Str, exit_code: Int) {
@@ -64,6 +65,7 @@ test "the owner's capped lists" with scenarios {
     ("one_denial", "--budget 130 --max-risk 10 --max-colleges 3", 0),
     ("certain", "--budget 200 --max-colleges 20", 0),
     ("all_required", "--budget 180 --max-colleges 2", 1),
+    ("both_required", "--budget 100 --max-colleges 1", 1),
   )
 
   check_page(name, options, exit_code)
@@ -77,4 +79,17 @@ test "the owner's lists of 40 similar colleges" with scenarios {
   )
 
   check_page(name, options, exit_code)
+}
+
+// Oak and Elm only differ in the scenario that has no chance.
+test "a scenario with no chance settles a tie, unless some college has a status" with scenarios {
+  check_page(each("tied", "tied_with_status"), "--budget 60", 0)
+}
+
+test "a spreadsheet's export, with symbols in the options too" with scenarios {
+  check_page("exported", "--budget $102.50 --max-risk 11%", 0)
+}
+
+test "a chance that's too small to show, and a budget that buys nothing" with scenarios {
+  check_page("tiny_chance", "--budget 39.99", 0)
 }
