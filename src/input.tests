@@ -1,6 +1,6 @@
 import random
 import ./model { Estimate, Sketch }
-import ./sample_files { ScenarioCount }
+import ./sample_files { Kind, ScenarioCount }
 
 const sample = """
   scenario,chance
@@ -52,12 +52,9 @@ test "any worksheet is read back, however it's typed" (
   seed: u64,
   colleges: CollegeCount,
   scenarios: ScenarioCount,
-  has_worths: Bool,
-  has_statuses: Bool,
 ) {
-  var rng = random.new(seed), sheet = sample_files.any_sheet(edit rng, colleges, scenarios)
-  if has_worths { sheet = sample_files.with_worths(edit rng, sheet) }
-  if has_statuses { sheet = sample_files.with_statuses(edit rng, sheet) }
+  var rng = random.new(seed)
+  sheet = sample_files.any_sheet(edit rng, colleges, scenarios, each(Kind.all))
 
   expect parse(sample_files.typed(edit rng, sheet)) == sheet
 }
@@ -122,12 +119,9 @@ test "a name keeps its own capitals and spaces" {
 test "a stray comma anywhere in a college's row never changes the worksheet unnoticed" (
   seed: u64,
   scenarios: ScenarioCount,
-  has_worths: Bool,
-  has_statuses: Bool,
 ) {
-  var rng = random.new(seed), sheet = sample_files.any_sheet(edit rng, 2, scenarios)
-  if has_worths { sheet = sample_files.with_worths(edit rng, sheet) }
-  if has_statuses { sheet = sample_files.with_statuses(edit rng, sheet) }
+  var rng = sample_files.each_rng(seed, 4)
+  sheet = sample_files.any_sheet(edit rng, 2, scenarios, each(Kind.all))
   var lines = sample_files.cells_of(edit rng, sheet)
 
   // A blank last column gives the cells somewhere to shift to.
@@ -324,12 +318,9 @@ const ignored_headings: List<Text> = ["decision", "statuses", "", "college", "ad
 test "with no column of statuses, one in any ignored cell is refused, at the first such row" (
   seed: u64,
   colleges: CollegeCount,
-  has_worths: Bool,
-  has_statuses: Bool,
 ) {
-  var rng = random.new(seed), sheet = sample_files.any_sheet(edit rng, colleges, 2)
-  if has_worths { sheet = sample_files.with_worths(edit rng, sheet) }
-  if has_statuses { sheet = sample_files.with_statuses(edit rng, sheet) }
+  var rng = random.new(seed)
+  sheet = sample_files.any_sheet(edit rng, colleges, 2, each(Kind.all))
   var lines = sample_files.cells_of(edit rng, sheet), first_row = lines.size
   headings = lines.size - colleges - 1
   has_column = lines[headings].any(heading => cells.name_key(heading) == "status")

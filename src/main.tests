@@ -5,7 +5,7 @@ import ./command/golden
 import ./model
 import ./model_page
 import ./odds { nat }
-import ./sample_files { ScenarioCount }
+import ./sample_files { Kind, ScenarioCount }
 import ./worksheet { College, Dollars, Percent, Status, Worksheet }
 
 // Small enough to check by hand. Oak is affordable with chance 0.4 or 0.1, and State 0.9 or 0.6.
@@ -233,12 +233,13 @@ fn check_page(edit rng: Rng, sheet: Worksheet, limits: Limits, is_exact: Bool) -
 }
 
 // The budget is often exactly what some list costs, or a cent less.
-fn any_limits(edit rng: Rng, sheet: Worksheet) -> Limits {
+fn any_limits(edit rng: Rng, sheet: Worksheet, has_cap: Bool) -> Limits {
   quarters = 1 + rng.below(4)
   cents = sheet.colleges.filter(_ => rng.below(4) < quarters).sum(college => college.fee.units)
   Limits {
     budget: Dollars.units(max(cents - rng.below(2), 0)),
     max_risk: Percent.units(min(rng.below(15_000), 10_000)),
+    max_colleges: if has_cap { nat(1 + rng.below(sheet.colleges.size + 1)) } else { none },
   }
 }
 
@@ -248,117 +249,58 @@ test "a file's text gives the model's page, digit for digit" (
   seed: u64,
   college_count: CollegeCount,
   scenario_count: ScenarioCount,
-  has_worths: Bool,
 ) with scenarios {
-  var rng = random.new(seed)
-  var sheet = sample_files.any_sheet(edit rng, college_count, scenario_count)
-  if has_worths { sheet = sample_files.with_worths(edit rng, sheet) }
-  limits = any_limits(edit rng, sheet)
+  var rng = sample_files.each_rng(seed, 5)
+  sheet = sample_files.any_sheet(edit rng, college_count, scenario_count, each(Kind.all))
+  limits = any_limits(edit rng, sheet, has_cap: each(false, true))
 
   with_tool(() => {
     for is_exact in [false, true] { _ = check_page(edit rng, sheet, limits, is_exact) }
   })
 }
 
-test "with statuses, a file's text gives the model's page, digit for digit" (
-  seed: u64,
-  college_count: CollegeCount,
-  scenario_count: ScenarioCount,
-  has_worths: Bool,
-) with scenarios {
-  var rng = random.new(seed)
-  var sheet = sample_files.any_sheet(edit rng, college_count, scenario_count)
-  if has_worths { sheet = sample_files.with_worths(edit rng, sheet) }
-  sheet = sample_files.with_statuses(edit rng, sheet)
-  limits = any_limits(edit rng, sheet)
+const words_of_plain_pages: List<Text> = [
+  "Suggested list: 0 colleges",
+  "Suggested list: 1 college,",
+  "Suggested list: 2 colleges",
+  "Suggested list: 3 colleges",
+  "alone cost",
+  "with no applications",
+  "; ",
+  "(required)",
+  "<0.01%",
+  ">99.99%",
+]
 
-  with_tool(() => {
-    for is_exact in [false, true] { _ = check_page(edit rng, sheet, limits, is_exact) }
-  })
-}
+const words_with_statuses: List<Text> = Status.all.map(status => "({status.name})")
+  + ["already applied to", "The lowest", "Suggested", "Still to send: 0 colleges", "/"]
 
-fn any_capped_limits(edit rng: Rng, sheet: Worksheet) -> Limits {
-  cap = 1 + rng.below(sheet.colleges.size + 1)
-  Limits { ..any_limits(edit rng, sheet), max_colleges: nat(cap) }
-}
+const words_with_a_cap: List<Text> = [
+  "Suggested list: 3 colleges",
+  "alone cost",
+  "alone number",
+  "and 1 college, the chance",
+  "and 2 colleges, and with every required college",
+]
 
-test "with a cap, a file's text gives the model's page, digit for digit" (
-  seed: u64,
-  college_count: CollegeCount,
-  scenario_count: ScenarioCount,
-  has_worths: Bool,
-  has_statuses: Bool,
-  is_exact: Bool,
-) with scenarios {
-  var rng = random.new(seed)
-  var sheet = sample_files.any_sheet(edit rng, college_count, scenario_count)
-  if has_worths { sheet = sample_files.with_worths(edit rng, sheet) }
-  if has_statuses { sheet = sample_files.with_statuses(edit rng, sheet) }
-  limits = any_capped_limits(edit rng, sheet)
-
-  with_tool(() => { _ = check_page(edit rng, sheet, limits, is_exact) })
-}
-
-// The tests above would pass even if their inputs only ever led to one kind of page.
+// The test above would pass even if its inputs only ever led to one kind of page.
 test "made-up files give every kind of page" with scenarios {
+  (kind, has_cap, file_count, college_count, expected) = each<(Kind, Bool, Size, Size, List<Text>)>(
+    (:plain, false, 400, 3, words_of_plain_pages),
+    (:statuses, false, 200, 3, words_with_statuses),
+    (:plain, true, 200, 4, words_with_a_cap),
+    (:statuses, true, 100, 4, ["already applied to number"]),
+  )
+
   with_tool(() => {
     var rng = random.new(1), pages = ""
-    for _ in 0..400 {
-      sheet = sample_files.any_sheet(edit rng, 3, 2)
-      pages += check_page(edit rng, sheet, any_limits(edit rng, sheet), false)
+    for _ in 0..file_count {
+      sheet = sample_files.any_sheet(edit rng, college_count, 2, kind)
+      limits = any_limits(edit rng, sheet, has_cap)
+      for is_exact in [false, true] { pages += check_page(edit rng, sheet, limits, is_exact) }
     }
 
-    for count in ["0 colleges", "1 college,", "2 colleges", "3 colleges"] {
-      expect pages.contains("Suggested list: {count}")
-    }
-
-    for words in ["alone cost", "with no applications", "; ", "(required)", "<0.01%", ">99.99%"] {
-      expect pages.contains(words)
-    }
-  })
-}
-
-test "made-up files with statuses give every kind of page" with scenarios {
-  with_tool(() => {
-    var rng = random.new(1), pages = ""
-    for round in 0..200 {
-      plain = sample_files.any_sheet(edit rng, 3, 2)
-      sheet = sample_files.with_statuses(edit rng, plain)
-      pages += check_page(edit rng, sheet, any_limits(edit rng, sheet), round % 2 == 0)
-    }
-
-    for status in Status.all { expect pages.contains("({status.name})") }
-    for words in [
-      "already applied to",
-      "The lowest",
-      "Suggested",
-      "Still to send: 0 colleges",
-      "/",
-    ] {
-      expect pages.contains(words)
-    }
-  })
-}
-
-test "made-up files with a cap give every kind of page" with scenarios {
-  with_tool(() => {
-    var rng = random.new(1), pages = ""
-    for round in 0..300 {
-      var sheet = sample_files.any_sheet(edit rng, 4, 2)
-      if round % 3 == 0 { sheet = sample_files.with_statuses(edit rng, sheet) }
-      pages += check_page(edit rng, sheet, any_capped_limits(edit rng, sheet), false)
-    }
-
-    for words in [
-      "Suggested list: 3 colleges",
-      "alone cost",
-      "alone number",
-      "already applied to number",
-      "and 1 college, the chance",
-      "and 2 colleges, and with every required college",
-    ] {
-      expect pages.contains(words)
-    }
+    for words in expected { expect pages.contains(words) }
   })
 }
 
@@ -370,7 +312,7 @@ test "a refusal that doesn't mention the required colleges holds without them" (
 ) with scenarios {
   var rng = random.new(seed)
   sheet = sample_files.any_sheet(edit rng, college_count, scenario_count)
-  limits = any_limits(edit rng, sheet)
+  limits = any_limits(edit rng, sheet, has_cap: false)
   all_optional = Worksheet {
     ..sheet,
     colleges: sheet.colleges.map(college => College { ..college, is_required: false }),

@@ -117,7 +117,7 @@ test "with statuses, each chance is that of the outcome and the results, over th
   skipped: u8,
 ) {
   var rng = random.new(seed)
-  sheet = sample_files.with_statuses(edit rng, model.sketched(cuts, sketches.first_items(5)))
+  sheet = sample_files.as_kind(edit rng, :statuses, model.sketched(cuts, sketches.first_items(5)))
   picks = model.picks_of(Int(~skipped), sheet.colleges.size)
   admitted = model.tally(sheet, picks, decisions => decisions.count(one => one != :no_offer))
   affordable = model.tally(sheet, picks, decisions => decisions.count(one => one == :affordable))

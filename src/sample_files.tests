@@ -1,7 +1,7 @@
 // Makes up worksheets, and types them into CSV in the many ways that the reader has to accept.
 import random { Rng }
 import unicode
-import ./model
+import ./model { Estimate, Sketch }
 import ./worksheet { College, Dollars, Percent, Prospect, Scenario, Status, Worksheet, Worth }
 
 // Some of these begin or end with another, and every word from the headings is among them.
@@ -21,6 +21,13 @@ const college_names: List<Text> = [
 
 pub type ScenarioCount = Int where 1 <= it <= 7
 
+// Runs the test `count` times for each generated seed, with different draws. A slow test may get as
+// few as 200 inputs, and more choices of `each` make it slower, so this keeps up its number of
+// draws.
+pub fn each_rng(seed: u64, count: Size) -> Rng {
+  random.new(seed *% u64(count) +% u64(each(0..count)))
+}
+
 fn one_of<T: Copy>(edit rng: Rng, choices: [T]) -> T { choices[rng.below(choices.size)] }
 
 // Most are arbitrary, and the rest are round, or are at or next to an end of the range.
@@ -29,7 +36,12 @@ fn any_percent(edit rng: Rng) -> Percent {
   Percent.units(one_of(edit rng, [0, 1, 50, 5_000, 9_999, 10_000]))
 }
 
-pub fn any_sheet(edit rng: Rng, college_count: Size, scenario_count: ScenarioCount) -> Worksheet {
+pub fn any_sheet(
+  edit rng: Rng,
+  college_count: Size,
+  scenario_count: ScenarioCount,
+  kind: Kind = :plain,
+) -> Worksheet {
   var names = copy scenario_names
   rng.shuffle(edit names)
   cuts =
@@ -49,7 +61,25 @@ pub fn any_sheet(edit rng: Rng, college_count: Size, scenario_count: ScenarioCou
     }),
   })
 
-  Worksheet { scenarios, colleges }
+  as_kind(edit rng, kind, Worksheet { scenarios, colleges })
+}
+
+pub fn any_estimate(edit rng: Rng) -> Estimate {
+  choices: List<Estimate> = [:nil, :half, :sure, :exactly(any_percent(edit rng))]
+  one_of(edit rng, choices)
+}
+
+// A worksheet whose fees and chances are mostly round, so that lists often tie.
+pub fn round_sheet(edit rng: Rng, college_count: Size, kind: Kind) -> Worksheet {
+  sketches = List.filled_by(college_count, _ => Sketch {
+    fee: model.SmallFee(rng.below(5)),
+    need: model.Eighth(rng.below(8)),
+    admit: [any_estimate(edit rng), any_estimate(edit rng), any_estimate(edit rng)],
+    aid: [any_estimate(edit rng), any_estimate(edit rng), any_estimate(edit rng)],
+  })
+
+  cuts = [any_estimate(edit rng), any_estimate(edit rng)]
+  as_kind(edit rng, kind, model.sketched(cuts, sketches))
 }
 
 // Reaches, matches and safeties, which all favor the same scenarios. Within a tier, the estimates
@@ -80,8 +110,23 @@ pub fn tiers(edit rng: Rng, sizes: [Int; 3]) -> Worksheet {
   Worksheet { scenarios: model.scenarios_of(order.map(s => chances[s])), colleges }
 }
 
+// Which of the optional columns a worksheet has.
+pub table Kind | has_worths: Bool | has_statuses: Bool {
+  plain        | false            | false
+  worths       | true             | false
+  statuses     | false            | true
+  both         | true             | true
+}
+
+// The same colleges, with the worths and the statuses that the kind calls for.
+pub fn as_kind(edit rng: Rng, kind: Kind, take sheet: Worksheet) -> Worksheet {
+  if kind.has_worths { sheet = with_worths(edit rng, sheet) }
+  if kind.has_statuses { sheet = with_statuses(edit rng, sheet) }
+  sheet
+}
+
 // The same colleges with worths. Often they're all equal, or there are only a few different ones.
-pub fn with_worths(edit rng: Rng, sheet: Worksheet) -> Worksheet {
+fn with_worths(edit rng: Rng, sheet: Worksheet) -> Worksheet {
   levels = List.filled_by(one_of(edit rng, [1, 2, 3, 100]), _ => {
     Worth(one_of(edit rng, [1, 50, 100, 1 + rng.below(100), 1 + rng.below(100)]))
   })
@@ -93,7 +138,7 @@ pub fn with_worths(edit rng: Rng, sheet: Worksheet) -> Worksheet {
 
 // The same colleges, of which a few, most or all have a status. The results are possible together,
 // since they're drawn from one scenario that may happen.
-pub fn with_statuses(edit rng: Rng, sheet: Worksheet) -> Worksheet {
+fn with_statuses(edit rng: Rng, sheet: Worksheet) -> Worksheet {
   possible = List.filled_by(sheet.scenarios.size, s => s).filter(s => sheet.scenarios[s].chance > 0)
   scenario = one_of(edit rng, possible)
   quarters = 1 + rng.below(4)

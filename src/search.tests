@@ -1,6 +1,6 @@
 import random
 import ./model { Estimate, Sketch, college }
-import ./sample_files
+import ./sample_files { Kind }
 import ./worksheet { College, Prospect, Status, Worth }
 
 fn one_scenario(colleges: [College]) -> Worksheet {
@@ -277,88 +277,56 @@ fn check_advice(sheet: Worksheet, limits: Limits, chances_of: fn([Bool]) -> List
 }
 
 type Steps = Int where 0 <= it <= 12
-
-test "the advice matches the model" (
-  cuts: [Estimate; 2],
-  sketches: List<Sketch>,
-  steps: Steps,
-  risk: Estimate,
-) {
-  sheet = model.sketched(cuts, sketches.first_items(5))
-  limits = Limits { budget: Dollars.units(steps * 2_500), max_risk: risk.percent() }
-  check_advice(sheet, limits, picks => model.destinations(sheet, picks))
-}
-
-test "with worths, the advice matches the model" (
-  seed: u64,
-  cuts: [Estimate; 2],
-  sketches: List<Sketch>,
-  steps: Steps,
-  risk: Estimate,
-) {
-  var rng = random.new(seed)
-  sheet = sample_files.with_worths(edit rng, model.sketched(cuts, sketches.first_items(5)))
-  limits = Limits { budget: Dollars.units(steps * 2_500), max_risk: risk.percent() }
-  check_advice(sheet, limits, picks => model.destinations(sheet, picks))
-}
-
-test "with statuses, the advice matches the model" (
-  seed: u64,
-  cuts: [Estimate; 2],
-  sketches: List<Sketch>,
-  has_worths: Bool,
-  steps: Steps,
-  risk: Estimate,
-) {
-  var rng = random.new(seed)
-  var sheet = sample_files.with_statuses(edit rng, model.sketched(cuts, sketches.first_items(5)))
-  if has_worths { sheet = sample_files.with_worths(edit rng, sheet) }
-  limits = Limits { budget: Dollars.units(steps * 2_500), max_risk: risk.percent() }
-  check_advice(sheet, limits, picks => model.destinations(sheet, picks))
-}
-
 type Cap = Int where 1 <= it <= 6
 
-test "with a cap, the advice matches the model" (
+// A generated worksheet with limits to try on it.
+data Trial {
   seed: u64,
   cuts: [Estimate; 2],
   sketches: List<Sketch>,
-  cap: Cap,
   steps: Steps,
   risk: Estimate,
-) {
-  var rng = random.new(seed), sheet = model.sketched(cuts, sketches.first_items(5))
-  if rng.below(2) == 0 { sheet = sample_files.with_worths(edit rng, sheet) }
-  if rng.below(3) == 0 { sheet = sample_files.with_statuses(edit rng, sheet) }
-  limits = capped(cap, Dollars.units(steps * 2_500), risk.percent())
+  cap: Cap,
+}
+
+fn Trial.sheet(self, kind: Kind, most_colleges: Size) -> Worksheet {
+  var rng = random.new(@seed)
+  sample_files.as_kind(edit rng, kind, model.sketched(@cuts, @sketches.first_items(most_colleges)))
+}
+
+fn Trial.limits(self, cap: Size? = none) -> Limits {
+  Limits {
+    budget: Dollars.units(@steps * 2_500),
+    max_risk: @risk.percent(),
+    max_colleges: cap.map(most => nat(most)),
+  }
+}
+
+test "the advice matches the model" (seed: u64) {
+  var rng = sample_files.each_rng(seed, 20)
+  college_count = min(rng.below(7), 5)
+  sheet = sample_files.round_sheet(edit rng, college_count, each(Kind.all))
+  limits = Limits {
+    budget: Dollars.units(rng.below(13) * 2_500),
+    max_risk: sample_files.any_estimate(edit rng).percent(),
+    max_colleges: each(none, nat(1 + rng.below(6))),
+  }
+
   check_advice(sheet, limits, picks => model.destinations(sheet, picks))
 }
 
-test "a cap of at least the number of colleges changes no advice" (
-  seed: u64,
-  cuts: [Estimate; 2],
-  sketches: List<Sketch>,
-  steps: Steps,
-  risk: Estimate,
-) {
-  var rng = random.new(seed), sheet = model.sketched(cuts, sketches.first_items(8))
-  if rng.below(2) == 0 { sheet = sample_files.with_worths(edit rng, sheet) }
-  if rng.below(3) == 0 { sheet = sample_files.with_statuses(edit rng, sheet) }
-  limits = capped(sheet.colleges.size + rng.below(3), Dollars.units(steps * 2_500), risk.percent())
-  expect advise(sheet, limits) == advise(sheet, Limits { ..limits, max_colleges: none })
+test "a cap of at least the number of colleges changes no advice" (trial: Trial) {
+  sheet = trial.sheet(each(Kind.all), most_colleges: 8)
+  ample_cap = sheet.colleges.size + trial.cap % 3
+  expect advise(sheet, trial.limits(ample_cap)) == advise(sheet, trial.limits())
 }
 
 test "with worths, a college that can't make an affordable offer changes no suggestion" (
-  seed: u64,
-  has_statuses: Bool,
-  cuts: [Estimate; 2],
-  sketches: List<Sketch>,
+  trial: Trial,
   extra: Sketch,
-  steps: Steps,
-  risk: Estimate,
 ) {
-  var rng = random.new(seed)
-  var all = copy sketches.first_items(8)
+  var rng = random.new(trial.seed)
+  var all = copy trial.sketches.first_items(8)
   var hopeless = Sketch { ..extra, need: 0 }
   for s in 0..3 {
     if rng.below(2) == 0 { hopeless.admit[s] = :nil } else { hopeless.aid[s] = :nil }
@@ -366,11 +334,10 @@ test "with worths, a college that can't make an affordable offer changes no sugg
 
   at = rng.below(all.size + 1)
   all.insert(at, hopeless)
-  var longer = sample_files.with_worths(edit rng, model.sketched(cuts, all))
-  if has_statuses { longer = sample_files.with_statuses(edit rng, longer) }
+  var longer = sample_files.as_kind(edit rng, each(:worths, :both), model.sketched(trial.cuts, all))
   longer.colleges[at].status = none
   sheet = Worksheet { ..longer, colleges: longer.colleges[..at] + longer.colleges[at + 1..] }
-  limits = Limits { budget: Dollars.units(steps * 2_500), max_risk: risk.percent() }
+  limits = trial.limits()
 
   // Both lists are judged on the longer worksheet, so that their chances have the same whole.
   judged = match (advise(sheet, limits), advise(longer, limits)) {
@@ -413,8 +380,7 @@ test "skipping drafts loses no better list" {
     max_risk: Percent.units(500 + rng.below(2_000)),
   }
 
-  if each(false, true) { sheet = sample_files.with_worths(edit rng, sheet) }
-  if each(false, true) { sheet = sample_files.with_statuses(edit rng, sheet) }
+  sheet = sample_files.as_kind(edit rng, each(Kind.all), sheet)
   check_advice(sheet, limits, picks => odds.destinations(sheet, picks).parts)
 }
 
@@ -427,31 +393,24 @@ test "with a cap, skipping drafts loses no better list" {
     Percent.units(1_000 + rng.below(3_000)),
   )
 
-  if each(false, true) { sheet = sample_files.with_worths(edit rng, sheet) }
+  sheet = sample_files.as_kind(edit rng, each(:plain, :worths), sheet)
   check_advice(sheet, limits, picks => odds.destinations(sheet, picks).parts)
 }
 
 test "lining up equal worths and skipping twins loses no better list" (
-  seed: u64,
-  cuts: [Estimate; 2],
-  kinds: [Sketch; 3],
-  has_statuses: Bool,
-  cap: Cap,
-  steps: Steps,
-  risk: Estimate,
+  trial: Trial,
+  patterns: [Sketch; 3],
 ) {
-  var rng = random.new(seed)
+  var rng = random.new(trial.seed)
   sketches = List.filled_by(7, _ => Sketch {
-    ..kinds[rng.below(3)],
+    ..patterns[rng.below(3)],
     fee: model.SmallFee(rng.below(5)),
     need: model.Eighth(rng.below(8)),
   })
 
-  var sheet = sample_files.with_worths(edit rng, model.sketched(cuts, sketches))
-  if has_statuses { sheet = sample_files.with_statuses(edit rng, sheet) }
-  limits = Limits { budget: Dollars.units(steps * 2_500), max_risk: risk.percent() }
-  for tried in [limits, Limits { ..limits, max_colleges: nat(cap) }] {
-    check_advice(sheet, tried, picks => odds.destinations(sheet, picks).parts)
+  sheet = sample_files.as_kind(edit rng, each(:worths, :both), model.sketched(trial.cuts, sketches))
+  for limits in [trial.limits(), trial.limits(trial.cap)] {
+    check_advice(sheet, limits, picks => odds.destinations(sheet, picks).parts)
   }
 }
 
@@ -467,7 +426,7 @@ fn limit_met_by(sheet: Worksheet, picks: [Bool]) -> Int {
 test "any 40 colleges in tiers are searched quickly, at limits around their lowest risk" {
   var rng = random.new(each(0..20))
   var sheet = sample_files.tiers(edit rng, each([9, 28, 3], [30, 5, 5], [6, 30, 4], [14, 13, 13]))
-  if rng.below(2) == 0 { sheet = sample_files.with_worths(edit rng, sheet) }
+  if rng.below(2) == 0 { sheet = sample_files.as_kind(edit rng, :worths, sheet) }
   choices = [capped(12, 100, 0), capped(12, 100_000, 0), Limits { budget: 700, max_risk: 0 }]
   limits = choices[rng.below(3)]
 
@@ -500,23 +459,22 @@ fn search_of(sheet: Worksheet, spare: Dollars, slots: Size, max_risk: Percent) -
   }
 }
 
-// A few kinds of college make many ties, and tiers make many lists that nearly tie.
+// Copies of a few colleges make many ties, and tiers make many lists that nearly tie.
 test "precedents change no advice, even where lists tie" (
   seed: u64,
   cuts: [Estimate; 2],
-  kinds: [Sketch; 3],
+  patterns: [Sketch; 3],
   slots: Cap,
   steps: Steps,
 ) {
   var rng = random.new(seed)
   var sheet = if rng.below(2) == 0 {
-    model.sketched(cuts, List.filled_by(10, _ => kinds[rng.below(3)]))
+    model.sketched(cuts, List.filled_by(10, _ => patterns[rng.below(3)]))
   } else {
     sample_files.tiers(edit rng, [4, 4, 2])
   }
 
-  if rng.below(2) == 0 { sheet = sample_files.with_worths(edit rng, sheet) }
-  if rng.below(4) == 0 { sheet = sample_files.with_statuses(edit rng, sheet) }
+  sheet = sample_files.as_kind(edit rng, each(Kind.all), sheet)
   spare = Dollars.units(steps * 5_000)
   safest = search_of(sheet, spare, slots, 0)
   lowest = limit_met_by(safest.sheet, safest.best_list(0).picks)
