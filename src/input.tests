@@ -12,6 +12,22 @@ const sample = """
   "Oak, North",2,62.50,,30,12.5,70,60
   """
 
+fn mistake_in(text: Str) -> Mistake? {
+  _ = parse(text) catch e { return e }
+  none
+}
+
+// What's said about the sample after one change to it.
+fn complaint(from: Str, to: Str) -> Text {
+  mistake = mistake_in(sample.replace(from, to)) else return "nothing"
+  if mistake.line is some(line) { "{line}: {mistake.message}" } else { mistake.message }
+}
+
+// The line of the file on which a row begins.
+fn line_of(rows: [List<Text>], at: Size) -> Size {
+  1 + rows[..at].sum(row => 1 + row.sum(cell => cell.count("\n")))
+}
+
 test "colleges are read in the student's order" {
   expect parse(sample) == Worksheet {
     scenarios: [Scenario { name: "good", chance: 40 }, Scenario { name: "bad", chance: 60 }],
@@ -74,11 +90,6 @@ test "no spelling of a college's or a scenario's name lets it be listed twice" (
   expect mistake_in(sample_files.as_csv(edit rng, lines)) is some(found)
     and found.line == line_of(lines, last)
     and found.message.ends_with("is listed twice")
-}
-
-// The line of the file on which a row begins.
-fn line_of(rows: [List<Text>], at: Size) -> Size {
-  1 + rows[..at].sum(row => 1 + row.sum(cell => cell.count("\n")))
 }
 
 test "a scenario finds its columns, however its name is spelled" (seed: u64) {
@@ -165,16 +176,10 @@ test "ditto marks in any cells are refused, at the first row that has one" (
   mark = ["\"", " \" ", "\"   ", "\"\t", "\"\u{a0}"][rng.below(5)]
   text =
     sample_files.as_csv(edit rng, lines + [[]]).replace(`"DITTO"`, "DITTO").replace("DITTO", mark)
-  line = line_of(lines, first_row)
 
-  mistake: Mistake? = {
-    _ = parse(text)
-    none
-  } catch e {
-    e
-  }
-
-  expect mistake is some(found) and found.line == line and found.message.contains("quotation mark")
+  expect mistake_in(text) is some(found)
+    and found.line == line_of(lines, first_row)
+    and found.message.contains("quotation mark")
 }
 
 test "any mistake is blamed on the same line, however the lines end" (seed: u64) {
@@ -210,15 +215,6 @@ test "a scenario may be named college" {
 
   expect sheet.scenarios.map(scenario => scenario.name) == ["good", "College"]
   expect sheet.colleges == parse(sample).colleges
-}
-
-// What's said about the sample after one change to it.
-fn complaint(from: Str, to: Str) -> Text {
-  _ = parse(sample.replace(from, to)) catch e {
-    return if e.line is some(line) { "{line}: {e.message}" } else { e.message }
-  }
-
-  "nothing"
 }
 
 test "mistakes in the scenarios" {
@@ -362,11 +358,6 @@ test "a status in a column that's read is a mistake in that column" {
 fn impossible(line: Size, name: Str) -> Mistake {
   rest = "given the chances and any results at the colleges ranked above it"
   Mistake { line, message: "the result at \"{name}\" is impossible, {rest}" }
-}
-
-fn mistake_in(text: Str) -> Mistake? {
-  _ = parse(text) catch e { return e }
-  none
 }
 
 test "a result that only fits a scenario with no chance is impossible" {
