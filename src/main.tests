@@ -1,7 +1,6 @@
-// These tests run the real main on a simulated machine.
-import random
+// These tests run the real main on a simulated machine, for its ordinary pages and its options.
+// Those in src/command/ do the same, with a file for each other subject.
 import server/scenarios { CommandResult, run_command, start_command, write_file }
-import ./command/golden
 
 // Small enough to check by hand. Oak is affordable with chance 0.4 or 0.1, and State 0.9 or 0.6.
 pub const two_colleges = """
@@ -18,7 +17,7 @@ pub fn with_tool(scene: fn()) {
   scenarios.run(main, autostart: false, files: [("in.csv", two_colleges)], scene)
 }
 
-const whole_list = """
+pub const whole_list = """
   Whole list: 2 colleges, $102.50 in fees
   Chance of at least one affordable offer: 79.00%
   If decisions were unrelated, it would be: 81.25%
@@ -63,55 +62,7 @@ test "a list is suggested after the whole one" with scenarios {
   })
 }
 
-test "with no --max-risk, any risk is accepted" with scenarios {
-  with_tool(() => {
-    result = run_command("in.csv --budget 0")
-    expect result.exit_code == 0
-    expect result.stdout.contains("Suggested list: 0 colleges, $0.00 in fees\n")
-  })
-}
-
-test "when every list is too risky, the safest is named" with scenarios {
-  reason = """
-    No list can meet the limits.
-    Within $200.00, the chance of no affordable offer can't get down to 20.99%.
-    The lowest that it gets is 21.00%, with Oak; State.
-
-    """
-
-  with_tool(() => {
-    expect run_command("in.csv --budget 200 --max-risk 20.99")
-      == CommandResult { exit_code: 1, stdout: "{whole_list}\n{reason}" }
-  })
-}
-
-test "when a required college rules out a safe list, the reason says so" with scenarios {
-  // State alone costs $40, and its risk is 25%.
-  reason = """
-    No list can meet the limits.
-    Within $70.00, and with every required college, the chance of no affordable offer can't get down to 25.00%.
-    The lowest that it gets is 75.00%, with Oak.
-
-    """
-
-  with_tool(() => {
-    write_file("in.csv", two_colleges.replace("62.50,", "62.50,yes"))
-    result = run_command("in.csv --budget 70 --max-risk 25")
-    expect result.exit_code == 1 and result.stdout.ends_with(reason)
-  })
-}
-
-test "when the required colleges cost too much, it says so" with scenarios {
-  with_tool(() => {
-    write_file("in.csv", two_colleges.replace("62.50,", "62.50,yes"))
-    result = run_command("in.csv --budget 62.49")
-    expect result.exit_code == 1
-    expect result.stdout.contains("Oak (required)")
-    expect result.stdout.ends_with("alone cost $62.50, and the budget is $62.49.\n")
-  })
-}
-
-test "with worths, the page is laid out as before, and the limits still hold" with scenarios {
+test "with worths, the page is laid out the same, and the limits still hold" with scenarios {
   file = """
     scenario,chance
     good,50
@@ -165,7 +116,7 @@ test "with worths, the page is laid out as before, and the limits still hold" wi
   })
 }
 
-const early_denial = """
+pub const early_denial = """
   scenario,chance
   good,50
   bad,50
@@ -188,13 +139,6 @@ test "with a status, the page begins with the scenarios" with scenarios {
   })
 }
 
-test "a scenario's name is shown as a college's is" with scenarios {
-  with_tool(() => {
-    write_file("in.csv", early_denial.replace("good", "go\u{200e}od\u{1b}"))
-    expect run_command("in.csv").stdout.contains("\ngood\u{fffd}     50.00%  33.33%\n")
-  })
-}
-
 test "a column of blank statuses changes nothing" with scenarios {
   with_tool(() => {
     write_file("in.csv", two_colleges.replace("aid bad", "aid bad,status"))
@@ -202,17 +146,19 @@ test "a column of blank statuses changes nothing" with scenarios {
   })
 }
 
-test "when too many colleges are required or applied to, it says so" with scenarios {
-  reason = """
-    No list can meet the limits.
-    The colleges that are required or already applied to number 3, and the cap is 2 colleges.
-
-    """
-
+test "--exact prints every digit" with scenarios {
   with_tool(() => {
-    write_file("in.csv", golden.worksheet("two_denials"))
-    result = run_command("in.csv --budget 300 --max-colleges 2")
-    expect result.exit_code == 1 and result.stdout.ends_with(reason)
+    write_file("in.csv", two_colleges.replace("80,20", "80.01,20"))
+    expect run_command("in.csv").stdout.contains("affordable offer: 79.00%\n")
+    expect run_command("in.csv --exact").stdout.contains("affordable offer: 79.00025%\n")
+  })
+}
+
+test "with no --max-risk, any risk is accepted" with scenarios {
+  with_tool(() => {
+    result = run_command("in.csv --budget 0")
+    expect result.exit_code == 0
+    expect result.stdout.contains("Suggested list: 0 colleges, $0.00 in fees\n")
   })
 }
 
@@ -245,96 +191,6 @@ test "limits that make no sense are refused" with scenarios {
   with_tool(() => {
     result = run_command("in.csv {arguments}")
     expect result.exit_code == 2 and result.stdout.is_empty() and result.stderr.contains(message)
-  })
-}
-
-test "a risk that's the least bit over the limit is refused, and reads as over it" with scenarios {
-  (exact, risk) = each(("", "25.01%"), (" --exact", "25.0000003%"))
-
-  with_tool(() => {
-    write_file(
-      "in.csv",
-      """
-        scenario,chance
-        usual,99.99
-        rare,0.01
-        college,rank,fee,required,admit usual,admit rare,aid usual,aid rare
-        Oak,1,10,,75,83.33,100,90
-        """,
-    )
-    result = run_command("in.csv --budget 10 --max-risk 25{exact}")
-    expect result.exit_code == 1
-    expect result.stdout.ends_with(
-      "down to 25.00%.\nThe lowest that it gets is {risk}, with Oak.\n"
-    )
-  })
-}
-
-test "--exact prints every digit" with scenarios {
-  with_tool(() => {
-    write_file("in.csv", two_colleges.replace("80,20", "80.01,20"))
-    expect run_command("in.csv").stdout.contains("affordable offer: 79.00%\n")
-    expect run_command("in.csv --exact").stdout.contains("affordable offer: 79.00025%\n")
-  })
-}
-
-test "a name can't send control characters to the terminal" with scenarios {
-  with_tool(() => {
-    write_file("in.csv", two_colleges.replace("Oak", "Oak\u{1b}[2J"))
-    stdout = run_command("in.csv --budget 200 --max-risk 0").stdout
-    expect stdout.count("Oak\u{fffd}[2J") == 2 and not stdout.contains("\u{1b}")
-  })
-}
-
-test "a direction mark in a name is left out of the safest list's sentence too" with scenarios {
-  with_tool(() => {
-    write_file(
-      "in.csv",
-      """
-        scenario,chance
-        all,100
-
-        college,rank,fee,required,admit all,aid all,notes
-        Oak\u{200e} College,1,60,,50,100,"visit in May,
-        ask about aid"
-        Elm,2,60,,40,100,{`""""`}
-        """,
-    )
-    result = run_command("in.csv --budget 60 --max-risk 5")
-    expect result.exit_code == 1 and result.stdout.starts_with("Whole list: 2 colleges")
-    expect result.stdout.contains("1  Oak College            $60.00  50.00%\n")
-    expect result.stdout.ends_with("The lowest that it gets is 50.00%, with Oak College.\n")
-  })
-}
-
-// Direction marks and overrides, other invisible characters, and controls.
-const odd_chars = "\u{200e}\u{200f}\u{61c}\u{202e}\u{2066}\u{200d}\u{feff}\u{2028}\u{85}\u{1b}\t\n"
-
-test "any name reads the same everywhere as in the tables" (seed: u64, other: Char) with scenarios {
-  var rng = random.new(seed), chars = odd_chars.char_list() + [other]
-  rng.shuffle(edit chars)
-  name = "Oak{chars[..3].map(char => "{char}").join("")}North"
-  cell = "\"{name.replace(`"`, `""`)}\""
-  file = two_colleges.replace("Oak", cell)
-
-  with_tool(() => {
-    write_file("in.csv", file)
-    page = run_command("in.csv --budget 200 --max-risk 0").stdout
-    row = page.lines().first_where(line => line.contains("Oak")) else panic("Oak has a row")
-    in_table = "{row.trim_prefix("     1  ").cut_text("North").0}North"
-    expect page.ends_with(", with {in_table}; State.\n")
-
-    write_file("in.csv", file.replace("State", cell))
-    expect run_command("in.csv").stderr.ends_with("\"{in_table}\" is listed twice\n")
-  })
-}
-
-test "a line break in a name can't add a line to the page" with scenarios {
-  with_tool(() => {
-    command = "in.csv --budget 200 --max-risk 0"
-    lines = run_command(command).stdout.lines().size
-    write_file("in.csv", two_colleges.replace("Oak", "\"Oak\nSuggested list\""))
-    expect run_command(command).stdout.lines().size == lines
   })
 }
 
