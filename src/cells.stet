@@ -4,10 +4,14 @@ import decimal
 import unicode
 import ./worksheet { Dollars, Money, Percent, Percentage, Status, Worth }
 
+// What each kind of value has to be, in the words that a complaint uses.
 pub const percent_rule = "a percentage from 0 to 100, with at most two decimal places"
 pub const dollars_rule = "an amount such as 75 or 62.50"
+pub const rank_rule = "a whole number from 1 up"
 pub const cap_rule = "a whole number, 1 or more"
+pub const worth_rule = "a whole number from 1 to 100"
 pub const status_rule = "applied, denied, admitted, affordable, unaffordable or blank"
+pub const yes_or_no_rule = "yes, no or blank"
 
 pub fn percent(text: Str) -> Percent? {
   Percent.of(Percentage.units(try hundredths(text.trim_suffix("%"))))

@@ -213,8 +213,8 @@ fn parse_colleges(headings: Row, rows: [Row], scenarios: [Scenario]) -> List<Ent
     }
 
     name = cells.shown_name(new_name(row, edit names))
-    rank = cells.rank(row.cell(columns.rank.at))
-      else fail bad_cell(row, columns.rank, "a whole number from 1 up")
+    rank =
+      cells.rank(row.cell(columns.rank.at)) else fail bad_cell(row, columns.rank, cells.rank_rule)
     if not ranks.add(rank) { fail row.mistake("another college has rank {rank} too") }
 
     college = parse_college(row, name, columns)
@@ -261,7 +261,7 @@ fn parse_college(row: Row, name: Str, columns: Columns) -> College {
   fee = cells.dollars(row.cell(columns.fee.at))
     else fail bad_cell(row, columns.fee, cells.dollars_rule)
   is_required = cells.yes_or_no(row.cell(columns.required.at))
-    else fail bad_cell(row, columns.required, "yes, no or blank")
+    else fail bad_cell(row, columns.required, cells.yes_or_no_rule)
   worth: Worth? = if columns.worth is some(column) { worth_in(row, column) } else { none }
   status: Status? = if columns.status is some(column) { status_in(row, column) } else { none }
 
@@ -274,7 +274,7 @@ fn parse_college(row: Row, name: Str, columns: Columns) -> College {
 }
 
 fn worth_in(row: Row, column: Column) -> Worth {
-  cells.worth(row.cell(column.at)) else fail bad_cell(row, column, "a whole number from 1 to 100")
+  cells.worth(row.cell(column.at)) else fail bad_cell(row, column, cells.worth_rule)
 }
 
 // Returns none if the cell is blank.
