@@ -1,120 +1,46 @@
 // Reads a worksheet from CSV, which has a table of scenarios and then a table of colleges.
-import csv
-import unicode
 import ./cells
+import ./input/rows { Mistake, Row, read_rows, without_padding }
 import ./results
 import ./worksheet {
   College, Dollars, Percent, Percentage, Prospect, Scenario, Status, Worksheet, Worth, certain,
 }
 
-// A mistake in the file. It has no line if it's about the file as a whole.
-pub data Mistake { line: Size?, message: Text }
-
-// `cells` ends at the last one that isn't blank, and `width` counts the blank ones after it too.
-data Row { line: Size, cells: List<Text>, width: Size }
-
-fn Row.mistake(self, message: Str) -> Mistake { Mistake { line: @line, message } }
-
-// A row may leave off its last cells, which are then blank.
-fn Row.cell(self, column: Size) -> Str {
-  if column < @cells.size { @cells[column] } else { "" }
-}
-
 // The row with each cell replaced by its key, which is how headings are compared.
-fn Row.as_headings(self) -> Row {
-  Row { ..self, cells: without_padding(@cells.map(cell => cells.name_key(cell))) }
-}
-
-fn without_padding(texts: [Text]) -> List<Text> {
-  last = texts.find_last_where(text => not text.is_empty()) else return []
-  texts[..last + 1]
+fn as_headings(row: Row) -> Row {
+  Row { ..row, cells: without_padding(row.cells.map(cell => cells.name_key(cell))) }
 }
 
 // A row such as "college,50" is a scenario with that name, and not the second table's headings.
-fn Row.starts_colleges(self) -> Bool {
-  is_scenario = @cells.size == 2 and cells.percent(@cell(1)) is not none
-  cells.name_key(@cell(0)) == "college" and not is_scenario
+fn starts_colleges(row: Row) -> Bool {
+  is_scenario = row.cells.size == 2 and cells.percent(row.cell(1)) is not none
+  cells.name_key(row.cell(0)) == "college" and not is_scenario
 }
 
 pub fn parse(text: Str) -> Worksheet {
   rows = read_rows(text)
-  split = rows.find_where(row => row.starts_colleges()) else fail Mistake {
+  split = rows.find_where(starts_colleges) else fail Mistake {
     line: none,
     message: "there's no row of headings that begins with \"college\"",
   }
 
   scenarios = parse_scenarios(rows[..split])
-  ranked = parse_colleges(rows[split].as_headings(), rows[split + 1..], scenarios)
+  ranked = parse_colleges(as_headings(rows[split]), rows[split + 1..], scenarios)
   sheet = Worksheet { scenarios, colleges: ranked.map(entry => entry.college) }
   if results.first_impossible(sheet) is some(at) { fail impossible_result(ranked[at]) }
 
   sheet
 }
 
-// Drops the blank cells and rows that a spreadsheet pads its tables with.
-fn read_rows(text: Str) -> List<Row> {
-  repaired = repair(text)
-  refuse_ditto_marks(repaired)
-
-  var reader = csv.reader(repaired, ','), rows = List<Row>()
-  while reader.next() catch e { fail Mistake { line: e.line, message: "{e.kind.message()}" } } {
-    var trimmed: List<Text> = reader.row.map(cell => "{unicode.trim(cell)}")
-
-    // Every row begins with a name or a heading, which may be blank without being empty.
-    if cells.name_key(trimmed[0]).is_empty() { trimmed[0] = "" }
-    row = Row { line: reader.line, cells: without_padding(trimmed), width: trimmed.size }
-    if not row.cells.is_empty() { rows.push(row) }
-  }
-
-  rows
-}
-
-// Returns strict CSV with a line feed at the end of every line, since lines are counted by those.
-// csv.repair leaves a lone carriage return as it is if it's between quotes.
-fn repair(text: Str) -> Text {
-  strict = csv.repair(text, ',', csv.Leniency { trim_around_quotes: true, allow_lone_cr: true })
-  strict.split_text("\r\n").map(piece => piece.replace("\r", "\n")).join("\r\n")
-}
-
-// A lone `"` opens a quoted cell, which takes in the rows down to the next one. This goes by the
-// text and not by the reader's cells, since marks that don't pair up leave no cell to look at.
-fn refuse_ditto_marks(text: Str) {
-  var line = 1, row_line = 1, is_quoted = false, previous: u8 = '\n'
-  body = text.trim_prefix("\u{feff}")
-  for at, byte in body.bytes {
-    if byte == '"' {
-      starts_cell = not is_quoted and previous is ',' | '\n'
-      if starts_cell and begins_with_cell_end(body[at + 1..]) {
-        fail Mistake { line: row_line, message: ditto_message }
-      }
-
-      is_quoted = not is_quoted
-    } else if byte == '\n' {
-      line += 1
-      if not is_quoted { row_line = line }
-    }
-
-    previous = byte
-  }
-}
-
-const ditto_message = "a cell begins with a quotation mark and then a comma or a line break. "
-  + "If that's a ditto mark, write out what it stands for"
-
-fn begins_with_cell_end(text: Str) -> Bool {
-  (spaces, rest) = unicode.split_prefix_where(text, char => char.is_space())
-  spaces.has('\n') or spaces.has('\r') or rest.starts_with(",")
-}
-
 fn parse_scenarios(rows: [Row]) -> List<Scenario> {
-  if rows.is_empty() or rows[0].as_headings().cells.join(",") != "scenario,chance" {
+  if rows.is_empty() or as_headings(rows[0]).cells.join(",") != "scenario,chance" {
     fail Mistake { line: none, message: "the file has to begin with the headings scenario,chance" }
   }
 
   var scenarios = List<Scenario>(), names = Set<Text>()
   for row in rows[1..] {
     if row.cells.size > 2 { fail row.mistake("a scenario has just a name and a chance") }
-    name = new_name(row, edit names)
+    name = row.new_name(edit names)
     scenarios.push(Scenario { name, chance: percent_in(row, Column { at: 1, heading: "chance" }) })
   }
 
@@ -124,17 +50,6 @@ fn parse_scenarios(rows: [Row]) -> List<Scenario> {
   }
 
   scenarios
-}
-
-// The name in a row's first cell, which no earlier row of its table may have.
-fn new_name(row: Row, edit taken: Set<Text>) -> Text {
-  name = row.cell(0)
-  if name.is_empty() { fail row.mistake("the name is blank") }
-  if not taken.add(cells.name_key(name)) {
-    fail row.mistake("\"{cells.shown_name(name)}\" is listed twice")
-  }
-
-  name
 }
 
 data Column { at: Size, heading: Text }
@@ -212,7 +127,7 @@ fn parse_colleges(headings: Row, rows: [Row], scenarios: [Scenario]) -> List<Ent
       fail row.mistake("there are more cells than headings")
     }
 
-    name = cells.shown_name(new_name(row, edit names))
+    name = cells.shown_name(row.new_name(edit names))
     rank =
       cells.rank(row.cell(columns.rank.at)) else fail bad_cell(row, columns.rank, cells.rank_rule)
     if not ranks.add(rank) { fail row.mistake("another college has rank {rank} too") }

@@ -1,4 +1,5 @@
 import random
+import ./input/ditto_marks
 import ./model { Estimate, Sketch }
 import ./sample_files { Kind, ScenarioCount }
 
@@ -197,8 +198,8 @@ test "any mistake is blamed on the same line, however the lines end" (seed: u64)
 }
 
 test "a ditto mark's line is the one where its row begins" {
-  expect complaint("State,7,40,yes", "\"State\nCollege\",7,40,\"") == "6: {ditto_message}"
-  expect complaint("scenario,", "\u{feff}\",") == "1: {ditto_message}"
+  expect complaint("State,7,40,yes", "\"State\nCollege\",7,40,\"") == "6: {ditto_marks.complaint}"
+  expect complaint("scenario,", "\u{feff}\",") == "1: {ditto_marks.complaint}"
 }
 
 test "a quote in the middle of a cell isn't taken for a ditto mark" {
