@@ -1,14 +1,10 @@
 // Reads a worksheet from CSV, which has a table of scenarios and then a table of colleges.
 import ./cells
-import ./input/rows { Mistake, Row, read_rows, without_padding }
+import ./input/columns { Column, Headings }
+import ./input/rows { Mistake, Row, read_rows }
 import ./results
 import ./worksheet {
   College, Dollars, Percent, Percentage, Prospect, Scenario, Status, Worksheet, Worth, certain,
-}
-
-// The row with each cell replaced by its key, which is how headings are compared.
-fn as_headings(row: Row) -> Row {
-  Row { ..row, cells: without_padding(row.cells.map(cell => cells.name_key(cell))) }
 }
 
 // A row such as "college,50" is a scenario with that name, and not the second table's headings.
@@ -25,7 +21,7 @@ pub fn parse(text: Str) -> Worksheet {
   }
 
   scenarios = parse_scenarios(rows[..split])
-  ranked = parse_colleges(as_headings(rows[split]), rows[split + 1..], scenarios)
+  ranked = parse_colleges(Headings.of(rows[split]), rows[split + 1..], scenarios)
   sheet = Worksheet { scenarios, colleges: ranked.map(entry => entry.college) }
   if results.first_impossible(sheet) is some(at) { fail impossible_result(ranked[at]) }
 
@@ -33,15 +29,16 @@ pub fn parse(text: Str) -> Worksheet {
 }
 
 fn parse_scenarios(rows: [Row]) -> List<Scenario> {
-  if rows.is_empty() or as_headings(rows[0]).cells.join(",") != "scenario,chance" {
+  if rows.is_empty() or Headings.of(rows[0]).keys.join(",") != "scenario,chance" {
     fail Mistake { line: none, message: "the file has to begin with the headings scenario,chance" }
   }
 
+  chances = Column { at: 1, heading: "chance" }
   var scenarios = List<Scenario>(), names = Set<Text>()
   for row in rows[1..] {
     if row.cells.size > 2 { fail row.mistake("a scenario has just a name and a chance") }
     name = row.new_name(edit names)
-    scenarios.push(Scenario { name, chance: percent_in(row, Column { at: 1, heading: "chance" }) })
+    scenarios.push(Scenario { name, chance: chances.percent_in(row) })
   }
 
   total = scenarios.sum(scenario => scenario.chance.units)
@@ -52,7 +49,6 @@ fn parse_scenarios(rows: [Row]) -> List<Scenario> {
   scenarios
 }
 
-data Column { at: Size, heading: Text }
 data ProspectColumns { admit: Column, aid: Column }
 
 data Columns {
@@ -62,56 +58,33 @@ data Columns {
   worth: Column?,
   status: Column?,
   prospects: List<ProspectColumns>,
+  ignored: List<Size>,
 }
 
-// The first column, which has the names, is always read.
-fn Columns.ignores(self, at: Size) -> Bool {
-  at != 0
-    and not [@rank.at, @fee.at, @required.at].has(at)
-    and @worth?.at != at
-    and @status?.at != at
-    and @prospects.all(pair => pair.admit.at != at and pair.aid.at != at)
-}
-
-// The headings' cells have to be keys already.
-fn find_columns(headings: Row, scenarios: [Scenario]) -> Columns {
+fn find_columns(take headings: Headings, scenarios: [Scenario]) -> Columns {
   var prospects = List<ProspectColumns>()
   for scenario in scenarios {
     prospects.push(ProspectColumns {
-      admit: find_column(headings, "admit {scenario.name}"),
-      aid: find_column(headings, "aid {scenario.name}"),
+      admit: headings.find("admit {scenario.name}"),
+      aid: headings.find("aid {scenario.name}"),
     })
   }
 
   Columns {
-    rank: find_column(headings, "rank"),
-    fee: find_column(headings, "fee"),
-    required: find_column(headings, "required"),
-    worth: find_optional_column(headings, "worth"),
-    status: find_optional_column(headings, "status"),
+    rank: headings.find("rank"),
+    fee: headings.find("fee"),
+    required: headings.find("required"),
+    worth: headings.find_optional("worth"),
+    status: headings.find_optional("status"),
     prospects,
+    ignored: headings.remaining(),  // This has to come after every lookup.
   }
-}
-
-fn find_column(headings: Row, heading: Str) -> Column {
-  find_optional_column(headings, heading)
-    else fail headings.mistake("there's no column \"{heading}\"")
-}
-
-fn find_optional_column(headings: Row, heading: Str) -> Column? {
-  key = cells.name_key(heading)
-  at = try headings.cells.find(key)
-  if headings.cells[at + 1..].has(key) {
-    fail headings.mistake("there are two columns \"{heading}\"")
-  }
-
-  Column { at, heading }
 }
 
 data Entry { rank: Int, line: Size, college: College }
 
 // Returns the colleges in the student's order.
-fn parse_colleges(headings: Row, rows: [Row], scenarios: [Scenario]) -> List<Entry> {
+fn parse_colleges(headings: Headings, rows: [Row], scenarios: [Scenario]) -> List<Entry> {
   columns = find_columns(headings, scenarios)
   if rows.is_empty() {
     fail headings.mistake("there are no colleges below the headings")
@@ -120,16 +93,12 @@ fn parse_colleges(headings: Row, rows: [Row], scenarios: [Scenario]) -> List<Ent
   var ranked = List<Entry>(), names = Set<Text>(), ranks = Set<Int>()
   var all_fees: Dollars = 0
   for row in rows {
-    if columns.status is none { refuse_ignored_statuses(row, headings, columns) }
-
-    // Even a blank cell too many may be the only sign that a comma has split a number.
-    if row.cells.size > headings.cells.size or row.width > headings.width {
-      fail row.mistake("there are more cells than headings")
-    }
+    if columns.status is none { refuse_ignored_statuses(row, columns.ignored) }
+    if not headings.cover(row) { fail row.mistake("there are more cells than headings") }
 
     name = cells.shown_name(row.new_name(edit names))
     rank =
-      cells.rank(row.cell(columns.rank.at)) else fail bad_cell(row, columns.rank, cells.rank_rule)
+      cells.rank(row.cell(columns.rank.at)) else fail columns.rank.bad_cell(row, cells.rank_rule)
     if not ranks.add(rank) { fail row.mistake("another college has rank {rank} too") }
 
     college = parse_college(row, name, columns)
@@ -143,9 +112,10 @@ fn parse_colleges(headings: Row, rows: [Row], scenarios: [Scenario]) -> List<Ent
   ranked
 }
 
-fn refuse_ignored_statuses(row: Row, headings: Row, columns: Columns) {
-  for at, cell in row.cells.first_items(headings.width) {
-    if cells.status(cell) is not none and columns.ignores(at) {
+fn refuse_ignored_statuses(row: Row, ignored: [Size]) {
+  for at in ignored {
+    cell = row.cell(at)
+    if cells.status(cell) is not none {
       fail row.mistake("\"{cell}\" is a status, so its column should be headed \"status\"")
     }
   }
@@ -174,38 +144,28 @@ fn impossible_result(entry: Entry) -> Mistake {
 
 fn parse_college(row: Row, name: Str, columns: Columns) -> College {
   fee = cells.dollars(row.cell(columns.fee.at))
-    else fail bad_cell(row, columns.fee, cells.dollars_rule)
+    else fail columns.fee.bad_cell(row, cells.dollars_rule)
   is_required = cells.yes_or_no(row.cell(columns.required.at))
-    else fail bad_cell(row, columns.required, cells.yes_or_no_rule)
+    else fail columns.required.bad_cell(row, cells.yes_or_no_rule)
   worth: Worth? = if columns.worth is some(column) { worth_in(row, column) } else { none }
   status: Status? = if columns.status is some(column) { status_in(row, column) } else { none }
 
   var prospects = List<Prospect>()
   for pair in columns.prospects {
-    prospects.push(Prospect { admit: percent_in(row, pair.admit), aid: percent_in(row, pair.aid) })
+    prospects.push(Prospect { admit: pair.admit.percent_in(row), aid: pair.aid.percent_in(row) })
   }
 
   College { name, fee, is_required, worth, status, prospects }
 }
 
 fn worth_in(row: Row, column: Column) -> Worth {
-  cells.worth(row.cell(column.at)) else fail bad_cell(row, column, cells.worth_rule)
+  cells.worth(row.cell(column.at)) else fail column.bad_cell(row, cells.worth_rule)
 }
 
 // Returns none if the cell is blank.
 fn status_in(row: Row, column: Column) -> Status? {
   cell = row.cell(column.at)
   if cell.is_empty() { return none }
-  status = cells.status(cell) else fail bad_cell(row, column, cells.status_rule)
+  status = cells.status(cell) else fail column.bad_cell(row, cells.status_rule)
   status
-}
-
-fn percent_in(row: Row, column: Column) -> Percent {
-  cells.percent(row.cell(column.at)) else fail bad_cell(row, column, cells.percent_rule)
-}
-
-fn bad_cell(row: Row, column: Column, rule: Str) -> Mistake {
-  cell = row.cell(column.at)
-  found = if cell.is_empty() { "blank" } else { "\"{cell}\"" }
-  row.mistake("\"{column.heading}\" is {found}, and has to be {rule}")
 }
