@@ -1,17 +1,11 @@
 // Reads a worksheet from CSV, which has a table of scenarios and then a table of colleges.
 import ./cells
-import ./input/columns { Column, Headings }
+import ./input/college_table { Entry }
+import ./input/columns { Headings }
 import ./input/rows { Mistake, Row, read_rows }
+import ./input/scenario_table
 import ./results
-import ./worksheet {
-  College, Dollars, Percent, Percentage, Prospect, Scenario, Status, Worksheet, Worth, certain,
-}
-
-// A row such as "college,50" is a scenario with that name, and not the second table's headings.
-fn starts_colleges(row: Row) -> Bool {
-  is_scenario = row.cells.size == 2 and cells.percent(row.cell(1)) is not none
-  cells.name_key(row.cell(0)) == "college" and not is_scenario
-}
+import ./worksheet { Worksheet }
 
 pub fn parse(text: Str) -> Worksheet {
   rows = read_rows(text)
@@ -20,118 +14,18 @@ pub fn parse(text: Str) -> Worksheet {
     message: "there's no row of headings that begins with \"college\"",
   }
 
-  scenarios = parse_scenarios(rows[..split])
-  ranked = parse_colleges(Headings.of(rows[split]), rows[split + 1..], scenarios)
+  scenarios = scenario_table.parse(rows[..split])
+  ranked = college_table.parse(Headings.of(rows[split]), rows[split + 1..], scenarios)
   sheet = Worksheet { scenarios, colleges: ranked.map(entry => entry.college) }
   if results.first_impossible(sheet) is some(at) { fail impossible_result(ranked[at]) }
 
   sheet
 }
 
-fn parse_scenarios(rows: [Row]) -> List<Scenario> {
-  if rows.is_empty() or Headings.of(rows[0]).keys.join(",") != "scenario,chance" {
-    fail Mistake { line: none, message: "the file has to begin with the headings scenario,chance" }
-  }
-
-  chances = Column { at: 1, heading: "chance" }
-  var scenarios = List<Scenario>(), names = Set<Text>()
-  for row in rows[1..] {
-    if row.cells.size > 2 { fail row.mistake("a scenario has just a name and a chance") }
-    name = row.new_name(edit names)
-    scenarios.push(Scenario { name, chance: chances.percent_in(row) })
-  }
-
-  total = scenarios.sum(scenario => scenario.chance.units)
-  if total != certain {
-    fail rows[0].mistake("the scenarios' chances total {Percentage.units(total)}%, not 100%")
-  }
-
-  scenarios
-}
-
-data ProspectColumns { admit: Column, aid: Column }
-
-data Columns {
-  rank: Column,
-  fee: Column,
-  required: Column,
-  worth: Column?,
-  status: Column?,
-  prospects: List<ProspectColumns>,
-  ignored: List<Size>,
-}
-
-fn find_columns(take headings: Headings, scenarios: [Scenario]) -> Columns {
-  var prospects = List<ProspectColumns>()
-  for scenario in scenarios {
-    prospects.push(ProspectColumns {
-      admit: headings.find("admit {scenario.name}"),
-      aid: headings.find("aid {scenario.name}"),
-    })
-  }
-
-  Columns {
-    rank: headings.find("rank"),
-    fee: headings.find("fee"),
-    required: headings.find("required"),
-    worth: headings.find_optional("worth"),
-    status: headings.find_optional("status"),
-    prospects,
-    ignored: headings.remaining(),  // This has to come after every lookup.
-  }
-}
-
-data Entry { rank: Int, line: Size, college: College }
-
-// Returns the colleges in the student's order.
-fn parse_colleges(headings: Headings, rows: [Row], scenarios: [Scenario]) -> List<Entry> {
-  columns = find_columns(headings, scenarios)
-  if rows.is_empty() {
-    fail headings.mistake("there are no colleges below the headings")
-  }
-
-  var ranked = List<Entry>(), names = Set<Text>(), ranks = Set<Int>()
-  var all_fees: Dollars = 0
-  for row in rows {
-    if columns.status is none { refuse_ignored_statuses(row, columns.ignored) }
-    if not headings.cover(row) { fail row.mistake("there are more cells than headings") }
-
-    name = cells.shown_name(row.new_name(edit names))
-    rank =
-      cells.rank(row.cell(columns.rank.at)) else fail columns.rank.bad_cell(row, cells.rank_rule)
-    if not ranks.add(rank) { fail row.mistake("another college has rank {rank} too") }
-
-    college = parse_college(row, name, columns)
-    all_fees =
-      all_fees.checked_add(college.fee) else fail row.mistake("the fees are too large to add up")
-    ranked.push(Entry { rank, line: row.line, college })
-  }
-
-  ranked.sort_by(entry => entry.rank)
-  check_worths(ranked)
-  ranked
-}
-
-fn refuse_ignored_statuses(row: Row, ignored: [Size]) {
-  for at in ignored {
-    cell = row.cell(at)
-    if cells.status(cell) is not none {
-      fail row.mistake("\"{cell}\" is a status, so its column should be headed \"status\"")
-    }
-  }
-}
-
-fn check_worths(ranked: [Entry]) {
-  for at in 1..ranked.size {
-    above = ranked[at - 1].college
-    college = ranked[at].college
-    if not college.can_follow(above) {
-      fail Mistake {
-        line: ranked[at].line,
-        message: "\"{college.name}\" can't be worth more than \"{above.name}\", which is ranked above it",
-      }
-    }
-  }
+// A row such as "college,50" is a scenario with that name, and not the second table's headings.
+fn starts_colleges(row: Row) -> Bool {
+  is_scenario = row.cells.size == 2 and cells.percent(row.cell(1)) is not none
+  cells.name_key(row.cell(0)) == "college" and not is_scenario
 }
 
 fn impossible_result(entry: Entry) -> Mistake {
@@ -140,32 +34,4 @@ fn impossible_result(entry: Entry) -> Mistake {
     message: "the result at \"{entry.college.name}\" is impossible, "
       + "given the chances and any results at the colleges ranked above it",
   }
-}
-
-fn parse_college(row: Row, name: Str, columns: Columns) -> College {
-  fee = cells.dollars(row.cell(columns.fee.at))
-    else fail columns.fee.bad_cell(row, cells.dollars_rule)
-  is_required = cells.yes_or_no(row.cell(columns.required.at))
-    else fail columns.required.bad_cell(row, cells.yes_or_no_rule)
-  worth: Worth? = if columns.worth is some(column) { worth_in(row, column) } else { none }
-  status: Status? = if columns.status is some(column) { status_in(row, column) } else { none }
-
-  var prospects = List<Prospect>()
-  for pair in columns.prospects {
-    prospects.push(Prospect { admit: pair.admit.percent_in(row), aid: pair.aid.percent_in(row) })
-  }
-
-  College { name, fee, is_required, worth, status, prospects }
-}
-
-fn worth_in(row: Row, column: Column) -> Worth {
-  cells.worth(row.cell(column.at)) else fail column.bad_cell(row, cells.worth_rule)
-}
-
-// Returns none if the cell is blank.
-fn status_in(row: Row, column: Column) -> Status? {
-  cell = row.cell(column.at)
-  if cell.is_empty() { return none }
-  status = cells.status(cell) else fail column.bad_cell(row, cells.status_rule)
-  status
 }

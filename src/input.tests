@@ -2,6 +2,7 @@ import random
 import ./input/ditto_marks
 import ./model { Estimate, Sketch }
 import ./sample_files { Kind, ScenarioCount }
+import ./worksheet { College, Prospect, Scenario, Status }
 
 const sample = """
   scenario,chance
