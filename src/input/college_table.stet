@@ -68,9 +68,8 @@ fn find_columns(take headings: Headings, scenarios: [Scenario]) -> Columns {
 }
 
 fn refuse_ignored_statuses(row: Row, ignored: [Size]) {
-  for at in ignored {
-    cell = row.cell(at)
-    if cells.status(cell) is not none {
+  for at, cell in row.cells {
+    if cells.status(cell) is not none and ignored.has(at) {
       fail row.mistake("\"{cell}\" is a status, so its column should be headed \"status\"")
     }
   }
