@@ -90,7 +90,7 @@ pub spec fn shows(text: [u8], part: Int, whole: Int, precision: Precision) -> Bo
 
 // What the text counts as in a column's total. 100% is certain * whole, which is fine enough for
 // both a rounded figure and an exact one.
-pub spec fn worth(text: [u8], whole: Int) -> Int {
+pub spec fn face_value(text: [u8], whole: Int) -> Int {
   if text == "<0.01%" { return 0 }
   if text == ">99.99%" { return certain * whole }
   if not is_percentage(text) and is_fraction(text) {
@@ -100,7 +100,7 @@ pub spec fn worth(text: [u8], whole: Int) -> Int {
   numerator(text) * certain * whole / denominator(text)
 }
 
-// What the figure for a risk has to be worth: the risk itself, or the next 0.01% up.
+// The face value that the figure for a risk has to have: the risk itself, or the next 0.01% up.
 pub spec fn cautious(risk: Int, whole: Int, precision: Precision) -> Int {
   claim result >= certain * risk
 

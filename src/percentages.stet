@@ -21,19 +21,20 @@ pub fn texts(
   }
 
   // They total 100%, even without those that are impossible, and the risk is never rounded down.
-  claim result.sum(text => figures.worth(text, whole)) == certain * whole
+  claim result.sum(text => figures.face_value(text, whole)) == certain * whole
   claim every at, text in result {
-    chances.parts[at].value() > 0 or figures.worth(text, whole) == 0
+    chances.parts[at].value() > 0 or figures.face_value(text, whole) == 0
   }
 
   claim if is_risk_first {
-    figures.worth(result[0], whole) == figures.cautious(chances.parts[0].value(), whole, precision)
+    figures.face_value(result[0], whole)
+      == figures.cautious(chances.parts[0].value(), whole, precision)
   }
 
   match precision {
     :exact => {
       written = chances.parts.map(part => exact_text(part, chances.whole))
-      proof worth_of_all(
+      proof face_value_of_all(
         written,
         chances.parts.map(part => part.value()),
         certain,
@@ -49,7 +50,7 @@ pub fn texts(
         shares.size,
         at => rounded_text(shares[at], chances.parts[at], chances.whole),
       )
-      proof worth_of_all(written, shares, whole, whole, written.size)
+      proof face_value_of_all(written, shares, whole, whole, written.size)
       written
     }
   }
@@ -60,7 +61,8 @@ pub fn text_of_rest(chances: Distribution, precision: Precision) -> Text {
   spec whole = chances.whole.value()
   spec risk = chances.parts[0].value()
   claim figures.shows(result, whole - risk, whole, precision)
-  claim figures.worth(result, whole) == certain * whole - figures.cautious(risk, whole, precision)
+  claim figures.face_value(result, whole)
+    == certain * whole - figures.cautious(risk, whole, precision)
 
   either = Distribution.either(chances.parts[0], chances.whole)
   both = texts(either, precision)
@@ -146,7 +148,7 @@ fn rounded_text(share: Int, part: Nat, whole: Nat) -> Text {
   proved require part.value() <= whole.value()
   proved require (share - 1) * whole.value() < certain * part.value() < (share + 1) * whole.value()
   claim figures.shows(result, part.value(), whole.value(), :two_places)
-  claim figures.worth(result, whole.value()) == share * whole.value()
+  claim figures.face_value(result, whole.value()) == share * whole.value()
 
   proof part.equals_by_value(whole)
   if share == 0 and not part.is_zero() { return "<0.01%" }
@@ -159,7 +161,7 @@ fn rounded_text(share: Int, part: Nat, whole: Nat) -> Text {
 // All the digits if they come to an end, and otherwise a fraction.
 fn exact_text(part: Nat, whole: Nat) -> Text {
   claim figures.shows(result, part.value(), whole.value(), :exact)
-  claim figures.worth(result, whole.value()) == certain * part.value()
+  claim figures.face_value(result, whole.value()) == certain * part.value()
 
   // Every estimate is a decimal, so until there are results, there's no need to divide.
   percent = part.mul(nat(100))
@@ -178,7 +180,7 @@ fn exact_text(part: Nat, whole: Nat) -> Text {
   }
 
   text = fraction_text(percent, whole)
-  proof worth_of_fraction(text, part.value(), whole.value())
+  proof face_value_of_fraction(text, part.value(), whole.value())
   text
 }
 

@@ -100,7 +100,7 @@ spec fn keeps_limits(list: Summary, sheet: Worksheet, limits: Limits) -> Bool {
       (not college.is_required and college.status is none)
         or any row in list.destinations { row.choice == at + 1 and row.college == college }
     })
-    and figures.worth(list.no_offer, whole) <= limits.max_risk.units * whole
+    and figures.face_value(list.no_offer, whole) <= limits.max_risk.units * whole
 }
 
 fn suggested(sheet: Worksheet, limits: Limits, picks: [Bool], precision: Precision) -> Summary {
@@ -109,7 +109,7 @@ fn suggested(sheet: Worksheet, limits: Limits, picks: [Bool], precision: Precisi
 
   list = Summary.of(sheet, picks, precision)
   spec whole = meaning.whole(sheet)
-  prove figures.worth(list.no_offer, whole) <= limits.max_risk.units * whole
+  prove figures.face_value(list.no_offer, whole) <= limits.max_risk.units * whole
   prove every at in 0..picks.size {
     not picks[at] or list.destinations.map(row => row.choice - 1).has(at)
   }
@@ -134,7 +134,7 @@ fn lowest_risk(sheet: Worksheet, limits: Limits, safest: [Bool], precision: Prec
   claim figures.shows(result, meaning.risk(sheet, safest), whole, precision)
 
   // Rounding never makes it look as if the list met the limit after all.
-  claim figures.worth(result, whole) > limits.max_risk.units * whole
+  claim figures.face_value(result, whole) > limits.max_risk.units * whole
 
   percentages.texts(odds.destinations(sheet, safest), precision)[0]
 }

@@ -2,7 +2,7 @@
 // already written out. The rules about the page are proved here, so that src/report.stet only has
 // to lay it out.
 import big { power }
-import ./figures { shows, worth }
+import ./figures { shows, face_value }
 import ./meaning
 import ./odds { Distribution, Offers, nat }
 import ./percentages { Precision }
@@ -19,8 +19,8 @@ pub fn ScenarioColumns.of(sheet: Worksheet, precision: Precision) -> ScenarioCol
   claim every s, text in result.now { shows(text, meaning.weight(sheet, s), whole, precision) }
 
   // Both columns total 100%.
-  claim result.before.sum(text => worth(text, certain)) == certain * certain
-  claim result.now.sum(text => worth(text, whole)) == certain * whole
+  claim result.before.sum(text => face_value(text, certain)) == certain * certain
+  claim result.now.sum(text => face_value(text, whole)) == certain * whole
 
   entered = Distribution.of(sheet.scenarios.map(scenario => nat(scenario.chance.units)))
   prove entered.whole.value() == certain
@@ -68,15 +68,17 @@ pub fn Summary.of(sheet: Worksheet, picks: [Bool], precision: Precision) -> Summ
   })
 
   // The destinations total 100%, though the colleges that weren't picked are left out.
-  claim result.destinations.sum(row => worth(row.chance, whole)) + worth(result.no_offer, whole)
+  claim result.destinations.sum(row => face_value(row.chance, whole))
+      + face_value(result.no_offer, whole)
     == certain * whole
 
   // The risk is never understated, and reads the same wherever it's printed.
   claim shows(result.no_offer, risk, whole, precision)
-  claim worth(result.no_offer, whole) == figures.cautious(risk, whole, precision)
-  claim worth(result.affordable[0], whole) == worth(result.no_offer, whole)
+  claim face_value(result.no_offer, whole) == figures.cautious(risk, whole, precision)
+  claim face_value(result.affordable[0], whole) == face_value(result.no_offer, whole)
   claim shows(result.at_least_one, whole - risk, whole, precision)
-  claim worth(result.at_least_one, whole) + worth(result.no_offer, whole) == certain * whole
+  claim face_value(result.at_least_one, whole) + face_value(result.no_offer, whole)
+    == certain * whole
 
   claim counts_offers(result.admitted, sheet, picks, :admitted, precision)
   claim counts_offers(result.affordable, sheet, picks, :affordable, precision)
@@ -141,8 +143,8 @@ pub spec fn counts_offers(
     and (every count, text in column {
       shows(text, meaning.gets(sheet, picks, offers, count), whole, precision)
     })
-    and column.sum(text => worth(text, whole)) == certain * whole
-    and worth(column[0], whole)
+    and column.sum(text => face_value(text, whole)) == certain * whole
+    and face_value(column[0], whole)
       == figures.cautious(meaning.gets(sheet, picks, offers, 0), whole, precision)
 }
 
@@ -150,7 +152,7 @@ pub spec fn counts_offers(
 fn picked_rows(sheet: Worksheet, picks: [Bool], chances: [Text]) -> List<Destination> {
   spec whole = meaning.whole(sheet)
   proved require picks.size == sheet.colleges.size and chances.size == picks.size + 1
-  proved require every at in 0..picks.size { picks[at] or worth(chances[at + 1], whole) == 0 }
+  proved require every at in 0..picks.size { picks[at] or face_value(chances[at + 1], whole) == 0 }
   claim result.map(row => row.choice - 1)
     == range_list(0, picks.size).filter(at => picks.get(at) == true)
   claim every row in result {
@@ -159,15 +161,15 @@ fn picked_rows(sheet: Worksheet, picks: [Bool], chances: [Text]) -> List<Destina
 
   claim result.size == picks.count_of(true)
   claim result.sum(row => row.college.fee.units) == meaning.fees(sheet, picks, picks.size)
-  claim result.sum(row => worth(row.chance, whole)) + worth(chances[0], whole)
-    == chances.sum(text => worth(text, whole))
+  claim result.sum(row => face_value(row.chance, whole)) + face_value(chances[0], whole)
+    == chances.sum(text => face_value(text, whole))
 
   var rows = List<Destination>()
   for at, college in sheet.colleges {
     invariant rows.size == picks[..at].count_of(true)
     invariant rows.sum(row => row.college.fee.units) == meaning.fees(sheet, picks, at)
-    invariant rows.sum(row => worth(row.chance, whole)) + worth(chances[0], whole)
-      == chances[..at + 1].sum(text => worth(text, whole))
+    invariant rows.sum(row => face_value(row.chance, whole)) + face_value(chances[0], whole)
+      == chances[..at + 1].sum(text => face_value(text, whole))
 
     if picks[at] {
       rows.push(Destination { choice: at + 1, college, chance: chances[at + 1] })
@@ -205,6 +207,6 @@ fn offer_column(
   chances = percentages.texts(odds.offer_counts(sheet, picks, offers), precision)
   applications = picks.count(is_picked => is_picked)
   prove applications == picks.count_of(true)
-  prove chances[applications + 1..].sum(text => worth(text, whole)) == 0
+  prove chances[applications + 1..].sum(text => face_value(text, whole)) == 0
   chances[..applications + 1]
 }

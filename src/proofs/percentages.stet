@@ -18,20 +18,21 @@ proof fn hundredths_read_back(text: [u8], share: Int) {
   decimal_back(share / 100)
 }
 
-proof fn worth_of_all(texts: [Text], amounts: [Int], factor: Int, whole: Int, count: Int) {
+proof fn face_value_of_all(texts: [Text], amounts: [Int], factor: Int, whole: Int, count: Int) {
   require texts.size == amounts.size, 0 <= count <= texts.size
-  require every at, text in texts { figures.worth(text, whole) == amounts[at] * factor }
+  require every at, text in texts { figures.face_value(text, whole) == amounts[at] * factor }
   decreases count
-  claim texts[..count].sum(text => figures.worth(text, whole)) == amounts[..count].sum() * factor
+  claim texts[..count].sum(text => figures.face_value(text, whole))
+    == amounts[..count].sum() * factor
 
-  if count > 0 { worth_of_all(texts, amounts, factor, whole, count - 1) }
+  if count > 0 { face_value_of_all(texts, amounts, factor, whole, count - 1) }
 }
 
-proof fn worth_of_fraction(text: [u8], part: Int, whole: Int) {
+proof fn face_value_of_fraction(text: [u8], part: Int, whole: Int) {
   require figures.is_fraction(text), not figures.is_percentage(text)
   require text != "<0.01%", text != ">99.99%"
   require part >= 0, figures.dividend(text) * whole == 100 * part * figures.divisor(text)
-  claim figures.worth(text, whole) == certain * part
+  claim figures.face_value(text, whole) == certain * part
 }
 
 // If the digits of `number` over `whole` end after some number of places, they end within as many
