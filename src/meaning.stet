@@ -196,7 +196,7 @@ pub spec fn unrelated_risk(sheet: Worksheet, picks: [Bool], to: Int) -> Int {
 }
 
 // How bad it is to end up at a college, or just past the last one, with no affordable offer.
-spec fn cost(sheet: Worksheet, at: Int) -> Int {
+spec fn penalty(sheet: Worksheet, at: Int) -> Int {
   if has_worths(sheet) { -worth(sheet, at) } else { at + 1 }
 }
 
@@ -204,7 +204,7 @@ spec fn cost(sheet: Worksheet, at: Int) -> Int {
 pub spec fn gap(sheet: Worksheet, at: Int) -> Int {
   claim result >= 0
 
-  if at < 0 { 0 } else { cost(sheet, at + 1) - cost(sheet, at) }
+  if at < 0 { 0 } else { penalty(sheet, at + 1) - penalty(sheet, at) }
 }
 
 // The expected total of the gaps below the colleges in a range that the student passes, before one
@@ -236,8 +236,8 @@ pub spec fn follows_from_drop(sheet: Worksheet, picks: [Bool]) -> Bool {
 pub proof fn drop_orders_lists(sheet: Worksheet, picks: [Bool]) {
   claim follows_from_drop(sheet, picks)
 
-  expected_cost_is_place_or_worth(sheet, picks)
-  expected_cost_by_scenario(sheet, picks)
+  expected_penalty_is_place_or_worth(sheet, picks)
+  expected_penalty_by_scenario(sheet, picks)
   drop_by_scenario(sheet, picks, sheet.scenarios.size)
 }
 

@@ -1,7 +1,8 @@
 // Why no list does better than the bounds.
 part of bounds
 
-spec fn cost(sheet: Worksheet, resource: Resource, at: Int) -> Int {
+// What picking the college at `at` uses up.
+spec fn amount_used(sheet: Worksheet, resource: Resource, at: Int) -> Int {
   match resource {
     :cents => meaning.optional_fee(sheet, at)
     :slots => meaning.optional_slot(sheet, at)
@@ -22,7 +23,7 @@ spec fn least_risk(sheet: Worksheet, scale: Scale, s: Int, from: Int, steps: Int
   claim result >= 0
 
   if from >= sheet.colleges.size { return 1 }
-  price = cost(sheet, scale.resource, from) / scale.step
+  price = amount_used(sheet, scale.resource, from) / scale.step
   left_out = per_college * least_risk(sheet, scale, s, from + 1, steps)
   if price > steps { return left_out }
 
@@ -34,7 +35,7 @@ spec fn least_drop(sheet: Worksheet, scale: Scale, s: Int, from: Int, steps: Int
   decreases sheet.colleges.size - from
 
   if from >= sheet.colleges.size { return 0 }
-  price = cost(sheet, scale.resource, from) / scale.step
+  price = amount_used(sheet, scale.resource, from) / scale.step
   gap = meaning.gap(sheet, from) * power(per_college, sheet.colleges.size - from - 1)
   left_out = per_college * (gap + least_drop(sheet, scale, s, from + 1, steps))
   if price > steps { return left_out }
@@ -87,7 +88,12 @@ proof fn no_tail_does_better(
   if from < end {
     meaning.split(sheet, picks, s, from, from + 1, end)
     meaning.split_fees(sheet, picks, from, from + 1, end)
-    price = if picks.get(from) == true { cost(sheet, scale.resource, from) / scale.step } else { 0 }
+    price = if picks.get(from) == true {
+      amount_used(sheet, scale.resource, from) / scale.step
+    } else {
+      0
+    }
+
     no_tail_does_better(sheet, picks, scale, s, from + 1, steps - price)
 
     miss = per_college - meaning.hit(sheet, picks, s, from)
