@@ -160,13 +160,13 @@ pub fn Bounds.at_best(
   var risk = Nat.zero(), drop = Nat.zero()
   for scenario, stretch in stretches {
     invariant risk.value()
-      == range_list(0, scenario).sum(s => risk_share(sheet, start, @scale, s, steps))
+      == range_list(0, scenario).sum(s => risk_bound(sheet, start, @scale, s, steps))
     invariant drop.value()
-      == range_list(0, scenario).sum(s => drop_share(sheet, start, @scale, s, steps))
+      == range_list(0, scenario).sum(s => drop_bound(sheet, start, @scale, s, steps))
 
     finished = stretch.then(best[scenario], tail.whole)
-    prove finished.risk.value() == risk_share(sheet, start, @scale, scenario, steps)
-    prove finished.drop.value() == drop_share(sheet, start, @scale, scenario, steps)
+    prove finished.risk.value() == risk_bound(sheet, start, @scale, scenario, steps)
+    prove finished.drop.value() == drop_bound(sheet, start, @scale, scenario, steps)
     risk = risk.add(finished.risk)
     drop = drop.add(finished.drop)
   }

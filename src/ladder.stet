@@ -12,12 +12,12 @@ import ./stretch { Stretch }
 import ./worksheet { Worksheet, certain, per_college }
 
 // Out of `certain`.
-type Share = Int where 0 <= it <= certain
+type Ratio = Int where 0 <= it <= certain
 
 // `scenarios` has one on each rung, with the hardest first. Whatever is picked from the last k
-// colleges, the chance that they all miss on one rung is at least `shares[rung][k]` of that on the
-// next.
-pub data Ladder { scenarios: List<Int>, shares: List<List<Share>> }
+// colleges, the chance that they all miss on one rung is at least `ratios[rung][k]` times that on
+// the next.
+pub data Ladder { scenarios: List<Int>, ratios: List<List<Ratio>> }
 
 pub fn Ladder.of(sheet: Worksheet) -> Ladder {
   claim result.is_for(sheet)
@@ -26,37 +26,37 @@ pub fn Ladder.of(sheet: Worksheet) -> Ladder {
   weights = results.scenario_chances(sheet).parts
   all: List<Int> = List.filled_by(sheet.scenarios.size, s => s)
   scenarios = all.sorted_by(s => (weights[s].is_zero(), -total_miss(sheet, s)))
-  shares = List.filled_by(scenarios.size - 1, rung => {
-    shares_between(sheet, scenarios[rung], scenarios[rung + 1])
+  ratios = List.filled_by(scenarios.size - 1, rung => {
+    ratios_between(sheet, scenarios[rung], scenarios[rung + 1])
   })
 
-  Ladder { scenarios, shares }
+  Ladder { scenarios, ratios }
 }
 
 fn total_miss(sheet: Worksheet, scenario: Size) -> Int {
   List.filled_by(sheet.colleges.size, at => Int(sheet.miss(scenario, at, true))).sum()
 }
 
-// Each college that does better in the harder scenario cuts the share.
-fn shares_between(sheet: Worksheet, harder: Size, easier: Size) -> List<Share> {
-  claim are_shares(result, sheet, harder, easier)
+// Each college that does better in the harder scenario cuts the ratio.
+fn ratios_between(sheet: Worksheet, harder: Size, easier: Size) -> List<Ratio> {
+  claim are_ratios(result, sheet, harder, easier)
 
-  var shares: List<Share> = [certain]
+  var ratios: List<Ratio> = [certain]
   for count in 0..sheet.colleges.size {
-    invariant shares.size == count + 1 and are_shares(shares, sheet, harder, easier)
+    invariant ratios.size == count + 1 and are_ratios(ratios, sheet, harder, easier)
 
     at = sheet.colleges.size - count - 1
     (if_harder, if_easier) = (sheet.miss(harder, at, true), sheet.miss(easier, at, true))
-    shares.push(
-      if if_harder < if_easier { shares[count] * if_harder / if_easier } else { shares[count] }
+    ratios.push(
+      if if_harder < if_easier { ratios[count] * if_harder / if_easier } else { ratios[count] }
     )
   }
 
-  shares
+  ratios
 }
 
-// For each rung, the risk so far in its scenario, plus its share of the previous rung's total. Of
-// two starts of the same length, one is as safe as the other if none of these is higher.
+// For each rung, the risk so far in its scenario, plus the previous rung's total times their ratio.
+// Of two starts of the same length, one is as safe as the other if none of these is higher.
 pub fn Ladder.running_risks(
   self,
   sheet: Worksheet,
@@ -79,7 +79,7 @@ pub fn Ladder.running_risks(
 
     var total = stretches[scenario].risk.mul(scale)
     if rung > 0 {
-      carried = @shares[rung - 1][remaining]
+      carried = @ratios[rung - 1][remaining]
       total = total.add(totals[rung - 1].mul(nat(carried)))
     }
 

@@ -169,17 +169,17 @@ fn column(parts: [Nat], whole: Nat, is_exact: Bool) -> List<Text> {
   if is_exact { return parts.map(part => exact(part, whole)) }
 
   divisions = parts.map(part => divided(times(part, 10_000), whole))
-  var shares = divisions.map(((share, _)) => share)
-  if not divisions[0].1.is_zero() { shares[0] += 1 }
+  var hundredths = divisions.map(((quotient, _)) => quotient)
+  if not divisions[0].1.is_zero() { hundredths[0] += 1 }
 
   var by_loss = List.filled_by(parts.size - 1, at => at + 1)
   by_loss.sort_with((a, b) => divisions[a].1.compare(divisions[b].1) > 0)
-  for at in by_loss.first_items(10_000 - shares.sum()) { shares[at] += 1 }
+  for at in by_loss.first_items(10_000 - hundredths.sum()) { hundredths[at] += 1 }
 
-  List.filled_by(parts.size, at => match shares[at] {
+  List.filled_by(parts.size, at => match hundredths[at] {
     0 if not parts[at].is_zero() => "<0.01%"
     10_000 if parts[at] != whole => ">99.99%"
-    else => "{two_places(shares[at])}%"
+    else => "{two_places(hundredths[at])}%"
   })
 }
 

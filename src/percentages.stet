@@ -44,13 +44,13 @@ pub fn texts(
       written
     }
     :two_places => {
-      shares = rounded(chances, is_risk_first)
+      hundredths = rounded(chances, is_risk_first)
       prove every part in chances.parts { part.value() <= whole }
       written = List.filled_by(
-        shares.size,
-        at => rounded_text(shares[at], chances.parts[at], chances.whole),
+        hundredths.size,
+        at => rounded_text(hundredths[at], chances.parts[at], chances.whole),
       )
-      proof face_value_of_all(written, shares, whole, whole, written.size)
+      proof face_value_of_all(written, hundredths, whole, whole, written.size)
       written
     }
   }
@@ -82,51 +82,52 @@ fn rounded(chances: Distribution, is_risk_first: Bool) -> List<Int> {
   }
 
   // Each is off by less than a hundredth of a percent.
-  claim every at, share in result {
-    (share - 1) * chances.whole.value()
+  claim every at, hundredths in result {
+    (hundredths - 1) * chances.whole.value()
       < certain * chances.parts[at].value()
-      < (share + 1) * chances.whole.value()
+      < (hundredths + 1) * chances.whole.value()
   }
 
   spec whole = chances.whole.value()
-  var shares = List<Int>(), losses = List<Nat>()
+  var hundredths = List<Int>(), losses = List<Nat>()
   for at, part in chances.parts {
-    invariant shares.size == at and losses.size == at
-    invariant shares.sum() * whole + total(losses) == certain * total(chances.parts[..at])
+    invariant hundredths.size == at and losses.size == at
+    invariant hundredths.sum() * whole + total(losses) == certain * total(chances.parts[..at])
 
     division = part.mul(nat(certain)).div_rem(chances.whole) else panic("the whole isn't zero")
-    shares.push(Int(division.quotient.to_u64() else panic("a chance is at most one")))
+    hundredths.push(Int(division.quotient.to_u64() else panic("a chance is at most one")))
     losses.push(division.remainder)
   }
 
-  while shares.sum() < certain {
-    invariant shares.sum() <= certain and shares.sum() * whole + total(losses) >= certain * whole
+  while hundredths.sum() < certain {
+    invariant hundredths.sum() <= certain
+      and hundredths.sum() * whole + total(losses) >= certain * whole
 
     // Nothing else is rounded up before the risk is.
     invariant if is_risk_first {
-      losses[0].value() == 0 or shares.sum() * whole + total(losses) == certain * whole
+      losses[0].value() == 0 or hundredths.sum() * whole + total(losses) == certain * whole
     }
 
-    invariant every i in 0..shares.size {
-      is_rounded_down(chances.parts[i], whole, shares[i], losses[i])
-        or is_rounded_up(chances.parts[i], whole, shares[i], losses[i])
+    invariant every i in 0..hundredths.size {
+      is_rounded_down(chances.parts[i], whole, hundredths[i], losses[i])
+        or is_rounded_up(chances.parts[i], whole, hundredths[i], losses[i])
     }
 
     at = if is_risk_first and not losses[0].is_zero() { 0 } else { find_largest(losses) }
     prove total(losses) > 0
-    shares[at] += 1
+    hundredths[at] += 1
     losses[at] = Nat.zero()
   }
 
-  shares
+  hundredths
 }
 
-spec fn is_rounded_down(part: Nat, whole: Int, share: Int, loss: Nat) -> Bool {
-  share * whole + loss.value() == certain * part.value() and loss.value() < whole
+spec fn is_rounded_down(part: Nat, whole: Int, hundredths: Int, loss: Nat) -> Bool {
+  hundredths * whole + loss.value() == certain * part.value() and loss.value() < whole
 }
 
-spec fn is_rounded_up(part: Nat, whole: Int, share: Int, loss: Nat) -> Bool {
-  (share - 1) * whole < certain * part.value() < share * whole and loss.value() == 0
+spec fn is_rounded_up(part: Nat, whole: Int, hundredths: Int, loss: Nat) -> Bool {
+  (hundredths - 1) * whole < certain * part.value() < hundredths * whole and loss.value() == 0
 }
 
 // Returns the first of those that tie.
@@ -144,17 +145,19 @@ fn find_largest(numbers: [Nat]) -> Size {
 }
 
 // Only what's impossible reads 0.00%, and only what's certain reads 100.00%.
-fn rounded_text(share: Int, part: Nat, whole: Nat) -> Text {
+fn rounded_text(hundredths: Int, part: Nat, whole: Nat) -> Text {
   proved require part.value() <= whole.value()
-  proved require (share - 1) * whole.value() < certain * part.value() < (share + 1) * whole.value()
+  proved require (hundredths - 1) * whole.value()
+    < certain * part.value()
+    < (hundredths + 1) * whole.value()
   claim figures.shows(result, part.value(), whole.value(), :two_places)
-  claim figures.face_value(result, whole.value()) == share * whole.value()
+  claim figures.face_value(result, whole.value()) == hundredths * whole.value()
 
   proof part.equals_by_value(whole)
-  if share == 0 and not part.is_zero() { return "<0.01%" }
-  if share == certain and part != whole { return ">99.99%" }
-  text = "{Percent.units(share)}%"
-  proof hundredths_read_back(text, share)
+  if hundredths == 0 and not part.is_zero() { return "<0.01%" }
+  if hundredths == certain and part != whole { return ">99.99%" }
+  text = "{Percent.units(hundredths)}%"
+  proof hundredths_read_back(text, hundredths)
   text
 }
 

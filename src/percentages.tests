@@ -69,7 +69,7 @@ test "digits that end are all written, whatever the whole is" {
 
 type Cut = Int where 0 <= it <= 1_000_000
 
-test "shares total 100%, and each is off by less than 0.01%" (
+test "rounded chances total 100%, and each is off by less than 0.01%" (
   cuts: List<Cut>,
   is_risk_first: Bool,
 ) {
@@ -80,9 +80,9 @@ test "shares total 100%, and each is off by less than 0.01%" (
   }
 
   parts.push(1_000_000 - previous)
-  shares = rounded(out_of_a_million(parts), is_risk_first)
+  hundredths = rounded(out_of_a_million(parts), is_risk_first)
 
-  expect shares.sum() == 10_000
-  expect shares[0] * 100 >= parts[0] or not is_risk_first
-  for at, share in shares { expect (share * 100 - parts[at]).abs() < 100 }
+  expect hundredths.sum() == 10_000
+  expect hundredths[0] * 100 >= parts[0] or not is_risk_first
+  for at, part in parts { expect (hundredths[at] * 100 - part).abs() < 100 }
 }

@@ -106,13 +106,13 @@ proof fn no_tail_does_better(
   }
 }
 
-// One scenario's share of what `at_best` returns.
-spec fn risk_share(sheet: Worksheet, start: [Bool], scale: Scale, s: Int, steps: Int) -> Int {
+// One scenario's part of what `at_best` returns.
+spec fn risk_bound(sheet: Worksheet, start: [Bool], scale: Scale, s: Int, steps: Int) -> Int {
   meaning.weight(sheet, s) * meaning.all_miss(sheet, start, s, 0, start.size)
     * least_risk(sheet, scale, s, start.size, steps)
 }
 
-spec fn drop_share(sheet: Worksheet, start: [Bool], scale: Scale, s: Int, steps: Int) -> Int {
+spec fn drop_bound(sheet: Worksheet, start: [Bool], scale: Scale, s: Int, steps: Int) -> Int {
   meaning.weight(sheet, s) * meaning.passed(sheet, start, s, 0, start.size)
       * power(per_college, sheet.colleges.size - start.size)
     + meaning.weight(sheet, s) * meaning.all_miss(sheet, start, s, 0, start.size)
@@ -129,9 +129,9 @@ proof fn no_scenario_does_better(
 ) {
   require start.is_prefix_of(picks), start.size <= sheet.colleges.size
   require spent(sheet, scale.resource, picks, start.size) < (steps + 1) * scale.step
-  claim risk_share(sheet, start, scale, s, steps)
+  claim risk_bound(sheet, start, scale, s, steps)
     <= meaning.weight(sheet, s) * meaning.all_miss(sheet, picks, s, 0, sheet.colleges.size)
-  claim drop_share(sheet, start, scale, s, steps)
+  claim drop_bound(sheet, start, scale, s, steps)
     <= meaning.weight(sheet, s) * meaning.passed(sheet, picks, s, 0, sheet.colleges.size)
 
   end = sheet.colleges.size
@@ -149,16 +149,16 @@ proof fn no_list_does_better(
 ) {
   require start.is_prefix_of(picks), start.size <= sheet.colleges.size
   require spent(sheet, scale.resource, picks, start.size) < (steps + 1) * scale.step
-  claim meaning.all_scenarios(sheet).sum(s => risk_share(sheet, start, scale, s, steps))
+  claim meaning.all_scenarios(sheet).sum(s => risk_bound(sheet, start, scale, s, steps))
     <= meaning.risk(sheet, picks)
-  claim meaning.all_scenarios(sheet).sum(s => drop_share(sheet, start, scale, s, steps))
+  claim meaning.all_scenarios(sheet).sum(s => drop_bound(sheet, start, scale, s, steps))
     <= meaning.drop(sheet, picks)
 
   end = sheet.colleges.size
   prove every s in meaning.all_scenarios(sheet) {
-    risk_share(sheet, start, scale, s, steps)
+    risk_bound(sheet, start, scale, s, steps)
         <= meaning.weight(sheet, s) * meaning.all_miss(sheet, picks, s, 0, end)
-      and drop_share(sheet, start, scale, s, steps)
+      and drop_bound(sheet, start, scale, s, steps)
         <= meaning.weight(sheet, s) * meaning.passed(sheet, picks, s, 0, end)
   } by {
     no_scenario_does_better(sheet, start, picks, scale, s, steps)
@@ -167,20 +167,20 @@ proof fn no_list_does_better(
 
 proof fn finished_list_is_exact(sheet: Worksheet, picks: [Bool], scale: Scale, steps: Int) {
   require picks.size == sheet.colleges.size
-  claim meaning.all_scenarios(sheet).sum(s => risk_share(sheet, picks, scale, s, steps))
+  claim meaning.all_scenarios(sheet).sum(s => risk_bound(sheet, picks, scale, s, steps))
     == meaning.risk(sheet, picks)
-  claim meaning.all_scenarios(sheet).sum(s => drop_share(sheet, picks, scale, s, steps))
+  claim meaning.all_scenarios(sheet).sum(s => drop_bound(sheet, picks, scale, s, steps))
     == meaning.drop(sheet, picks)
 
   end = sheet.colleges.size
   sum_same(
     meaning.all_scenarios(sheet),
-    s => risk_share(sheet, picks, scale, s, steps),
+    s => risk_bound(sheet, picks, scale, s, steps),
     s => meaning.weight(sheet, s) * meaning.all_miss(sheet, picks, s, 0, end),
   )
   sum_same(
     meaning.all_scenarios(sheet),
-    s => drop_share(sheet, picks, scale, s, steps),
+    s => drop_bound(sheet, picks, scale, s, steps),
     s => meaning.weight(sheet, s) * meaning.passed(sheet, picks, s, 0, end),
   )
 }

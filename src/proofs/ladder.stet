@@ -1,21 +1,21 @@
 // Why a start whose running risks are no higher stays as safe, whatever is picked after it.
 part of ladder
 
-// The recurrence that the tables of shares hold, for the colleges from `from` on.
-spec fn share(sheet: Worksheet, harder: Int, easier: Int, from: Int) -> Int {
+// The recurrence that the tables of ratios hold, for the colleges from `from` on.
+spec fn ratio(sheet: Worksheet, harder: Int, easier: Int, from: Int) -> Int {
   decreases sheet.colleges.size - from
   claim 0 <= result <= certain
 
   if from >= sheet.colleges.size { return certain }
-  rest = share(sheet, harder, easier, from + 1)
+  rest = ratio(sheet, harder, easier, from + 1)
   if_harder = per_college - meaning.offer(sheet, harder, from)
   if_easier = per_college - meaning.offer(sheet, easier, from)
   if if_harder < if_easier { rest * if_harder / if_easier } else { rest }
 }
 
-spec fn are_shares(shares: [Share], sheet: Worksheet, harder: Int, easier: Int) -> Bool {
-  every count in 0..shares.size {
-    shares[count] == share(sheet, harder, easier, sheet.colleges.size - count)
+spec fn are_ratios(ratios: [Ratio], sheet: Worksheet, harder: Int, easier: Int) -> Bool {
+  every count in 0..ratios.size {
+    ratios[count] == ratio(sheet, harder, easier, sheet.colleges.size - count)
   }
 }
 
@@ -23,7 +23,7 @@ spec fn Ladder.on(self, rung: Int) -> Int { @scenarios.get(rung) else 0 }
 
 pub spec fn Ladder.is_for(self, sheet: Worksheet) -> Bool {
   is_permutation(@scenarios, all_scenarios(sheet))
-    and every rung, row in @shares { are_shares(row, sheet, @on(rung), @on(rung + 1)) }
+    and every rung, row in @ratios { are_ratios(row, sheet, @on(rung), @on(rung + 1)) }
 }
 
 pub spec fn risk_so_far(sheet: Worksheet, start: [Bool], s: Int) -> Int {
@@ -41,10 +41,10 @@ pub spec fn Ladder.running_risk(self, sheet: Worksheet, start: [Bool], rung: Int
 
   own = risk_so_far(sheet, start, @on(rung)) * power(certain, rung)
   if rung <= 0 { return own }
-  own + @running_risk(sheet, start, rung - 1) * share(sheet, @on(rung - 1), @on(rung), start.size)
+  own + @running_risk(sheet, start, rung - 1) * ratio(sheet, @on(rung - 1), @on(rung), start.size)
 }
 
-proof fn share_holds(
+proof fn ratio_holds(
   sheet: Worksheet,
   picks: [Bool],
   harder: Int,
@@ -54,14 +54,14 @@ proof fn share_holds(
 ) {
   require from <= to <= sheet.colleges.size
   decreases to - from
-  claim share(sheet, harder, easier, from) * all_miss(sheet, picks, easier, from, to)
+  claim ratio(sheet, harder, easier, from) * all_miss(sheet, picks, easier, from, to)
     <= certain * all_miss(sheet, picks, harder, from, to)
 
   if from < to {
-    share_holds(sheet, picks, harder, easier, from + 1, to)
+    ratio_holds(sheet, picks, harder, easier, from + 1, to)
     meaning.split(sheet, picks, harder, from, from + 1, to)
     meaning.split(sheet, picks, easier, from, from + 1, to)
-    (own, rest) = (share(sheet, harder, easier, from), share(sheet, harder, easier, from + 1))
+    (own, rest) = (ratio(sheet, harder, easier, from), ratio(sheet, harder, easier, from + 1))
     if_harder = per_college - meaning.hit(sheet, picks, harder, from)
     if_easier = per_college - meaning.hit(sheet, picks, easier, from)
     later = all_miss(sheet, picks, easier, from + 1, to)
@@ -118,14 +118,14 @@ proof fn lead_carries(
     harder = ladder.on(rung - 1)
     carried = ladder.running_risk(sheet, b, rung - 1) - ladder.running_risk(sheet, a, rung - 1)
     lead_carries(ladder, sheet, a, b, rest, to, rung - 1)
-    share_holds(sheet, rest, harder, s, a.size, to)
+    ratio_holds(sheet, rest, harder, s, a.size, to)
     meaning.scale_order(
       carried,
-      share(sheet, harder, s, a.size) * later,
+      ratio(sheet, harder, s, a.size) * later,
       certain * all_miss(sheet, rest, harder, a.size, to),
     )
     prove ladder.running_risk(sheet, b, rung) - ladder.running_risk(sheet, a, rung)
-      == own * power(certain, rung) + carried * share(sheet, harder, s, a.size)
+      == own * power(certain, rung) + carried * ratio(sheet, harder, s, a.size)
   }
 }
 

@@ -64,32 +64,32 @@ proof fn expected_penalty_by_scenario(sheet: Worksheet, picks: [Bool]) {
   end = sheet.colleges.size
   prove every at in range_list(0, end) {
     penalty(sheet, at) * ends_at(sheet, picks, at)
-      == all_scenarios(sheet).sum(s => share(sheet, picks, s, at))
+      == all_scenarios(sheet).sum(s => penalty_term(sheet, picks, s, at))
   } by {
     sum_scaled(
       all_scenarios(sheet),
       penalty(sheet, at),
       s => weight(sheet, s) * best_is(sheet, picks, s, at, end),
-      s => share(sheet, picks, s, at),
+      s => penalty_term(sheet, picks, s, at),
     )
   }
 
   prove every s in all_scenarios(sheet) {
     weight(sheet, s) * college_penalties(sheet, picks, s, end)
-      == range_list(0, end).sum(at => share(sheet, picks, s, at))
+      == range_list(0, end).sum(at => penalty_term(sheet, picks, s, at))
   } by {
     sum_scaled(
       range_list(0, end),
       weight(sheet, s),
       at => penalty(sheet, at) * best_is(sheet, picks, s, at, end),
-      at => share(sheet, picks, s, at),
+      at => penalty_term(sheet, picks, s, at),
     )
   }
 
   sum_by_rows_or_columns(
     range_list(0, end),
     all_scenarios(sheet),
-    (at, s) => share(sheet, picks, s, at),
+    (at, s) => penalty_term(sheet, picks, s, at),
     at => penalty(sheet, at) * ends_at(sheet, picks, at),
     s => weight(sheet, s) * college_penalties(sheet, picks, s, end),
   )
@@ -102,7 +102,7 @@ proof fn expected_penalty_by_scenario(sheet: Worksheet, picks: [Bool]) {
 }
 
 // What one college adds to the expected penalty in one scenario.
-spec fn share(sheet: Worksheet, picks: [Bool], s: Int, at: Int) -> Int {
+spec fn penalty_term(sheet: Worksheet, picks: [Bool], s: Int, at: Int) -> Int {
   penalty(sheet, at) * weight(sheet, s) * best_is(sheet, picks, s, at, sheet.colleges.size)
 }
 

@@ -6,16 +6,16 @@ proof fn padded_digits(digits: [u8], number: Int, width: Int) {
   claim figures.is_digits(digits) and value_of_digits(digits, 10) == number
 }
 
-proof fn hundredths_read_back(text: [u8], share: Int) {
-  require share >= 0, text == fixed_point_text(share, 2) + ['%']
+proof fn hundredths_read_back(text: [u8], hundredths: Int) {
+  require hundredths >= 0, text == fixed_point_text(hundredths, 2) + ['%']
   claim figures.is_percentage(text) and text != "<0.01%" and text != ">99.99%"
-  claim figures.numerator(text) == share and figures.denominator(text) == certain
+  claim figures.numerator(text) == hundredths and figures.denominator(text) == certain
 
-  before = decimal(share / 100)
-  after = [u8(48 + share % 100 / 10), u8(48 + share % 10)]
-  prove zero_padded(share % 100, 2) == after
+  before = decimal(hundredths / 100)
+  after = [u8(48 + hundredths % 100 / 10), u8(48 + hundredths % 10)]
+  prove zero_padded(hundredths % 100, 2) == after
   figures.reads_back(before, after)
-  decimal_back(share / 100)
+  decimal_back(hundredths / 100)
 }
 
 proof fn face_value_of_all(texts: [Text], amounts: [Int], factor: Int, whole: Int, count: Int) {

@@ -199,7 +199,7 @@ proof fn no_worse_traded(search: Search, rival: [Bool], traded: [Bool], at: Int)
   meaning.count_picks(sheet, traded)
 }
 
-// A list's share of the risk and the drop depends on its start only through that start's stretch.
+// A list's risk and drop depend on its start only through that start's stretch.
 proof fn stretch_decides(sheet: Worksheet, start: [Bool], picks: [Bool], stretch: Stretch, s: Int) {
   require start.is_prefix_of(picks), stretch.describes(sheet, start, s)
   claim meaning.weight(sheet, s) * meaning.all_miss(sheet, picks, s, 0, picks.size)
