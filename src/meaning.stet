@@ -1,6 +1,6 @@
 // What the chances mean, as formulas for the claims to refer to. None of this is built.
 // `s` is a scenario's position, and `from..to` is a range of the student's ranking.
-part proofs/meaning
+part proofs/meaning/drop, proofs/meaning/ranges
 
 import big { power }
 import ./odds { Offers }
@@ -74,15 +74,6 @@ pub spec fn weight_after(sheet: Worksheet, s: Int, to: Int) -> Int {
 // The results of the first `to` colleges have some chance together.
 pub spec fn are_possible(sheet: Worksheet, to: Int) -> Bool {
   any s in 0..sheet.scenarios.size { weight_after(sheet, s, to) > 0 }
-}
-
-// More results never make impossible ones possible.
-pub proof fn stay_impossible(sheet: Worksheet, from: Int, to: Int) {
-  require 0 <= from <= to, not are_possible(sheet, from)
-  decreases to
-  claim not are_possible(sheet, to)
-
-  if from < to { stay_impossible(sheet, from, to - 1) }
 }
 
 // A scenario's chance now, out of total_weight.
@@ -311,78 +302,6 @@ pub spec fn optional_slots(sheet: Worksheet, picks: [Bool], from: Int, to: Int) 
     + if picks.get(to - 1) == true { optional_slot(sheet, to - 1) } else { 0 }
 }
 
-pub proof fn scale_order(factor: Int, a: Int, b: Int) {
-  require factor >= 0, a <= b
-  claim factor * a <= factor * b
-}
-
-// A range's numbers follow from those of its two parts.
-pub proof fn split(sheet: Worksheet, picks: [Bool], s: Int, from: Int, middle: Int, to: Int) {
-  require from <= middle <= to
-  decreases to - middle
-  claim all_miss(sheet, picks, s, from, to)
-    == all_miss(sheet, picks, s, from, middle) * all_miss(sheet, picks, s, middle, to)
-  claim passed(sheet, picks, s, from, to)
-    == passed(sheet, picks, s, from, middle) * power(per_college, to - middle)
-      + all_miss(sheet, picks, s, from, middle) * passed(sheet, picks, s, middle, to)
-
-  if middle < to { split(sheet, picks, s, from, middle, to - 1) }
-}
-
-pub proof fn split_fees(sheet: Worksheet, picks: [Bool], from: Int, middle: Int, to: Int) {
-  require from <= middle <= to
-  decreases to - middle
-  claim optional_fees(sheet, picks, from, to)
-    == optional_fees(sheet, picks, from, middle) + optional_fees(sheet, picks, middle, to)
-
-  if middle < to { split_fees(sheet, picks, from, middle, to - 1) }
-}
-
-pub proof fn split_slots(sheet: Worksheet, picks: [Bool], from: Int, middle: Int, to: Int) {
-  require from <= middle <= to
-  decreases to - middle
-  claim optional_slots(sheet, picks, from, to)
-    == optional_slots(sheet, picks, from, middle) + optional_slots(sheet, picks, middle, to)
-
-  if middle < to { split_slots(sheet, picks, from, middle, to - 1) }
-}
-
-// A list is made of the committed colleges and those that take a slot.
-pub spec fn length_adds_up(sheet: Worksheet, picks: [Bool]) -> Bool {
-  picks.size != sheet.colleges.size
-    or not keeps_committed(sheet, picks)
-    or picks.count_of(true) == committed_count(sheet) + optional_slots(sheet, picks, 0, picks.size)
-}
-
-pub proof fn count_picks(sheet: Worksheet, picks: [Bool]) {
-  claim length_adds_up(sheet, picks)
-
-  if keeps_committed(sheet, picks) { count_first_picks(sheet, picks, picks.size) }
-}
-
-// The numbers for a range don't depend on what's picked outside it.
-pub proof fn same_range(sheet: Worksheet, a: [Bool], b: [Bool], s: Int, from: Int, to: Int) {
-  require every at in from..to { a.get(at) == b.get(at) }
-  decreases to - from
-  claim all_miss(sheet, a, s, from, to) == all_miss(sheet, b, s, from, to)
-  claim passed(sheet, a, s, from, to) == passed(sheet, b, s, from, to)
-  claim optional_fees(sheet, a, from, to) == optional_fees(sheet, b, from, to)
-
-  if from < to { same_range(sheet, a, b, s, from, to - 1) }
-}
-
-// The numbers for the first colleges don't depend on what's picked after them.
-pub proof fn same_start(sheet: Worksheet, start: [Bool], picks: [Bool], s: Int, to: Int) {
-  require start.is_prefix_of(picks), 0 <= to <= start.size
-  decreases to
-  claim all_miss(sheet, start, s, 0, to) == all_miss(sheet, picks, s, 0, to)
-  claim passed(sheet, start, s, 0, to) == passed(sheet, picks, s, 0, to)
-  claim optional_fees(sheet, start, 0, to) == optional_fees(sheet, picks, 0, to)
-  claim optional_slots(sheet, start, 0, to) == optional_slots(sheet, picks, 0, to)
-
-  if to > 0 { same_start(sheet, start, picks, s, to - 1) }
-}
-
 // The two lists differ only in the order of the chances at `at` and the next college, which are
 // worth the same, and in scenarios that have no chance.
 pub spec fn trade_places(
@@ -419,23 +338,4 @@ pub proof fn same_chances(sheet: Worksheet, a: [Bool], other: Worksheet, b: [Boo
   } by {
     if weight(sheet, s) > 0 { same_chances_in(sheet, a, other, b, at, s, end) }
   }
-}
-
-// Fees don't depend on what's outside a range.
-pub proof fn same_fees(
-  sheet: Worksheet,
-  a: [Bool],
-  other: Worksheet,
-  b: [Bool],
-  from: Int,
-  to: Int,
-) {
-  require every at in from..to {
-    a.get(at) == b.get(at) and optional_fee(sheet, at) == optional_fee(other, at)
-  }
-
-  decreases to - from
-  claim optional_fees(sheet, a, from, to) == optional_fees(other, b, from, to)
-
-  if from < to { same_fees(sheet, a, other, b, from, to - 1) }
 }

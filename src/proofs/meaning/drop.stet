@@ -141,13 +141,3 @@ proof fn same_chances_in(
   if to > 0 { same_chances_in(sheet, a, other, b, at, s, to - 1) }
   if to == at + 2 { same_chances_in(sheet, a, other, b, at, s, at) }
 }
-
-proof fn count_first_picks(sheet: Worksheet, picks: [Bool], to: Int) {
-  require keeps_committed(sheet, picks), 0 <= to <= picks.size
-  decreases to
-  claim picks[..to].count_of(true)
-    == sheet.colleges[..to].count(college => is_committed(college))
-      + optional_slots(sheet, picks, 0, to)
-
-  if to > 0 { count_first_picks(sheet, picks, to - 1) }
-}
