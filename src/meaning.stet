@@ -1,6 +1,7 @@
-// What the chances mean, as formulas for the claims to refer to. None of this is built.
-// `s` is a scenario's position, and `from..to` is a range of the student's ranking.
-part proofs/meaning/drop, proofs/meaning/ranges
+// What the chances mean, as formulas for the claims to refer to. None of this is built, and the
+// lemmas about it are in the parts. `s` is a scenario's position, and `from..to` is a range of the
+// student's ranking.
+part proofs/meaning/drop, proofs/meaning/ranges, proofs/meaning/trades
 
 import big { power }
 import ./odds { Offers }
@@ -215,23 +216,6 @@ pub spec fn drop(sheet: Worksheet, picks: [Bool]) -> Int {
   all_scenarios(sheet).sum(s => weight(sheet, s) * passed(sheet, picks, s, 0, sheet.colleges.size))
 }
 
-pub spec fn follows_from_drop(sheet: Worksheet, picks: [Bool]) -> Bool {
-  if has_worths(sheet) {
-    expected_worth(sheet, picks) == worth(sheet, 0) * whole(sheet) - drop(sheet, picks)
-  } else {
-    expected_place(sheet, picks) == whole(sheet) + drop(sheet, picks)
-  }
-}
-
-// The search compares drops, which orders lists just as their expected worths or places do.
-pub proof fn drop_orders_lists(sheet: Worksheet, picks: [Bool]) {
-  claim follows_from_drop(sheet, picks)
-
-  expected_penalty_is_place_or_worth(sheet, picks)
-  expected_penalty_by_scenario(sheet, picks)
-  drop_by_scenario(sheet, picks, sheet.scenarios.size)
-}
-
 // The fees in cents of the picks among the first `to` colleges.
 pub spec fn fees(sheet: Worksheet, picks: [Bool], to: Int) -> Int {
   decreases to
@@ -300,42 +284,4 @@ pub spec fn optional_slots(sheet: Worksheet, picks: [Bool], from: Int, to: Int) 
   if to <= from { return 0 }
   optional_slots(sheet, picks, from, to - 1)
     + if picks.get(to - 1) == true { optional_slot(sheet, to - 1) } else { 0 }
-}
-
-// The two lists differ only in the order of the chances at `at` and the next college, which are
-// worth the same, and in scenarios that have no chance.
-pub spec fn trade_places(
-  sheet: Worksheet,
-  a: [Bool],
-  other: Worksheet,
-  b: [Bool],
-  at: Int,
-) -> Bool {
-  0 <= at < sheet.colleges.size - 1
-    and gap(sheet, at) == 0
-    and other.scenarios == sheet.scenarios
-    and (every s in 0..sheet.scenarios.size { weight(sheet, s) == weight(other, s) })
-    and other.colleges.size == sheet.colleges.size
-    and (every i in 0..sheet.colleges.size { gap(sheet, i) == gap(other, i) })
-    and every s in 0..sheet.scenarios.size {
-      weight(sheet, s) == 0 or every i in 0..sheet.colleges.size {
-        hit(sheet, a, s, i)
-          == hit(other, b, s, if i == at { at + 1 } else if i == at + 1 { at } else { i })
-      }
-    }
-}
-
-pub proof fn same_chances(sheet: Worksheet, a: [Bool], other: Worksheet, b: [Bool], at: Int) {
-  require trade_places(sheet, a, other, b, at)
-  claim risk(sheet, a) == risk(other, b) and drop(sheet, a) == drop(other, b)
-
-  end = sheet.colleges.size
-  prove every s in all_scenarios(sheet) {
-    weight(sheet, s) * all_miss(sheet, a, s, 0, end)
-        == weight(other, s) * all_miss(other, b, s, 0, end)
-      and weight(sheet, s) * passed(sheet, a, s, 0, end)
-        == weight(other, s) * passed(other, b, s, 0, end)
-  } by {
-    if weight(sheet, s) > 0 { same_chances_in(sheet, a, other, b, at, s, end) }
-  }
 }

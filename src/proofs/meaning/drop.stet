@@ -1,6 +1,23 @@
 // Why the drop follows from the destinations' chances.
 part of meaning
 
+pub spec fn follows_from_drop(sheet: Worksheet, picks: [Bool]) -> Bool {
+  if has_worths(sheet) {
+    expected_worth(sheet, picks) == worth(sheet, 0) * whole(sheet) - drop(sheet, picks)
+  } else {
+    expected_place(sheet, picks) == whole(sheet) + drop(sheet, picks)
+  }
+}
+
+// The search compares drops, which orders lists just as their expected worths or places do.
+pub proof fn drop_orders_lists(sheet: Worksheet, picks: [Bool]) {
+  claim follows_from_drop(sheet, picks)
+
+  expected_penalty_is_place_or_worth(sheet, picks)
+  expected_penalty_by_scenario(sheet, picks)
+  drop_by_scenario(sheet, picks, sheet.scenarios.size)
+}
+
 spec fn expected_penalty(sheet: Worksheet, picks: [Bool]) -> Int {
   range_list(0, sheet.colleges.size).sum(at => penalty(sheet, at) * ends_at(sheet, picks, at))
     + penalty(sheet, sheet.colleges.size) * risk(sheet, picks)
@@ -120,24 +137,4 @@ proof fn drop_by_scenario(sheet: Worksheet, picks: [Bool], count: Int) {
     drop_by_scenario(sheet, picks, count - 1)
     penalty_in_follows_from_passed(sheet, picks, count - 1, sheet.colleges.size)
   }
-}
-
-// Only the chance of missing everything down to `at` can differ, and its gap is 0.
-proof fn same_chances_in(
-  sheet: Worksheet,
-  a: [Bool],
-  other: Worksheet,
-  b: [Bool],
-  at: Int,
-  s: Int,
-  to: Int,
-) {
-  require trade_places(sheet, a, other, b, at)
-  require 0 <= s < sheet.scenarios.size, weight(sheet, s) > 0, 0 <= to <= sheet.colleges.size
-  decreases to
-  claim to == at + 1 or all_miss(sheet, a, s, 0, to) == all_miss(other, b, s, 0, to)
-  claim passed(sheet, a, s, 0, to) == passed(other, b, s, 0, to)
-
-  if to > 0 { same_chances_in(sheet, a, other, b, at, s, to - 1) }
-  if to == at + 2 { same_chances_in(sheet, a, other, b, at, s, at) }
 }
