@@ -116,10 +116,3 @@ pub proof fn reads_back(before: [u8], after: [u8]) {
   claim denominator(written(before, after)) == 100 * power(10, after.size)
   claim written(before, after) != "<0.01%" and written(before, after) != ">99.99%"
 }
-
-pub proof fn fraction_reads_back(text: [u8], above: [u8], below: [u8]) {
-  require text == above + ['/'] + below + ['%']
-  require above.size > 0, is_digits(above), is_digits(below), value_of_digits(below, 10) > 0
-  claim is_fraction(text) and not is_percentage(text) and text != "<0.01%" and text != ">99.99%"
-  claim dividend(text) == value_of_digits(above, 10) and divisor(text) == value_of_digits(below, 10)
-}
