@@ -5,7 +5,7 @@
 part proofs/ladder
 
 import big { Nat, power }
-import ./meaning { all_miss, all_scenarios, passed, weight }
+import ./meaning { all_miss, all_scenarios, drop_so_far, passed, risk_so_far, weight }
 import ./odds { nat }
 import ./results
 import ./stretch { Stretch }

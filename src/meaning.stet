@@ -216,6 +216,16 @@ pub spec fn drop(sheet: Worksheet, picks: [Bool]) -> Int {
   all_scenarios(sheet).sum(s => weight(sheet, s) * passed(sheet, picks, s, 0, sheet.colleges.size))
 }
 
+// One scenario's part of the risk and of the drop, if the ranking ended where the start of a list
+// does.
+pub spec fn risk_so_far(sheet: Worksheet, start: [Bool], s: Int) -> Int {
+  weight(sheet, s) * all_miss(sheet, start, s, 0, start.size)
+}
+
+pub spec fn drop_so_far(sheet: Worksheet, start: [Bool], s: Int) -> Int {
+  weight(sheet, s) * passed(sheet, start, s, 0, start.size)
+}
+
 // The fees in cents of the picks among the first `to` colleges.
 pub spec fn fees(sheet: Worksheet, picks: [Bool], to: Int) -> Int {
   decreases to

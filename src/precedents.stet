@@ -24,9 +24,8 @@ fn Search.footing(self, draft: Draft) -> Footing {
   remaining = @sheet.colleges.size - draft.picks.size
   var drop = Nat.zero()
   for scenario, stretch in draft.stretches {
-    invariant drop.value() == range_list(0, scenario).sum(
-      s => meaning.weight(@sheet, s) * meaning.passed(@sheet, draft.picks, s, 0, draft.picks.size)
-    )
+    invariant drop.value()
+      == range_list(0, scenario).sum(s => meaning.drop_so_far(@sheet, draft.picks, s))
 
     drop = drop.add(stretch.drop)
   }

@@ -31,6 +31,6 @@ pub spec fn describe(stretches: [Stretch], sheet: Worksheet, picks: [Bool]) -> B
 }
 
 pub spec fn Stretch.describes(self, sheet: Worksheet, picks: [Bool], s: Int) -> Bool {
-  @risk.value() == meaning.weight(sheet, s) * meaning.all_miss(sheet, picks, s, 0, picks.size)
-    and @drop.value() == meaning.weight(sheet, s) * meaning.passed(sheet, picks, s, 0, picks.size)
+  @risk.value() == meaning.risk_so_far(sheet, picks, s)
+    and @drop.value() == meaning.drop_so_far(sheet, picks, s)
 }

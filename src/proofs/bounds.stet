@@ -108,15 +108,12 @@ proof fn no_tail_does_better(
 
 // One scenario's part of what `at_best` returns.
 spec fn risk_bound(sheet: Worksheet, start: [Bool], scale: Scale, s: Int, steps: Int) -> Int {
-  meaning.weight(sheet, s) * meaning.all_miss(sheet, start, s, 0, start.size)
-    * least_risk(sheet, scale, s, start.size, steps)
+  meaning.risk_so_far(sheet, start, s) * least_risk(sheet, scale, s, start.size, steps)
 }
 
 spec fn drop_bound(sheet: Worksheet, start: [Bool], scale: Scale, s: Int, steps: Int) -> Int {
-  meaning.weight(sheet, s) * meaning.passed(sheet, start, s, 0, start.size)
-      * power(per_college, sheet.colleges.size - start.size)
-    + meaning.weight(sheet, s) * meaning.all_miss(sheet, start, s, 0, start.size)
-      * least_drop(sheet, scale, s, start.size, steps)
+  meaning.drop_so_far(sheet, start, s) * power(per_college, sheet.colleges.size - start.size)
+    + meaning.risk_so_far(sheet, start, s) * least_drop(sheet, scale, s, start.size, steps)
 }
 
 proof fn no_scenario_does_better(
@@ -134,9 +131,7 @@ proof fn no_scenario_does_better(
   claim drop_bound(sheet, start, scale, s, steps)
     <= meaning.weight(sheet, s) * meaning.passed(sheet, picks, s, 0, sheet.colleges.size)
 
-  end = sheet.colleges.size
-  meaning.same_start(sheet, start, picks, s, start.size)
-  meaning.split(sheet, picks, s, 0, start.size, end)
+  meaning.split_at_start(sheet, start, picks, s)
   no_tail_does_better(sheet, picks, scale, s, start.size, steps)
 }
 

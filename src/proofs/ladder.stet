@@ -26,13 +26,9 @@ pub spec fn Ladder.is_for(self, sheet: Worksheet) -> Bool {
     and every rung, row in @ratios { are_ratios(row, sheet, @on(rung), @on(rung + 1)) }
 }
 
-pub spec fn risk_so_far(sheet: Worksheet, start: [Bool], s: Int) -> Int {
-  weight(sheet, s) * all_miss(sheet, start, s, 0, start.size)
-}
-
 // Over all the scenarios, and out of the same whole as a finished list's drop.
-pub spec fn drop_so_far(sheet: Worksheet, start: [Bool]) -> Int {
-  all_scenarios(sheet).sum(s => weight(sheet, s) * passed(sheet, start, s, 0, start.size))
+pub spec fn total_drop_so_far(sheet: Worksheet, start: [Bool]) -> Int {
+  all_scenarios(sheet).sum(s => drop_so_far(sheet, start, s))
     * power(per_college, sheet.colleges.size - start.size)
 }
 
@@ -199,21 +195,6 @@ spec fn joins(sheet: Worksheet, picks: [Bool], start: [Bool], rest: [Bool]) -> B
     and every at in start.size..picks.size { picks.get(at) == rest.get(at) }
 }
 
-proof fn joined_in(sheet: Worksheet, picks: [Bool], start: [Bool], rest: [Bool], s: Int) {
-  require joins(sheet, picks, start, rest)
-
-  spec end = sheet.colleges.size
-  claim weight(sheet, s) * all_miss(sheet, picks, s, 0, end) == risk_at(sheet, start, rest, s, end)
-  claim weight(sheet, s) * passed(sheet, picks, s, 0, end)
-    == weight(sheet, s) * passed(sheet, start, s, 0, start.size)
-        * power(per_college, end - start.size)
-      + added_drop(sheet, start, rest, s, end)
-
-  meaning.same_start(sheet, start, picks, s, start.size)
-  meaning.same_range(sheet, picks, rest, s, start.size, end)
-  meaning.split(sheet, picks, s, 0, start.size, end)
-}
-
 proof fn joined(sheet: Worksheet, picks: [Bool], start: [Bool], rest: [Bool], count: Int) {
   require joins(sheet, picks, start, rest), count >= 0
   decreases count
@@ -222,13 +203,15 @@ proof fn joined(sheet: Worksheet, picks: [Bool], start: [Bool], rest: [Bool], co
   claim range_list(0, count).sum(s => weight(sheet, s) * all_miss(sheet, picks, s, 0, end))
     == range_list(0, count).sum(s => risk_at(sheet, start, rest, s, end))
   claim range_list(0, count).sum(s => weight(sheet, s) * passed(sheet, picks, s, 0, end))
-    == range_list(0, count).sum(s => weight(sheet, s) * passed(sheet, start, s, 0, start.size))
-        * power(per_college, end - start.size)
-      + range_list(0, count).sum(s => added_drop(sheet, start, rest, s, end))
+    == range_list(0, count).sum(s => drop_so_far(sheet, start, s)) * power(
+      per_college,
+      end - start.size,
+    ) + range_list(0, count).sum(s => added_drop(sheet, start, rest, s, end))
 
   if count > 0 {
     joined(sheet, picks, start, rest, count - 1)
-    joined_in(sheet, picks, start, rest, count - 1)
+    meaning.split_at_start(sheet, start, picks, count - 1)
+    meaning.same_range(sheet, picks, rest, count - 1, start.size, end)
   }
 }
 
@@ -240,8 +223,8 @@ pub proof fn stays_as_safe(ladder: Ladder, sheet: Worksheet, a: [Bool], b: [Bool
 
   spec restarted = a + picks[a.size..]
   claim meaning.risk(sheet, restarted) <= meaning.risk(sheet, picks)
-  claim meaning.drop(sheet, restarted) - drop_so_far(sheet, a)
-    <= meaning.drop(sheet, picks) - drop_so_far(sheet, b)
+  claim meaning.drop(sheet, restarted) - total_drop_so_far(sheet, a)
+    <= meaning.drop(sheet, picks) - total_drop_so_far(sheet, b)
 
   joined(sheet, restarted, a, picks, sheet.scenarios.size)
   joined(sheet, picks, b, picks, sheet.scenarios.size)

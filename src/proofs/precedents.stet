@@ -3,7 +3,7 @@ part of search
 
 spec fn Footing.is_for(self, search: Search) -> Bool {
   search.can_start(@picks, @spare.units, @slots)
-    and @drop.value() == ladder.drop_so_far(search.sheet, @picks)
+    and @drop.value() == ladder.total_drop_so_far(search.sheet, @picks)
     and @risks.size == search.ladder.scenarios.size
     and every rung, risk in @risks {
       risk.value() == search.ladder.running_risk(search.sheet, @picks, rung)

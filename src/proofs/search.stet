@@ -150,8 +150,8 @@ proof fn no_worse_without(
       and meaning.weight(sheet, s) * meaning.passed(sheet, rival, s, 0, end)
         == meaning.weight(sheet, s) * meaning.passed(sheet, shorter, s, 0, end)
   } by {
-    stretch_decides(sheet, start + [true], rival, stretches[s], s)
-    stretch_decides(sheet, start + [false], shorter, stretches[s], s)
+    meaning.split_at_start(sheet, start + [true], rival, s)
+    meaning.split_at_start(sheet, start + [false], shorter, s)
     meaning.same_range(sheet, rival, shorter, s, at + 1, end)
   }
 
@@ -197,17 +197,4 @@ proof fn no_worse_traded(search: Search, rival: [Bool], traded: [Bool], at: Int)
   meaning.split_fees(sheet, traded, 0, at + 2, end)
   meaning.count_picks(sheet, rival)
   meaning.count_picks(sheet, traded)
-}
-
-// A list's risk and drop depend on its start only through that start's stretch.
-proof fn stretch_decides(sheet: Worksheet, start: [Bool], picks: [Bool], stretch: Stretch, s: Int) {
-  require start.is_prefix_of(picks), stretch.describes(sheet, start, s)
-  claim meaning.weight(sheet, s) * meaning.all_miss(sheet, picks, s, 0, picks.size)
-    == stretch.risk.value() * meaning.all_miss(sheet, picks, s, start.size, picks.size)
-  claim meaning.weight(sheet, s) * meaning.passed(sheet, picks, s, 0, picks.size)
-    == stretch.drop.value() * power(per_college, picks.size - start.size)
-      + stretch.risk.value() * meaning.passed(sheet, picks, s, start.size, picks.size)
-
-  meaning.same_start(sheet, start, picks, s, start.size)
-  meaning.split(sheet, picks, s, 0, start.size, picks.size)
 }

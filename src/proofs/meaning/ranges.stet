@@ -15,6 +15,21 @@ pub proof fn split(sheet: Worksheet, picks: [Bool], s: Int, from: Int, middle: I
   if middle < to { split(sheet, picks, s, from, middle, to - 1) }
 }
 
+// A list's risk and drop depend on its start only through that start's risk and drop so far.
+pub proof fn split_at_start(sheet: Worksheet, start: [Bool], picks: [Bool], s: Int) {
+  require start.is_prefix_of(picks), start.size <= sheet.colleges.size
+
+  spec end = sheet.colleges.size
+  claim weight(sheet, s) * all_miss(sheet, picks, s, 0, end)
+    == risk_so_far(sheet, start, s) * all_miss(sheet, picks, s, start.size, end)
+  claim weight(sheet, s) * passed(sheet, picks, s, 0, end)
+    == drop_so_far(sheet, start, s) * power(per_college, end - start.size)
+      + risk_so_far(sheet, start, s) * passed(sheet, picks, s, start.size, end)
+
+  same_start(sheet, start, picks, s, start.size)
+  split(sheet, picks, s, 0, start.size, end)
+}
+
 pub proof fn split_fees(sheet: Worksheet, picks: [Bool], from: Int, middle: Int, to: Int) {
   require from <= middle <= to
   decreases to - middle
