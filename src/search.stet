@@ -345,7 +345,7 @@ fn Search.decided(self, draft: Draft, is_picked: Bool) -> Draft {
   for scenario, stretch in draft.stretches {
     longer = stretch.then(Stretch.of_college(@sheet.miss(scenario, at, is_picked), gap), whole)
     prove longer.describes(@sheet, picks, scenario) by {
-      meaning.same_start(@sheet, draft.picks, picks, scenario, at)
+      meaning.same_range(@sheet, draft.picks, picks, scenario, 0, at)
     }
 
     stretches.push(longer)

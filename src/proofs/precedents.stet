@@ -60,8 +60,8 @@ proof fn restart_fits(search: Search, a: [Bool], b: [Bool], rival: [Bool]) {
   claim restarted.count_of(true) == rival.count_of(true)
 
   (sheet, at, end) = (search.sheet, a.size, rival.size)
-  meaning.same_start(sheet, a, restarted, 0, at)
-  meaning.same_start(sheet, b, rival, 0, at)
+  meaning.same_range(sheet, a, restarted, 0, 0, at)
+  meaning.same_range(sheet, b, rival, 0, 0, at)
   meaning.split_fees(sheet, rival, 0, at, end)
   meaning.count_picks(sheet, restarted)
   meaning.count_picks(sheet, rival)

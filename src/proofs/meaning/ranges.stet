@@ -26,7 +26,7 @@ pub proof fn split_at_start(sheet: Worksheet, start: [Bool], picks: [Bool], s: I
     == drop_so_far(sheet, start, s) * power(per_college, end - start.size)
       + risk_so_far(sheet, start, s) * passed(sheet, picks, s, start.size, end)
 
-  same_start(sheet, start, picks, s, start.size)
+  same_range(sheet, start, picks, s, 0, start.size)
   split(sheet, picks, s, 0, start.size, end)
 }
 
@@ -55,20 +55,9 @@ pub proof fn same_range(sheet: Worksheet, a: [Bool], b: [Bool], s: Int, from: In
   claim all_miss(sheet, a, s, from, to) == all_miss(sheet, b, s, from, to)
   claim passed(sheet, a, s, from, to) == passed(sheet, b, s, from, to)
   claim optional_fees(sheet, a, from, to) == optional_fees(sheet, b, from, to)
+  claim optional_slots(sheet, a, from, to) == optional_slots(sheet, b, from, to)
 
   if from < to { same_range(sheet, a, b, s, from, to - 1) }
-}
-
-// The numbers for the first colleges don't depend on what's picked after them.
-pub proof fn same_start(sheet: Worksheet, start: [Bool], picks: [Bool], s: Int, to: Int) {
-  require start.is_prefix_of(picks), 0 <= to <= start.size
-  decreases to
-  claim all_miss(sheet, start, s, 0, to) == all_miss(sheet, picks, s, 0, to)
-  claim passed(sheet, start, s, 0, to) == passed(sheet, picks, s, 0, to)
-  claim optional_fees(sheet, start, 0, to) == optional_fees(sheet, picks, 0, to)
-  claim optional_slots(sheet, start, 0, to) == optional_slots(sheet, picks, 0, to)
-
-  if to > 0 { same_start(sheet, start, picks, s, to - 1) }
 }
 
 // Fees don't depend on what's outside a range.
