@@ -15,11 +15,13 @@ pub data Lineup { sheet: Worksheet, swaps: List<Size> }
 pub fn Lineup.of(sheet: Worksheet) -> Lineup {
   claim result.stands_for(sheet)
 
-  open = results.open_scenarios(sheet)
+  compared = compared_scenarios(sheet)
   var lineup = Lineup { sheet, swaps: [] }
   for end in 1..sheet.colleges.size {
     for at in reverse 0..end {
-      if lineup.sheet.gap(at) > 0 or lineup.key(at, open) <= lineup.key(at + 1, open) { break }
+      if lineup.sheet.gap(at) > 0 or lineup.key(at, compared) <= lineup.key(at + 1, compared) {
+        break
+      }
 
       spec before = lineup
       lineup.sheet.colleges.swap(at, at + 1)
@@ -29,6 +31,20 @@ pub fn Lineup.of(sheet: Worksheet) -> Lineup {
   }
 
   lineup
+}
+
+// The scenarios in which colleges' chances are compared, to line them up and to find twins. Those
+// that the results rule out are left out, since differences there would only slow the search.
+// Without statuses, even one with no chance is kept: it has a say in which of two equally good
+// lists is suggested, so leaving it out would change the advice.
+pub fn compared_scenarios(sheet: Worksheet) -> List<Size> {
+  claim every s in 0..sheet.scenarios.size { result.has(s) or meaning.weight(sheet, s) == 0 }
+
+  all: List<Size> = List.filled_by(sheet.scenarios.size, s => s)
+  if not sheet.has_statuses() { return all }
+
+  weights = results.scenario_chances(sheet).parts
+  all.filter(s => not weights[s].is_zero())
 }
 
 // The committed colleges come first, and then those that are surest in some scenario. Colleges with

@@ -13,15 +13,6 @@ pub fn scenario_chances(sheet: Worksheet) -> Distribution {
   Distribution.of(List.filled_by(sheet.scenarios.size, s => weight(sheet, s)))
 }
 
-// The scenarios that the search has to tell colleges apart by. Without statuses it's all of them,
-// even one with no chance, which has a say in which of two equally good lists is suggested.
-pub fn open_scenarios(sheet: Worksheet) -> List<Size> {
-  claim every s in 0..sheet.scenarios.size { result.has(s) or meaning.weight(sheet, s) == 0 }
-
-  all: List<Size> = List.filled_by(sheet.scenarios.size, s => s)
-  if sheet.has_statuses() { all.filter(s => not weight(sheet, s).is_zero()) } else { all }
-}
-
 // The position of the first college in the ranking whose result has no chance, together with the
 // results above it.
 pub fn first_impossible(sheet: Worksheet) -> Size? {

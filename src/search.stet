@@ -129,7 +129,7 @@ pub fn advise(sheet: Worksheet, limits: Limits) -> Advice {
   lined_up = Lineup.of(sheet)
   search = Search {
     sheet: lined_up.sheet,
-    open_scenarios: results.open_scenarios(lined_up.sheet),
+    compared_scenarios: lineup.compared_scenarios(lined_up.sheet),
     spare,
     slots,
     max_risk: nat(limits.max_risk.units).mul(whole),
@@ -200,7 +200,7 @@ data Draft { picks: List<Bool>, stretches: List<Stretch>, slots: Size, score: Sc
 // times `certain`. There are no `cap_bounds` unless the cap rules out some list.
 type Search {
   sheet: Worksheet,
-  open_scenarios: List<Size>,
+  compared_scenarios: List<Size>,
   spare: Dollars,
   slots: Size,
   max_risk: Nat,
@@ -215,7 +215,7 @@ type Search {
   }
   claim @ladder.is_for(@sheet)
   claim every s in 0..@sheet.scenarios.size {
-    @open_scenarios.has(s) or meaning.weight(@sheet, s) == 0
+    @compared_scenarios.has(s) or meaning.weight(@sheet, s) == 0
   }
 
 // `capacity` is that of the search's Memory.
@@ -321,7 +321,7 @@ fn Search.has_twin_next(self, at: Size) -> Bool {
   @sheet.gap(at) == 0
     and not next.is_committed()
     and next.fee >= @sheet.colleges[at].fee
-    and @open_scenarios.all(s => @sheet.miss(s, at, true) == @sheet.miss(s, at + 1, true))
+    and @compared_scenarios.all(s => @sheet.miss(s, at, true) == @sheet.miss(s, at + 1, true))
 }
 
 fn Search.first_draft(self) -> Draft {

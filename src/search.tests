@@ -448,7 +448,7 @@ fn search_of(sheet: Worksheet, spare: Dollars, slots: Size, max_risk: Percent) -
   whole = odds.destinations(sheet, List.filled(sheet.colleges.size, false)).whole
   Search {
     sheet: lined_up,
-    open_scenarios: results.open_scenarios(lined_up),
+    compared_scenarios: lineup.compared_scenarios(lined_up),
     spare,
     slots,
     max_risk: nat(max_risk.units).mul(whole),
