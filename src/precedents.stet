@@ -9,7 +9,7 @@ const max_precedents = 128
 
 // All that matters about a draft, when it comes to finishing it. `risks` has its running risks up
 // the ladder, and `drop` is its total so far, out of the same whole as a score's.
-data Footing { picks: List<Bool>, slots: Size, spare: Dollars, risks: List<Nat>, drop: Nat }
+data Footing { picks: List<Bool>, left: Allowance, risks: List<Nat>, drop: Nat }
 
 // A draft that has been explored. No way of finishing it beats `bound`.
 data Precedent { footing: Footing, bound: Score }
@@ -32,14 +32,13 @@ fn Search.footing(self, draft: Draft) -> Footing {
 
   Footing {
     picks: draft.picks,
-    slots: draft.slots,
-    spare: draft.score.spare,
+    left: draft.left,
     risks: @ladder.running_risks(@sheet, draft.picks, draft.stretches),
     drop: drop.mul(@budget_bounds.tails[remaining].whole),
   }
 }
 
-fn Footing.key(self) -> (Size, Size) { (@picks.size, @slots) }
+fn Footing.key(self) -> (Size, Size) { (@picks.size, @left.slots) }
 
 fn Memory.add(edit self, take precedent: Precedent) {
   claim every search: Search {
@@ -74,7 +73,7 @@ fn Search.bound_from(self, precedent: Precedent, other: Footing) -> Score? {
   claim if result is some(bound) { @none_beats(other.picks, bound) }
 
   known = precedent.footing
-  if other.spare > known.spare { return none }
+  if other.left.money > known.left.money { return none }
   for rung, risk in other.risks {
     if risk.compare(known.risks[rung]) < 0 { return none }
   }

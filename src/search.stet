@@ -3,6 +3,7 @@
 part precedents, proofs/precedents, proofs/search
 
 import big { Nat, power }
+import ./allowance { Allowance }
 import ./bounds { Bounds }
 import ./ladder { Ladder }
 import ./lineup { Lineup, moved }
@@ -130,8 +131,7 @@ pub fn advise(sheet: Worksheet, limits: Limits) -> Advice {
   search = Search {
     sheet: lined_up.sheet,
     compared_scenarios: lineup.compared_scenarios(lined_up.sheet),
-    spare,
-    slots,
+    allowance: Allowance { money: spare, slots },
     max_risk: nat(limits.max_risk.units).mul(whole),
     highest_fee: sheet.colleges.map(college => college.extra_fee()).max() else 0,
     budget_bounds: Bounds.new(lined_up.sheet, :cents, spare.units),
@@ -176,7 +176,8 @@ pub proof fn ample_cap_changes_nothing(sheet: Worksheet, limits: Limits) {
 }
 
 // Lists are compared by each field in turn. Since the risk beyond the limit comes first, the winner
-// meets the limit if any list does, and is otherwise the safest.
+// meets the limit if any list does, and is otherwise the safest. Lower fees show as more money to
+// `spare`.
 data Score { excess_risk: Nat, drop: Nat, risk: Nat, spare: Dollars, applications: Size }
 
 fn Score.beats(self, other: Score) -> Bool {
@@ -190,19 +191,16 @@ fn Score.beats(self, other: Score) -> Bool {
 }
 
 // A list on which only the first colleges have been decided. It has a stretch of those for each
-// scenario, weighted by its chance. The money that's spare is what's left of the budget after the
-// picks so far and all the committed colleges, and `slots` is what's left of the cap after them. No
-// way of finishing it beats its score.
-data Draft { picks: List<Bool>, stretches: List<Stretch>, slots: Size, score: Score }
+// scenario, weighted by its chance, and what they leave of the allowance. No way of finishing it
+// beats its score.
+data Draft { picks: List<Bool>, stretches: List<Stretch>, left: Allowance, score: Score }
 
-// `sheet` is in the lineup's order. `spare` is the budget less the committed colleges' fees, and
-// `slots` is how many others may be picked. `max_risk` is out of the same whole as a score's risk,
-// times `certain`. There are no `cap_bounds` unless the cap rules out some list.
+// `sheet` is in the lineup's order. `max_risk` is out of the same whole as a score's risk, times
+// `certain`. There are no `cap_bounds` unless the cap rules out some list.
 type Search {
   sheet: Worksheet,
   compared_scenarios: List<Size>,
-  spare: Dollars,
-  slots: Size,
+  allowance: Allowance,
   max_risk: Nat,
   highest_fee: Dollars,
   budget_bounds: Bounds,
@@ -274,9 +272,9 @@ fn Search.branches(self, draft: Draft) -> (Draft, Draft?) {
   }
 
   college = @sheet.colleges[draft.picks.size]
-  proof next_college_is_decided(self, draft.picks, draft.score.spare.units, draft.slots)
+  proof next_college_is_decided(self, draft.picks, draft.left)
   if college.is_committed() { return (@decided(draft, true), none) }
-  if college.fee > draft.score.spare or draft.slots == 0 { return (@decided(draft, false), none) }
+  if not draft.left.covers(college) { return (@decided(draft, false), none) }
 
   picked = @decided(draft, true)
   var left_out = @decided(draft, false)
@@ -328,7 +326,7 @@ fn Search.first_draft(self) -> Draft {
   claim @is_sound(result) and result.picks.is_empty()
 
   stretches = results.scenario_chances(@sheet).parts.map(weight => Stretch.start(weight))
-  @draft([], stretches, @spare, @slots)
+  @draft([], stretches, @allowance)
 }
 
 // The draft with its next college picked or left out.
@@ -351,42 +349,34 @@ fn Search.decided(self, draft: Draft, is_picked: Bool) -> Draft {
     stretches.push(longer)
   }
 
-  fee: Dollars = if is_picked { @sheet.colleges[at].extra_fee() } else { 0 }
-  slots = if is_picked { @sheet.colleges[at].extra_slots() } else { 0 }
-  @draft(picks, stretches, draft.score.spare - fee, draft.slots - slots)
+  left = if is_picked { draft.left.after(@sheet.colleges[at]) } else { draft.left }
+  @draft(picks, stretches, left)
 }
 
 fn Search.draft(
   self,
   take picks: List<Bool>,
   take stretches: List<Stretch>,
-  spare: Dollars,
-  slots: Size,
+  left: Allowance,
 ) -> Draft {
-  proved require @can_start(picks, spare.units, slots) and describe(stretches, @sheet, picks)
+  proved require @can_start(picks, left) and describe(stretches, @sheet, picks)
   claim @is_sound(result) and result.picks == old picks
 
-  Stretch { risk, drop } = @at_best(picks, stretches, spare, slots)
+  Stretch { risk, drop } = @at_best(picks, stretches, left)
   excess_risk = risk.mul(nat(certain)).checked_sub(@max_risk) else Nat.zero()
   applications = picks.count(is_picked => is_picked)
-  score = Score { excess_risk, drop, risk, spare, applications }
+  score = Score { excess_risk, drop, risk, spare: left.money, applications }
   prove applications == picks.count_of(true)
   prove every rival: List<Bool> {
     if @allows(rival) and picks.is_prefix_of(rival) { not @standing(rival).beats(score.standing()) }
   }
 
-  Draft { picks, stretches, slots, score }
+  Draft { picks, stretches, left, score }
 }
 
 // The least risk and the least drop that the money and the slots that are left could bring.
-fn Search.at_best(
-  self,
-  start: [Bool],
-  stretches: [Stretch],
-  spare: Dollars,
-  slots: Size,
-) -> Stretch {
-  proved require @can_start(start, spare.units, slots) and describe(stretches, @sheet, start)
+fn Search.at_best(self, start: [Bool], stretches: [Stretch], left: Allowance) -> Stretch {
+  proved require @can_start(start, left) and describe(stretches, @sheet, start)
   claim every rival: List<Bool> {
     if @allows(rival) and start.is_prefix_of(rival) {
       result.risk.value() <= meaning.risk(@sheet, rival)
@@ -400,11 +390,12 @@ fn Search.at_best(
   }
 
   proof rest_fits(self, start)
-  cap_bounds = @cap_bounds else return @budget_bounds.at_best(@sheet, start, stretches, spare.units)
-  by_cap = cap_bounds.at_best(@sheet, start, stretches, slots)
+  cap_bounds =
+    @cap_bounds else return @budget_bounds.at_best(@sheet, start, stretches, left.money.units)
+  by_cap = cap_bounds.at_best(@sheet, start, stretches, left.slots)
 
   // If the money can't run out first, its bounds add nothing, and would double the work.
-  if slots == 0 or spare.units / slots >= @highest_fee.units { return by_cap }
+  if left.slots == 0 or left.money.units / left.slots >= @highest_fee.units { return by_cap }
 
-  bounds.tighter(by_cap, @budget_bounds.at_best(@sheet, start, stretches, spare.units))
+  bounds.tighter(by_cap, @budget_bounds.at_best(@sheet, start, stretches, left.money.units))
 }

@@ -449,8 +449,7 @@ fn search_of(sheet: Worksheet, spare: Dollars, slots: Size, max_risk: Percent) -
   Search {
     sheet: lined_up,
     compared_scenarios: lineup.compared_scenarios(lined_up),
-    spare,
-    slots,
+    allowance: Allowance { money: spare, slots },
     max_risk: nat(max_risk.units).mul(whole),
     highest_fee: sheet.colleges.map(entry => entry.fee).max() else 0,
     budget_bounds: Bounds.new(lined_up, :cents, spare.units),

@@ -2,7 +2,7 @@
 part of search
 
 spec fn Footing.is_for(self, search: Search) -> Bool {
-  search.can_start(@picks, @spare.units, @slots)
+  search.can_start(@picks, @left)
     and @drop.value() == ladder.total_drop_so_far(search.sheet, @picks)
     and @risks.size == search.ladder.scenarios.size
     and every rung, risk in @risks {
@@ -33,7 +33,7 @@ proof fn bound_carries(
 
   require precedent.is_for(search), other.is_for(search)
   require search.ladder.is_as_safe(search.sheet, known.picks, other.picks)
-  require other.slots == known.slots, other.spare <= known.spare
+  require other.left.slots == known.left.slots, other.left.money <= known.left.money
   require bound.standing() == Standing {
     ..precedent.bound.standing(),
     drop: precedent.bound.drop.value() + other.drop.value() - known.drop.value(),
@@ -53,10 +53,10 @@ proof fn restart_fits(search: Search, a: [Bool], b: [Bool], rival: [Bool]) {
   require search.allows(rival), b.is_prefix_of(rival)
   require a.size == b.size, meaning.keeps_committed(search.sheet, a)
   require search.slots_after(a) == search.slots_after(b),
-    search.left_after(a) >= search.left_after(b)
+    search.cents_after(a) >= search.cents_after(b)
 
   spec restarted = a + rival[a.size..]
-  claim search.allows(restarted) and search.left_after(restarted) >= search.left_after(rival)
+  claim search.allows(restarted) and search.cents_after(restarted) >= search.cents_after(rival)
   claim restarted.count_of(true) == rival.count_of(true)
 
   (sheet, at, end) = (search.sheet, a.size, rival.size)

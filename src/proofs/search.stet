@@ -28,30 +28,30 @@ spec fn Search.standing(self, picks: [Bool]) -> Standing {
     excess_risk: max(meaning.risk(@sheet, picks) * certain - @max_risk.value(), 0),
     drop: meaning.drop(@sheet, picks),
     risk: meaning.risk(@sheet, picks),
-    spare: @left_after(picks),
+    spare: @cents_after(picks),
     applications: picks.count_of(true),
   }
 }
 
-spec fn Search.left_after(self, picks: [Bool]) -> Int {
-  @spare.units - meaning.optional_fees(@sheet, picks, 0, picks.size)
+spec fn Search.cents_after(self, picks: [Bool]) -> Int {
+  @allowance.money.units - meaning.optional_fees(@sheet, picks, 0, picks.size)
 }
 
 spec fn Search.slots_after(self, picks: [Bool]) -> Int {
-  @slots - meaning.optional_slots(@sheet, picks, 0, picks.size)
+  @allowance.slots - meaning.optional_slots(@sheet, picks, 0, picks.size)
 }
 
 spec fn Search.allows(self, picks: [Bool]) -> Bool {
   picks.size == @sheet.colleges.size
     and meaning.keeps_committed(@sheet, picks)
-    and @left_after(picks) >= 0
+    and @cents_after(picks) >= 0
     and @slots_after(picks) >= 0
 }
 
-spec fn Search.can_start(self, start: [Bool], left: Int, slots: Int) -> Bool {
+spec fn Search.can_start(self, start: [Bool], left: Allowance) -> Bool {
   meaning.keeps_committed(@sheet, start)
-    and left == @left_after(start)
-    and slots == @slots_after(start)
+    and left.money.units == @cents_after(start)
+    and left.slots == @slots_after(start)
 }
 
 // No list that starts with these picks beats the score.
@@ -62,7 +62,7 @@ spec fn Search.none_beats(self, start: [Bool], score: Score) -> Bool {
 }
 
 spec fn Search.is_sound(self, draft: Draft) -> Bool {
-  @can_start(draft.picks, draft.score.spare.units, draft.slots)
+  @can_start(draft.picks, draft.left)
     and describe(draft.stretches, @sheet, draft.picks)
     and @none_beats(draft.picks, draft.score)
     and (draft.picks.size < @sheet.colleges.size or @is_finished(draft))
@@ -76,7 +76,7 @@ spec fn Search.is_finished(self, draft: Draft) -> Bool {
 proof fn rest_fits(search: Search, start: [Bool]) {
   claim every rival: List<Bool> {
     if search.allows(rival) and start.is_prefix_of(rival) {
-      bounds.spent(search.sheet, :cents, rival, start.size) <= search.left_after(start)
+      bounds.spent(search.sheet, :cents, rival, start.size) <= search.cents_after(start)
         and bounds.spent(search.sheet, :slots, rival, start.size) <= search.slots_after(start)
     }
   } by {
@@ -86,15 +86,15 @@ proof fn rest_fits(search: Search, start: [Bool]) {
 
 // A list that starts with these picks either leaves out the next college, which then isn't
 // committed, or has it, with the money and a slot for it.
-proof fn next_college_is_decided(search: Search, start: [Bool], left: Int, slots: Int) {
-  require search.can_start(start, left, slots), start.size < search.sheet.colleges.size
+proof fn next_college_is_decided(search: Search, start: [Bool], left: Allowance) {
+  require search.can_start(start, left), start.size < search.sheet.colleges.size
   claim every rival: List<Bool> {
     if search.allows(rival) and start.is_prefix_of(rival) {
       ((start + [false]).is_prefix_of(rival)
           and not search.sheet.colleges[start.size].is_committed())
         or ((start + [true]).is_prefix_of(rival)
-          and meaning.optional_fee(search.sheet, start.size) <= left
-          and meaning.optional_slot(search.sheet, start.size) <= slots)
+          and meaning.optional_fee(search.sheet, start.size) <= left.money.units
+          and meaning.optional_slot(search.sheet, start.size) <= left.slots)
     }
   }
 }
