@@ -4,11 +4,11 @@ part precedents, proofs/precedents, proofs/search
 
 import big { Nat, power }
 import ./allowance { Allowance }
-import ./bounds { Bounds }
 import ./ladder { Ladder }
 import ./lineup { Lineup, moved }
 import ./meaning
 import ./odds { nat }
+import ./outlook { Outlook }
 import ./results
 import ./stretch { Stretch, describe }
 import ./worksheet { Dollars, Percent, Worksheet, certain, per_college }
@@ -133,13 +133,7 @@ pub fn advise(sheet: Worksheet, limits: Limits) -> Advice {
     compared_scenarios: lineup.compared_scenarios(lined_up.sheet),
     allowance: Allowance { money: spare, slots },
     max_risk: nat(limits.max_risk.units).mul(whole),
-    highest_fee: sheet.colleges.map(college => college.extra_fee()).max() else 0,
-    budget_bounds: Bounds.new(lined_up.sheet, :cents, spare.units),
-    cap_bounds: if most < sheet.colleges.size {
-      Bounds.new(lined_up.sheet, :slots, slots)
-    } else {
-      none
-    },
+    outlook: Outlook.new(lined_up.sheet, Allowance { money: spare, slots }),
     ladder: Ladder.of(lined_up.sheet),
   }
 
@@ -196,21 +190,16 @@ fn Score.beats(self, other: Score) -> Bool {
 data Draft { picks: List<Bool>, stretches: List<Stretch>, left: Allowance, score: Score }
 
 // `sheet` is in the lineup's order. `max_risk` is out of the same whole as a score's risk, times
-// `certain`. There are no `cap_bounds` unless the cap rules out some list.
+// `certain`.
 type Search {
   sheet: Worksheet,
   compared_scenarios: List<Size>,
   allowance: Allowance,
   max_risk: Nat,
-  highest_fee: Dollars,
-  budget_bounds: Bounds,
-  cap_bounds: Bounds?,
+  outlook: Outlook,
   ladder: Ladder,
 }
-  claim @budget_bounds.are_for(@sheet) and @budget_bounds.scale.resource == :cents
-  claim if @cap_bounds is some(by_cap) {
-    by_cap.are_for(@sheet) and by_cap.scale.resource == :slots
-  }
+  claim @outlook.is_for(@sheet)
   claim @ladder.is_for(@sheet)
   claim every s in 0..@sheet.scenarios.size {
     @compared_scenarios.has(s) or meaning.weight(@sheet, s) == 0
@@ -362,7 +351,8 @@ fn Search.draft(
   proved require @can_start(picks, left) and describe(stretches, @sheet, picks)
   claim @is_sound(result) and result.picks == old picks
 
-  Stretch { risk, drop } = @at_best(picks, stretches, left)
+  proof rest_fits(self, picks, left)
+  Stretch { risk, drop } = @outlook.at_best(@sheet, picks, stretches, left)
   excess_risk = risk.mul(nat(certain)).checked_sub(@max_risk) else Nat.zero()
   applications = picks.count(is_picked => is_picked)
   score = Score { excess_risk, drop, risk, spare: left.money, applications }
@@ -372,30 +362,4 @@ fn Search.draft(
   }
 
   Draft { picks, stretches, left, score }
-}
-
-// The least risk and the least drop that the money and the slots that are left could bring.
-fn Search.at_best(self, start: [Bool], stretches: [Stretch], left: Allowance) -> Stretch {
-  proved require @can_start(start, left) and describe(stretches, @sheet, start)
-  claim every rival: List<Bool> {
-    if @allows(rival) and start.is_prefix_of(rival) {
-      result.risk.value() <= meaning.risk(@sheet, rival)
-        and result.drop.value() <= meaning.drop(@sheet, rival)
-    }
-  }
-
-  claim if start.size == @sheet.colleges.size {
-    result.risk.value() == meaning.risk(@sheet, start)
-      and result.drop.value() == meaning.drop(@sheet, start)
-  }
-
-  proof rest_fits(self, start)
-  cap_bounds =
-    @cap_bounds else return @budget_bounds.at_best(@sheet, start, stretches, left.money.units)
-  by_cap = cap_bounds.at_best(@sheet, start, stretches, left.slots)
-
-  // If the money can't run out first, its bounds add nothing, and would double the work.
-  if left.slots == 0 or left.money.units / left.slots >= @highest_fee.units { return by_cap }
-
-  bounds.tighter(by_cap, @budget_bounds.at_best(@sheet, start, stretches, left.money.units))
 }

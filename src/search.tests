@@ -451,9 +451,7 @@ fn search_of(sheet: Worksheet, spare: Dollars, slots: Size, max_risk: Percent) -
     compared_scenarios: lineup.compared_scenarios(lined_up),
     allowance: Allowance { money: spare, slots },
     max_risk: nat(max_risk.units).mul(whole),
-    highest_fee: sheet.colleges.map(entry => entry.fee).max() else 0,
-    budget_bounds: Bounds.new(lined_up, :cents, spare.units),
-    cap_bounds: Bounds.new(lined_up, :slots, slots),
+    outlook: Outlook.new(lined_up, Allowance { money: spare, slots }),
     ladder: Ladder.of(lined_up),
   }
 }

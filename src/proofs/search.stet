@@ -73,11 +73,11 @@ spec fn Search.is_finished(self, draft: Draft) -> Bool {
 }
 
 // The rest of a list uses no more than its start leaves.
-proof fn rest_fits(search: Search, start: [Bool]) {
+proof fn rest_fits(search: Search, start: [Bool], left: Allowance) {
+  require search.can_start(start, left)
   claim every rival: List<Bool> {
     if search.allows(rival) and start.is_prefix_of(rival) {
-      bounds.spent(search.sheet, :cents, rival, start.size) <= search.cents_after(start)
-        and bounds.spent(search.sheet, :slots, rival, start.size) <= search.slots_after(start)
+      outlook.is_within(search.sheet, rival, start.size, left)
     }
   } by {
     meaning.split_slots(search.sheet, rival, 0, start.size, rival.size)
