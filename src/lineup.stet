@@ -75,6 +75,7 @@ pub fn Lineup.in_ranking(self, picks: [Bool]) -> List<Bool> {
 pub spec fn Lineup.stands_for(self, sheet: Worksheet) -> Bool {
   @sheet.colleges.size == sheet.colleges.size
     and meaning.committed_count(@sheet) == meaning.committed_count(sheet)
+    and meaning.whole(@sheet) == meaning.whole(sheet)
     and every picks: List<Bool> {
       if picks.size == sheet.colleges.size { are_alike(sheet, picks, @sheet, moved(picks, @swaps)) }
     }

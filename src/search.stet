@@ -105,59 +105,21 @@ pub fn advise(sheet: Worksheet, limits: Limits) -> Advice {
       and not is_within_cap(limits, meaning.committed_count(sheet)))
   claim if result is :too_many_committed(count) { count == meaning.committed_count(sheet) }
 
-  committed = sheet.colleges.map(college => college.is_committed())
-  committed_fees = sheet.fees(committed)
-  prove every rival: List<Bool> {
-    if rival.size == sheet.colleges.size and meaning.keeps_committed(sheet, rival) {
-      meaning.fees(sheet, rival, rival.size)
-        == committed_fees.units + meaning.optional_fees(sheet, rival, 0, rival.size)
-    }
-  }
+  proof committed_come_first(sheet)
+  fees = sheet.committed_fees()
+  if fees > limits.budget { return :committed_cost_too_much(fees) }
 
-  if committed_fees > limits.budget { return :committed_cost_too_much(committed_fees) }
-
-  prove every rival: List<Bool> { meaning.length_adds_up(sheet, rival) } by {
-    meaning.count_picks(sheet, rival)
-  }
-
-  committed_count = sheet.colleges.count(college => college.is_committed())
+  count = sheet.committed_count()
   most = limits.most_of(sheet.colleges.size)
-  if committed_count > most { return :too_many_committed(committed_count) }
+  if count > most { return :too_many_committed(count) }
 
-  spare = limits.budget - committed_fees
-  slots = most - committed_count
-  whole = results.scenario_chances(sheet).whole.mul(nat(per_college).pow(sheet.colleges.size))
   lined_up = Lineup.of(sheet)
-  search = Search {
-    sheet: lined_up.sheet,
-    compared_scenarios: lineup.compared_scenarios(lined_up.sheet),
-    allowance: Allowance { money: spare, slots },
-    max_risk: nat(limits.max_risk.units).mul(whole),
-    outlook: Outlook.new(lined_up.sheet, Allowance { money: spare, slots }),
-    ladder: Ladder.of(lined_up.sheet),
-  }
+  left = Allowance { money: limits.budget - fees, slots: most - count }
+  search = Search.new(lined_up, left, limits.max_risk)
+  proof search_judges_alike(sheet, limits, lined_up, search)
 
   found = search.best_list(max_precedents)
   picks = lined_up.in_ranking(found.picks)
-  prove every rival: List<Bool> { meaning.length_adds_up(search.sheet, rival) } by {
-    meaning.count_picks(search.sheet, rival)
-  }
-
-  prove every rival: List<Bool> {
-    fits(sheet, limits, rival) == search.allows(moved(rival, lined_up.swaps))
-  }
-
-  prove every rival: List<Bool> {
-    if rival.size == sheet.colleges.size {
-      is_safe_enough(sheet, limits, rival)
-        == (search.standing(moved(rival, lined_up.swaps)).excess_risk == 0)
-    }
-  }
-
-  prove every rival: List<Bool> { meaning.follows_from_drop(sheet, rival) } by {
-    meaning.drop_orders_lists(sheet, rival)
-  }
-
   if found.score.excess_risk.is_zero() { :apply_to(picks) } else { :too_risky(picks) }
 }
 
@@ -204,6 +166,22 @@ type Search {
   claim every s in 0..@sheet.scenarios.size {
     @compared_scenarios.has(s) or meaning.weight(@sheet, s) == 0
   }
+
+fn Search.new(lined_up: Lineup, allowance: Allowance, max_risk: Percent) -> Search {
+  claim result.sheet == lined_up.sheet and result.allowance == allowance
+  claim result.max_risk.value() == max_risk.units * meaning.whole(lined_up.sheet)
+
+  sheet = lined_up.sheet
+  whole = results.scenario_chances(sheet).whole.mul(nat(per_college).pow(sheet.colleges.size))
+  Search {
+    sheet,
+    compared_scenarios: lineup.compared_scenarios(sheet),
+    allowance,
+    max_risk: nat(max_risk.units).mul(whole),
+    outlook: Outlook.new(sheet, allowance),
+    ladder: Ladder.of(sheet),
+  }
+}
 
 // `capacity` is that of the search's Memory.
 fn Search.best_list(self, capacity: Size) -> Draft {

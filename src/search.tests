@@ -442,20 +442,6 @@ test "any 40 colleges in tiers are searched quickly, at limits around their lowe
   }
 }
 
-// The search for the worksheet as it's lined up, with this much to spend on optional colleges.
-fn search_of(sheet: Worksheet, spare: Dollars, slots: Size, max_risk: Percent) -> Search {
-  lined_up = Lineup.of(sheet).sheet
-  whole = odds.destinations(sheet, List.filled(sheet.colleges.size, false)).whole
-  Search {
-    sheet: lined_up,
-    compared_scenarios: lineup.compared_scenarios(lined_up),
-    allowance: Allowance { money: spare, slots },
-    max_risk: nat(max_risk.units).mul(whole),
-    outlook: Outlook.new(lined_up, Allowance { money: spare, slots }),
-    ladder: Ladder.of(lined_up),
-  }
-}
-
 // Copies of a few colleges make many ties, and tiers make many lists that nearly tie.
 test "precedents change no advice, even where lists tie" (
   seed: u64,
@@ -472,12 +458,13 @@ test "precedents change no advice, even where lists tie" (
   }
 
   sheet = sample_files.as_kind(edit rng, each(Kind.all), sheet)
-  spare = Dollars.units(steps * 5_000)
-  safest = search_of(sheet, spare, slots, 0)
+  lined_up = Lineup.of(sheet)
+  left = Allowance { money: Dollars.units(steps * 5_000), slots }
+  safest = Search.new(lined_up, left, 0)
   lowest = limit_met_by(safest.sheet, safest.best_list(0).picks)
 
   for units in [0, lowest, lowest + rng.below(lowest + 1)] {
-    search = search_of(sheet, spare, slots, Percent.units(min(units, certain)))
+    search = Search.new(lined_up, left, Percent.units(min(units, certain)))
     without_precedents = search.best_list(0)
     for capacity in [1, max_precedents] { expect search.best_list(capacity) == without_precedents }
   }

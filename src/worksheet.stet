@@ -112,3 +112,15 @@ pub fn Worksheet.fees(self, picks: [Bool]) -> Dollars {
 
   total
 }
+
+pub fn Worksheet.committed_fees(self) -> Dollars {
+  claim result.units == meaning.committed_fees(self)
+
+  @fees(@colleges.map(college => college.is_committed()))
+}
+
+pub fn Worksheet.committed_count(self) -> Size {
+  claim result == meaning.committed_count(self)
+
+  @colleges.count(college => college.is_committed())
+}

@@ -72,6 +72,50 @@ spec fn Search.is_finished(self, draft: Draft) -> Bool {
   @allows(draft.picks) and draft.score.standing() == @standing(draft.picks)
 }
 
+// A list's fees and length are those of the committed colleges, plus those of its optional picks.
+proof fn committed_come_first(sheet: Worksheet) {
+  claim every rival: List<Bool> {
+    if rival.size == sheet.colleges.size and meaning.keeps_committed(sheet, rival) {
+      meaning.fees(sheet, rival, rival.size)
+        == meaning.committed_fees(sheet) + meaning.optional_fees(sheet, rival, 0, rival.size)
+    }
+  }
+
+  claim every rival: List<Bool> { meaning.length_adds_up(sheet, rival) } by {
+    meaning.count_picks(sheet, rival)
+  }
+}
+
+// The search has the colleges in another order, and goes by its allowance and by drops. It still
+// judges every list as the limits and the worksheet do.
+proof fn search_judges_alike(sheet: Worksheet, limits: Limits, lined_up: Lineup, search: Search) {
+  spec end = sheet.colleges.size
+  spec most = if limits.max_colleges is some(cap) { min(cap.value(), end) } else { end }
+
+  require lined_up.stands_for(sheet), search.sheet == lined_up.sheet
+  require search.allowance.money.units == limits.budget.units - meaning.committed_fees(sheet)
+  require search.allowance.slots == most - meaning.committed_count(sheet)
+  require search.max_risk.value() == limits.max_risk.units * meaning.whole(sheet)
+
+  claim every rival: List<Bool> {
+    fits(sheet, limits, rival) == search.allows(moved(rival, lined_up.swaps))
+  }
+
+  claim every rival: List<Bool> {
+    if rival.size == end {
+      is_safe_enough(sheet, limits, rival)
+        == (search.standing(moved(rival, lined_up.swaps)).excess_risk == 0)
+    }
+  }
+
+  claim every rival: List<Bool> { meaning.follows_from_drop(sheet, rival) } by {
+    meaning.drop_orders_lists(sheet, rival)
+  }
+
+  committed_come_first(sheet)
+  committed_come_first(search.sheet)
+}
+
 // The rest of a list uses no more than its start leaves.
 proof fn rest_fits(search: Search, start: [Bool], left: Allowance) {
   require search.can_start(start, left)
