@@ -34,7 +34,7 @@ fn Search.footing(self, draft: Draft) -> Footing {
     picks: draft.picks,
     left: draft.left,
     risks: @ladder.running_risks(@sheet, draft.picks, draft.stretches),
-    drop: drop.mul(@outlook.by_budget.tails[remaining].whole),
+    drop: drop.mul(@wholes[remaining]),
   }
 }
 

@@ -152,15 +152,18 @@ fn Score.beats(self, other: Score) -> Bool {
 data Draft { picks: List<Bool>, stretches: List<Stretch>, left: Allowance, score: Score }
 
 // `sheet` is in the lineup's order. `max_risk` is out of the same whole as a score's risk, times
-// `certain`.
+// `certain`. `wholes[k]` is what the chances of k colleges are out of. Every draft needs one, so
+// they're worked out beforehand.
 type Search {
   sheet: Worksheet,
   compared_scenarios: List<Size>,
   allowance: Allowance,
   max_risk: Nat,
+  wholes: List<Nat>,
   outlook: Outlook,
   ladder: Ladder,
 }
+  claim every count, whole in @wholes { whole.value() == power(per_college, count) }
   claim @outlook.is_for(@sheet)
   claim @ladder.is_for(@sheet)
   claim every s in 0..@sheet.scenarios.size {
@@ -172,12 +175,16 @@ fn Search.new(lined_up: Lineup, allowance: Allowance, max_risk: Percent) -> Sear
   claim result.max_risk.value() == max_risk.units * meaning.whole(lined_up.sheet)
 
   sheet = lined_up.sheet
-  whole = results.scenario_chances(sheet).whole.mul(nat(per_college).pow(sheet.colleges.size))
+  var wholes: List<Nat> = [nat(1)]
+  for count in 0..sheet.colleges.size { wholes.push(wholes[count].mul(nat(per_college))) }
+
+  whole = results.scenario_chances(sheet).whole.mul(wholes[sheet.colleges.size])
   Search {
     sheet,
     compared_scenarios: lineup.compared_scenarios(sheet),
     allowance,
     max_risk: nat(max_risk.units).mul(whole),
+    wholes,
     outlook: Outlook.new(sheet, allowance),
     ladder: Ladder.of(sheet),
   }
