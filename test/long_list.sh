@@ -4,6 +4,7 @@
 # worths, with different ones and with equal ones, and then with statuses for a few, half or all.
 # Last, it chooses 8 or 12 of them, with and without money to spare.
 set -eu
+. "$(dirname "$0")/helpers.sh"
 
 awk 'BEGIN {
   print "scenario,chance"
@@ -28,23 +29,32 @@ with_worths() {
     { print }' ranked.csv
 }
 
-check() {
-  timeout 60 "$PROGRAM" "$1" --budget 800 --max-risk 5 > out
-
-  # Adds up the suggested list's table as a reader would, in cents and hundredths of a percent.
+# Checks that the arguments after $1 get a suggested list whose chances total 100%, and whose table
+# meets the awk condition $1. It's added up as a reader would, in cents and hundredths of a percent.
+expect_list() {
+  condition=$1
+  shift
+  expect_exit 0 timeout 60 "$PROGRAM" "$@"
   sed -n '/^Suggested list/,/^Number/p' out | tr -d '.%$>' | sed 's/<001/0/' | awk '
-    $2 ~ /^C[0-9]+$/ { fees += $(NF - 1); total += $NF }
+    $2 ~ /^C[0-9]+$/ { colleges++; fees += $(NF - 1); total += $NF }
     /No affordable offer/ { risk = $NF + 0; total += $NF }
     /C17 \(required\)/ { has_required = 1 }
-    END {
-      print "fees", fees, "risk", risk, "total", total
-      exit !(has_required && fees <= 80000 && risk <= 500 && total == 10000)
-    }'
+    /\((applied|denied|admitted|affordable|unaffordable)\)/ { sent++ }
+    END { exit !(total == 10000 && '"$condition"') }' ||
+    { echo "$*: expected a total of 100% and $condition, but got: $(cat out)"; exit 1; }
+}
 
-  code=0
-  timeout 60 "$PROGRAM" "$1" --budget 800 --max-risk 0.1 > out || code=$?
-  [ "$code" = 1 ]
-  grep -q 'No list can meet the limits' out
+# Checks that the arguments after $1 get no list, and that the page has the words $1.
+expect_no_list() {
+  words=$1
+  shift
+  expect_exit 1 timeout 60 "$PROGRAM" "$@"
+  expect_text out "$words"
+}
+
+check() {
+  expect_list 'has_required && fees <= 80000 && risk <= 500' "$1" --budget 800 --max-risk 5
+  expect_no_list 'No list can meet the limits' "$1" --budget 800 --max-risk 0.1
 }
 
 # Gives $2 colleges of the file $1 a status, from the list $3 in turn, and sets a budget that
@@ -58,30 +68,14 @@ check_statuses() {
     END { print int(fees) + 400 > "budget" }' "$1" > statuses.csv
   budget=$(cat budget)
 
-  timeout 60 "$PROGRAM" statuses.csv --budget "$budget" --exact > out
-  timeout 60 "$PROGRAM" statuses.csv --budget "$budget" > out
-  sed -n '/^Suggested list/,/^Number/p' out | tr -d '.%$>' | sed 's/<001/0/' |
-    awk -v count="$2" -v budget="$budget" '
-      $2 ~ /^C[0-9]+$/ { fees += $(NF - 1); total += $NF }
-      /No affordable offer/ { total += $NF }
-      /\((applied|denied|admitted|affordable|unaffordable)\)/ { sent++ }
-      END {
-        print "fees", fees, "sent", sent, "total", total
-        exit !(sent == count && fees <= 100 * budget && total == 10000)
-      }'
+  expect_exit 0 timeout 60 "$PROGRAM" statuses.csv --budget "$budget" --exact
+  expect_list "sent == $2 && fees <= 100 * $budget" statuses.csv --budget "$budget"
 }
 
 # Chooses at most $2 colleges from the file $1, for at most $3 dollars and a risk of $4 percent.
 check_cap() {
-  timeout 60 "$PROGRAM" "$1" --max-colleges "$2" --budget "$3" --max-risk "$4" > out
-  sed -n '/^Suggested list/,/^Number/p' out | tr -d '.%$>' |
-    awk -v cap="$2" -v budget="$3" -v limit="$4" '
-      $2 ~ /^C[0-9]+$/ { count++; fees += $(NF - 1) }
-      /No affordable offer/ { risk = $NF + 0 }
-      END {
-        print "colleges", count, "fees", fees, "risk", risk
-        exit !(1 <= count && count <= cap && fees <= 100 * budget && risk <= 100 * limit)
-      }'
+  expect_list "1 <= colleges && colleges <= $2 && fees <= 100 * $3 && risk <= 100 * $4" \
+    "$1" --max-colleges "$2" --budget "$3" --max-risk "$4"
 }
 
 check ranked.csv
@@ -104,12 +98,8 @@ for file in ranked.csv worths.csv equal.csv; do
     for budget in 450 100000; do
       check_cap "$file" "$cap" "$budget" 100
       check_cap "$file" "$cap" "$budget" 10
-
-      code=0
-      timeout 60 "$PROGRAM" "$file" --max-colleges "$cap" --budget "$budget" --max-risk 0.1 > out ||
-        code=$?
-      [ "$code" = 1 ]
-      grep -q "and $cap colleges, and with every required college" out
+      expect_no_list "and $cap colleges, and with every required college" \
+        "$file" --max-colleges "$cap" --budget "$budget" --max-risk 0.1
     done
   done
 done

@@ -2,6 +2,7 @@
 # Runs the built program, $PROGRAM, on the owner's lists of 40 reaches, matches and safeties, with
 # equal estimates in each tier and with slightly different ones, and with and without worths.
 set -eu
+. "$(dirname "$0")/helpers.sh"
 
 # Writes a list of $1 reaches and $2 matches, with safeties after them. The tiers' fees and chances
 # are $3, $4 and $5. Each college's chances of admission are moved by up to four times $spread.
@@ -24,14 +25,10 @@ write_list() {
 
 # Checks that the options after $1 give that exit code in time.
 check() {
-  expected_code=$1
+  wanted=$1
   shift
-  code=0
-  timeout 10 "$PROGRAM" list.csv "$@" > out || code=$?
-  if [ "$code" != "$expected_code" ]; then
-    echo "worths $worths, spread $spread, $*: expected exit code $expected_code, but got $code"
-    exit 1
-  fi
+  echo "worths $worths, spread $spread"
+  expect_exit "$wanted" timeout 10 "$PROGRAM" list.csv "$@"
 }
 
 for worths in none rank tier; do
