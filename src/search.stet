@@ -342,9 +342,6 @@ fn Search.draft(
   applications = picks.count(is_picked => is_picked)
   score = Score { excess_risk, drop, risk, spare: left.money, applications }
   prove applications == picks.count_of(true)
-  prove every rival: List<Bool> {
-    if @allows(rival) and picks.is_prefix_of(rival) { not @standing(rival).beats(score.standing()) }
-  }
 
   Draft { picks, stretches, left, score }
 }

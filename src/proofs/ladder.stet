@@ -147,6 +147,8 @@ proof fn lead_lasts(ladder: Ladder, sheet: Worksheet, a: [Bool], b: [Bool], rest
 
   // The ladder has every scenario once, so the lead at its top is the whole lead.
   permutation_sum(ladder.scenarios, all_scenarios(sheet), s => risk_at(sheet, a, rest, s, to))
+
+  // The lead is a difference of two sums, and this is the other.
   permutation_sum(ladder.scenarios, all_scenarios(sheet), s => risk_at(sheet, b, rest, s, to))
 }
 

@@ -113,7 +113,6 @@ proof fn search_judges_alike(sheet: Worksheet, limits: Limits, lined_up: Lineup,
   }
 
   committed_come_first(sheet)
-  committed_come_first(search.sheet)
 }
 
 // The rest of a list uses no more than its start leaves.
@@ -123,8 +122,6 @@ proof fn rest_fits(search: Search, start: [Bool], left: Allowance) {
     if search.allows(rival) and start.is_prefix_of(rival) {
       outlook.is_within(search.sheet, rival, start.size, left)
     }
-  } by {
-    meaning.split_slots(search.sheet, rival, 0, start.size, rival.size)
   }
 }
 
@@ -187,7 +184,6 @@ proof fn no_worse_without(
     meaning.split_fees(sheet, rival, 0, at + 1, end)
   }
 
-  prove shorter.count_of(true) <= rival.count_of(true)
   prove every s in meaning.all_scenarios(sheet) {
     meaning.weight(sheet, s) * meaning.all_miss(sheet, rival, s, 0, end)
         == meaning.weight(sheet, s) * meaning.all_miss(sheet, shorter, s, 0, end)

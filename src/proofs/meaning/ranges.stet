@@ -39,15 +39,6 @@ pub proof fn split_fees(sheet: Worksheet, picks: [Bool], from: Int, middle: Int,
   if middle < to { split_fees(sheet, picks, from, middle, to - 1) }
 }
 
-pub proof fn split_slots(sheet: Worksheet, picks: [Bool], from: Int, middle: Int, to: Int) {
-  require from <= middle <= to
-  decreases to - middle
-  claim optional_slots(sheet, picks, from, to)
-    == optional_slots(sheet, picks, from, middle) + optional_slots(sheet, picks, middle, to)
-
-  if middle < to { split_slots(sheet, picks, from, middle, to - 1) }
-}
-
 // The numbers for a range don't depend on what's picked outside it.
 pub proof fn same_range(sheet: Worksheet, a: [Bool], b: [Bool], s: Int, from: Int, to: Int) {
   require every at in from..to { a.get(at) == b.get(at) }
