@@ -1,13 +1,22 @@
 # college-list
 
-Works out a student's exact chance of at least one affordable offer, allowing for colleges that
-tend to react alike to the same application. It then picks the best list within a fee budget.
+This command helps a counselor decide where a student should apply. It works out the student's exact
+chance of at least one affordable offer, and then suggests the best list within a fee budget.
+
+Ten applications are less safe than they look if every college reacts alike to the same essay. So
+you estimate each college's chances under a few *scenarios* for how the application is received,
+such as strong, typical and weak. Within a scenario, each college decides by itself.
+
+## Suggesting a list
+
+The file sample.csv has eight colleges. From this folder, build the program, and ask for the best
+list that costs at most $250 and has at most a 5% *risk*, which is the chance of no affordable
+offer:
 
     stet build -o tmp/college-list
-    tmp/college-list sample.csv
     tmp/college-list sample.csv --budget 250 --max-risk 5
 
-The first run prints the chances for the whole list. The second goes on to suggest one:
+It prints the chances for all eight colleges, and ends with its suggestion:
 
     Suggested list: 5 colleges, $235.00 in fees
     Chance of at least one affordable offer: 97.48%
@@ -29,31 +38,20 @@ The first run prints the chances for the whole list. The second goes on to sugge
          4  33.16%             16.26%
          5  12.14%              4.30%
 
-- `--budget DOLLARS` is the most that the fees may total.
-- `--max-risk PERCENT` is the highest chance of no affordable offer to accept. It's 100 if left out.
-- `--max-colleges NUMBER` is the most colleges that the list may have: a whole number, 1 or more.
-  Like the budget, it's for the whole season, so it counts every college on the "Suggested list"
-  line, even one that's free, required or already applied to. Like `--max-risk`, it needs a
-  `--budget`. With `--budget 475 --max-risk 5`, the sample's student is told to apply to all eight.
-  Adding `--max-colleges 4` gives Birch, Dogwood, Fir and Hazel, with a risk of 3.06%.
-- `--exact` prints every digit. Otherwise chances are rounded so that each column totals 100%, with
-  the chance of no offer always rounded up. If an exact chance's digits never end, it's printed as
-  a fraction in lowest terms, such as `100/3%`.
+The first table gives the chance of ending up at each college. The second gives the chance of each
+number of offers, counting all of them and then only the affordable ones. If no list can meet your
+limits, the command says why.
 
-If the file says what each college is worth, the best list is the one with the highest expected
-worth. If not, it's the one with the best expected place in the student's ranking, where no
-affordable offer counts as one place below the last college. Ties go to the lower risk, then to
-lower fees, and then to fewer applications.
+| Option | What it does |
+|-|-|
+| `--budget DOLLARS` | Limits the total of the fees. Without a budget, no list is suggested. |
+| `--max-risk PERCENT` | Limits the risk. If you leave it out, any risk is accepted. |
+| `--max-colleges NUMBER` | Sets a *cap* on the number of colleges on the list. |
+| `--exact` | Prints every digit of each chance. |
 
-If no list will do, the command says why, and exits with 1. When the risk is the reason, it names
-the safest list that's within the budget and the cap, and has the colleges that are required or
-already applied to. The other reasons are that those colleges alone are over the budget, or else
-over the cap. It exits with 2 for a mistake in the file or the options, and with 3 if its output
-couldn't be written. If the program that's reading its output has gone, it ends quietly with 141.
+## Writing your own file
 
-## The file
-
-It's CSV in UTF-8, as a spreadsheet saves it, with two tables:
+Save a spreadsheet as CSV in UTF-8, with a table of scenarios and then a table of colleges:
 
     scenario,chance
     good,50
@@ -63,52 +61,26 @@ It's CSV in UTF-8, as a spreadsheet saves it, with two tables:
     Oak,1,62.50,,80,20,50,50
     State,2,40,yes,90,60,100,100
 
-- A scenario is one way that the application may be received. Their chances have to total 100.
-  Within a scenario, each college decides by itself.
+- The scenarios' chances have to total 100.
 - `rank` is 1 for the student's first choice. `required` is yes, no or blank.
 - Each scenario has an `admit` and an `aid` column. `aid` is the chance that the college is
   affordable once it has admitted the student, so it's 100 if no aid is needed.
 - Chances are percentages with up to two decimal places, so 0.5 means half of one percent.
-- A row may leave off blank cells at its end. Take care to type 12.5 and not 12,5: in such a row, a
-  decimal comma can shift the later cells into the wrong columns, with no warning.
-- Don't type `"` as a ditto mark. In CSV it opens a cell that takes in the rows down to the next
-  one. So a quoted cell whose text begins, after any spaces, with a comma or a line break is a
-  mistake, in any column. Other notes of several lines are read, and so is a ditto mark as a
-  spreadsheet saves it (`""""`). The rule's limit is a mark with more typed after it, as in `" too`.
-  That looks just like the start of a long note, and can still hide the rows below it.
 
-### Names and headings
+### Saying how much each college matters
 
-Colleges' names, scenarios' names and headings are all compared by one rule, so that what's pasted
-matches what's typed:
-
-- Case doesn't count, nor whether an accented letter is stored as one character or two.
-- The invisible characters U+200E, U+200F, U+061C, U+200B, U+2060 and U+FEFF don't count.
-- After that, any run of spaces, tabs and no-break spaces (U+00A0) counts as one space. White space
-  at either end counts as nothing, and a name with nothing left is blank.
-
-A blank name is a mistake, and so is one that's listed twice in its table. The rule is only for
-comparing, and doesn't change how a name is printed. Its limit is that every other difference counts,
-even an accent, a full stop, another kind of space or another invisible character. So "St. Mary's"
-and "St Mary's" are counted as two colleges, with no warning.
-
-### Worths
-
-A ranking alone makes every step down count the same, so a 51% first choice beats a certain second.
-To say how much each college matters, add a `worth` column:
+Ordinarily, the best list is the one with the best expected place in the student's ranking. That
+makes every step down count the same, so a 51% first choice beats a certain second. To say how good
+it would be to end up at each college, add a `worth` column, with whole numbers from 1 to 100:
 
     college,rank,fee,required,worth,admit all,aid all
     Oak,1,60,,100,51,100
     Elm,2,60,,90,100,100
 
-- A worth is a whole number from 1 to 100, for how good it would be to end up there. No affordable
-  offer is worth 0. With the column, every college needs one.
-- Worths may be equal, but a college can't be worth more than the one ranked just above it.
-- A list's expected worth is the sum of each college's worth times its chance of being the best
-  affordable offer. Here Oak alone gives 51 and Elm alone gives 90, so `--budget 60` suggests Elm.
-- The ranking still decides which offer the student takes, so worths don't change a list's chances.
+The best list is then the one with the highest expected worth. Here Oak alone gives 51 and Elm alone
+gives 90, so `--budget 60` suggests Elm.
 
-### Statuses
+### Entering decisions as they come in
 
 Once applications are out, add a `status` column. A blank means not sent, and capitals don't matter.
 
@@ -120,23 +92,8 @@ Once applications are out, add a `status` column. A blank means not sent, and ca
 | `affordable` | It said yes, and the aid is enough. |
 | `unaffordable` | It said yes, and the aid isn't enough. |
 
-- Leave the estimates as they were, even for a college that has decided. They're what tells how
-  much its result says about the scenarios.
-- Each scenario's chance is multiplied by the chance of every result in it, and these are scaled to
-  total 100%, with no rounding. `applied` tells nothing. Every figure and the advice use the new
-  chances.
-- What's known is certain, and offers in hand count among the offers. An `admitted` college keeps
-  each scenario's chance of aid.
-- A college with a status is on every list. The budget is for the whole season, so its fee counts.
-  It counts toward `--max-colleges` too, even after a denial.
-- Results that have no chance together are a mistake, such as a denial where `admit` is always 100.
-  The complaint names the first college, down the ranking, at which they become impossible.
-- With no `status` column, a status under an unknown or blank heading is a mistake, and the
-  complaint gives the first such row's line. The rule's limits are that the whole cell has to be one
-  of the five words, so `rejected`, `denied in May` or `denied` with an invisible mark goes
-  unnoticed, and that once there's a `status` column, even an empty one, no other is checked.
-
-## An early round
+Leave the estimates as they were, even for a college that has decided. They're what tells how much
+its result says about the scenarios.
 
 Say that the sample's student applies early to Dogwood and Elm, and both say no. In a copy of
 sample.csv called early.csv, add `,status` to the colleges' headings, and `,denied` to those two
@@ -161,20 +118,66 @@ With `--max-risk 7`, that list is suggested, and its second line says what's lef
 
     Suggested list: 5 colleges, $230.00 in fees
     Still to send: 3 colleges, $100.00 in fees
-    Chance of at least one affordable offer: 93.23%
-    If decisions were unrelated, it would be: 94.57%
-
-    Choice  Best affordable offer        Fee  Chance
-         4  Dogwood College (denied)  $60.00   0.00%
-         5  Elm University (denied)   $70.00   0.00%
-         6  Fir State (required)      $55.00  50.24%
-         7  Ginkgo College             $0.00   9.60%
-         8  Hazel State               $45.00  33.39%
-            No affordable offer                6.77%
 
 As more applications go out and more decisions come in, fill in their statuses and run it again.
 
-## How long it takes
+## What is proved, and what is only tested
+
+Stet's compiler proves the rules below for any colleges, results and limits. The proofs begin once
+the file and the options have been read, and end before the page is laid out.
+
+- **The suggested list keeps to your limits.** It has every college that's required or has a status.
+  It's within the budget and the cap, and its exact risk is within the limit.
+- **No better list is missed.** If any list keeps to the limits, one is suggested, and none that
+  keeps to them is better.
+- **The reason for suggesting nothing is true.** A list that's called the safest meets the other
+  limits, and none that meets them is safer. The colleges that are required or have a status are
+  blamed exactly when they alone are over the budget or the cap, and for their real total or number.
+- **The chances are exact.** Those of each destination and each number of offers are what the
+  formulas give for your estimates, given the results, and each set totals exactly one. The
+  scenarios' new chances and the figure for unrelated decisions follow their formulas too. Results
+  are found to be impossible exactly when they have no chance together.
+- **The rows add up.** Each college on a list has one row, in the student's order, with its own fee
+  and chance. The list's fees, and what's still to send, agree with those rows.
+- **Rounding hides no risk.** A rounded chance is off by less than 0.01 of a percentage point, and
+  one from `--exact` isn't off at all. Each column totals 100%. A risk is never rounded down, and
+  never appears on the wrong side of your limit.
+- **What shouldn't matter doesn't.** A cap that's at least the number of colleges changes no advice.
+  With worths, adding a college that isn't required, has no status and can't make an affordable
+  offer changes neither whether a list is suggested, nor its expected worth, risk or fees.
+
+The rest is only tested:
+
+- **Reading the file and the options.** Generated files of up to 40 colleges and 7 scenarios are
+  typed in many ways and have to read back the same. Mistakes are tested on generated files and by
+  example. The proofs can't tell if a row was lost, misread or listed twice.
+- **Laying out the page.** That includes which list and which figure go where, the wording, the exit
+  codes, which rows get the hundredths that rounding leaves over, and fractions in lowest terms.
+  Generated files of up to 5 colleges have to print what a simple model does, digit for digit, and
+  the pages in src/golden/ have to match exactly.
+- **That the formulas are the right ones.** They're compared with that model, which lists every way
+  that the decisions can fall.
+- **Which list is picked when several tie on every count.** The search has to pick the same one
+  whether or not it skips lists by remembering similar ones.
+- **That the program finishes in good time, and doesn't crash.** It's tried on lists of 40 with
+  equal worths, similar colleges, waived fees, offers in hand and caps.
+
+A few things are checked on every run: each number's range, that the scenarios' chances total 100,
+that worths never rise down the ranking, that the results are possible, and that reducing a fraction
+leaves no remainder.
+
+## Known limits
+
+These slips in a file give no warning:
+
+- **A decimal comma.** Type 12.5 and not 12,5. In a row that leaves off its last cells, the comma
+  can shift the later ones into the wrong columns.
+- **A stray quotation mark with more typed after it,** as in `" too`. That looks just like the start
+  of a long note, and can hide the rows below it. A plain ditto mark is refused.
+- **One college under two spellings.** "St. Mary's" and "St Mary's" are counted as two colleges.
+- **A decision in the wrong column.** It's only noticed if the file has no `status` column, even an
+  empty one, and the whole cell is one of the five words. So `rejected`, `denied in May` or `denied`
+  with an invisible mark goes unnoticed.
 
 The search is exact, so its time can grow exponentially. It's slowest when the limit on risk can't
 be met, or only just can, and it slows down with more scenarios. These are times from trials on
@@ -191,79 +194,85 @@ Of the lists in tiers, 99 in 100 took less than a third of a second. Those in
 src/golden/matches.csv and src/golden/waived.csv take less than a tenth. These aren't limits, and a
 longer list, or one with many scenarios, can take much longer.
 
-## What's proved and what's tested
+## The fine print
 
-These rules are proved for any worksheet and any limits, with or without statuses. The proofs say
-that an answer is right, and not that it comes, or how soon. They begin once the file and the options
-have been read, and end before the page is put together. The formulas for the chances are in
-src/meaning.stet and src/joint.stet, and src/figures.stet says how a percentage is read.
+### Choosing the list
 
-The advice:
-- The suggested list has every college that's required or has a status. Counting those, it's within
-  the budget and the cap. Its exact risk, given the results, is within the limit.
-- If any list does all that, one is suggested, and no such list is better. "Better" goes by expected
-  worth, or without worths by expected place, and ties go as described above.
-- With worths, adding a college that isn't required, has no status and can't make an affordable
-  offer changes neither whether a list is suggested, nor that list's expected worth, risk or fees.
-- A cap that's at least the number of colleges changes no advice, even where lists tie.
-- When the risk can't be met, the list that's picked as the safest meets all the other limits, and
-  no list that meets them is safer.
-- The colleges that are required or have a status are given as the reason for having no list exactly
-  when their fees are over the budget or, failing that, their number is over the cap. The total or
-  the number that's found for them is right.
+- Without worths, no affordable offer counts as one place below the last college.
+- With worths, it's worth 0. A list's expected worth is the sum of each college's worth times its
+  chance of being the best affordable offer. The ranking still decides which offer the student
+  takes, so worths don't change a list's chances.
+- Ties go to the lower risk, then to lower fees, and then to fewer applications.
+- The budget and the cap are for the whole season. A college with a status is on every list, and
+  counts toward both, even after a denial. Free and required colleges count toward the cap too.
+- The cap is a whole number, 1 or more. It needs a `--budget`, and so does `--max-risk`.
+- No list will do if the colleges that are required or already applied to are over the budget, or
+  else over the cap. Otherwise the reason is the risk, and the command names the safest list that
+  meets the other limits.
 
-The chances:
-- The chance of each final destination, including none, and of each number of offers, affordable or
-  not, is exactly what the formulas give. Each set of chances totals exactly one.
-- With results, each of those chances, and each scenario's new chance, is exactly the chance of that
-  outcome and the results together, divided by the chance of the results.
-- Results are found to be impossible exactly when they have no chance together, and at the first
-  college in the ranking where that's so.
-- Zero affordable offers has the same chance as "No affordable offer", and zero offers is no
-  likelier. There's no chance of more offers than applications.
+### Results
+
+- Each scenario's chance is multiplied by the chance of every result in it, and these are scaled to
+  total 100%, with no rounding. `applied` tells nothing. Every figure and the advice use the new
+  chances.
+- What's known is certain, and offers in hand count among the offers. An `admitted` college keeps
+  each scenario's chance of aid.
+- Results that have no chance together are a mistake, such as a denial where `admit` is always 100.
+  The complaint names the first college, down the ranking, at which they become impossible.
+
+### The figures
+
+- Chances are rounded so that each column totals 100%, with the chance of no offer always rounded
+  up. In that total, `<0.01%` counts as 0, and `>99.99%` as 100.
+- With `--exact`, a chance whose digits never end is a fraction in lowest terms, such as `100/3%`.
 - The figure for unrelated decisions comes from multiplying each college's overall chance of making
   no affordable offer, given the results. With only one scenario, it's the same as the real chance.
 
-The rows and percentages that are prepared for the page:
-- Each college on a list has one row, in the student's order, with its own fee and chance, and no
-  other college has one. The list's fees are the total of its rows. What's still to send is the
-  number and the fees of its rows that have no status.
-- Each scenario's `Before` and `Now` are its own chances, as entered and given the results.
-- With `--exact`, a percentage is exactly its chance, and is a fraction only if its digits never
-  end. Rounded, it's off by less than 0.01 of a percentage point, and reads 0.00% or 100.00% only if
-  it's impossible or certain.
-- Each column of chances totals exactly 100%, rounded or not. `<0.01%` counts as 0, and `>99.99%` as
-  100.
-- The chance of no offer is never rounded down. "No affordable offer" and 0 affordable offers read
-  as the same number, which totals 100% with the chance of at least one.
-- Rounding never puts a risk on the wrong side of the limit. A suggested list's risk reads as within
-  it, and when no list is safe enough, the lowest risk reads as above it. A suggested list's rows
-  keep to the other limits too.
+### Rows and cells
 
-These are only tested:
-- Reading the file: generated worksheets of up to 40 colleges and 7 scenarios, with and without
-  worths and statuses, are typed out in many ways, and have to read back the same. A stray comma in
-  a college's full row mustn't change what's read, and ditto marks in any cells have to be refused.
-  Impossible results have to be blamed on the college that a model names. Headings have to be found,
-  and repeated names refused, in any spelling that their rule allows. With no `status` column, a
-  status in any ignored cell has to be refused. A mistake has to get the same line with each kind of
-  line ending. Other mistakes, and the options, are tested by example. The proofs take each row to
-  be a different college, and can't tell if a row was lost or misread.
-- Putting the page together: that it shows the list that was picked, which figure goes where, which
-  lines need a status, names, dollar amounts, exit codes, which rows get the hundredths that
-  rounding leaves over, and that a fraction is in lowest terms. Generated files of up to 5
-  colleges have to print what a simple model of the command does, digit for digit, rounded and with
-  `--exact`, with and without a cap. The pages for one file of 12 colleges, for six early rounds and
-  for six caps are checked too, with their alignment. Generated names have to read the same in the
-  tables, the safest list's sentence and the complaint about a name that's listed twice.
-- That the formulas are the right ones: that model lists every way the decisions can fall, and keeps
-  those that agree with the results.
-- That the program finishes, and doesn't crash, and that the search isn't held up by equal worths,
-  colleges that can't change the outcome, an offer in hand, a scenario that's ruled out, a cap with
-  money to spare, many similar colleges or mostly waived fees.
-- Which list is picked when several tie on every count. The search skips some lists by remembering
-  similar ones, and has to pick the same list as it does with nothing remembered.
+- A row may leave off blank cells at its end.
+- With a `worth` column, every college needs a worth. Worths may be equal, but a college can't be
+  worth more than the one ranked just above it.
+- With no `status` column, a status under an unknown or blank heading is a mistake, and the
+  complaint gives the first such row's line.
+- Don't type `"` as a ditto mark. In CSV it opens a cell that takes in the rows down to the next
+  one. So a quoted cell whose text begins, after any spaces, with a comma or a line break is a
+  mistake, in any column. Other notes of several lines are read, and so is a ditto mark as a
+  spreadsheet saves it (`""""`).
 
-Checked at run time: every number's range, that the scenarios' chances total 100, that worths never
-rise down the ranking, that the results are possible, and that reducing a fraction leaves no
-remainder.
+### Names and headings
+
+Colleges' names, scenarios' names and headings are all compared by one rule, so that what's pasted
+matches what's typed:
+
+- Case doesn't count, nor whether an accented letter is stored as one character or two.
+- The invisible characters U+200E, U+200F, U+061C, U+200B, U+2060 and U+FEFF don't count.
+- After that, any run of spaces, tabs and no-break spaces (U+00A0) counts as one space. White space
+  at either end counts as nothing, and a name with nothing left is blank.
+
+A blank name is a mistake, and so is one that's listed twice in its table. The rule is only for
+comparing, and doesn't change how a name is printed. Every other difference counts, even an accent,
+a full stop, another kind of space or another invisible character.
+
+### Exit codes
+
+The command exits with 1 if no list will do, with 2 for a mistake in the file or the options, and
+with 3 if its output couldn't be written. If the program that's reading its output has gone, it ends
+quietly with 141.
+
+## Working on the program
+
+A change has to pass `stet prove --thorough` and `stet test --thorough --scripts`. NOTES.md has the
+rules to keep, and `stet prove --list-claims` lists exactly what's proved.
+
+| For | See, in src/ |
+|-|-|
+| The command, and what a counselor enters | main.stet and worksheet.stet |
+| Reading the file | input.stet, input/ and cells.stet |
+| The chances | odds.stet and results.stet |
+| The best list | search.stet, and the modules that it imports |
+| The page | summary.stet, percentages.stet and report.stet |
+| The formulas that the claims refer to | meaning.stet, joint.stet and figures.stet |
+| The lemmas | proofs/ |
+| Tests of the whole command | main.tests and command/ |
+| The slow model, and made-up files | model.tests, model_page.tests and sample_files.tests |
